@@ -1,0 +1,120 @@
+// Follows the largest singular values of a matrix that changes a little at a time.
+//
+// A full decomposition in each iteration of the pursuit would be wasted, since only the few values
+// above a threshold are kept. So each call takes one step of subspace iteration from the last
+// call's answer, and the two iterations converge together.
+
+import math
+import random
+import ./vectors
+
+// How many vectors are followed beyond those that are kept, so that a new shape can be noticed.
+const spare_vectors = 4
+
+// Jacobi's method needs under ten sweeps. Past this many it would only be turning rounding errors.
+const max_sweeps = 30
+
+// One term of a singular value decomposition: value * left * right, with two unit vectors.
+pub data Component { value: F64, left: List<F64>, right: List<F64> }
+
+pub type Tracker { columns: Size, probes: List<List<F64>>, rng: random.Rng }
+
+// The seed is fixed, so that the same matrix always gives the same answer.
+pub fn Tracker.new(columns: Size) -> Tracker { Tracker { columns, probes: [], rng: random.new(1) } }
+
+// Returns the components whose values exceed the threshold, largest first, with the threshold taken
+// off each value. They're estimates, which get better with each call on a similar matrix.
+pub fn Tracker.shrink(edit self, matrix: [List<F64>], threshold: F64) -> List<Component> {
+  while @probes.size < spare_vectors { @add_probe() }
+
+  var components = decompose_along(matrix, @columns, @probes)
+  rank = components.count(component => component.value > threshold)
+
+  wanted = min(rank + spare_vectors, min(matrix.size, @columns))
+  @probes = components.first_items(wanted).map(component => component.right)
+  while @probes.size < wanted { @add_probe() }
+
+  components.truncate(rank)
+  for edit component in components { component.value -= threshold }
+  components
+}
+
+fn Tracker.add_probe(edit self) {
+  var probe = List<F64>()
+  for _ in 0..@columns { probe.push(@rng.normal()) }
+  @probes.push(probe)
+}
+
+// Decomposes the part of the matrix that lies in the span of its products with the probes.
+fn decompose_along(matrix: [List<F64>], columns: Size, probes: [List<F64>]) -> List<Component> {
+  var lefts = vectors.orthonormalize(multiply(matrix, probes))
+  var rights = multiply_transposed(matrix, columns, lefts)
+  make_perpendicular(edit rights, edit lefts)
+
+  var components = List<Component>()
+  while lefts.pop() is some(left) and rights.pop() is some(found) {
+    var right = found
+    value = vectors.length(right)
+    if value == 0.0 { continue }
+    vectors.scale(edit right, 1.0 / value)
+    components.push(Component { value, left, right })
+  }
+
+  components.sort_by(component => -component.value)
+  components
+}
+
+// Returns the matrix times each vector, in one pass over the matrix.
+simd fn multiply(matrix: [List<F64>], factors: [List<F64>]) -> List<List<F64>> {
+  var products = List.filled(factors.size, List.filled(matrix.size, 0.0))
+  for i, row in matrix {
+    for k, factor in factors { products[k][i] = math.dot(row, factor) }
+  }
+
+  products
+}
+
+// Returns the matrix's transpose times each vector, in one pass over the matrix.
+simd fn multiply_transposed(
+  matrix: [List<F64>],
+  columns: Size,
+  factors: [List<F64>],
+) -> List<List<F64>> {
+  var products = List.filled(factors.size, List.filled(columns, 0.0))
+  for i, row in matrix {
+    for k, factor in factors { vectors.add_scaled(edit products[k], factor[i], row) }
+  }
+
+  products
+}
+
+// One-sided Jacobi: turns pairs of `rights` until all are perpendicular. Turning `lefts` by the
+// same angles leaves the sum of their products unchanged. Unlike a method that squares the matrix,
+// this keeps the small values accurate beside a huge one.
+fn make_perpendicular(edit rights: [List<F64>], edit lefts: [List<F64>]) {
+  for _ in 0..max_sweeps {
+    var has_turned = false
+    for j in 1..rights.size {
+      for i in 0..j {
+        (cos, sin) = perpendicular_turn(rights[i], rights[j]) else continue
+        rights.edit_two(i, j, (edit a, edit b) => vectors.rotate(edit a, edit b, cos, sin))
+        lefts.edit_two(i, j, (edit a, edit b) => vectors.rotate(edit a, edit b, cos, sin))
+        has_turned = true
+      }
+    }
+
+    if not has_turned { return }
+  }
+}
+
+// Returns the cosine and sine of the smallest turn that makes two vectors perpendicular, or none if
+// they already are.
+fn perpendicular_turn(a: [F64], b: [F64]) -> (F64, F64)? {
+  (aa, bb, ab) = (math.dot(a, a), math.dot(b, b), math.dot(a, b))
+  if ab.abs() <= 1e-14 * aa.sqrt() * bb.sqrt() { return none }
+
+  cot_double = (bb - aa) / (2.0 * ab)
+  tan = (1.0).copysign(cot_double) / (cot_double.abs() + cot_double.hypot(1.0))
+  cos = 1.0 / tan.hypot(1.0)
+  (cos, cos * tan)
+}

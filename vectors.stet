@@ -1,0 +1,54 @@
+// Arithmetic on vectors of floats.
+
+import math
+
+pub fn length(vector: [F64]) -> F64 { math.dot(vector, vector).sqrt() }
+
+pub fn scale(edit vector: [F64], factor: F64) {
+  for edit x in vector { x *= factor }
+}
+
+// Adds `factor` times `vector` to `total`.
+pub simd fn add_scaled(edit total: [F64], factor: F64, vector: [F64]) {
+  require vector.size == total.size
+
+  for i in 0..total.size { total[i] += factor * vector[i] }
+}
+
+// Turns two vectors by an angle, in the plane that they span.
+pub simd fn rotate(edit a: [F64], edit b: [F64], cos: F64, sin: F64) {
+  require a.size == b.size
+
+  for i in 0..a.size {
+    (a[i], b[i]) = (cos * a[i] - sin * b[i], sin * a[i] + cos * b[i])
+  }
+}
+
+// Returns perpendicular unit vectors that span the same space. A vector that adds nothing but
+// rounding to those before it is left out.
+pub fn orthonormalize(take vectors: List<List<F64>>) -> List<List<F64>> {
+  var basis = List<List<F64>>()
+  for given in take vectors {
+    var vector = given
+    full_length = length(vector)
+    remove_span(edit vector, basis)
+    var remaining = length(vector)
+    if remaining <= 1e-15 * full_length { continue }
+
+    // When much of a vector cancels, the rounding that's left isn't perpendicular to the basis.
+    if remaining < 0.5 * full_length {
+      remove_span(edit vector, basis)
+      if length(vector) < 0.5 * remaining { continue }
+      remaining = length(vector)
+    }
+
+    scale(edit vector, 1.0 / remaining)
+    basis.push(vector)
+  }
+
+  basis
+}
+
+fn remove_span(edit vector: [F64], basis: [List<F64>]) {
+  for unit in basis { add_scaled(edit vector, -math.dot(vector, unit), unit) }
+}
