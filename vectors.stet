@@ -52,3 +52,21 @@ pub fn orthonormalize(take vectors: List<List<F64>>) -> List<List<F64>> {
 fn remove_span(edit vector: [F64], basis: [List<F64>]) {
   for unit in basis { add_scaled(edit vector, -math.dot(vector, unit), unit) }
 }
+
+// Returns the largest absolute value, ignoring NaNs, or 0 if there is none.
+pub simd fn largest_size(vector: [F64]) -> F64 {
+  var largest = 0.0
+  for x in vector {
+    largest = if x.abs() > largest { x.abs() } else { largest }
+  }
+
+  largest
+}
+
+pub simd fn largest_difference(a: [F64], b: [F64]) -> F64 {
+  require a.size == b.size
+
+  var largest = 0.0
+  for i in 0..a.size { largest = max(largest, (a[i] - b[i]).abs()) }
+  largest
+}

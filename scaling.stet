@@ -1,0 +1,48 @@
+// Puts the rows on a common scale.
+//
+// The pursuit takes a row that's far larger than the others for a row of errors, so one factory
+// among houses would be all faults. Dividing a row by its size changes neither the pattern's rank
+// nor which cells are wrong, and it keeps the arithmetic far from overflow in any units.
+
+import sorted
+
+// The least noise that's assumed, as a share of the typical reading. Without it, the solver's own
+// rounding would be reported as faults.
+const least_noise = 1e-9
+
+// A row's readings and their noise level, both divided by `scale`. A missing reading is NaN, which
+// lets the inner loops run on plain floats.
+pub data Row { readings: List<F64>, noise: F64, scale: F64 }
+
+// `noise` is in the caller's units.
+pub data Scaled { rows: List<Row>, columns: Size, noise: F64 }
+
+pub fn scale_rows(readings: [List<F64?>], columns: Size, stated_noise: F64) -> Scaled {
+  typical = usual_size(readings.flat_map(row => sizes(row).filter(size => size > 0.0))) else 0.0
+  noise = max(stated_noise, least_noise * typical)
+
+  // Small rows aren't enlarged, since they may be nothing but noise.
+  least_scale = max(max(typical, noise), F64.smallest_normal())
+  rows = readings.map(row => {
+    scale = max(usual_size(sizes(row)) else 0.0, least_scale)
+    Row { readings: row.map(cell => (cell else F64.nan()) / scale), noise: noise / scale, scale }
+  })
+
+  Scaled { rows, columns, noise }
+}
+
+// Returns a pattern for the scaled rows in the caller's units.
+pub fn Scaled.unscale(self, pattern: [List<F64>]) -> List<List<F64>> {
+  List.filled_by(@rows.size, i => List.filled_by(@columns, j => pattern[i][j] * @rows[i].scale))
+}
+
+fn sizes(row: [F64?]) -> List<F64> { row.filter_map(cell => cell.map(reading => reading.abs())) }
+
+// Returns the size that a third of the sizes exceed. Glitches don't move it, and unlike the median
+// it isn't zero for a meter that's idle half of the day.
+fn usual_size(take candidates: List<F64>) -> F64? {
+  if candidates.is_empty() { return none }
+  at = (candidates.size - 1) * 2 / 3
+  sorted.select_nth(edit candidates, at, (a, b) => a < b)
+  candidates[at]
+}

@@ -1,0 +1,84 @@
+// Finds the pattern by principal component pursuit.
+//
+// It minimizes the sum of the pattern's singular values, plus a price times the sum of the errors'
+// sizes, plus a squared cost for what's left as noise. See Candès, Li, Ma and Wright, "Robust
+// principal component analysis?", and Zhou and others, "Stable principal component pursuit".
+
+import ./scaling { Row }
+import ./settling { Pace }
+import ./svd
+import ./vectors
+
+// How far a singular value has to stand above the largest that noise alone would give.
+const noise_margin = 1.25
+
+// `noise` is the level that was used, which is never zero for readings that aren't.
+pub data Fit { pattern: List<List<F64>>, rank: Size, noise: F64 }
+
+// `error_price` is the papers' lambda. `slack` is the gap, in noise levels, at which a cell begins
+// to have an error.
+data Weights { error_price: F64, slack: F64 }
+
+// The pattern is in scaled units. Its rows are sums of the shapes, which are perpendicular unit
+// vectors.
+data Estimate { pattern: List<List<F64>>, shapes: List<List<F64>> }
+
+pub fn fit(readings: [List<F64?>], columns: Size, noise: F64) -> Fit {
+  scaled = scaling.scale_rows(readings, columns, noise)
+  estimate = pursue(scaled.rows, columns, weigh(scaled.rows, columns))
+  Fit { pattern: scaled.unscale(estimate.pattern), rank: estimate.shapes.size, noise: scaled.noise }
+}
+
+// These are the usual weights, with the fullest row and column in place of the matrix's sides, so
+// that missing cells don't count.
+fn weigh(rows: [Row], columns: Size) -> Weights {
+  var fullest_row = 1, column_counts = List.filled(columns, 0)
+  for row in rows {
+    fullest_row = max(fullest_row, row.readings.count(reading => not reading.is_nan()))
+    for j, reading in row.readings { column_counts[j] += Int(not reading.is_nan()) }
+  }
+
+  (across, down) = (F64(fullest_row).sqrt(), F64(column_counts.max() else 0).sqrt())
+  error_price = 1.0 / max(across, down)
+  Weights { error_price, slack: noise_margin * (across + down) * error_price }
+}
+
+// Shrinks the errors and the singular values in turn, until both settle.
+fn pursue(rows: [Row], columns: Size, weights: Weights) -> Estimate {
+  var pattern = List.filled(rows.size, List.filled(columns, 0.0))
+  var pulls = copy pattern, targets = copy pattern, next_row = List.filled(columns, 0.0)
+  var tracker = svd.Tracker.new(columns)
+  var pace =
+    Pace.new(max(vectors.largest_size(rows.map(row => vectors.largest_size(row.readings))), 1.0))
+  loop {
+    for i, row in rows {
+      slack = weights.slack * row.noise
+      moved = settling.shrink_errors(
+        row.readings,
+        pattern[i],
+        edit pulls[i],
+        edit targets[i],
+        pace.step,
+        slack,
+      )
+      pace.errors_moved(moved, row.noise)
+    }
+
+    components = tracker.shrink(targets, pace.step / weights.error_price)
+    for i, row in rows {
+      next_row.fill(0.0)
+      for part in components {
+        vectors.add_scaled(edit next_row, part.value * part.left[i], part.right)
+      }
+
+      pace.pattern_moved(pattern[i], next_row, row.noise)
+      pattern[i].copy_from(next_row)
+    }
+
+    if pace.has_settled() {
+      return Estimate { pattern, shapes: components.map(part => part.right) }
+    }
+
+    pace = pace.next()
+  }
+}
