@@ -1,0 +1,77 @@
+// Compares each reading with the pattern.
+
+pub spec fn has_shape_of(matrix: [List<F64>], readings: [List<F64?>]) -> Bool {
+  matrix.size == readings.size and every r, row in readings { matrix[r].size == row.size }
+}
+
+// Returns the gap from the pattern for each reading that's further than the threshold, and 0 for
+// the other cells.
+pub fn errors(readings: [List<F64?>], pattern: [List<F64>], threshold: F64) -> List<List<F64>> {
+  proved require has_shape_of(pattern, readings)
+  require threshold >= 0.0
+
+  List.filled_by(readings.size, r => {
+    List.filled_by(readings[r].size, c => error(readings[r][c], pattern[r][c], threshold))
+  })
+}
+
+fn error(cell: F64?, expected: F64, threshold: F64) -> F64 {
+  if cell is some(reading) and (reading - expected).abs() > threshold {
+    reading - expected
+  } else {
+    0.0
+  }
+}
+
+pub fn cleaned(
+  readings: [List<F64?>],
+  pattern: [List<F64>],
+  errors: [List<F64>],
+) -> List<List<F64>> {
+  proved require has_shape_of(pattern, readings) and has_shape_of(errors, readings)
+
+  List.filled_by(readings.size, r => {
+    List.filled_by(readings[r].size, c => {
+      if readings[r][c] is some(reading) and errors[r][c] == 0.0 { reading } else { pattern[r][c] }
+    })
+  })
+}
+
+// Returns the most by which the two parts miss a reading, or none if either has overflowed.
+pub fn residual(readings: [List<F64?>], pattern: [List<F64>], errors: [List<F64>]) -> F64? {
+  proved require has_shape_of(pattern, readings) and has_shape_of(errors, readings)
+  claim if result is some(bound) {
+    bound.is_finite() and every r, row in readings { adds_back(row, pattern[r], errors[r], bound) }
+  }
+
+  var largest = 0.0
+  for r, row in readings {
+    invariant largest.is_finite()
+    invariant every done in 0..r {
+      adds_back(readings[done], pattern[done], errors[done], largest)
+    }
+
+    for c, cell in row {
+      invariant largest.is_finite()
+      invariant every done in 0..r {
+        adds_back(readings[done], pattern[done], errors[done], largest)
+      }
+
+      invariant adds_back(row[..c], pattern[r], errors[r], largest)
+
+      if not pattern[r][c].is_finite() { return none }
+      reading = cell else continue
+      miss = (reading - (pattern[r][c] + errors[r][c])).abs()
+      if not miss.is_finite() { return none }
+      if miss > largest { largest = miss }
+    }
+  }
+
+  largest
+}
+
+spec fn adds_back(row: [F64?], pattern: [F64], errors: [F64], bound: F64) -> Bool {
+  row.size <= pattern.size and row.size <= errors.size and every c, cell in row {
+    if cell is some(reading) { (reading - (pattern[c] + errors[c])).abs() <= bound }
+  }
+}

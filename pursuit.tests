@@ -1,0 +1,61 @@
+// Twelve meters of different sizes that follow one shape exactly.
+fn meters() -> List<List<F64?>> {
+  List.filled_by(12, r => List.filled_by(10, c => some(true_load(r, c))))
+}
+
+fn true_load(row: Int, column: Int) -> F64 { F64(row + 5) * F64(4 + column % 3) }
+
+test "a glitch becomes an error, and a missing cell is filled in" {
+  var readings = meters()
+  readings[2][3] = true_load(2, 3) + 900.0
+  readings[7][0] = none
+
+  found = split(readings, 0.0)
+  expect found.rank == 1
+  expect found.residual < 1e-6
+  expect found.errors.sum(row => row.count(error => error != 0.0)) == 1
+  expect (found.errors[2][3] - 900.0).abs() < 1e-6
+  for r, row in found.cleaned {
+    for c, cell in row { expect (cell - true_load(r, c)).abs() < 1e-6 }
+  }
+}
+
+test "fault_sigmas decides how small a fault can be" {
+  var readings = meters()
+  readings[4][4] = true_load(4, 4) - 0.08
+
+  usual = split(readings, 0.01)
+  expect usual.fault_threshold == 0.05 and usual.errors[4][4] < -0.05
+
+  lenient = split(readings, 0.01, Options { fault_sigmas: 10.0 })
+  expect lenient.errors[4][4] == 0.0 and lenient.cleaned[4][4] == readings[4][4]
+  expect 0.05 < lenient.residual < 0.1
+}
+
+test "input that has no meaning is refused" {
+  expect split(meters(), each(-0.1, F64.nan(), F64.infinity())) fails :bad_noise
+  expect split(meters(), 0.1, Options {
+    fault_sigmas: each(0.0, -1.0, F64.nan()),
+  }) fails :bad_fault_sigmas
+
+  expect split([[1.0, 2.0], [3.0, 4.0], [5.0]], 0.1) fails :uneven_row(2)
+  expect split([[1.0, each(F64.nan(), -F64.infinity())]], 0.1) fails :not_finite(Cell {
+    row: 0,
+    column: 1,
+  })
+}
+
+test "an error that's too large for an F64 is refused" {
+  var readings = List.filled(8, List.filled(8, some(1e308)))
+  readings[0][0] = -1e308
+  expect split(readings, 0.0) fails :overflow
+}
+
+test "a matrix with nothing in it has no pattern" {
+  expect split([], 0.1).cleaned.is_empty()
+  expect split([[], []], 0.1).cleaned == [[], []]
+
+  found = split(List.filled(2, List.filled(2, each(none, some(0.0)))), each(0.0, 0.1))
+  expect found.rank == 0 and found.residual == 0.0
+  expect found.cleaned == [[0.0, 0.0], [0.0, 0.0]]
+}
