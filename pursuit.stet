@@ -7,7 +7,10 @@
 pub module
 
 import ./cells { has_shape_of }
+import ./incidents { are_apart, is_fault, times_covered }
 import ./solver
+
+pub type Incident = incidents.Incident
 
 pub data Options {
   // A reading is a fault if it's further from the pattern than this many times the noise level. At
@@ -23,6 +26,8 @@ pub data Split {
   errors: List<List<F64>>,
   // The readings, with the pattern in place of those that are faulty or missing.
   cleaned: List<List<F64>>,
+  // The runs of faults, by row and then by column.
+  incidents: List<Incident>,
   // The most by which the pattern plus the error misses any reading.
   residual: F64,
   // How far from the pattern a reading had to be to count as a fault.
@@ -80,6 +85,22 @@ pub fn split(readings: [List<F64?>], noise: F64, options: Options = Options {}) 
     }
   }
 
+  // Each fault is in exactly one incident, no other cell is in any, and each is a whole run.
+  claim if succeeds {
+    are_apart(result.incidents) and every r: Size, c: Size {
+      times_covered(result.incidents, r, c) == Int(is_fault(result.errors, r, c))
+    }
+  }
+
+  // No incident lists a missing cell.
+  claim if succeeds {
+    every r, row in readings {
+      every c, cell in row {
+        cell is not none or times_covered(result.incidents, r, c) == 0
+      }
+    }
+  }
+
   // Cleaning replaces the faulty and the missing cells, and never changes another.
   claim if succeeds {
     every r, row in readings {
@@ -101,7 +122,15 @@ pub fn split(readings: [List<F64?>], noise: F64, options: Options = Options {}) 
   errors = cells.errors(readings, pattern, fault_threshold)
   cleaned = cells.cleaned(readings, pattern, errors)
   residual = cells.residual(readings, pattern, errors) else fail Problem.overflow
-  Split { pattern, errors, cleaned, residual, fault_threshold, rank }
+  Split {
+    pattern,
+    errors,
+    cleaned,
+    incidents: incidents.group(errors),
+    residual,
+    fault_threshold,
+    rank,
+  }
 }
 
 fn check_settings(noise: F64, options: Options) fails Problem {

@@ -20,6 +20,20 @@ test "a glitch becomes an error, and a missing cell is filled in" {
   }
 }
 
+test "neighboring faults are one incident, unless a missing cell is between them" {
+  var readings = meters()
+  for column in [2, 3] { readings[1][column] = 0.0 }
+  readings[6][5] = 500.0
+  readings[6][6] = none
+  readings[6][7] = 500.0
+
+  expect split(readings, 0.01).incidents == [
+    Incident { row: 1, start: 2, end: 4 },
+    Incident { row: 6, start: 5, end: 6 },
+    Incident { row: 6, start: 7, end: 8 },
+  ]
+}
+
 test "fault_sigmas decides how small a fault can be" {
   var readings = meters()
   readings[4][4] = true_load(4, 4) - 0.08
