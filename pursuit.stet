@@ -9,13 +9,18 @@ pub module
 import ./cells { has_shape_of }
 import ./incidents { are_apart, is_fault, times_covered }
 import ./solver
+import ./trust { Standard, has_too_few }
 
 pub type Incident = incidents.Incident
+pub type Percent = trust.Percent
 
 pub data Options {
   // A reading is a fault if it's further from the pattern than this many times the noise level. At
   // 5, normal noise gives about one false fault in two million cells.
   fault_sigmas: F64 = 5.0,
+  // A row is trusted only if at least this share of its cells are clean: neither missing nor
+  // faulty. It also needs more clean cells than the pattern's rank.
+  min_clean_percent: Percent = 75,
 }
 
 // Each matrix has the shape of the readings, and rows and columns are counted from 0.
@@ -28,6 +33,11 @@ pub data Split {
   cleaned: List<List<F64>>,
   // The runs of faults, by row and then by column.
   incidents: List<Incident>,
+  // The rows with too few clean cells, in order. Their cleaned values and their faults are guesses.
+  untrustworthy_rows: List<Size>,
+  // The columns with too few clean cells in the trusted rows, in order. Where no meter has a
+  // reading, the pattern is 0, so the cleaned values in these columns are guesses too.
+  untrustworthy_columns: List<Size>,
   // The most by which the pattern plus the error misses any reading.
   residual: F64,
   // How far from the pattern a reading had to be to count as a fault.
@@ -101,6 +111,25 @@ pub fn split(readings: [List<F64?>], noise: F64, options: Options = Options {}) 
     }
   }
 
+  // A row is marked exactly when it has too few clean cells.
+  claim if succeeds {
+    every r, row in readings {
+      result.untrustworthy_rows.has(r) == has_too_few(row, result.errors[r], Standard {
+        min_clean_percent: options.min_clean_percent,
+        rank: result.rank,
+      })
+    }
+  }
+
+  // Whatever the options, nobody is told to trust a row that's made up from end to end.
+  claim if succeeds {
+    every r, row in readings {
+      result.untrustworthy_rows.has(r) or any c, cell in row {
+        cell is some(reading) and identical(result.cleaned[r][c], reading)
+      }
+    }
+  }
+
   // Cleaning replaces the faulty and the missing cells, and never changes another.
   claim if succeeds {
     every r, row in readings {
@@ -122,11 +151,14 @@ pub fn split(readings: [List<F64?>], noise: F64, options: Options = Options {}) 
   errors = cells.errors(readings, pattern, fault_threshold)
   cleaned = cells.cleaned(readings, pattern, errors)
   residual = cells.residual(readings, pattern, errors) else fail Problem.overflow
+  standard = Standard { min_clean_percent: options.min_clean_percent, rank }
   Split {
     pattern,
     errors,
     cleaned,
     incidents: incidents.group(errors),
+    untrustworthy_rows: trust.untrustworthy_rows(readings, errors, standard),
+    untrustworthy_columns: trust.untrustworthy_columns(readings, errors, columns, standard),
     residual,
     fault_threshold,
     rank,

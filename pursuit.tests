@@ -46,6 +46,34 @@ test "fault_sigmas decides how small a fault can be" {
   expect 0.05 < lenient.residual < 0.1
 }
 
+test "missing and faulty cells both count against a row" {
+  var readings = meters()
+  readings[3][0] = none
+  readings[3][4] = 700.0
+  readings[8][1] = none
+  readings[8][2] = none
+  readings[8][6] = 700.0
+  readings[10].fill(none)
+
+  found = split(readings, 0.01)
+  expect found.untrustworthy_rows == [8, 10] and found.untrustworthy_columns.is_empty()
+
+  // Row 3 is 80% clean, and row 8 is 70%.
+  expect split(readings, 0.01, Options { min_clean_percent: 81 }).untrustworthy_rows == [3, 8, 10]
+  expect split(readings, 0.01, Options { min_clean_percent: 80 }).untrustworthy_rows == [8, 10]
+  expect split(readings, 0.01, Options { min_clean_percent: each(0, 70) }).untrustworthy_rows
+    == [10]
+}
+
+test "a column that no meter reported is marked, but dead meters don't condemn the others" {
+  var readings = meters()
+  for edit row in readings { row[4] = none }
+  for edit row in readings[..4] { row.fill(none) }
+
+  found = split(readings, 0.01)
+  expect found.untrustworthy_rows == [0, 1, 2, 3] and found.untrustworthy_columns == [4]
+}
+
 test "input that has no meaning is refused" {
   expect split(meters(), each(-0.1, F64.nan(), F64.infinity())) fails :bad_noise
   expect split(meters(), 0.1, Options {

@@ -1,0 +1,88 @@
+// Decides which rows and columns have too few clean cells to trust.
+
+import ./cells { has_shape_of }
+
+pub type Percent = Int where 0 <= it <= 100
+
+pub data Standard { min_clean_percent: Percent, rank: Size }
+
+// A pattern of some rank can be bent to fit that many cells whatever they hold, so it takes one
+// more before their agreement shows anything.
+fn Standard.is_met(self, clean: Size, total: Size) -> Bool {
+  clean > @rank and 100 * clean >= @min_clean_percent * total
+}
+
+fn is_clean(cell: F64?, error: F64) -> Bool { cell is not none and error == 0.0 }
+
+pub fn untrustworthy_rows(
+  readings: [List<F64?>],
+  errors: [List<F64>],
+  standard: Standard,
+) -> List<Size> {
+  proved require has_shape_of(errors, readings)
+  claim every r: Size {
+    result.has(r) == (r < readings.size and has_too_few(readings[r], errors[r], standard))
+  }
+
+  claim every r, row in readings {
+    result.has(r) or any c, cell in row { cell is not none and errors[r][c] == 0.0 }
+  }
+
+  var found = List<Size>()
+  for r, row in readings {
+    if not standard.is_met(count_clean(row, errors[r]), row.size) { found.push(r) }
+  }
+
+  found
+}
+
+fn count_clean(row: [F64?], errors: [F64]) -> Size {
+  proved require errors.size == row.size
+  claim result == clean_cells(row, errors)
+  claim result == 0 or any c, cell in row { cell is not none and errors[c] == 0.0 }
+
+  var count: Size = 0
+  for c, cell in row {
+    invariant count == clean_cells(row[..c], errors) and count <= c
+
+    if is_clean(cell, errors[c]) { count += 1 }
+  }
+
+  count
+}
+
+// Only the trusted rows are counted, so that a batch of dead meters doesn't condemn every column.
+pub fn untrustworthy_columns(
+  readings: [List<F64?>],
+  errors: [List<F64>],
+  columns: Size,
+  standard: Standard,
+) -> List<Size> {
+  proved require has_shape_of(errors, readings)
+
+  var trusted_rows: Size = 0, clean_counts = List<Size>.filled(columns, 0)
+  for r, row in readings {
+    if not standard.is_met(count_clean(row, errors[r]), row.size) { continue }
+    trusted_rows += 1
+    for c, cell in row {
+      if is_clean(cell, errors[r][c]) { clean_counts[c] += 1 }
+    }
+  }
+
+  var found = List<Size>()
+  for c, clean in clean_counts {
+    if not standard.is_met(clean, trusted_rows) { found.push(c) }
+  }
+
+  found
+}
+
+// How many of a row's cells are neither missing nor faulty.
+pub spec fn clean_cells(row: [F64?], errors: [F64]) -> Int {
+  range_list(0, row.size).count(c => row[c] is not none and errors.get(c) == some(0.0))
+}
+
+pub spec fn has_too_few(row: [F64?], errors: [F64], standard: Standard) -> Bool {
+  clean = clean_cells(row, errors)
+  clean <= standard.rank or clean * 100 < standard.min_clean_percent * row.size
+}
