@@ -65,6 +65,13 @@ test "missing and faulty cells both count against a row" {
     == [10]
 }
 
+test "a row with no more clean cells than the rank is never trusted" {
+  var readings = meters()
+  readings[5][1..].fill(none)
+  readings[9][2..].fill(none)
+  expect split(readings, 0.01, Options { min_clean_percent: 0 }).untrustworthy_rows == [5]
+}
+
 test "a column that no meter reported is marked, but dead meters don't condemn the others" {
   var readings = meters()
   for edit row in readings { row[4] = none }

@@ -14,6 +14,11 @@ const least_noise = 1e-9
 // lets the inner loops run on plain floats.
 pub data Row { readings: List<F64>, noise: F64, scale: F64 }
 
+// The gap from the pattern that noise can't explain. The solver goes by this and not by the
+// caller's threshold, so that the pattern is the same whichever faults the caller wants to hear
+// about.
+pub fn Row.gross_gap(self) -> F64 { 5.0 * @noise }
+
 // `noise` is in the caller's units.
 pub data Scaled { rows: List<Row>, columns: Size, noise: F64 }
 

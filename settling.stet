@@ -17,6 +17,11 @@ const tolerance = 0.01
 // Changes below this share of the pattern's largest cell may be nothing but rounding.
 const resolution = 1e-13
 
+// Soft shrinking takes the same amount off everything, which makes the problem convex, so that it
+// needs no first guess. Fading takes less off what's far above the threshold, which removes the
+// bias.
+pub type Shrinking = soft | fading
+
 // Shrinks the errors of one row, and writes the row that the pattern should be fitted to next. A
 // gap of up to `slack` is taken as noise. Returns how far the errors moved.
 pub simd fn shrink_errors(
@@ -26,6 +31,7 @@ pub simd fn shrink_errors(
   edit target: [F64],
   step: F64,
   slack: F64,
+  shrinking: Shrinking,
 ) -> F64 {
   require pattern.size == readings.size, pulls.size == readings.size, target.size == readings.size
 
@@ -33,7 +39,9 @@ pub simd fn shrink_errors(
   var largest_change = 0.0
   for j in 0..readings.size {
     gap = readings[j] - pattern[j]
-    pull = if gap.is_nan() { 0.0 } else { ((gap + step * pulls[j]) * gain).clamp(-1.0, 1.0) }
+    excess = 0.5 * gap * gain
+    limit = if shrinking is :fading and excess.abs() > 1.0 { 1.0 / (excess * excess) } else { 1.0 }
+    pull = if gap.is_nan() { 0.0 } else { ((gap + step * pulls[j]) * gain).clamp(-limit, limit) }
     target[j] = pattern[j] + step * (2.0 * pull - pulls[j])
     largest_change = max(largest_change, (pull - pulls[j]).abs())
     pulls[j] = pull

@@ -3,9 +3,17 @@
 // It minimizes the sum of the pattern's singular values, plus a price times the sum of the errors'
 // sizes, plus a squared cost for what's left as noise. See Candès, Li, Ma and Wright, "Robust
 // principal component analysis?", and Zhou and others, "Stable principal component pursuit".
+//
+// That minimum needs no first guess, but it's biased, so the work has three stages:
+// 1. The pursuit itself finds the gross errors.
+// 2. It runs again with those cells hidden. Runs of errors that overlap in several rows leak into
+//    the first pattern as false shapes, and this leaves only the true ones.
+// 3. Each row is refitted to those shapes from all its readings, so a cell that was wrongly hidden
+//    is cleared.
 
+import ./refit { refit }
 import ./scaling { Row }
-import ./settling { Pace }
+import ./settling { Pace, Shrinking }
 import ./svd
 import ./vectors
 
@@ -25,8 +33,30 @@ data Estimate { pattern: List<List<F64>>, shapes: List<List<F64>> }
 
 pub fn fit(readings: [List<F64?>], columns: Size, noise: F64) -> Fit {
   scaled = scaling.scale_rows(readings, columns, noise)
-  estimate = pursue(scaled.rows, columns, weigh(scaled.rows, columns))
-  Fit { pattern: scaled.unscale(estimate.pattern), rank: estimate.shapes.size, noise: scaled.noise }
+  weights = weigh(scaled.rows, columns)
+  rough = pursue(scaled.rows, columns, weights, :soft)
+
+  // A large row misses the rough pattern by more than the noise all along, yet it has the most to
+  // say about the shapes. So an error has to be gross by the ordinary rows' scale to be hidden.
+  gross_gap = vectors.largest_size(scaled.rows.map(row => row.gross_gap()))
+  sound_rows = List.filled_by(
+    scaled.rows.size,
+    i => without_gross_errors(scaled.rows[i], rough.pattern[i], gross_gap),
+  )
+  estimate = pursue(sound_rows, columns, weights, :fading)
+  pattern = List.filled_by(
+    scaled.rows.size,
+    i => refit(scaled.rows[i], estimate.pattern[i], estimate.shapes),
+  )
+  Fit { pattern: scaled.unscale(pattern), rank: estimate.shapes.size, noise: scaled.noise }
+}
+
+fn without_gross_errors(row: Row, pattern: [F64], gross_gap: F64) -> Row {
+  readings = List.filled_by(row.readings.size, j => {
+    if (row.readings[j] - pattern[j]).abs() > gross_gap { F64.nan() } else { row.readings[j] }
+  })
+
+  Row { ..row, readings }
 }
 
 // These are the usual weights, with the fullest row and column in place of the matrix's sides, so
@@ -44,7 +74,7 @@ fn weigh(rows: [Row], columns: Size) -> Weights {
 }
 
 // Shrinks the errors and the singular values in turn, until both settle.
-fn pursue(rows: [Row], columns: Size, weights: Weights) -> Estimate {
+fn pursue(rows: [Row], columns: Size, weights: Weights, shrinking: Shrinking) -> Estimate {
   var pattern = List.filled(rows.size, List.filled(columns, 0.0))
   var pulls = copy pattern, targets = copy pattern, next_row = List.filled(columns, 0.0)
   var tracker = svd.Tracker.new(columns)
@@ -60,11 +90,12 @@ fn pursue(rows: [Row], columns: Size, weights: Weights) -> Estimate {
         edit targets[i],
         pace.step,
         slack,
+        shrinking,
       )
       pace.errors_moved(moved, row.noise)
     }
 
-    components = tracker.shrink(targets, pace.step / weights.error_price)
+    components = tracker.shrink(targets, pace.step / weights.error_price, shrinking)
     for i, row in rows {
       next_row.fill(0.0)
       for part in components {

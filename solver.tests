@@ -65,7 +65,7 @@ test "the pursuit settles where the plain version does" {
   }
 
   rows = readings.map(row => Row { readings: row, noise, scale: 1.0 })
-  found = pursue(rows, width, weigh(rows, width))
+  found = pursue(rows, width, weigh(rows, width), :soft)
 
   // The sides' square roots are 3 and 4.
   value_threshold = 1.25 * noise * (3.0 + 4.0)

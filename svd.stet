@@ -6,6 +6,7 @@
 
 import math
 import random
+import ./settling { Shrinking }
 import ./vectors
 
 // How many vectors are followed beyond those that are kept, so that a new shape can be noticed.
@@ -22,9 +23,14 @@ pub type Tracker { columns: Size, probes: List<List<F64>>, rng: random.Rng }
 // The seed is fixed, so that the same matrix always gives the same answer.
 pub fn Tracker.new(columns: Size) -> Tracker { Tracker { columns, probes: [], rng: random.new(1) } }
 
-// Returns the components whose values exceed the threshold, largest first, with the threshold taken
-// off each value. They're estimates, which get better with each call on a similar matrix.
-pub fn Tracker.shrink(edit self, matrix: [List<F64>], threshold: F64) -> List<Component> {
+// Returns the components whose values exceed the threshold, largest first, with each value shrunk.
+// They're estimates, which get better with each call on a similar matrix.
+pub fn Tracker.shrink(
+  edit self,
+  matrix: [List<F64>],
+  threshold: F64,
+  shrinking: Shrinking,
+) -> List<Component> {
   while @probes.size < spare_vectors { @add_probe() }
 
   var components = decompose_along(matrix, @columns, @probes)
@@ -35,7 +41,13 @@ pub fn Tracker.shrink(edit self, matrix: [List<F64>], threshold: F64) -> List<Co
   while @probes.size < wanted { @add_probe() }
 
   components.truncate(rank)
-  for edit component in components { component.value -= threshold }
+  for edit component in components {
+    component.value -= match shrinking {
+      :soft => threshold
+      :fading => threshold * (threshold / component.value)
+    }
+  }
+
   components
 }
 

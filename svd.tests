@@ -17,10 +17,14 @@ fn with_singular_values(values: [F64], rows: Size, columns: Size) -> List<List<F
   matrix
 }
 
-fn settled_components(matrix: [List<F64>], threshold: F64) -> List<Component> {
+fn settled_components(
+  matrix: [List<F64>],
+  threshold: F64,
+  shrinking: Shrinking = :soft,
+) -> List<Component> {
   var tracker = Tracker.new(matrix[0].size)
-  for _ in 0..20 { _ = tracker.shrink(matrix, threshold) }
-  tracker.shrink(matrix, threshold)
+  for _ in 0..20 { _ = tracker.shrink(matrix, threshold, shrinking) }
+  tracker.shrink(matrix, threshold, shrinking)
 }
 
 test "values above the threshold are lowered by it, and the rest are dropped" {
@@ -35,6 +39,11 @@ test "values above the threshold are lowered by it, and the rest are dropped" {
       expect (components.sum(it => it.value * it.left[i] * it.right[j]) - cell).abs() < 1e-9
     }
   }
+}
+
+test "fading takes less off the larger values" {
+  components = settled_components(with_singular_values([100.0, 4.0, 1.0], 9, 6), 2.0, :fading)
+  expect components.map(component => component.value.round_to(9)) == [99.96, 3.0]
 }
 
 test "a small value is accurate beside one that's ten billion times larger" {

@@ -1,0 +1,25 @@
+// Solves a small system of linear equations.
+
+import math
+
+// Replaces `values` with the x for which matrix * x = values. The matrix has to be symmetric and
+// positive definite. Only its lower triangle is read, and that's overwritten.
+pub fn solve(edit matrix: [List<F64>], edit values: [F64]) {
+  require matrix.size == values.size
+
+  for i in 0..matrix.size {
+    for j in 0..=i {
+      rest = matrix[i][j] - math.dot(matrix[i][..j], matrix[j][..j])
+      matrix[i][j] = if j == i { rest.sqrt() } else { rest / matrix[j][j] }
+    }
+  }
+
+  for i, row in matrix {
+    values[i] = (values[i] - math.dot(row[..i], values[..i])) / row[i]
+  }
+
+  for i, row in reverse matrix {
+    values[i] /= row[i]
+    for j in 0..i { values[j] -= values[i] * row[j] }
+  }
+}

@@ -1,0 +1,130 @@
+// Fits one row to shapes that are already known.
+//
+// Shrinking the singular values pulls every row toward zero, most of all at its peaks, and there a
+// sound reading can end up far enough from the pattern to pass for a fault. Fitting the row again,
+// with its amount of each shape left free, takes that pull away.
+//
+// The fit is by least squares, with little weight on the cells that are outside a band around the
+// last fit. The band narrows each time, until it's about as wide as the noise.
+
+import math
+import ./cholesky
+import ./scaling { Row }
+import ./vectors
+
+// The bands to start from, as shares of the row's peak. A narrow one stays near the pursuit's fit,
+// which resists a long run of small faults. A wide one can win back a peak that the pursuit cut
+// off.
+const first_bands = [0.0, 0.05, 0.5]
+
+const narrowing = 0.6
+
+// In noise levels. At this width the fit is nearly as exact as plain least squares on clean cells.
+const last_band = 4.0
+const fits_at_last_band = 3
+
+// Bands under this are lost in the rounding of scaled readings.
+const finest_band = 1e-15
+
+// Keeps the equations solvable when a row has too few cells to settle every amount.
+const least_restraint = 1e-10
+
+// Returns the sum of the shapes that best explains the row, searching from the pursuit's pattern.
+// The shapes are perpendicular unit vectors.
+pub fn refit(row: Row, pattern: [F64], shapes: [List<F64>]) -> List<F64> {
+  // The pursuit may have shrunk a thin row to nothing, but scaled readings are about 1.
+  peak = max(vectors.largest_size(pattern), 1.0)
+
+  var best = List<F64>(), best_cost = F64.infinity()
+  for share in first_bands {
+    candidate = fit_from_band(row, pattern, shapes, share * peak, peak)
+    cost = misfit(row, candidate)
+    if cost < best_cost { (best, best_cost) = (candidate, cost) }
+  }
+
+  best
+}
+
+fn fit_from_band(
+  row: Row,
+  start: [F64],
+  shapes: [List<F64>],
+  first_band: F64,
+  peak: F64,
+) -> List<F64> {
+  narrowest = max(last_band * row.noise, finest_band)
+  var fit = Fit.new(start, shapes.size), band = first_band
+  while band > narrowest {
+    fit.improve(row.readings, shapes, band, peak)
+    band *= narrowing
+  }
+
+  for _ in 0..fits_at_last_band { fit.improve(row.readings, shapes, narrowest, peak) }
+  fit.pattern
+}
+
+// `shifts` is how much of each shape has been added to the pursuit's pattern. The other fields are
+// scratch space.
+type Fit {
+  pattern: List<F64>,
+  shifts: List<F64>,
+  weights: List<F64>,
+  weighted: List<F64>,
+  equations: List<List<F64>>,
+  changes: List<F64>,
+}
+
+fn Fit.new(start: [F64], rank: Size) -> Fit {
+  (per_cell, per_shape) = (List.filled(start.size, 0.0), List.filled(rank, 0.0))
+  Fit {
+    pattern: start,
+    shifts: per_shape,
+    weights: per_cell,
+    weighted: per_cell,
+    equations: List.filled(rank, per_shape),
+    changes: per_shape,
+  }
+}
+
+// Takes one step of reweighted least squares, with Geman and McClure's weights.
+simd fn Fit.improve(edit self, readings: [F64], shapes: [List<F64>], band: F64, peak: F64) {
+  for j, reading in readings {
+    gap = reading - @pattern[j]
+    root = 1.0 / (1.0 + (gap / band) * (gap / band))
+
+    // The test fails for a missing cell's NaN too.
+    (@weights[j], @weighted[j]) = if root > 0.0 {
+      (root * root, root * root * gap)
+    } else {
+      (0.0, 0.0)
+    }
+  }
+
+  // A slight pull toward the pursuit's fit stops a shape that lies mostly in missing cells from
+  // being set by the noise in its tails. It lets each cell move by about the peak's size.
+  restraint = max((band / last_band / peak).powi(2) / F64(readings.size), least_restraint)
+  for k, shape in shapes {
+    @changes[k] = math.dot(@weighted, shape) - restraint * @shifts[k]
+  }
+
+  for k, shape in shapes {
+    for j, height in shape { @weighted[j] = @weights[j] * height }
+    for other in 0..=k { @equations[k][other] = math.dot(@weighted, shapes[other]) }
+    @equations[k][k] += restraint
+  }
+
+  cholesky.solve(edit @equations, edit @changes)
+  for k, change in @changes {
+    @shifts[k] += change
+    vectors.add_scaled(edit @pattern, change, shapes[k])
+  }
+}
+
+// Sums the squared gaps, but charges the same 1 for every gross error.
+fn misfit(row: Row, pattern: [F64]) -> F64 {
+  limit = row.gross_gap()
+  math.sum_of_pairs(row.readings, pattern, (reading, expected) => {
+    gap = (reading - expected).abs()
+    if gap.is_nan() { 0.0 } else if gap < limit { (gap / limit).powi(2) } else { 1.0 }
+  })
+}

@@ -1,0 +1,121 @@
+// Damages load curves whose truth is known, and checks that the truth comes back.
+
+import pursuit { Split }
+import random
+
+const columns = 48
+
+// A morning, a midday and an evening peak, each above a base load.
+fn shape(number: Int, column: Int) -> F64 {
+  0.2 + (-(F64(column - 12 * (number + 1)) / 5.0).powi(2)).exp()
+}
+
+data Fleet {
+  truth: List<List<F64>>,
+  readings: List<List<F64?>>,
+  noise: F64,
+  glitches: Set<(Int, Int)>,
+  rng: random.Rng,
+}
+
+// `spread` is the standard deviation of the logarithm of a meter's size. One cell in 20 is missing.
+fn Fleet.new(meters: Size, noise: F64, seed: Int, spread: F64 = 0.4) -> Fleet {
+  var rng = random.new(seed), truth = List<List<F64>>(), readings = List<List<F64?>>()
+  for _ in 0..meters {
+    size = 2.0 * (spread * rng.normal()).exp()
+    amounts = List.filled_by(3, _ => size * rng.float())
+    loads = List.filled_by(columns, c => [0, 1, 2].sum(k => amounts[k] * shape(k, c)))
+    readings.push(loads.map(load => if rng.chance(0.05) {
+      none
+    } else {
+      some(load + noise * rng.normal())
+    }))
+
+    truth.push(loads)
+  }
+
+  Fleet { truth, readings, noise, glitches: Set(), rng }
+}
+
+// Adds a run to every second row, of between `size` and ten times that in either direction.
+fn Fleet.add_glitches(edit self, length: Size, size: F64) {
+  for r in 0..@readings.size by 2 {
+    start = @rng.below(columns - length + 1)
+    error = size * (1.0 + 9.0 * @rng.float()) * (if @rng.chance(0.7) { 1.0 } else { -1.0 })
+    for c in start..start + length {
+      reading = @readings[r][c] else continue
+      @readings[r][c] = reading + error
+      _ = @glitches.add((r, c))
+    }
+  }
+}
+
+// In the rows from `first_row` on, the faults must be the glitches, and the pattern must be nearer
+// to the truth than any fault could be. Nine in ten of those rows must be trusted.
+fn Fleet.expect_recovered(self, found: Split, first_row: Size = 0) {
+  for r in first_row..@truth.size {
+    for c, load in @truth[r] {
+      expect (found.errors[r][c] != 0.0) == @glitches.has((r, c))
+      expect (found.pattern[r][c] - load).abs() < max(5.0 * @noise, 1e-7)
+    }
+  }
+
+  expect found.untrustworthy_rows.count(r => r >= first_row) <= @truth.size / 10
+}
+
+test "scattered glitches are found, and no peak is mistaken for one" {
+  var fleet = Fleet(100, noise: each(0.02, 0.0002, 0.0), seed: each(1..=2))
+  fleet.add_glitches(1, 5.0)
+  found = pursuit.split(fleet.readings, fleet.noise)
+  expect found.rank == 3
+  fleet.expect_recovered(found)
+}
+
+test "the size of a glitch doesn't matter" {
+  var fleet = Fleet(100, noise: 0.02, seed: 3)
+  fleet.add_glitches(1, each(0.3, 1e4, 4e9, 1e300))
+  fleet.expect_recovered(pursuit.split(fleet.readings, fleet.noise))
+}
+
+test "the units don't matter" {
+  var fleet = Fleet(60, noise: 0.02, seed: 4)
+  fleet.add_glitches(1, 5.0)
+  unit = each(1e-200, -1000.0, 1e200)
+  converted = fleet.readings.map(row => row.map(cell => cell.map(reading => reading * unit)))
+
+  usual = pursuit.split(fleet.readings, fleet.noise)
+  found = pursuit.split(converted, fleet.noise * unit.abs())
+  expect found.incidents == usual.incidents
+  for r, row in found.pattern {
+    for c, cell in row { expect (cell / unit - usual.pattern[r][c]).abs() < 1e-6 }
+  }
+}
+
+test "an idle meter with one glitch is cleaned to zero" {
+  var fleet = Fleet(60, noise: 0.02, seed: 5)
+  fleet.truth[0].fill(0.0)
+  fleet.readings[0].fill(0.0)
+  fleet.readings[0][20] = 3.4e38
+  _ = fleet.glitches.add((0, 20))
+  fleet.expect_recovered(pursuit.split(fleet.readings, fleet.noise))
+}
+
+test "runs of glitches don't become a shape of their own" {
+  var fleet = Fleet(100, noise: 0.02, seed: each(6..=7))
+  fleet.add_glitches(7, each(3.0, 1e9))
+  found = pursuit.split(fleet.readings, fleet.noise)
+  expect found.rank == 3
+  fleet.expect_recovered(found)
+}
+
+test "rows of garbage are marked, and don't harm the others" {
+  var fleet = Fleet(each(30, 100), noise: 0.02, seed: 9)
+  size = each(10.0, 1e12)
+  for edit row in fleet.readings[..3] {
+    for edit cell in row { cell = size * fleet.rng.float() }
+  }
+
+  found = pursuit.split(fleet.readings, fleet.noise)
+  expect found.rank == 3 and found.untrustworthy_rows == [0, 1, 2]
+  fleet.expect_recovered(found, first_row: 3)
+}
