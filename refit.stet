@@ -1,4 +1,5 @@
-// Fits one row to shapes that are already known.
+// Fits one row to shapes that are already known. It serves for a column too, with the rows' amounts
+// of each shape in place of the shapes.
 //
 // Shrinking the singular values pulls every row toward zero, most of all at its peaks, and there a
 // sound reading can end up far enough from the pattern to pass for a fault. Fitting the row again,
@@ -12,10 +13,9 @@ import ./cholesky
 import ./scaling { Row }
 import ./vectors
 
-// The bands to start from, as shares of the row's peak. A narrow one stays near the pursuit's fit,
-// which resists a long run of small faults. A wide one can win back a peak that the pursuit cut
-// off.
-const first_bands = [0.0, 0.05, 0.5]
+// Beside a search that stays near the pursuit's fit, others start from these shares of the row's
+// peak. The narrower resists a long run of small faults, and the wider wins back a lost peak.
+const wide_bands = [0.05, 0.5]
 
 const narrowing = 0.6
 
@@ -32,14 +32,23 @@ const least_restraint = 1e-10
 // Returns the sum of the shapes that best explains the row, searching from the pursuit's pattern.
 // The shapes are perpendicular unit vectors.
 pub fn refit(row: Row, pattern: [F64], shapes: [List<F64>]) -> List<F64> {
-  // The pursuit may have shrunk a thin row to nothing, but scaled readings are about 1.
-  peak = max(vectors.largest_size(pattern), 1.0)
+  var start = List.filled(pattern.size, 0.0)
+  for shape in shapes {
+    vectors.add_scaled(edit start, math.dot(pattern, shape), shape)
+  }
 
-  var best = List<F64>(), best_cost = F64.infinity()
-  for share in first_bands {
-    candidate = fit_from_band(row, pattern, shapes, share * peak, peak)
+  // The pursuit may have shrunk the row to nothing, so its readings have a say in its size.
+  usual_size = row.usual_size() else return start
+  peak = max(vectors.largest_size(start), usual_size.clamp(1.0, scaling.reach))
+
+  var best = fit_from_band(row, start, shapes, 0.0, peak)
+
+  // A search from afar can always pass through a few wild readings, so it has to explain most.
+  var cost_to_beat = min(misfit(row, best), 0.5 * F64(row.observed()))
+  for share in wide_bands {
+    candidate = fit_from_band(row, start, shapes, share * peak, peak)
     cost = misfit(row, candidate)
-    if cost < best_cost { (best, best_cost) = (candidate, cost) }
+    if cost < cost_to_beat { (best, cost_to_beat) = (candidate, cost) }
   }
 
   best

@@ -10,9 +10,19 @@ import sorted
 // rounding would be reported as faults.
 const least_noise = 1e-9
 
+// The pattern doesn't reach for scaled readings beyond this. It would leave too few digits for the
+// ordinary ones.
+pub const reach = 1e6
+
 // A row's readings and their noise level, both divided by `scale`. A missing reading is NaN, which
 // lets the inner loops run on plain floats.
 pub data Row { readings: List<F64>, noise: F64, scale: F64 }
+
+pub fn Row.observed(self) -> Size { @readings.count(reading => not reading.is_nan()) }
+
+pub fn Row.usual_size(self) -> F64? {
+  usual_size(@readings.filter(reading => not reading.is_nan()).map(reading => reading.abs()))
+}
 
 // The gap from the pattern that noise can't explain. The solver goes by this and not by the
 // caller's threshold, so that the pattern is the same whichever faults the caller wants to hear

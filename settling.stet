@@ -5,11 +5,8 @@
 // has been shrunk out of it, on a scale of -1 to 1. So a glitch of 1e300 pulls no harder than one
 // of 100, and never enters a sum where it would swamp the other readings.
 
+import ./scaling
 import ./vectors
-
-// The largest first step, in scaled units. Readings beyond it are out of the pattern's reach, as a
-// pattern that large would leave too few digits for the ordinary ones.
-const largest_step = 1e6
 
 // The parts have settled when no cell moves by more than this share of the noise.
 const tolerance = 0.01
@@ -60,7 +57,7 @@ pub type Pace {
   largest_excess: F64 = 0.0,
 }
 
-pub fn Pace.new(first_step: F64) -> Pace { Pace { step: min(first_step, largest_step) } }
+pub fn Pace.new(first_step: F64) -> Pace { Pace { step: min(first_step, scaling.reach) } }
 
 // Records how far the errors moved in a row with this noise level.
 pub fn Pace.errors_moved(edit self, distance: F64, noise: F64) {

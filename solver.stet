@@ -8,11 +8,12 @@
 // 1. The pursuit itself finds the gross errors.
 // 2. It runs again with those cells hidden. Runs of errors that overlap in several rows leak into
 //    the first pattern as false shapes, and this leaves only the true ones.
-// 3. Each row is refitted to those shapes from all its readings, so a cell that was wrongly hidden
-//    is cleared.
+// 3. Each column and then each row is refitted from all its readings, so a cell that was wrongly
+//    hidden is cleared.
 
+import math
 import ./refit { refit }
-import ./scaling { Row }
+import ./scaling { Row, Scaled }
 import ./settling { Pace, Shrinking }
 import ./svd
 import ./vectors
@@ -33,22 +34,50 @@ data Estimate { pattern: List<List<F64>>, shapes: List<List<F64>> }
 
 pub fn fit(readings: [List<F64?>], columns: Size, noise: F64) -> Fit {
   scaled = scaling.scale_rows(readings, columns, noise)
-  weights = weigh(scaled.rows, columns)
-  rough = pursue(scaled.rows, columns, weights, :soft)
+  rows = scaled.rows
+  weights = weigh(rows, columns)
+  rough = pursue(rows, columns, weights, :soft)
 
   // A large row misses the rough pattern by more than the noise all along, yet it has the most to
   // say about the shapes. So an error has to be gross by the ordinary rows' scale to be hidden.
-  gross_gap = vectors.largest_size(scaled.rows.map(row => row.gross_gap()))
-  sound_rows = List.filled_by(
-    scaled.rows.size,
-    i => without_gross_errors(scaled.rows[i], rough.pattern[i], gross_gap),
-  )
-  estimate = pursue(sound_rows, columns, weights, :fading)
-  pattern = List.filled_by(
-    scaled.rows.size,
-    i => refit(scaled.rows[i], estimate.pattern[i], estimate.shapes),
-  )
+  gross_gap = vectors.largest_size(rows.map(row => row.gross_gap()))
+  sound_rows =
+    List.filled_by(rows.size, i => without_gross_errors(rows[i], rough.pattern[i], gross_gap))
+  var estimate = pursue(sound_rows, columns, weights, :fading)
+
+  estimate.refit_columns(scaled, mostly_sound(rows, sound_rows))
+  pattern = List.filled_by(rows.size, i => refit(rows[i], estimate.pattern[i], estimate.shapes))
   Fit { pattern: scaled.unscale(pattern), rank: estimate.shapes.size, noise: scaled.noise }
+}
+
+// Returns the rows that kept more than half of their readings. The others' patterns are guesses.
+fn mostly_sound(rows: [Row], sound_rows: [Row]) -> List<Int> {
+  List.filled_by(rows.size, i => i).filter(i => 2 * sound_rows[i].observed() > rows[i].observed())
+}
+
+// Refits each column to the witness rows' amounts of the shapes, which gives new shapes. The rows
+// go back to their true proportions for this, so that every cell has the same noise.
+fn Estimate.refit_columns(edit self, scaled: Scaled, witnesses: [Int]) {
+  scale = witnesses.map(i => scaled.rows[i].scale).min() else {
+    @shapes.clear()
+    return
+  }
+
+  sizes = witnesses.map(i => scaled.rows[i].scale / scale)
+  amounts = vectors.orthonormalize(@shapes.map(shape => {
+    List.filled_by(witnesses.size, w => sizes[w] * math.dot(@pattern[witnesses[w]], shape))
+  }))
+
+  var shapes = List.filled(amounts.size, List.filled(scaled.columns, 0.0))
+  for j in 0..scaled.columns {
+    readings = List.filled_by(witnesses.size, w => sizes[w] * scaled.rows[witnesses[w]].readings[j])
+    start = List.filled_by(witnesses.size, w => sizes[w] * @pattern[witnesses[w]][j])
+    column = refit(Row { readings, noise: scaled.noise / scale, scale }, start, amounts)
+    for w, i in witnesses { @pattern[i][j] = column[w] / sizes[w] }
+    for k, amount in amounts { shapes[k][j] = math.dot(column, amount) }
+  }
+
+  @shapes = vectors.orthonormalize(shapes)
 }
 
 fn without_gross_errors(row: Row, pattern: [F64], gross_gap: F64) -> Row {
@@ -64,7 +93,7 @@ fn without_gross_errors(row: Row, pattern: [F64], gross_gap: F64) -> Row {
 fn weigh(rows: [Row], columns: Size) -> Weights {
   var fullest_row = 1, column_counts = List.filled(columns, 0)
   for row in rows {
-    fullest_row = max(fullest_row, row.readings.count(reading => not reading.is_nan()))
+    fullest_row = max(fullest_row, row.observed())
     for j, reading in row.readings { column_counts[j] += Int(not reading.is_nan()) }
   }
 

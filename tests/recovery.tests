@@ -1,6 +1,6 @@
 // Damages load curves whose truth is known, and checks that the truth comes back.
 
-import pursuit { Split }
+import pursuit { Incident, Split }
 import random
 
 const columns = 48
@@ -118,4 +118,28 @@ test "rows of garbage are marked, and don't harm the others" {
   found = pursuit.split(fleet.readings, fleet.noise)
   expect found.rank == 3 and found.untrustworthy_rows == [0, 1, 2]
   fleet.expect_recovered(found, first_row: 3)
+}
+
+test "meters a hundred times larger than most are fitted as closely" {
+  var fleet = Fleet(100, noise: 0.02, seed: 8, spread: 2.0)
+  fleet.add_glitches(1, 500.0)
+  fleet.expect_recovered(pursuit.split(fleet.readings, fleet.noise))
+}
+
+test "a peak that every meter shares isn't a fault, even in a tiny matrix" {
+  curve = [1.0, 1.0, 2.0, 9.0, 2.0, 1.0, 1.0, 1.0]
+  var readings = List.filled_by(8, r => curve.map(load => some(load * F64(r + 3))))
+  readings[2][6] = 100.0
+  expect pursuit.split(readings, each(0.0, 0.01)).incidents
+    == [Incident { row: 2, start: 6, end: 7 }]
+}
+
+test "a glitch in every meter at once is a fault in each, and its column is marked" {
+  var fleet = Fleet(60, noise: 0.02, seed: 10)
+  glitch = each(65535.0, 3.4e38)
+  for edit row in fleet.readings { row[30] = glitch }
+
+  found = pursuit.split(fleet.readings, fleet.noise)
+  expect found.incidents == List.filled_by(60, row => Incident { row, start: 30, end: 31 })
+  expect found.untrustworthy_columns == [30]
 }
