@@ -21,6 +21,10 @@ import ./vectors
 // How far a singular value has to stand above the largest that noise alone would give.
 const noise_margin = 1.25
 
+// In a column's refit, a row counts as at most this many times the size of an ordinary one. A row
+// that was 1e38 times the rest would otherwise round them all away.
+const heaviest_witness = 1000.0
+
 // `noise` is the level that was used, which is never zero for readings that aren't.
 pub data Fit { pattern: List<List<F64>>, rank: Size, noise: F64 }
 
@@ -36,34 +40,63 @@ pub fn fit(readings: [List<F64?>], columns: Size, noise: F64) -> Fit {
   scaled = scaling.scale_rows(readings, columns, noise)
   rows = scaled.rows
   weights = weigh(rows, columns)
-  rough = pursue(rows, columns, weights, :soft)
 
-  // A large row misses the rough pattern by more than the noise all along, yet it has the most to
-  // say about the shapes. So an error has to be gross by the ordinary rows' scale to be hidden.
-  gross_gap = vectors.largest_size(rows.map(row => row.gross_gap()))
-  sound_rows =
-    List.filled_by(rows.size, i => without_gross_errors(rows[i], rough.pattern[i], gross_gap))
+  sound_rows = without_gross_errors(rows, pursue(rows, columns, weights, :soft).pattern)
   var estimate = pursue(sound_rows, columns, weights, :fading)
+  estimate.refit_columns(scaled, find_witnesses(rows, sound_rows))
+  estimate.refit_rows(rows)
 
-  estimate.refit_columns(scaled, mostly_sound(rows, sound_rows))
-  pattern = List.filled_by(rows.size, i => refit(rows[i], estimate.pattern[i], estimate.shapes))
-  Fit { pattern: scaled.unscale(pattern), rank: estimate.shapes.size, noise: scaled.noise }
+  if not estimate.is_borne_out(rows, columns) {
+    estimate.shapes.clear()
+    for edit row in estimate.pattern { row.fill(0.0) }
+  }
+
+  Fit { pattern: scaled.unscale(estimate.pattern), rank: estimate.shapes.size, noise: scaled.noise }
+}
+
+// Returns the rows with their gross errors made missing.
+fn without_gross_errors(rows: [Row], pattern: [List<F64>]) -> List<Row> {
+  // A large row misses a rough pattern by more than the noise all along, yet it has the most to say
+  // about the shapes. So an error has to be gross by the ordinary rows' scale.
+  gross_gap = vectors.largest_size(rows.map(row => row.gross_gap()))
+
+  List.filled_by(rows.size, i => {
+    readings = List.filled_by(rows[i].readings.size, j => {
+      reading = rows[i].readings[j]
+      if (reading - pattern[i][j]).abs() > gross_gap { F64.nan() } else { reading }
+    })
+
+    Row { readings, noise: rows[i].noise, scale: rows[i].scale }
+  })
 }
 
 // Returns the rows that kept more than half of their readings. The others' patterns are guesses.
-fn mostly_sound(rows: [Row], sound_rows: [Row]) -> List<Int> {
+fn find_witnesses(rows: [Row], sound_rows: [Row]) -> List<Int> {
   List.filled_by(rows.size, i => i).filter(i => 2 * sound_rows[i].observed() > rows[i].observed())
+}
+
+// A pattern can pass through as many cells as it has degrees of freedom, whatever they hold, and
+// through a few more by luck. Unless it explains clearly more, it has only memorized them.
+fn Estimate.is_borne_out(self, rows: [Row], columns: Size) -> Bool {
+  sound_rows = without_gross_errors(rows, @pattern)
+  witnesses = find_witnesses(rows, sound_rows)
+  column_counts =
+    List.filled_by(columns, j => witnesses.count(i => not sound_rows[i].readings[j].is_nan()))
+
+  rank = @shapes.size
+  freedom = rank * (witnesses.size + column_counts.count(count => count > 0) - rank)
+  witnesses.size > rank and 4 * column_counts.sum() > 5 * freedom
+}
+
+fn Estimate.refit_rows(edit self, rows: [Row]) {
+  for i, row in rows { @pattern[i] = refit(row, @pattern[i], @shapes) }
 }
 
 // Refits each column to the witness rows' amounts of the shapes, which gives new shapes. The rows
 // go back to their true proportions for this, so that every cell has the same noise.
 fn Estimate.refit_columns(edit self, scaled: Scaled, witnesses: [Int]) {
-  scale = witnesses.map(i => scaled.rows[i].scale).min() else {
-    @shapes.clear()
-    return
-  }
-
-  sizes = witnesses.map(i => scaled.rows[i].scale / scale)
+  scale = witnesses.map(i => scaled.rows[i].scale).min() else return
+  sizes = witnesses.map(i => min(scaled.rows[i].scale / scale, heaviest_witness))
   amounts = vectors.orthonormalize(@shapes.map(shape => {
     List.filled_by(witnesses.size, w => sizes[w] * math.dot(@pattern[witnesses[w]], shape))
   }))
@@ -78,14 +111,6 @@ fn Estimate.refit_columns(edit self, scaled: Scaled, witnesses: [Int]) {
   }
 
   @shapes = vectors.orthonormalize(shapes)
-}
-
-fn without_gross_errors(row: Row, pattern: [F64], gross_gap: F64) -> Row {
-  readings = List.filled_by(row.readings.size, j => {
-    if (row.readings[j] - pattern[j]).abs() > gross_gap { F64.nan() } else { row.readings[j] }
-  })
-
-  Row { ..row, readings }
 }
 
 // These are the usual weights, with the fullest row and column in place of the matrix's sides, so

@@ -143,3 +143,12 @@ test "a glitch in every meter at once is a fault in each, and its column is mark
   expect found.incidents == List.filled_by(60, row => Incident { row, start: 30, end: 31 })
   expect found.untrustworthy_columns == [30]
 }
+
+test "a meter that's scaled by an absurd factor doesn't harm the others" {
+  var fleet = Fleet(60, noise: 0.02, seed: 11)
+  factor = each(1000.0, 1e9, 1e38, 1e290)
+  fleet.readings[0] = fleet.readings[0].map(cell => cell.map(reading => reading * factor))
+  found = pursuit.split(fleet.readings, fleet.noise)
+  expect found.rank == 3 and found.untrustworthy_rows.has(0)
+  fleet.expect_recovered(found, first_row: 1)
+}

@@ -1,0 +1,70 @@
+// Matrices that are no pattern plus rare faults at all must still get an answer that keeps the
+// rules.
+
+import pursuit { Split }
+import random
+
+type Side = Int where 1 <= it <= 7
+
+const odd_numbers = [
+  0.0, -0.0, 5e-324, 1e-300, 1e-9, 1.0, -1.0, 3.0, 65535.0, 3.4e38, -1e150, 1e290,
+]
+
+// The rules of SPEC.md, as a caller would check them.
+fn expect_rules_kept(readings: [List<F64?>], found: Split) {
+  for r, row in readings {
+    var clean = 0
+    for c, cell in row {
+      expect found.cleaned[r][c].is_finite()
+      listings = found.incidents.count(it => it.row == r and it.start <= c < it.end)
+      expect listings == Int(cell is not none and found.errors[r][c] != 0.0)
+
+      reading = cell else continue
+      expect (found.pattern[r][c] + found.errors[r][c] - reading).abs() <= found.residual
+      if listings == 0 { clean += 1 }
+    }
+
+    expect found.untrustworthy_rows.has(r) == (4 * clean < 3 * row.size or clean <= found.rank)
+  }
+}
+
+test "any mix of extreme numbers and gaps is split" (rows: Side, columns: Side, seed: u32) {
+  var rng = random.new(seed)
+  palette = rng.sample(odd_numbers, 1 + rng.below(4))
+  gap_chance = rng.float().powi(2)
+  readings = List.filled_by(rows, _ => List.filled_by(columns, _ => {
+    if rng.chance(gap_chance) { none } else { rng.choice(palette) }
+  }))
+
+  expect_rules_kept(
+    readings,
+    pursuit.split(readings, odd_numbers[rng.below(odd_numbers.size)].abs()),
+  )
+}
+
+test "rows of wildly different sizes are split" (rows: Side, columns: Side, seed: u32) {
+  var rng = random.new(seed)
+  curve = List.filled_by(columns, _ => rng.normal())
+  readings = List.filled_by(rows, _ => {
+    size = odd_numbers[rng.below(odd_numbers.size)]
+    curve.map(load => some(size * load))
+  })
+
+  expect_rules_kept(readings, pursuit.split(readings, if rng.chance(0.5) { 0.0 } else { 0.01 }))
+}
+
+fn expect_garbage_distrusted(seed: u32) {
+  var rng = random.new(seed)
+  readings = List.filled_by(14, _ => List.filled_by(12, _ => some(rng.normal())))
+  found = pursuit.split(readings, 0.001)
+  expect found.untrustworthy_rows.size == 14
+  expect_rules_kept(readings, found)
+}
+
+test "random numbers that are far above the stated noise aren't trusted" (seed: u32) {
+  expect_garbage_distrusted(seed)
+}
+
+test "a random row can't earn trust by becoming a shape of its own" {
+  expect_garbage_distrusted(each(4, 28, 29))
+}
