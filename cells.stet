@@ -44,15 +44,19 @@ pub fn residual(readings: [List<F64?>], pattern: [List<F64>], errors: [List<F64>
     bound.is_finite() and every r, row in readings { adds_back(row, pattern[r], errors[r], bound) }
   }
 
+  claim if result is some(bound) { bound == 0.0 or is_a_miss(bound, readings, pattern, errors) }
+
   var largest = 0.0
   for r, row in readings {
     invariant largest.is_finite()
+    invariant largest == 0.0 or is_a_miss(largest, readings, pattern, errors)
     invariant every done in 0..r {
       adds_back(readings[done], pattern[done], errors[done], largest)
     }
 
     for c, cell in row {
       invariant largest.is_finite()
+      invariant largest == 0.0 or is_a_miss(largest, readings, pattern, errors)
       invariant every done in 0..r {
         adds_back(readings[done], pattern[done], errors[done], largest)
       }
@@ -73,5 +77,19 @@ pub fn residual(readings: [List<F64?>], pattern: [List<F64>], errors: [List<F64>
 spec fn adds_back(row: [F64?], pattern: [F64], errors: [F64], bound: F64) -> Bool {
   row.size <= pattern.size and row.size <= errors.size and every c, cell in row {
     if cell is some(reading) { (reading - (pattern[c] + errors[c])).abs() <= bound }
+  }
+}
+
+// Whether the two parts miss some reading by exactly this much.
+pub spec fn is_a_miss(
+  amount: F64,
+  readings: [List<F64?>],
+  pattern: [List<F64>],
+  errors: [List<F64>],
+) -> Bool {
+  has_shape_of(pattern, readings) and has_shape_of(errors, readings) and any r, row in readings {
+    any c, cell in row {
+      cell is some(reading) and (reading - (pattern[r][c] + errors[r][c])).abs() == amount
+    }
   }
 }

@@ -67,6 +67,9 @@ Problem is Shown {
 // Rounding counts as noise, so pass 0 only for exact data.
 pub fn split(readings: [List<F64?>], noise: F64, options: Options = Options {}) -> Split
     fails Problem {
+  // Sound input is refused only if the answer doesn't fit in floats.
+  claim is_sound_input(readings, noise, options) == (succeeds or fails :overflow)
+
   claim if succeeds {
     has_shape_of(result.pattern, readings)
       and has_shape_of(result.errors, readings)
@@ -82,6 +85,12 @@ pub fn split(readings: [List<F64?>], noise: F64, options: Options = Options {}) 
         }
       }
     }
+  }
+
+  // The residual is no larger than it has to be.
+  claim if succeeds {
+    result.residual == 0.0
+      or cells.is_a_miss(result.residual, readings, result.pattern, result.errors)
   }
 
   // The faults are just the readings that are too far from the pattern, so none is a missing cell.
@@ -189,4 +198,18 @@ fn check_readings(readings: [List<F64?>]) -> Size fails Problem {
   }
 
   columns
+}
+
+spec fn is_sound_input(readings: [List<F64?>], noise: F64, options: Options) -> Bool {
+  (noise.is_finite() and noise >= 0.0)
+    and (options.fault_sigmas.is_finite() and options.fault_sigmas > 0.0)
+    and is_sound_matrix(readings)
+}
+
+spec fn is_sound_matrix(readings: [List<F64?>]) -> Bool {
+  every row in readings {
+    row.size == readings[0].size and every cell in row {
+      if cell is some(reading) { reading.is_finite() }
+    }
+  }
 }

@@ -37,6 +37,8 @@ data Weights { error_price: F64, slack: F64 }
 data Estimate { pattern: List<List<F64>>, shapes: List<List<F64>> }
 
 pub fn fit(readings: [List<F64?>], columns: Size, noise: F64) -> Fit {
+  claim result.pattern.size == readings.size and every row in result.pattern { row.size == columns }
+
   scaled = scaling.scale_rows(readings, columns, noise)
   rows = scaled.rows
   weights = weigh(rows, columns)
