@@ -6,6 +6,8 @@ SPEC.md is a short brief. These are the choices that its owner may want to make 
 - **How few clean cells are too few?** Under 75% of the row, which the caller can change.
 - **Does a run of faults continue across a missing cell?** No. An incident holds faults and nothing
   else, so a gap ends it. Nor does it continue into another row.
+- **Is a fault that many meters share a fault?** Not always. Over several columns it's low-rank, so it
+  can become part of the pattern.
 - **What is the cleaned matrix?** The readings, with the pattern in place of each faulty or missing
   one. The pattern by itself is returned too.
 
@@ -16,3 +18,13 @@ SPEC.md is a short brief. These are the choices that its owner may want to make 
 4. A row with too few clean cells is marked as untrustworthy.
 5. Cleaning never changes a reading that isn't a fault.
 6. A few glitches, however large, don't bend the pattern.
+
+## Other rules
+- The same input always gives the same answer, and the options don't change the pattern.
+- The noise level is taken to be at least a billionth of the typical reading, so that the solver's
+  rounding isn't reported as faults. `fault_threshold` shows the level that was used.
+- If the readings don't bear out any pattern, as in a single row or in random numbers, the rank is 0
+  and the pattern is 0. Every reading beyond the threshold is then a fault.
+- A wild value that every meter reports in a single column is a fault in each.
+- Readings more than about a million times their row's usual size can't be part of the pattern.
+- An empty matrix gives an empty answer. A row with no readings is filled with 0, and marked.
