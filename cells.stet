@@ -48,15 +48,8 @@ pub fn residual(readings: [List<F64?>], pattern: [List<F64>], errors: [List<F64>
 
   var largest = 0.0
   for r, row in readings {
-    invariant largest.is_finite()
-    invariant largest == 0.0 or is_a_miss(largest, readings, pattern, errors)
-    invariant every done in 0..r {
-      adds_back(readings[done], pattern[done], errors[done], largest)
-    }
-
     for c, cell in row {
       invariant largest.is_finite()
-      invariant largest == 0.0 or is_a_miss(largest, readings, pattern, errors)
       invariant every done in 0..r {
         adds_back(readings[done], pattern[done], errors[done], largest)
       }

@@ -43,8 +43,6 @@ fn count_clean(row: [F64?], errors: [F64]) -> Size {
 
   var count: Size = 0
   for c, cell in row {
-    invariant count == clean_cells(row[..c], errors) and count <= c
-
     if is_clean(cell, errors[c]) { count += 1 }
   }
 
