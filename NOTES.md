@@ -22,7 +22,9 @@ SPEC.md is a short brief. These are the choices that its owner may want to make 
 ## Other rules
 - The same input always gives the same answer, and the options don't change the pattern.
 - The noise level is taken to be at least a billionth of the typical reading, so that the solver's
-  rounding isn't reported as faults. `fault_threshold` shows the level that was used.
+  rounding isn't reported as faults. `fault_threshold` shows the level that was used. Zeros aren't
+  typical, and nor are glitches: to raise the level, readings have to outnumber the square root of
+  the number of readings, and the pattern has to reach a tenth of their size.
 - If the readings don't bear out any pattern, as in a single row or in random numbers, the rank is 0
   and the pattern is 0. Every reading beyond the threshold is then a fault.
 - A wild value that every meter reports in a single column is a fault in each.

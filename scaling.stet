@@ -32,8 +32,27 @@ pub fn Row.gross_gap(self) -> F64 { 5.0 * @noise }
 // `noise` is in the caller's units.
 pub data Scaled { rows: List<Row>, columns: Size, noise: F64 }
 
-pub fn scale_rows(readings: [List<F64?>], columns: Size, stated_noise: F64) -> Scaled {
-  typical = usual_size(readings.flat_map(row => sizes(row).filter(size => size > 0.0))) else 0.0
+// Returns the usual size of the readings that are above zero and under the ceiling, or 0 if there
+// are none.
+pub fn typical_size(readings: [List<F64?>], stated_noise: F64, ceiling: F64) -> F64 {
+  var candidates = readings.flat_map(row => sizes(row).filter(size => 0.0 < size < ceiling))
+
+  // Among zeros, even a single glitch would be typical, and would raise the noise level. A pattern
+  // has to fill more cells than a side of the matrix does, so fewer readings than that have no say.
+  few = readings.sum(row => row.count(cell => cell is not none)).isqrt()
+  if candidates.count(size => least_noise * size > stated_noise) <= few {
+    candidates.retain(size => least_noise * size <= stated_noise)
+  }
+
+  usual_size(candidates) else 0.0
+}
+
+pub fn scale_rows(
+  readings: [List<F64?>],
+  columns: Size,
+  stated_noise: F64,
+  typical: F64,
+) -> Scaled {
   noise = max(stated_noise, least_noise * typical)
 
   // Small rows aren't enlarged, since they may be nothing but noise.

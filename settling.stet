@@ -57,7 +57,11 @@ pub type Pace {
   largest_excess: F64 = 0.0,
 }
 
-pub fn Pace.new(first_step: F64) -> Pace { Pace { step: min(first_step, scaling.reach) } }
+// A wild value that fills one column among zeros costs as much in the pattern as in the errors, so
+// the pattern stays wherever the first step puts it. Going only half the way leaves it an error.
+pub fn Pace.new(largest_reading: F64) -> Pace {
+  Pace { step: min(0.5 * largest_reading, scaling.reach) }
+}
 
 // Records how far the errors moved in a row with this noise level.
 pub fn Pace.errors_moved(edit self, distance: F64, noise: F64) {

@@ -25,7 +25,11 @@ const noise_margin = 1.25
 // that was 1e38 times the rest would otherwise round them all away.
 const heaviest_witness = 1000.0
 
-// `noise` is the level that was used, which is never zero for readings that aren't.
+// A reading that raises the noise level can be at most this many times the pattern's peak.
+const most_overshoot = 10.0
+
+// `noise` is the level that was used, which is the stated one unless the pattern's rounding needs
+// more.
 pub data Fit { pattern: List<List<F64>>, rank: Size, noise: F64 }
 
 // `error_price` is the papers' lambda. `slack` is the gap, in noise levels, at which a cell begins
@@ -39,8 +43,24 @@ data Estimate { pattern: List<List<F64>>, shapes: List<List<F64>> }
 pub fn fit(readings: [List<F64?>], columns: Size, noise: F64) -> Fit {
   claim result.pattern.size == readings.size and every row in result.pattern { row.size == columns }
 
-  scaled = scaling.scale_rows(readings, columns, noise)
-  rows = scaled.rows
+  var ceiling = F64.infinity()
+  loop {
+    typical = scaling.typical_size(readings, noise, ceiling)
+    found = fit_scaled(scaling.scale_rows(readings, columns, noise, typical))
+    if found.noise == noise { return found }
+
+    peak = vectors.largest_size(found.pattern.map(row => vectors.largest_size(row)))
+    if typical <= most_overshoot * peak { return found }
+
+    // Where most cells are zero, glitches can outnumber the other readings and pass for typical, as
+    // they have here. So try again with the readings that the pattern did reach, and those that
+    // were too small for it to see.
+    ceiling = max(most_overshoot * peak, typical / scaling.reach)
+  }
+}
+
+fn fit_scaled(scaled: Scaled) -> Fit {
+  (rows, columns) = (scaled.rows, scaled.columns)
   weights = weigh(rows, columns)
 
   sound_rows = without_gross_errors(rows, pursue(rows, columns, weights, :soft).pattern)

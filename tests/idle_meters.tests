@@ -1,0 +1,71 @@
+// Where most readings are exactly zero, glitches can be most of those that aren't.
+
+import pursuit { Incident }
+import random
+
+test "two huge glitches don't hide a smaller one" {
+  var readings = List.filled(20, List.filled(24, some(0.0)))
+  readings[3][4] = 3.4e38
+  readings[8][4] = 3.4e38
+  readings[5][6] = 100.0
+
+  noise = each(0.01, 1e-12, 0.0)
+  found = pursuit.split(readings, noise)
+  expect found.fault_threshold == 5.0 * noise
+  expect found.cleaned.all(row => row.all(cell => cell == 0.0))
+  expect found.incidents == [
+    Incident { row: 3, start: 4, end: 5 },
+    Incident { row: 5, start: 6, end: 7 },
+    Incident { row: 8, start: 4, end: 5 },
+  ]
+}
+
+// The first `busy` meters follow one shape exactly, and the rest are idle.
+fn load(busy: Size, row: Int, column: Int) -> F64 {
+  if row < busy { F64(row + 5) * F64(4 + column % 3) / 7.0 } else { 0.0 }
+}
+
+// Damages one cell in 25, in turn by each of the glitches.
+fn expect_recovered(busy: Size, glitches: [F64], noise: F64) {
+  var rng = random.new(1), count = 0
+  errors = List.filled_by(100, _ => List.filled_by(24, _ => {
+    if glitches.is_empty() or not rng.chance(0.04) { return 0.0 }
+    count += 1
+    glitches[count % glitches.size]
+  }))
+
+  found = pursuit.split(
+    List.filled_by(100, r => List.filled_by(24, c => some(load(busy, r, c) + errors[r][c]))),
+    noise,
+  )
+
+  expect found.rank == Int(busy > 0)
+  expect found.fault_threshold <= 5.0 * max(noise, 1e-7)
+  for r, row in errors {
+    for c, error in row {
+      expect (found.errors[r][c] != 0.0) == (error != 0.0)
+      expect (found.pattern[r][c] - load(busy, r, c)).abs() <= max(noise, 1e-7)
+    }
+  }
+}
+
+test "glitches that outnumber the busy meters' readings don't drown them" {
+  glitches: List<F64> = each([3.4e38, 3.4e38, 20.0], [1e300, -3.4e38, 1e12, 20.0], [1e6, 1e6, 20.0])
+  expect_recovered(busy: each(0, 7), glitches, noise: each(0.01, 0.0))
+}
+
+test "rounding isn't reported as faults when few meters are busy" {
+  expect_recovered(busy: each(7, 30), glitches: [], noise: each(0.0, 1e-20))
+}
+
+test "a wild value that every meter reports is a fault in each, even if most are idle" {
+  (rows, busy) = each((12, 0), (24, 0), (60, 0), (60, 5))
+  var readings = List.filled_by(rows, r => List.filled_by(24, c => some(load(busy, r, c))))
+  glitch = each(1000.0, 3.4e38)
+  for edit row in readings { row[7] = glitch }
+
+  noise = each(0.01, 0.0)
+  found = pursuit.split(readings, noise)
+  expect found.fault_threshold <= 5.0 * max(noise, 1e-7) and found.untrustworthy_columns == [7]
+  expect found.incidents == List.filled_by(rows, row => Incident { row, start: 7, end: 8 })
+}
