@@ -18,6 +18,8 @@ SPEC.md is a short brief. These are the choices that its owner may want to make 
 4. A row with too few clean cells is marked as untrustworthy.
 5. Cleaning never changes a reading that isn't a fault.
 6. A few glitches, however large, don't bend the pattern.
+7. Nor do they move the fault threshold, which is `fault_sigmas` times the noise level unless the
+   pattern's rounding needs more.
 
 ## Other rules
 - The same input always gives the same answer, and the options don't change the pattern.

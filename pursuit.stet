@@ -8,6 +8,7 @@ pub module
 
 import ./cells { has_shape_of }
 import ./incidents { are_apart, is_fault, times_covered }
+import ./scaling { are_few, count_outsized }
 import ./solver
 import ./trust { Standard, has_too_few }
 
@@ -100,6 +101,23 @@ pub fn split(readings: [List<F64?>], noise: F64, options: Options = Options {}) 
         (result.errors[r][c] != 0.0)
           == (cell is some(reading)
             and (reading - result.pattern[r][c]).abs() > result.fault_threshold)
+      }
+    }
+  }
+
+  // The threshold is never under what the caller asked for.
+  claim if succeeds { result.fault_threshold >= options.fault_sigmas * noise }
+
+  // A few glitches can't raise it, however large they are.
+  claim if succeeds and are_few(count_outsized(readings, noise), readings) {
+    result.fault_threshold == options.fault_sigmas * noise
+  }
+
+  // Nor can many, unless the pattern is so large that its rounding has to be allowed for.
+  claim if succeeds {
+    result.fault_threshold == options.fault_sigmas * noise or any row in result.pattern {
+      any cell in row {
+        result.fault_threshold <= options.fault_sigmas * (1e-8 * cell.abs())
       }
     }
   }

@@ -35,12 +35,24 @@ pub data Scaled { rows: List<Row>, columns: Size, noise: F64 }
 // Returns the usual size of the readings that are above zero and under the ceiling, or 0 if there
 // are none.
 pub fn typical_size(readings: [List<F64?>], stated_noise: F64, ceiling: F64) -> F64 {
+  proved require stated_noise >= 0.0
+  claim result >= 0.0
+  claim if are_few(count_outsized(readings, stated_noise), readings) {
+    1e-9 * result <= stated_noise
+  }
+
   var candidates = readings.flat_map(row => sizes(row).filter(size => 0.0 < size < ceiling))
 
   // Among zeros, even a single glitch would be typical, and would raise the noise level. A pattern
   // has to fill more cells than a side of the matrix does, so fewer readings than that have no say.
-  few = readings.sum(row => row.count(cell => cell is not none)).isqrt()
-  if candidates.count(size => least_noise * size > stated_noise) <= few {
+  observed = readings.sum(row => row.count(cell => cell is not none))
+  outsized = readings.sum(row => {
+    row.count(cell => cell is some(reading) and least_noise * reading.abs() > stated_noise)
+  })
+
+  prove outsized == count_outsized(readings, stated_noise)
+  prove if are_few(outsized, readings) { outsized <= observed.isqrt() }
+  if outsized <= observed.isqrt() {
     candidates.retain(size => least_noise * size <= stated_noise)
   }
 
@@ -74,9 +86,27 @@ fn sizes(row: [F64?]) -> List<F64> { row.filter_map(cell => cell.map(reading => 
 
 // Returns the size that a third of the sizes exceed. Glitches don't move it, and unlike the median
 // it isn't zero for a meter that's idle half of the day.
-fn usual_size(take candidates: List<F64>) -> F64? {
+fn usual_size(candidates: [F64]) -> F64? {
+  claim if result is some(size) {
+    any candidate in candidates { identical(candidate, size) }
+  }
+
   if candidates.is_empty() { return none }
   at = (candidates.size - 1) * 2 / 3
-  sorted.select_nth(edit candidates, at, (a, b) => a < b)
-  candidates[at]
+
+  // Sizes are in the same order as their bits, and the prover only follows a selection of integers.
+  var bits = candidates.map(size => size.bits())
+  sorted.select_nth(edit bits, at, (a, b) => a < b)
+  prove candidates.map(size => size.bits()).has(bits[at])
+  F64.from_bits(bits[at])
+}
+
+// How many readings are more than a billion times the noise level.
+pub spec fn count_outsized(readings: [List<F64?>], noise: F64) -> Int {
+  readings.sum(row => row.count(cell => cell is some(reading) and 1e-9 * reading.abs() > noise))
+}
+
+// Whether a count is no more than the square root of the number of readings.
+pub spec fn are_few(count: Int, readings: [List<F64?>]) -> Bool {
+  count * count <= readings.sum(row => row.count(cell => cell is not none))
 }

@@ -13,7 +13,7 @@
 
 import math
 import ./refit { refit }
-import ./scaling { Row, Scaled }
+import ./scaling { Row, Scaled, are_few, count_outsized }
 import ./settling { Pace, Shrinking }
 import ./svd
 import ./vectors
@@ -25,8 +25,8 @@ const noise_margin = 1.25
 // that was 1e38 times the rest would otherwise round them all away.
 const heaviest_witness = 1000.0
 
-// A reading that raises the noise level can be at most this many times the pattern's peak.
-const most_overshoot = 10.0
+// The noise level is never raised above this share of the pattern's peak.
+const most_noise = 1e-8
 
 // `noise` is the level that was used, which is the stated one unless the pattern's rounding needs
 // more.
@@ -42,24 +42,32 @@ data Estimate { pattern: List<List<F64>>, shapes: List<List<F64>> }
 
 pub fn fit(readings: [List<F64?>], columns: Size, noise: F64) -> Fit {
   claim result.pattern.size == readings.size and every row in result.pattern { row.size == columns }
+  proved require noise >= 0.0
+  claim result.noise >= noise
+  claim if are_few(count_outsized(readings, noise), readings) { result.noise == noise }
+  claim result.noise == noise or any row in result.pattern {
+    any cell in row { result.noise <= 1e-8 * cell.abs() }
+  }
 
   var ceiling = F64.infinity()
   loop {
     typical = scaling.typical_size(readings, noise, ceiling)
     found = fit_scaled(scaling.scale_rows(readings, columns, noise, typical))
-    if found.noise == noise { return found }
-
-    peak = vectors.largest_size(found.pattern.map(row => vectors.largest_size(row)))
-    if typical <= most_overshoot * peak { return found }
+    peak = vectors.largest_cell(found.pattern)
+    if found.noise == noise or found.noise <= most_noise * peak { return found }
 
     // Where most cells are zero, glitches can outnumber the other readings and pass for typical, as
-    // they have here. So try again with the readings that the pattern did reach, and those that
-    // were too small for it to see.
-    ceiling = max(most_overshoot * peak, typical / scaling.reach)
+    // they have here. So try again with the readings that are near the pattern's size, and those
+    // that were too small for it to see.
+    ceiling = min(max(2.0 * peak, typical / scaling.reach), typical)
   }
 }
 
 fn fit_scaled(scaled: Scaled) -> Fit {
+  claim result.pattern.size == scaled.rows.size
+    and every row in result.pattern { row.size == scaled.columns }
+  claim identical(result.noise, scaled.noise)
+
   (rows, columns) = (scaled.rows, scaled.columns)
   weights = weigh(rows, columns)
 

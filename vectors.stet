@@ -55,12 +55,25 @@ fn remove_span(edit vector: [F64], basis: [List<F64>]) {
 
 // Returns the largest absolute value, ignoring NaNs, or 0 if there is none.
 pub simd fn largest_size(vector: [F64]) -> F64 {
+  claim result >= 0.0
+  claim result == 0.0 or any x in vector { x.abs() == result }
+
   var largest = 0.0
   for x in vector {
     largest = if x.abs() > largest { x.abs() } else { largest }
   }
 
   largest
+}
+
+// The same for a matrix.
+pub fn largest_cell(matrix: [List<F64>]) -> F64 {
+  claim result >= 0.0
+  claim result == 0.0 or any row in matrix {
+    any x in row { x.abs() == result }
+  }
+
+  largest_size(matrix.map(row => largest_size(row)))
 }
 
 pub simd fn largest_difference(a: [F64], b: [F64]) -> F64 {
