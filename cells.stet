@@ -9,6 +9,24 @@ pub spec fn has_shape_of(matrix: [List<F64>], readings: [List<F64?>]) -> Bool {
 pub fn errors(readings: [List<F64?>], pattern: [List<F64>], threshold: F64) -> List<List<F64>> {
   proved require has_shape_of(pattern, readings)
   require threshold >= 0.0
+  claim has_shape_of(result, readings)
+  claim every r, row in readings {
+    every c, cell in row {
+      if cell is some(reading) and (reading - pattern[r][c]).abs() > threshold {
+        result[r][c] == reading - pattern[r][c] and result[r][c] != 0.0
+      } else {
+        result[r][c] == 0.0
+      }
+    }
+  }
+
+  claim every r, row in readings {
+    every c, cell in row {
+      if cell is some(reading) and reading.is_finite() and pattern[r][c].is_finite() {
+        is_close(reading, pattern[r][c], result[r][c], threshold)
+      }
+    }
+  }
 
   List.filled_by(readings.size, r => {
     List.filled_by(readings[r].size, c => error(readings[r][c], pattern[r][c], threshold))
@@ -16,6 +34,12 @@ pub fn errors(readings: [List<F64?>], pattern: [List<F64>], threshold: F64) -> L
 }
 
 fn error(cell: F64?, expected: F64, threshold: F64) -> F64 {
+  proved require threshold >= 0.0
+  claim if cell is some(reading) and reading.is_finite() and expected.is_finite() {
+    is_close(reading, expected, result, threshold)
+  }
+
+  proof gap_adds_back(cell else 0.0, expected)
   if cell is some(reading) and (reading - expected).abs() > threshold {
     reading - expected
   } else {
@@ -45,6 +69,15 @@ pub fn residual(readings: [List<F64?>], pattern: [List<F64>], errors: [List<F64>
   }
 
   claim if result is some(bound) { bound == 0.0 or is_a_miss(bound, readings, pattern, errors) }
+  claim if result is not none {
+    every row in pattern { are_finite(row) }
+  }
+
+  claim if result is not none {
+    every r, row in readings {
+      every c, cell in row { cell is none or errors[r][c].is_finite() }
+    }
+  }
 
   var largest = 0.0
   for r, row in readings {
@@ -54,6 +87,8 @@ pub fn residual(readings: [List<F64?>], pattern: [List<F64>], errors: [List<F64>
         adds_back(readings[done], pattern[done], errors[done], largest)
       }
 
+      invariant every done in 0..r { are_finite(pattern[done]) }
+      invariant are_finite(pattern[r][..c])
       invariant adds_back(row[..c], pattern[r], errors[r], largest)
 
       if not pattern[r][c].is_finite() { return none }
@@ -69,7 +104,9 @@ pub fn residual(readings: [List<F64?>], pattern: [List<F64>], errors: [List<F64>
 
 spec fn adds_back(row: [F64?], pattern: [F64], errors: [F64], bound: F64) -> Bool {
   row.size <= pattern.size and row.size <= errors.size and every c, cell in row {
-    if cell is some(reading) { (reading - (pattern[c] + errors[c])).abs() <= bound }
+    if cell is some(reading) {
+      errors[c].is_finite() and (reading - (pattern[c] + errors[c])).abs() <= bound
+    }
   }
 }
 
@@ -85,4 +122,23 @@ pub spec fn is_a_miss(
       cell is some(reading) and (reading - (pattern[r][c] + errors[r][c])).abs() == amount
     }
   }
+}
+
+// Whether the two parts miss a reading by no more than the threshold, or else only by rounding.
+pub spec fn is_close(reading: F64, pattern: F64, error: F64, threshold: F64) -> Bool {
+  miss = (reading - (pattern + error)).abs()
+  if error == 0.0 { return miss <= threshold }
+  reading.abs() > 1e59 or pattern.abs() > 1e59 or miss <= rounding(reading, pattern)
+}
+
+spec fn rounding(a: F64, b: F64) -> F64 { 1e-15 * (a.abs() + b.abs()) + 1e-50 }
+
+proof fn gap_adds_back(reading: F64, pattern: F64) {
+  claim if reading.abs() <= 1e59 and pattern.abs() <= 1e59 {
+    (reading - (pattern + (reading - pattern))).abs() <= rounding(reading, pattern)
+  }
+}
+
+spec fn are_finite(numbers: [F64]) -> Bool {
+  every number in numbers { number.is_finite() }
 }

@@ -105,6 +105,39 @@ pub fn split(readings: [List<F64?>], noise: F64, options: Options = Options {}) 
     }
   }
 
+  // An error is the reading's whole gap from the pattern.
+  claim if succeeds {
+    every r, row in readings {
+      every c, cell in row {
+        result.errors[r][c] == 0.0
+          or (cell is some(reading) and result.errors[r][c] == reading - result.pattern[r][c])
+      }
+    }
+  }
+
+  // So the residual can't cover up a wrong part. A reading is missed by no more than the threshold,
+  // or by a fault's rounding. The prover only follows rounding in numbers of up to about 1e60.
+  claim if succeeds {
+    every r, row in readings {
+      every c, cell in row {
+        if cell is some(reading) {
+          cells.is_close(reading, result.pattern[r][c], result.errors[r][c], result.fault_threshold)
+        }
+      }
+    }
+  }
+
+  // No NaN or infinity gets out in a matrix.
+  claim if succeeds {
+    every r, row in readings {
+      every c in 0..row.size {
+        result.pattern[r][c].is_finite()
+          and result.errors[r][c].is_finite()
+          and result.cleaned[r][c].is_finite()
+      }
+    }
+  }
+
   // The threshold is never under what the caller asked for.
   claim if succeeds { result.fault_threshold >= options.fault_sigmas * noise }
 
@@ -205,6 +238,8 @@ fn check_readings(readings: [List<F64?>]) -> Size fails Problem {
   claim if succeeds {
     every row in readings { row.size == result }
   }
+
+  claim succeeds == is_sound_matrix(readings)
 
   columns = readings.first()?.size else 0
   for row, cells_of_row in readings {
