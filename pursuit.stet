@@ -10,7 +10,7 @@ import ./cells { has_shape_of }
 import ./incidents { are_apart, is_fault, times_covered }
 import ./scaling { are_few, count_outsized }
 import ./solver
-import ./trust { Standard, has_too_few }
+import ./trust { Standard, has_too_few, rises_under }
 
 pub type Incident = incidents.Incident
 pub type Percent = trust.Percent
@@ -181,11 +181,39 @@ pub fn split(readings: [List<F64?>], noise: F64, options: Options = Options {}) 
     }
   }
 
+  // A column is marked exactly when it has too few clean cells in the rows that aren't.
+  claim if succeeds {
+    every c in 0..width(readings) {
+      result.untrustworthy_columns.has(c)
+        == trust.column_has_too_few(readings, result.errors, c, Standard {
+          min_clean_percent: options.min_clean_percent,
+          rank: result.rank,
+        })
+    }
+  }
+
+  // Both lists are in order, without repeats and inside the matrix.
+  claim if succeeds {
+    rises_under(result.untrustworthy_rows, readings.size)
+      and rises_under(result.untrustworthy_columns, width(readings))
+  }
+
   // Whatever the options, nobody is told to trust a row that's made up from end to end.
   claim if succeeds {
     every r, row in readings {
       result.untrustworthy_rows.has(r) or any c, cell in row {
         cell is some(reading) and identical(result.cleaned[r][c], reading)
+      }
+    }
+  }
+
+  // Nor a column that's made up in every trusted row.
+  claim if succeeds {
+    every c in 0..width(readings) {
+      result.untrustworthy_columns.has(c) or any r, row in readings {
+        not result.untrustworthy_rows.has(r)
+          and row[c] is some(reading)
+          and identical(result.cleaned[r][c], reading)
       }
     }
   }
@@ -236,7 +264,7 @@ fn check_settings(noise: F64, options: Options) fails Problem {
 // whatever went wrong in the caller's arithmetic.
 fn check_readings(readings: [List<F64?>]) -> Size fails Problem {
   claim if succeeds {
-    every row in readings { row.size == result }
+    result == width(readings) and every row in readings { row.size == result }
   }
 
   claim succeeds == is_sound_matrix(readings)
@@ -251,6 +279,10 @@ fn check_readings(readings: [List<F64?>]) -> Size fails Problem {
   }
 
   columns
+}
+
+spec fn width(readings: [List<F64?>]) -> Int {
+  if readings.is_empty() { 0 } else { readings[0].size }
 }
 
 spec fn is_sound_input(readings: [List<F64?>], noise: F64, options: Options) -> Bool {

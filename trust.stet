@@ -28,8 +28,12 @@ pub fn untrustworthy_rows(
     result.has(r) or any c, cell in row { cell is not none and errors[r][c] == 0.0 }
   }
 
+  claim rises_under(result, readings.size)
+
   var found = List<Size>()
   for r, row in readings {
+    invariant rises_under(found, r)
+
     if not standard.is_met(count_clean(row, errors[r]), row.size) { found.push(r) }
   }
 
@@ -57,22 +61,51 @@ pub fn untrustworthy_columns(
   standard: Standard,
 ) -> List<Size> {
   proved require has_shape_of(errors, readings)
+  proved require every row in readings { row.size == columns }
+  claim every c in 0..columns {
+    result.has(c) == column_has_too_few(readings, errors, c, standard)
+  }
+
+  claim every c in 0..columns {
+    result.has(c) or any r, row in readings {
+      not has_too_few(row, errors[r], standard) and row[c] is not none and errors[r][c] == 0.0
+    }
+  }
+
+  claim rises_under(result, columns)
 
   var trusted_rows: Size = 0, clean_counts = List<Size>.filled(columns, 0)
   for r, row in readings {
+    invariant clean_counts.size == columns
+    invariant trusted_rows == count_trusted(readings, errors, r, standard)
+    invariant every c in 0..columns {
+      clean_counts[c] == count_clean_in_column(readings, errors, c, r, standard)
+    }
+
     if not standard.is_met(count_clean(row, errors[r]), row.size) { continue }
     trusted_rows += 1
-    for c, cell in row {
-      if is_clean(cell, errors[r][c]) { clean_counts[c] += 1 }
-    }
+    add_clean(edit clean_counts, row, errors[r])
   }
 
   var found = List<Size>()
   for c, clean in clean_counts {
+    invariant rises_under(found, c)
+
     if not standard.is_met(clean, trusted_rows) { found.push(c) }
   }
 
   found
+}
+
+fn add_clean(edit counts: [Size], row: [F64?], errors: [F64]) {
+  proved require counts.size == row.size and errors.size == row.size
+  claim every c, cell in row {
+    counts[c] == old counts[c] + Int(cell is not none and errors[c] == 0.0)
+  }
+
+  for c, cell in row {
+    if is_clean(cell, errors[c]) { counts[c] += 1 }
+  }
 }
 
 // How many of a row's cells are neither missing nor faulty.
@@ -83,4 +116,55 @@ pub spec fn clean_cells(row: [F64?], errors: [F64]) -> Int {
 pub spec fn has_too_few(row: [F64?], errors: [F64], standard: Standard) -> Bool {
   clean = clean_cells(row, errors)
   clean <= standard.rank or clean * 100 < standard.min_clean_percent * row.size
+}
+
+pub spec fn column_has_too_few(
+  readings: [List<F64?>],
+  errors: [List<F64>],
+  column: Int,
+  standard: Standard,
+) -> Bool {
+  trusted = count_trusted(readings, errors, readings.size, standard)
+  clean = count_clean_in_column(readings, errors, column, readings.size, standard)
+  clean <= standard.rank or clean * 100 < standard.min_clean_percent * trusted
+}
+
+// How many of the first `rows` rows are trusted.
+spec fn count_trusted(
+  readings: [List<F64?>],
+  errors: [List<F64>],
+  rows: Int,
+  standard: Standard,
+) -> Int {
+  range_list(0, rows).count(r => is_trusted(readings, errors, r, standard))
+}
+
+// How many of those have a clean cell in the column.
+spec fn count_clean_in_column(
+  readings: [List<F64?>],
+  errors: [List<F64>],
+  column: Int,
+  rows: Int,
+  standard: Standard,
+) -> Int {
+  range_list(0, rows).count(
+    r => is_trusted(readings, errors, r, standard)
+      and readings[r].get(column) is some(some(_))
+      and errors[r].get(column) == some(0.0)
+  )
+}
+
+spec fn is_trusted(
+  readings: [List<F64?>],
+  errors: [List<F64>],
+  row: Int,
+  standard: Standard,
+) -> Bool {
+  0 <= row < min(readings.size, errors.size)
+    and not has_too_few(readings[row], errors[row], standard)
+}
+
+// Whether each number is above the one before it, and all are under the limit.
+pub spec fn rises_under(numbers: [Size], limit: Int) -> Bool {
+  every i, number in numbers { number < limit and (i == 0 or numbers[i - 1] < number) }
 }
