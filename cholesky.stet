@@ -1,11 +1,14 @@
 // Solves a small system of linear equations.
 
 import math
+import ./vectors { have_size }
 
 // Replaces `values` with the x for which matrix * x = values. The matrix has to be symmetric and
 // positive definite. Only its lower triangle is read, and that's overwritten.
 pub fn solve(edit matrix: [List<F64>], edit values: [F64]) {
   require matrix.size == values.size
+  proved require have_size(matrix, matrix.size)
+  claim have_size(matrix, matrix.size)
 
   for i in 0..matrix.size {
     for j in 0..=i {

@@ -23,6 +23,8 @@ pub fn group(errors: [List<F64>]) -> List<Incident> {
 }
 
 fn add_fault(edit incidents: List<Incident>, row: Size, column: Size) {
+  require column < Size.largest()
+
   var start = column
   if incidents.last() is some(last) and last.row == row and last.end == column {
     start = last.start

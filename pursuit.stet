@@ -6,6 +6,8 @@
 
 pub module
 
+must not panic
+
 import ./cells { has_shape_of }
 import ./incidents { are_apart, is_fault, times_covered }
 import ./scaling { are_few, count_outsized }

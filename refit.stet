@@ -11,7 +11,7 @@
 import math
 import ./cholesky
 import ./scaling { Row }
-import ./vectors
+import ./vectors { have_size }
 
 // Beside a search that stays near the pursuit's fit, others start from these shares of the row's
 // peak. The narrower resists a long run of small faults, and the wider wins back a lost peak.
@@ -32,6 +32,9 @@ const least_restraint = 1e-10
 // Returns the sum of the shapes that best explains the row, searching from the pursuit's pattern.
 // The shapes are perpendicular unit vectors.
 pub fn refit(row: Row, pattern: [F64], shapes: [List<F64>]) -> List<F64> {
+  proved require pattern.size == row.readings.size and have_size(shapes, pattern.size)
+  claim result.size == pattern.size
+
   var start = List.filled(pattern.size, 0.0)
   for shape in shapes {
     vectors.add_scaled(edit start, math.dot(pattern, shape), shape)
@@ -61,6 +64,9 @@ fn fit_from_band(
   first_band: F64,
   peak: F64,
 ) -> List<F64> {
+  proved require start.size == row.readings.size and have_size(shapes, start.size)
+  claim result.size == start.size
+
   narrowest = max(last_band * row.noise, finest_band)
   var fit = Fit.new(start, shapes.size), band = first_band
   while band > narrowest {
@@ -82,6 +88,10 @@ type Fit {
   equations: List<List<F64>>,
   changes: List<F64>,
 }
+  claim @weights.size == @pattern.size and @weighted.size == @pattern.size
+  claim @changes.size == @shifts.size
+    and @equations.size == @shifts.size
+    and have_size(@equations, @shifts.size)
 
 fn Fit.new(start: [F64], rank: Size) -> Fit {
   (per_cell, per_shape) = (List.filled(start.size, 0.0), List.filled(rank, 0.0))
@@ -97,6 +107,10 @@ fn Fit.new(start: [F64], rank: Size) -> Fit {
 
 // Takes one step of reweighted least squares, with Geman and McClure's weights.
 simd fn Fit.improve(edit self, readings: [F64], shapes: [List<F64>], band: F64, peak: F64) {
+  proved require readings.size == @pattern.size
+  proved require shapes.size == @shifts.size and have_size(shapes, @pattern.size)
+  claim @pattern.size == old @pattern.size and @shifts.size == old @shifts.size
+
   for j, reading in readings {
     gap = reading - @pattern[j]
     root = 1.0 / (1.0 + (gap / band) * (gap / band))
@@ -131,6 +145,8 @@ simd fn Fit.improve(edit self, readings: [F64], shapes: [List<F64>], band: F64, 
 
 // Sums the squared gaps, but charges the same 1 for every gross error.
 fn misfit(row: Row, pattern: [F64]) -> F64 {
+  require pattern.size == row.readings.size
+
   limit = row.gross_gap()
   math.sum_of_pairs(row.readings, pattern, (reading, expected) => {
     gap = (reading - expected).abs()

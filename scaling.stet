@@ -30,7 +30,16 @@ pub fn Row.usual_size(self) -> F64? {
 pub fn Row.gross_gap(self) -> F64 { 5.0 * @noise }
 
 // `noise` is in the caller's units.
-pub data Scaled { rows: List<Row>, columns: Size, noise: F64 }
+pub type Scaled {
+  pub readonly rows: List<Row>,
+  pub readonly columns: Size,
+  pub readonly noise: F64,
+}
+  claim have_width(@rows, @columns)
+
+pub spec fn have_width(rows: [Row], columns: Int) -> Bool {
+  every row in rows { row.readings.size == columns }
+}
 
 // Returns the usual size of the readings that are above zero and under the ceiling, or 0 if there
 // are none.
@@ -41,22 +50,26 @@ pub fn typical_size(readings: [List<F64?>], stated_noise: F64, ceiling: F64) -> 
     1e-9 * result <= stated_noise
   }
 
-  var candidates = readings.flat_map(row => sizes(row).filter(size => 0.0 < size < ceiling))
-
   // Among zeros, even a single glitch would be typical, and would raise the noise level. A pattern
   // has to fill more cells than a side of the matrix does, so fewer readings than that have no say.
-  observed = readings.sum(row => row.count(cell => cell is not none))
-  outsized = readings.sum(row => {
-    row.count(cell => cell is some(reading) and least_noise * reading.abs() > stated_noise)
-  })
-
-  prove outsized == count_outsized(readings, stated_noise)
-  prove if are_few(outsized, readings) { outsized <= observed.isqrt() }
-  if outsized <= observed.isqrt() {
-    candidates.retain(size => least_noise * size <= stated_noise)
-  }
+  may_raise_noise = has_many_outsized(readings, stated_noise)
+  candidates = readings.flat_map(row => sizes(row).filter(size => {
+    0.0 < size < ceiling and (may_raise_noise or least_noise * size <= stated_noise)
+  }))
 
   usual_size(candidates) else 0.0
+}
+
+fn has_many_outsized(readings: [List<F64?>], noise: F64) -> Bool {
+  claim result == not are_few(count_outsized(readings, noise), readings)
+
+  observed = readings.sum(row => i128(row.count(cell => cell is not none)))
+  outsized = readings.sum(row => {
+    i128(row.count(cell => cell is some(reading) and least_noise * reading.abs() > noise))
+  })
+
+  prove outsized == count_outsized(readings, noise)
+  outsized > 0 and outsized > observed / outsized
 }
 
 pub fn scale_rows(
@@ -65,6 +78,8 @@ pub fn scale_rows(
   stated_noise: F64,
   typical: F64,
 ) -> Scaled {
+  proved require every row in readings { row.size == columns }
+
   noise = max(stated_noise, least_noise * typical)
 
   // Small rows aren't enlarged, since they may be nothing but noise.
@@ -79,6 +94,8 @@ pub fn scale_rows(
 
 // Returns a pattern for the scaled rows in the caller's units.
 pub fn Scaled.unscale(self, pattern: [List<F64>]) -> List<List<F64>> {
+  proved require pattern.size == @rows.size and every row in pattern { row.size == @columns }
+
   List.filled_by(@rows.size, i => List.filled_by(@columns, j => pattern[i][j] * @rows[i].scale))
 }
 

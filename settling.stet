@@ -70,6 +70,8 @@ pub fn Pace.errors_moved(edit self, distance: F64, noise: F64) {
 
 // Records the move of a row's pattern.
 pub fn Pace.pattern_moved(edit self, from: [F64], to: [F64], noise: F64) {
+  require from.size == to.size
+
   distance = vectors.largest_difference(from, to)
   @largest_move = max(@largest_move, distance)
   @largest_cell = max(@largest_cell, vectors.largest_size(to))

@@ -13,10 +13,10 @@
 
 import math
 import ./refit { refit }
-import ./scaling { Row, Scaled, are_few, count_outsized }
+import ./scaling { Row, Scaled, are_few, count_outsized, have_width }
 import ./settling { Pace, Shrinking }
 import ./svd
-import ./vectors
+import ./vectors { have_size }
 
 // How far a singular value has to stand above the largest that noise alone would give.
 const noise_margin = 1.25
@@ -40,9 +40,20 @@ data Weights { error_price: F64, slack: F64 }
 // vectors.
 data Estimate { pattern: List<List<F64>>, shapes: List<List<F64>> }
 
+// The witness rows, and the size of each in units of `scale`.
+data Panel { rows: [Int], sizes: List<F64>, scale: F64 } where sizes.size == rows.size
+
+spec fn Estimate.has_sides(self, rows: Int, columns: Int) -> Bool {
+  @pattern.size == rows and have_size(@pattern, columns) and have_size(@shapes, columns)
+}
+
+spec fn are_under(indexes: [Int], limit: Int) -> Bool {
+  every i in indexes { 0 <= i < limit }
+}
+
 pub fn fit(readings: [List<F64?>], columns: Size, noise: F64) -> Fit {
-  claim result.pattern.size == readings.size and every row in result.pattern { row.size == columns }
-  proved require noise >= 0.0
+  proved require noise >= 0.0 and every row in readings { row.size == columns }
+  claim result.pattern.size == readings.size and have_size(result.pattern, columns)
   claim result.noise >= noise
   claim if are_few(count_outsized(readings, noise), readings) { result.noise == noise }
   claim result.noise == noise or any row in result.pattern {
@@ -54,6 +65,10 @@ pub fn fit(readings: [List<F64?>], columns: Size, noise: F64) -> Fit {
     typical = scaling.typical_size(readings, noise, ceiling)
     found = fit_scaled(scaling.scale_rows(readings, columns, noise, typical))
     peak = vectors.largest_cell(found.pattern)
+    prove peak == 0.0 or any row in found.pattern {
+      any cell in row { identical(cell.abs(), peak) }
+    }
+
     if found.noise == noise or found.noise <= most_noise * peak { return found }
 
     // Where most cells are zero, glitches can outnumber the other readings and pass for typical, as
@@ -64,8 +79,7 @@ pub fn fit(readings: [List<F64?>], columns: Size, noise: F64) -> Fit {
 }
 
 fn fit_scaled(scaled: Scaled) -> Fit {
-  claim result.pattern.size == scaled.rows.size
-    and every row in result.pattern { row.size == scaled.columns }
+  claim result.pattern.size == scaled.rows.size and have_size(result.pattern, scaled.columns)
   claim identical(result.noise, scaled.noise)
 
   (rows, columns) = (scaled.rows, scaled.columns)
@@ -74,7 +88,7 @@ fn fit_scaled(scaled: Scaled) -> Fit {
   sound_rows = without_gross_errors(rows, pursue(rows, columns, weights, :soft).pattern)
   var estimate = pursue(sound_rows, columns, weights, :fading)
   estimate.refit_columns(scaled, find_witnesses(rows, sound_rows))
-  estimate.refit_rows(rows)
+  estimate.refit_rows(scaled)
 
   if not estimate.is_borne_out(rows, columns) {
     estimate.shapes.clear()
@@ -86,6 +100,11 @@ fn fit_scaled(scaled: Scaled) -> Fit {
 
 // Returns the rows with their gross errors made missing.
 fn without_gross_errors(rows: [Row], pattern: [List<F64>]) -> List<Row> {
+  proved require pattern.size == rows.size
+    and every i, row in rows { pattern[i].size == row.readings.size }
+  claim result.size == rows.size
+    and every i, row in rows { result[i].readings.size == row.readings.size }
+
   // A large row misses a rough pattern by more than the noise all along, yet it has the most to say
   // about the shapes. So an error has to be gross by the ordinary rows' scale.
   gross_gap = vectors.largest_size(rows.map(row => row.gross_gap()))
@@ -102,50 +121,93 @@ fn without_gross_errors(rows: [Row], pattern: [List<F64>]) -> List<Row> {
 
 // Returns the rows that kept more than half of their readings. The others' patterns are guesses.
 fn find_witnesses(rows: [Row], sound_rows: [Row]) -> List<Int> {
+  require sound_rows.size == rows.size
+  claim result.size <= rows.size and are_under(result, rows.size)
+
   List.filled_by(rows.size, i => i).filter(i => 2 * sound_rows[i].observed() > rows[i].observed())
 }
 
 // A pattern can pass through as many cells as it has degrees of freedom, whatever they hold, and
 // through a few more by luck. Unless it explains clearly more, it has only memorized them.
 fn Estimate.is_borne_out(self, rows: [Row], columns: Size) -> Bool {
+  proved require have_width(rows, columns) and @has_sides(rows.size, columns)
+
   sound_rows = without_gross_errors(rows, @pattern)
   witnesses = find_witnesses(rows, sound_rows)
   column_counts =
     List.filled_by(columns, j => witnesses.count(i => not sound_rows[i].readings[j].is_nan()))
 
   rank = @shapes.size
-  freedom = rank * (witnesses.size + column_counts.count(count => count > 0) - rank)
-  witnesses.size > rank and 4 * column_counts.sum() > 5 * freedom
+  freedom = i128(rank) * (witnesses.size + column_counts.count(count => count > 0) - rank)
+  witnesses.size > rank and 4 * column_counts.sum(count => i128(count)) > 5 * freedom
 }
 
-fn Estimate.refit_rows(edit self, rows: [Row]) {
-  for i, row in rows { @pattern[i] = refit(row, @pattern[i], @shapes) }
+fn Estimate.refit_rows(edit self, scaled: Scaled) {
+  proved require @has_sides(scaled.rows.size, scaled.columns)
+  claim @has_sides(scaled.rows.size, scaled.columns)
+
+  for i, row in scaled.rows { @pattern[i] = refit(row, @pattern[i], @shapes) }
 }
 
 // Refits each column to the witness rows' amounts of the shapes, which gives new shapes. The rows
 // go back to their true proportions for this, so that every cell has the same noise.
 fn Estimate.refit_columns(edit self, scaled: Scaled, witnesses: [Int]) {
-  scale = witnesses.map(i => scaled.rows[i].scale).min() else return
-  sizes = witnesses.map(i => min(scaled.rows[i].scale / scale, heaviest_witness))
-  amounts = vectors.orthonormalize(@shapes.map(shape => {
-    List.filled_by(witnesses.size, w => sizes[w] * math.dot(@pattern[witnesses[w]], shape))
-  }))
+  proved require @has_sides(scaled.rows.size, scaled.columns)
+  proved require are_under(witnesses, scaled.rows.size)
+  claim @has_sides(scaled.rows.size, scaled.columns)
+
+  scales = List.filled_by(witnesses.size, w => scaled.rows[witnesses[w]].scale)
+  scale = scales.min() else return
+  sizes = scales.map(own => min(own / scale, heaviest_witness))
+  panel = Panel { rows: witnesses, sizes, scale }
+  amounts = vectors.orthonormalize(@shapes.map(shape => panel.amounts_of(shape, @pattern)))
 
   var shapes = List.filled(amounts.size, List.filled(scaled.columns, 0.0))
   for j in 0..scaled.columns {
-    readings = List.filled_by(witnesses.size, w => sizes[w] * scaled.rows[witnesses[w]].readings[j])
-    start = List.filled_by(witnesses.size, w => sizes[w] * @pattern[witnesses[w]][j])
-    column = refit(Row { readings, noise: scaled.noise / scale, scale }, start, amounts)
-    for w, i in witnesses { @pattern[i][j] = column[w] / sizes[w] }
+    invariant @has_sides(scaled.rows.size, scaled.columns)
+    invariant shapes.size == amounts.size and have_size(shapes, scaled.columns)
+
+    column = panel.refit_column(j, scaled, amounts, edit @pattern)
     for k, amount in amounts { shapes[k][j] = math.dot(column, amount) }
   }
 
   @shapes = vectors.orthonormalize(shapes)
 }
 
+// Returns how much of a shape each row has, at its size.
+fn Panel.amounts_of(self, shape: [F64], pattern: [List<F64>]) -> List<F64> {
+  proved require are_under(@rows, pattern.size) and have_size(pattern, shape.size)
+  claim result.size == @rows.size
+
+  List.filled_by(@rows.size, w => @sizes[w] * math.dot(pattern[@rows[w]], shape))
+}
+
+// Refits these rows' cells in column j of the pattern, and returns them at the rows' sizes.
+fn Panel.refit_column(
+  self,
+  j: Size,
+  scaled: Scaled,
+  amounts: [List<F64>],
+  edit pattern: [List<F64>],
+) -> List<F64> {
+  proved require j < scaled.columns
+    and pattern.size == scaled.rows.size
+    and have_size(pattern, scaled.columns)
+  proved require are_under(@rows, pattern.size) and have_size(amounts, @rows.size)
+  claim result.size == @rows.size and have_size(pattern, scaled.columns)
+
+  readings = List.filled_by(@rows.size, w => @sizes[w] * scaled.rows[@rows[w]].readings[j])
+  start = List.filled_by(@rows.size, w => @sizes[w] * pattern[@rows[w]][j])
+  column = refit(Row { readings, noise: scaled.noise / @scale, scale: @scale }, start, amounts)
+  for w, i in @rows { pattern[i][j] = column[w] / @sizes[w] }
+  column
+}
+
 // These are the usual weights, with the fullest row and column in place of the matrix's sides, so
 // that missing cells don't count.
 fn weigh(rows: [Row], columns: Size) -> Weights {
+  proved require have_width(rows, columns)
+
   var fullest_row = 1, column_counts = List.filled(columns, 0)
   for row in rows {
     fullest_row = max(fullest_row, row.observed())
@@ -159,12 +221,21 @@ fn weigh(rows: [Row], columns: Size) -> Weights {
 
 // Shrinks the errors and the singular values in turn, until both settle.
 fn pursue(rows: [Row], columns: Size, weights: Weights, shrinking: Shrinking) -> Estimate {
+  proved require have_width(rows, columns)
+  claim result.has_sides(rows.size, columns)
+
   var pattern = List.filled(rows.size, List.filled(columns, 0.0))
   var pulls = copy pattern, targets = copy pattern, next_row = List.filled(columns, 0.0)
   var tracker = svd.Tracker.new(columns)
   var pace =
     Pace.new(max(vectors.largest_size(rows.map(row => vectors.largest_size(row.readings))), 1.0))
   loop {
+    invariant pattern.size == rows.size and pulls.size == rows.size and targets.size == rows.size
+    invariant have_size(pattern, columns)
+      and have_size(pulls, columns)
+      and have_size(targets, columns)
+    invariant tracker.columns == columns and next_row.size == columns
+
     for i, row in rows {
       slack = weights.slack * row.noise
       moved = settling.shrink_errors(

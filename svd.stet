@@ -7,7 +7,7 @@
 import math
 import random
 import ./settling { Shrinking }
-import ./vectors
+import ./vectors { have_size }
 
 // How many vectors are followed beyond those that are kept, so that a new shape can be noticed.
 const spare_vectors = 4
@@ -18,7 +18,8 @@ const max_sweeps = 30
 // One term of a singular value decomposition: value * left * right, with two unit vectors.
 pub data Component { value: F64, left: List<F64>, right: List<F64> }
 
-pub type Tracker { columns: Size, probes: List<List<F64>>, rng: random.Rng }
+pub type Tracker { pub readonly columns: Size, probes: List<List<F64>>, rng: random.Rng }
+  claim have_size(@probes, @columns)
 
 // The seed is fixed, so that the same matrix always gives the same answer.
 pub fn Tracker.new(columns: Size) -> Tracker { Tracker { columns, probes: [], rng: random.new(1) } }
@@ -31,14 +32,17 @@ pub fn Tracker.shrink(
   threshold: F64,
   shrinking: Shrinking,
 ) -> List<Component> {
-  while @probes.size < spare_vectors { @add_probe() }
+  proved require have_size(matrix, @columns)
+  claim @columns == old @columns and fit_matrix(result, matrix.size, @columns)
+
+  @add_probes(spare_vectors)
 
   var components = decompose_along(matrix, @columns, @probes)
   rank = components.count(component => component.value > threshold)
 
   wanted = min(rank + spare_vectors, min(matrix.size, @columns))
   @probes = components.first_items(wanted).map(component => component.right)
-  while @probes.size < wanted { @add_probe() }
+  @add_probes(wanted)
 
   components.truncate(rank)
   for edit component in components {
@@ -51,20 +55,27 @@ pub fn Tracker.shrink(
   components
 }
 
-fn Tracker.add_probe(edit self) {
-  var probe = List<F64>()
-  for _ in 0..@columns { probe.push(@rng.normal()) }
-  @probes.push(probe)
+fn Tracker.add_probes(edit self, wanted: Int) {
+  for _ in @probes.size..wanted {
+    probe = List.filled_by(@columns, _ => @rng.normal())
+    @probes.push(probe)
+  }
 }
 
 // Decomposes the part of the matrix that lies in the span of its products with the probes.
 fn decompose_along(matrix: [List<F64>], columns: Size, probes: [List<F64>]) -> List<Component> {
+  proved require have_size(matrix, columns) and have_size(probes, columns)
+  claim fit_matrix(result, matrix.size, columns)
+
   var lefts = vectors.orthonormalize(multiply(matrix, probes))
   var rights = multiply_transposed(matrix, columns, lefts)
   make_perpendicular(edit rights, edit lefts)
 
   var components = List<Component>()
   while lefts.pop() is some(left) and rights.pop() is some(found) {
+    invariant have_size(lefts, matrix.size) and have_size(rights, columns)
+    invariant fit_matrix(components, matrix.size, columns)
+
     var right = found
     value = vectors.length(right)
     if value == 0.0 { continue }
@@ -78,6 +89,9 @@ fn decompose_along(matrix: [List<F64>], columns: Size, probes: [List<F64>]) -> L
 
 // Returns the matrix times each vector, in one pass over the matrix.
 simd fn multiply(matrix: [List<F64>], factors: [List<F64>]) -> List<List<F64>> {
+  proved require every row in matrix { have_size(factors, row.size) }
+  claim have_size(result, matrix.size)
+
   var products = List.filled(factors.size, List.filled(matrix.size, 0.0))
   for i, row in matrix {
     for k, factor in factors { products[k][i] = math.dot(row, factor) }
@@ -92,6 +106,9 @@ simd fn multiply_transposed(
   columns: Size,
   factors: [List<F64>],
 ) -> List<List<F64>> {
+  proved require have_size(matrix, columns) and have_size(factors, matrix.size)
+  claim result.size == factors.size and have_size(result, columns)
+
   var products = List.filled(factors.size, List.filled(columns, 0.0))
   for i, row in matrix {
     for k, factor in factors { vectors.add_scaled(edit products[k], factor[i], row) }
@@ -104,6 +121,13 @@ simd fn multiply_transposed(
 // same angles leaves the sum of their products unchanged. Unlike a method that squares the matrix,
 // this keeps the small values accurate beside a huge one.
 fn make_perpendicular(edit rights: [List<F64>], edit lefts: [List<F64>]) {
+  proved require lefts.size == rights.size
+  proved require rights.is_empty()
+    or (have_size(rights, rights[0].size) and have_size(lefts, lefts[0].size))
+  claim every i in 0..rights.size {
+    rights[i].size == old rights[i].size and lefts[i].size == old lefts[i].size
+  }
+
   for _ in 0..max_sweeps {
     var has_turned = false
     for j in 1..rights.size {
@@ -122,6 +146,8 @@ fn make_perpendicular(edit rights: [List<F64>], edit lefts: [List<F64>]) {
 // Returns the cosine and sine of the smallest turn that makes two vectors perpendicular, or none if
 // they already are.
 fn perpendicular_turn(a: [F64], b: [F64]) -> (F64, F64)? {
+  require a.size == b.size
+
   (aa, bb, ab) = (math.dot(a, a), math.dot(b, b), math.dot(a, b))
   if ab.abs() <= 1e-14 * aa.sqrt() * bb.sqrt() { return none }
 
@@ -129,4 +155,8 @@ fn perpendicular_turn(a: [F64], b: [F64]) -> (F64, F64)? {
   tan = (1.0).copysign(cot_double) / (cot_double.abs() + cot_double.hypot(1.0))
   cos = 1.0 / tan.hypot(1.0)
   (cos, cos * tan)
+}
+
+pub spec fn fit_matrix(components: [Component], rows: Int, columns: Int) -> Bool {
+  every part in components { part.left.size == rows and part.right.size == columns }
 }

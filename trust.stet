@@ -99,6 +99,7 @@ pub fn untrustworthy_columns(
 
 fn add_clean(edit counts: [Size], row: [F64?], errors: [F64]) {
   proved require counts.size == row.size and errors.size == row.size
+  proved require every count in counts { count < Size.largest() }
   claim every c, cell in row {
     counts[c] == old counts[c] + Int(cell is not none and errors[c] == 0.0)
   }

@@ -2,6 +2,10 @@
 
 import math
 
+pub spec fn have_size(vectors: [List<F64>], size: Int) -> Bool {
+  every vector in vectors { vector.size == size }
+}
+
 pub fn length(vector: [F64]) -> F64 { math.dot(vector, vector).sqrt() }
 
 pub fn scale(edit vector: [F64], factor: F64) {
@@ -27,6 +31,10 @@ pub simd fn rotate(edit a: [F64], edit b: [F64], cos: F64, sin: F64) {
 // Returns perpendicular unit vectors that span the same space. A vector that adds nothing but
 // rounding to those before it is left out.
 pub fn orthonormalize(take vectors: List<List<F64>>) -> List<List<F64>> {
+  proved require vectors.is_empty() or have_size(vectors, vectors[0].size)
+  claim result.size <= (old vectors).size
+    and every unit in result { unit.size == (old vectors)[0].size }
+
   var basis = List<List<F64>>()
   for given in take vectors {
     var vector = given
@@ -50,6 +58,8 @@ pub fn orthonormalize(take vectors: List<List<F64>>) -> List<List<F64>> {
 }
 
 fn remove_span(edit vector: [F64], basis: [List<F64>]) {
+  proved require have_size(basis, vector.size)
+
   for unit in basis { add_scaled(edit vector, -math.dot(vector, unit), unit) }
 }
 
