@@ -70,6 +70,9 @@ Problem is Shown {
 // Rounding counts as noise, so pass 0 only for exact data.
 pub fn split(readings: [List<F64?>], noise: F64, options: Options = Options {}) -> Split
     fails Problem {
+  claim never panics
+  claim terminates
+
   // Sound input is refused only if the answer doesn't fit in floats.
   claim is_sound_input(readings, noise, options) == (succeeds or fails :overflow)
 

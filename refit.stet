@@ -19,6 +19,9 @@ const wide_bands = [0.05, 0.5]
 
 const narrowing = 0.6
 
+// This takes a band far wider than the pattern can reach down to the finest.
+const max_narrowings = 200
+
 // In noise levels. At this width the fit is nearly as exact as plain least squares on clean cells.
 const last_band = 4.0
 const fits_at_last_band = 3
@@ -69,7 +72,8 @@ fn fit_from_band(
 
   narrowest = max(last_band * row.noise, finest_band)
   var fit = Fit.new(start, shapes.size), band = first_band
-  while band > narrowest {
+  for _ in 0..max_narrowings {
+    if not (band > narrowest) { break }
     fit.improve(row.readings, shapes, band, peak)
     band *= narrowing
   }

@@ -14,6 +14,9 @@ const tolerance = 0.01
 // Changes below this share of the pattern's largest cell may be nothing but rounding.
 const resolution = 1e-13
 
+// The step has fallen below any rounding before this many iterations, so none is ever cut off.
+pub const max_iterations = 500
+
 // Soft shrinking takes the same amount off everything, which makes the problem convex, so that it
 // needs no first guess. Fading takes less off what's far above the threshold, which removes the
 // bias.

@@ -28,6 +28,9 @@ const heaviest_witness = 1000.0
 // The noise level is never raised above this share of the pattern's peak.
 const most_noise = 1e-8
 
+// Each attempt is a whole fit. If this many find no typical reading, the stated noise level stands.
+const max_attempts = 10
+
 // `noise` is the level that was used, which is the stated one unless the pattern's rounding needs
 // more.
 pub data Fit { pattern: List<List<F64>>, rank: Size, noise: F64 }
@@ -56,26 +59,23 @@ pub fn fit(readings: [List<F64?>], columns: Size, noise: F64) -> Fit {
   claim result.pattern.size == readings.size and have_size(result.pattern, columns)
   claim result.noise >= noise
   claim if are_few(count_outsized(readings, noise), readings) { result.noise == noise }
-  claim result.noise == noise or any row in result.pattern {
-    any cell in row { result.noise <= 1e-8 * cell.abs() }
-  }
+  claim result.noise == noise or is_tiny_beside(result.noise, result.pattern)
 
   var ceiling = F64.infinity()
-  loop {
+  for _ in 0..max_attempts {
     typical = scaling.typical_size(readings, noise, ceiling)
     found = fit_scaled(scaling.scale_rows(readings, columns, noise, typical))
     peak = vectors.largest_cell(found.pattern)
-    prove peak == 0.0 or any row in found.pattern {
-      any cell in row { identical(cell.abs(), peak) }
-    }
-
+    proof peak_bounds_noise(found.pattern, peak, found.noise)
     if found.noise == noise or found.noise <= most_noise * peak { return found }
 
     // Where most cells are zero, glitches can outnumber the other readings and pass for typical, as
     // they have here. So try again with the readings that are near the pattern's size, and those
     // that were too small for it to see.
-    ceiling = min(max(2.0 * peak, typical / scaling.reach), typical)
+    ceiling = max(2.0 * peak, typical / scaling.reach)
   }
+
+  fit_scaled(scaling.scale_rows(readings, columns, noise, typical: 0.0))
 }
 
 fn fit_scaled(scaled: Scaled) -> Fit {
@@ -229,7 +229,9 @@ fn pursue(rows: [Row], columns: Size, weights: Weights, shrinking: Shrinking) ->
   var tracker = svd.Tracker.new(columns)
   var pace =
     Pace.new(max(vectors.largest_size(rows.map(row => vectors.largest_size(row.readings))), 1.0))
-  loop {
+  var components = List<svd.Component>()
+  for _ in 0..settling.max_iterations {
+    invariant svd.fit_matrix(components, rows.size, columns)
     invariant pattern.size == rows.size and pulls.size == rows.size and targets.size == rows.size
     invariant have_size(pattern, columns)
       and have_size(pulls, columns)
@@ -261,10 +263,23 @@ fn pursue(rows: [Row], columns: Size, weights: Weights, shrinking: Shrinking) ->
       pattern[i].copy_from(next_row)
     }
 
-    if pace.has_settled() {
-      return Estimate { pattern, shapes: components.map(part => part.right) }
-    }
-
+    if pace.has_settled() { break }
     pace = pace.next()
   }
+
+  Estimate { pattern, shapes: components.map(part => part.right) }
+}
+
+pub spec fn is_tiny_beside(noise: F64, pattern: [List<F64>]) -> Bool {
+  any row in pattern {
+    any cell in row { noise <= 1e-8 * cell.abs() }
+  }
+}
+
+proof fn peak_bounds_noise(pattern: [List<F64>], peak: F64, noise: F64) {
+  require peak == 0.0 or any row in pattern {
+    any cell in row { cell.abs() == peak }
+  }
+
+  claim if 0.0 < noise <= 1e-8 * peak { is_tiny_beside(noise, pattern) }
 }

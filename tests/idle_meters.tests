@@ -69,3 +69,21 @@ test "a wild value that every meter reports is a fault in each, even if most are
   expect found.fault_threshold <= 5.0 * max(noise, 1e-7) and found.untrustworthy_columns == [7]
   expect found.incidents == List.filled_by(rows, row => Incident { row, start: 7, end: 8 })
 }
+
+test "glitches of more sizes than there are attempts don't hide the smallest" {
+  // Each size is typical once the larger ones have been set aside.
+  var glitches: List<F64> = [1.0]
+  for power in 1..=11 {
+    glitches.grow_by(glitches.size * 3 / 5 + 1, (1e20).powi(power))
+  }
+
+  expect glitches.size < 400
+
+  var cells = copy glitches, rng = random.new(1)
+  cells.grow_to(100 * 80, 0.0)
+  rng.shuffle(edit cells)
+
+  noise = each(0.01, 0.0)
+  found = pursuit.split(cells.chunks(80).map(row => row.map(cell => some(cell))), noise)
+  expect found.fault_threshold == 5.0 * noise and found.errors.flat_map(row => row) == cells
+}

@@ -68,3 +68,13 @@ test "random numbers that are far above the stated noise aren't trusted" (seed: 
 test "a random row can't earn trust by becoming a shape of its own" {
   expect_garbage_distrusted(each(4, 28, 29))
 }
+
+test "garbage of every size leaves the threshold where the caller put it" {
+  var rng = random.new(1)
+  readings =
+    List.filled_by(30, _ => List.filled_by(24, _ => some((10.0).pow(600.0 * rng.float() - 300.0))))
+  noise = each(0.0, 0.01)
+  found = pursuit.split(readings, noise)
+  expect found.rank == 0 and found.fault_threshold == 5.0 * noise
+  expect_rules_kept(readings, found)
+}
