@@ -9,6 +9,7 @@ pub module
 must not panic
 
 import ./cells { has_shape_of }
+import ./factors { is_made_of }
 import ./incidents { are_apart, is_fault, times_covered }
 import ./scaling { are_few, count_outsized }
 import ./solver
@@ -176,6 +177,19 @@ pub fn split(readings: [List<F64?>], noise: F64, options: Options = Options {}) 
     }
   }
 
+  // The rank that decides which rows are trusted is the pattern's: it has no more shapes than that.
+  claim if succeeds { is_made_of(result.pattern, result.rank) }
+
+  // Nor can the rank be so high that each row has a shape of its own.
+  claim if succeeds { result.rank == 0 or result.rank < readings.size }
+
+  // With no shapes, there is no pattern.
+  claim if succeeds and result.rank == 0 {
+    every row in result.pattern {
+      every cell in row { cell == 0.0 }
+    }
+  }
+
   // A row is marked exactly when it has too few clean cells.
   claim if succeeds {
     every r, row in readings {
@@ -240,6 +254,7 @@ pub fn split(readings: [List<F64?>], noise: F64, options: Options = Options {}) 
   columns = check_readings(readings)
 
   solver.Fit { pattern, rank, noise: used_noise } = solver.fit(readings, columns, noise)
+  proof factors.no_shapes_make_zeros(pattern)
   fault_threshold = options.fault_sigmas * used_noise
   errors = cells.errors(readings, pattern, fault_threshold)
   cleaned = cells.cleaned(readings, pattern, errors)

@@ -92,13 +92,6 @@ pub fn scale_rows(
   Scaled { rows, columns, noise }
 }
 
-// Returns a pattern for the scaled rows in the caller's units.
-pub fn Scaled.unscale(self, pattern: [List<F64>]) -> List<List<F64>> {
-  proved require pattern.size == @rows.size and every row in pattern { row.size == @columns }
-
-  List.filled_by(@rows.size, i => List.filled_by(@columns, j => pattern[i][j] * @rows[i].scale))
-}
-
 fn sizes(row: [F64?]) -> List<F64> { row.filter_map(cell => cell.map(reading => reading.abs())) }
 
 // Returns the size that a third of the sizes exceed. Glitches don't move it, and unlike the median

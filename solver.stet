@@ -12,6 +12,7 @@
 //    hidden is cleared.
 
 import math
+import ./factors { Factors, is_made_of }
 import ./refit { refit }
 import ./scaling { Row, Scaled, are_few, count_outsized, have_width }
 import ./settling { Pace, Shrinking }
@@ -57,6 +58,8 @@ spec fn are_under(indexes: [Int], limit: Int) -> Bool {
 pub fn fit(readings: [List<F64?>], columns: Size, noise: F64) -> Fit {
   proved require noise >= 0.0 and every row in readings { row.size == columns }
   claim result.pattern.size == readings.size and have_size(result.pattern, columns)
+  claim is_made_of(result.pattern, result.rank)
+  claim result.rank == 0 or result.rank < readings.size
   claim result.noise >= noise
   claim if are_few(count_outsized(readings, noise), readings) { result.noise == noise }
   claim result.noise == noise or is_tiny_beside(result.noise, result.pattern)
@@ -80,6 +83,8 @@ pub fn fit(readings: [List<F64?>], columns: Size, noise: F64) -> Fit {
 
 fn fit_scaled(scaled: Scaled) -> Fit {
   claim result.pattern.size == scaled.rows.size and have_size(result.pattern, scaled.columns)
+  claim is_made_of(result.pattern, result.rank)
+  claim result.rank == 0 or result.rank < scaled.rows.size
   claim identical(result.noise, scaled.noise)
 
   (rows, columns) = (scaled.rows, scaled.columns)
@@ -90,12 +95,23 @@ fn fit_scaled(scaled: Scaled) -> Fit {
   estimate.refit_columns(scaled, find_witnesses(rows, sound_rows))
   estimate.refit_rows(scaled)
 
-  if not estimate.is_borne_out(rows, columns) {
-    estimate.shapes.clear()
-    for edit row in estimate.pattern { row.fill(0.0) }
-  }
+  if not estimate.is_borne_out(rows, columns) { estimate.shapes.clear() }
 
-  Fit { pattern: scaled.unscale(estimate.pattern), rank: estimate.shapes.size, noise: scaled.noise }
+  found = estimate.into_factors(scaled)
+  Fit { pattern: found.multiply(columns), rank: found.shapes.size, noise: scaled.noise }
+}
+
+// Keeps only the part of the pattern that the shapes account for.
+fn Estimate.into_factors(take self, scaled: Scaled) -> Factors {
+  proved require @has_sides(scaled.rows.size, scaled.columns)
+  claim result.fit_together(scaled.columns) and result.scales.size == scaled.rows.size
+  claim result.shapes.size == old @shapes.size
+
+  amounts = List.filled_by(@pattern.size, i => {
+    List.filled_by(@shapes.size, k => math.dot(@pattern[i], @shapes[k]))
+  })
+
+  Factors { shapes: @shapes, amounts, scales: scaled.rows.map(row => row.scale) }
 }
 
 // Returns the rows with their gross errors made missing.
@@ -131,6 +147,7 @@ fn find_witnesses(rows: [Row], sound_rows: [Row]) -> List<Int> {
 // through a few more by luck. Unless it explains clearly more, it has only memorized them.
 fn Estimate.is_borne_out(self, rows: [Row], columns: Size) -> Bool {
   proved require have_width(rows, columns) and @has_sides(rows.size, columns)
+  claim if result { @shapes.size < rows.size }
 
   sound_rows = without_gross_errors(rows, @pattern)
   witnesses = find_witnesses(rows, sound_rows)

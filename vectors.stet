@@ -15,6 +15,7 @@ pub fn scale(edit vector: [F64], factor: F64) {
 // Adds `factor` times `vector` to `total`.
 pub simd fn add_scaled(edit total: [F64], factor: F64, vector: [F64]) {
   require vector.size == total.size
+  claim every i, x in total { identical(x, old total[i] + factor * vector[i]) }
 
   for i in 0..total.size { total[i] += factor * vector[i] }
 }
