@@ -70,7 +70,7 @@ Problem is Shown {
 // `noise` is the standard deviation of a sound reading about the pattern, in the readings' units.
 // Rounding counts as noise, so pass 0 only for exact data.
 pub fn split(readings: [List<F64?>], noise: F64, options: Options = Options {}) -> Split
-    fails Problem {
+    fails Problem uses nothing {
   claim never panics
   claim terminates
 

@@ -46,6 +46,17 @@ test "fault_sigmas decides how small a fault can be" {
   expect 0.05 < lenient.residual < 0.1
 }
 
+test "the options don't change the pattern" {
+  var readings = meters()
+  readings[2][3] = 900.0
+  readings[4][4] = true_load(4, 4) - 0.08
+  readings[7][..4].fill(none)
+
+  options = Options { fault_sigmas: each(0.01, 10.0, 1e9), min_clean_percent: each(0, 100) }
+  (usual, found) = (split(readings, 0.01), split(readings, 0.01, options))
+  expect found.pattern == usual.pattern and found.rank == usual.rank
+}
+
 test "missing and faulty cells both count against a row" {
   var readings = meters()
   readings[3][0] = none
