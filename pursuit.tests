@@ -111,6 +111,26 @@ test "an error that's too large for an F64 is refused" {
   expect split(readings, 0.0) fails :overflow
 }
 
+test "a missing cell that's too large for an F64 is refused, and one that fits is filled" {
+  unit = each(1e307, 1e308)
+  var readings = List.filled(8, List.filled(8, some(unit)))
+  readings[0].fill(1.5 * unit)
+  for edit row in readings { row[0] = 1.5 * unit }
+  readings[0][0] = none
+
+  if unit == 1e308 {
+    expect split(readings, 0.0) fails :overflow
+  } else {
+    expect (split(readings, 0.0).cleaned[0][0] / unit - 2.25).abs() < 1e-6
+  }
+}
+
+test "a single row has no pattern, so each reading beyond the threshold is a fault" {
+  found = split([[3.0, 0.04, none, -0.06]], 0.01)
+  expect found.rank == 0 and found.pattern == [[0.0, 0.0, 0.0, 0.0]]
+  expect found.errors == [[3.0, 0.0, 0.0, -0.06]] and found.untrustworthy_rows == [0]
+}
+
 test "a matrix with nothing in it has no pattern" {
   expect split([], 0.1).cleaned.is_empty()
   expect split([[], []], 0.1).cleaned == [[], []]

@@ -17,6 +17,10 @@ import ./vectors { have_size }
 // peak. The narrower resists a long run of small faults, and the wider wins back a lost peak.
 const wide_bands = [0.05, 0.5]
 
+// If they leave more than this share of the row unexplained, a last one starts wider than the peak.
+const poor_fit = 0.25
+const widest_band = 2.0
+
 const narrowing = 0.6
 
 // This takes a band far wider than the pattern can reach down to the finest.
@@ -55,6 +59,13 @@ pub fn refit(row: Row, pattern: [F64], shapes: [List<F64>]) -> List<F64> {
     candidate = fit_from_band(row, start, shapes, share * peak, peak)
     cost = misfit(row, candidate)
     if cost < cost_to_beat { (best, cost_to_beat) = (candidate, cost) }
+  }
+
+  // Dropouts can hold those searches at zero, in a row that the pursuit has shrunk to nothing. A
+  // search from further off finds more by luck, so it has to do far better.
+  if cost_to_beat > poor_fit * F64(row.observed()) {
+    candidate = fit_from_band(row, start, shapes, widest_band * peak, peak)
+    if misfit(row, candidate) < 0.5 * cost_to_beat { best = candidate }
   }
 
   best

@@ -61,9 +61,9 @@ pub type Pace {
 }
 
 // A wild value that fills one column among zeros costs as much in the pattern as in the errors, so
-// the pattern stays wherever the first step puts it. Going only half the way leaves it an error.
+// the pattern stays wherever the first step puts it. Stopping short of it leaves it an error.
 pub fn Pace.new(largest_reading: F64) -> Pace {
-  Pace { step: min(0.5 * largest_reading, scaling.reach) }
+  Pace { step: min(0.8 * largest_reading, scaling.reach) }
 }
 
 // Records how far the errors moved in a row with this noise level.

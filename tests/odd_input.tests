@@ -5,6 +5,7 @@ import pursuit { Split }
 import random
 
 type Side = Int where 1 <= it <= 7
+type LongSide = Int where 8 <= it <= 32
 
 const odd_numbers = [
   0.0, -0.0, 5e-324, 1e-300, 1e-9, 1.0, -1.0, 3.0, 65535.0, 3.4e38, -1e150, 1e290,
@@ -28,7 +29,7 @@ fn expect_rules_kept(readings: [List<F64?>], found: Split) {
   }
 }
 
-test "any mix of extreme numbers and gaps is split" (rows: Side, columns: Side, seed: u32) {
+fn expect_mix_split(rows: Size, columns: Size, seed: u32) {
   var rng = random.new(seed)
   palette = rng.sample(odd_numbers, 1 + rng.below(4))
   gap_chance = rng.float().powi(2)
@@ -40,6 +41,38 @@ test "any mix of extreme numbers and gaps is split" (rows: Side, columns: Side, 
     readings,
     pursuit.split(readings, odd_numbers[rng.below(odd_numbers.size)].abs()),
   )
+}
+
+test "any mix of extreme numbers and gaps is split" (rows: Side, columns: Side, seed: u32) {
+  expect_mix_split(rows, columns, seed)
+}
+
+test "so is a larger mix" (rows: LongSide, columns: LongSide, seed: u32) {
+  expect_mix_split(rows, columns, seed)
+}
+
+test "a row or column with no readings is filled with 0, and marked" (
+  rows: LongSide,
+  columns: LongSide,
+  seed: u32,
+) {
+  var rng = random.new(seed)
+  curves = List.filled_by(2, _ => List.filled_by(columns, _ => rng.normal()))
+  sizes = rng.sample(odd_numbers, 2)
+  var readings = List.filled_by(rows, _ => {
+    size = sizes[rng.below(2)]
+    curves[rng.below(2)].map(load => some(size * load))
+  })
+
+  (dead_row, dead_column) = (rng.below(rows), rng.below(columns))
+  readings[dead_row].fill(none)
+  for edit row in readings { row[dead_column] = none }
+
+  found = pursuit.split(readings, if rng.chance(0.5) { 0.0 } else { 0.01 })
+  expect_rules_kept(readings, found)
+  expect found.untrustworthy_rows.has(dead_row) and found.untrustworthy_columns.has(dead_column)
+  expect found.cleaned[dead_row].all(cell => cell == 0.0)
+  expect found.cleaned.all(row => row[dead_column] == 0.0)
 }
 
 test "rows of wildly different sizes are split" (rows: Side, columns: Side, seed: u32) {

@@ -77,6 +77,60 @@ test "the size of a glitch doesn't matter" {
   fleet.expect_recovered(pursuit.split(fleet.readings, fleet.noise))
 }
 
+fn expect_unbent(glitches: [F64], seed: u32) {
+  // Every third meter is idle, and so is the first half of the day.
+  truth = List.filled_by(24, r => List.filled_by(24, c => {
+    if c < 12 { 0.0 } else { F64(r % 3) * F64(4 + c % 5) }
+  }))
+
+  var readings = truth.map(row => row.map(load => some(load))), rng = random.new(seed)
+  for glitch in glitches {
+    readings[rng.below(24)][rng.below(24)] = if glitch.is_finite() { some(glitch) } else { none }
+  }
+
+  found = pursuit.split(readings, 0.01)
+  expect found.fault_threshold == 0.05
+  for r, row in truth {
+    for c, load in row { expect (found.pattern[r][c] - load).abs() < 0.05 }
+  }
+}
+
+test "a few glitches of any sizes move neither the pattern nor the threshold" (
+  glitches: [F64; 5],
+  seed: u32,
+) {
+  expect_unbent(glitches, seed)
+}
+
+test "three dropouts in a half-idle row don't hold its pattern at zero" {
+  expect_unbent([0.0; 5], each(406878481, 11860, 17180))
+}
+
+// Counts the rows that elimination leaves standing. It shares no code with the solver.
+fn plain_rank(matrix: [List<F64>]) -> Int {
+  var rest = copy matrix, rank = 0
+  while rest.max_by(row => row.sum(cell => cell * cell)) is some(longest) {
+    pivot = copy longest
+    square = pivot.sum(cell => cell * cell)
+    if square < 1e-18 { break }
+    for edit row in rest {
+      share = List.filled_by(columns, c => row[c] * pivot[c]).sum() / square
+      for c, cell in pivot { row[c] -= share * cell }
+    }
+
+    rank += 1
+  }
+
+  rank
+}
+
+test "the rank is the pattern's own, even when a wrong noise level makes it wrong" {
+  var fleet = Fleet(30, noise: 0.02, seed: 12)
+  fleet.add_glitches(3, 5.0)
+  found = pursuit.split(fleet.readings, each(0.001, 0.01, 0.02, 0.5, 100.0))
+  expect found.rank == plain_rank(found.pattern)
+}
+
 test "the units don't matter" {
   var fleet = Fleet(60, noise: 0.02, seed: 4)
   fleet.add_glitches(1, 5.0)
