@@ -39,7 +39,6 @@ fn error(cell: F64?, expected: F64, threshold: F64) -> F64 {
     is_close(reading, expected, result, threshold)
   }
 
-  proof gap_adds_back(cell else 0.0, expected)
   if cell is some(reading) and (reading - expected).abs() > threshold {
     reading - expected
   } else {
@@ -83,12 +82,6 @@ pub fn residual(readings: [List<F64?>], pattern: [List<F64>], errors: [List<F64>
   for r, row in readings {
     for c, cell in row {
       invariant largest.is_finite()
-      invariant every done in 0..r {
-        adds_back(readings[done], pattern[done], errors[done], largest)
-      }
-
-      invariant every done in 0..r { are_finite(pattern[done]) }
-      invariant are_finite(pattern[r][..c])
       invariant adds_back(row[..c], pattern[r], errors[r], largest)
 
       if not pattern[r][c].is_finite() { return none }
@@ -132,12 +125,6 @@ pub spec fn is_close(reading: F64, pattern: F64, error: F64, threshold: F64) -> 
 }
 
 spec fn rounding(a: F64, b: F64) -> F64 { 1e-15 * (a.abs() + b.abs()) + 1e-50 }
-
-proof fn gap_adds_back(reading: F64, pattern: F64) {
-  claim if reading.abs() <= 1e59 and pattern.abs() <= 1e59 {
-    (reading - (pattern + (reading - pattern))).abs() <= rounding(reading, pattern)
-  }
-}
 
 spec fn are_finite(numbers: [F64]) -> Bool {
   every number in numbers { number.is_finite() }

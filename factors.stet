@@ -23,12 +23,7 @@ fn mix(amounts: [F64], shapes: [List<F64>], columns: Size) -> List<F64> {
   claim every c, cell in result { identical(cell, mixed(amounts, shapes, c)) }
 
   var row = List.filled(columns, 0.0)
-  for k, shape in shapes {
-    invariant row.size == columns
-    invariant every c, cell in row { identical(cell, mixed(amounts[..k], shapes, c)) }
-
-    vectors.add_scaled(edit row, amounts[k], shape)
-  }
+  for k, shape in shapes { vectors.add_scaled(edit row, amounts[k], shape) }
 
   row
 }

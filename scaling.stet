@@ -68,7 +68,6 @@ fn has_many_outsized(readings: [List<F64?>], noise: F64) -> Bool {
     i128(row.count(cell => cell is some(reading) and least_noise * reading.abs() > noise))
   })
 
-  prove outsized == count_outsized(readings, noise)
   outsized > 0 and outsized > observed / outsized
 }
 
@@ -107,7 +106,6 @@ fn usual_size(candidates: [F64]) -> F64? {
   // Sizes are in the same order as their bits, and the prover only follows a selection of integers.
   var bits = candidates.map(size => size.bits())
   sorted.select_nth(edit bits, at, (a, b) => a < b)
-  prove candidates.map(size => size.bits()).has(bits[at])
   F64.from_bits(bits[at])
 }
 

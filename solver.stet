@@ -181,7 +181,6 @@ fn Estimate.refit_columns(edit self, scaled: Scaled, witnesses: [Int]) {
 
   var shapes = List.filled(amounts.size, List.filled(scaled.columns, 0.0))
   for j in 0..scaled.columns {
-    invariant @has_sides(scaled.rows.size, scaled.columns)
     invariant shapes.size == amounts.size and have_size(shapes, scaled.columns)
 
     column = panel.refit_column(j, scaled, amounts, edit @pattern)

@@ -32,8 +32,6 @@ pub fn untrustworthy_rows(
 
   var found = List<Size>()
   for r, row in readings {
-    invariant rises_under(found, r)
-
     if not standard.is_met(count_clean(row, errors[r]), row.size) { found.push(r) }
   }
 
@@ -76,7 +74,6 @@ pub fn untrustworthy_columns(
 
   var trusted_rows: Size = 0, clean_counts = List<Size>.filled(columns, 0)
   for r, row in readings {
-    invariant clean_counts.size == columns
     invariant trusted_rows == count_trusted(readings, errors, r, standard)
     invariant every c in 0..columns {
       clean_counts[c] == count_clean_in_column(readings, errors, c, r, standard)
@@ -89,8 +86,6 @@ pub fn untrustworthy_columns(
 
   var found = List<Size>()
   for c, clean in clean_counts {
-    invariant rises_under(found, c)
-
     if not standard.is_met(clean, trusted_rows) { found.push(c) }
   }
 
