@@ -8,6 +8,8 @@ SPEC.md is a short brief. These are the choices that its owner may want to make 
   else, so a gap ends it. Nor does it continue into another row.
 - **Is a fault that many meters share a fault?** Not always. Over several columns it's low-rank, so it
   can become part of the pattern.
+- **Can a peak in a single column be a shape, if every other reading is 0?** Not if it's far above
+  the noise. It can't be told from a wild value that every meter reports, so it's a fault in each.
 - **What is the cleaned matrix?** The readings, with the pattern in place of each faulty or missing
   one. The pattern by itself is returned too.
 
