@@ -1,0 +1,31 @@
+// Makes up sound load curves for the other tests.
+
+import random { Rng }
+
+pub const noise = 0.02
+
+// Three peaks through the day, each above a base load.
+pub fn household_shapes(columns: Size) -> List<List<F64>> {
+  List.filled_by(3, k => List.filled_by(columns, c => {
+    0.2 + (-(9.6 * (F64(c) / F64(columns) - F64(k + 1) / 4.0)).powi(2)).exp()
+  }))
+}
+
+// Gives each meter its own mix of the shapes, and a size of up to `spread` times the smallest.
+pub fn mix(shapes: [List<F64>], meters: Size, spread: F64, edit rng: Rng) -> List<List<F64>> {
+  List.filled_by(meters, _ => {
+    size = spread.pow(rng.float())
+    var loads = List.filled(shapes[0].size, 0.0)
+    for shape in shapes {
+      amount = size * (0.2 + 2.0 * rng.float())
+      for c, height in shape { loads[c] += amount * height }
+    }
+
+    loads
+  })
+}
+
+// The noise is uniform, so that no reading is a fault by chance.
+pub fn measure(truth: [List<F64>], edit rng: Rng) -> List<List<F64?>> {
+  truth.map(row => row.map(load => some(load + noise * (12.0).sqrt() * (rng.float() - 0.5))))
+}
