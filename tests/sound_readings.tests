@@ -4,6 +4,9 @@ import pursuit
 import random
 import ./curves { household_shapes, measure, mix, noise }
 
+type FewMeters = Int where 18 <= it <= 24
+type Columns = Int where 24 <= it <= 96
+
 fn expect_households_left_alone(meters: Size, columns: Size, spread: F64, seed: u32) {
   var rng = random.new(seed)
   readings = measure(mix(household_shapes(columns), meters, spread, edit rng), edit rng)
@@ -13,4 +16,8 @@ fn expect_households_left_alone(meters: Size, columns: Size, spread: F64, seed: 
 
 test "fifteen sound meters have no faults" {
   expect_households_left_alone(meters: 15, columns: 96, spread: 4.0, seed: each(0, 5, 6))
+}
+
+test "no small fleet of sound meters has a fault" (meters: FewMeters, columns: Columns, seed: u32) {
+  expect_households_left_alone(meters, columns, spread: 4.0, seed)
 }
