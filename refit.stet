@@ -159,7 +159,7 @@ simd fn Fit.improve(edit self, readings: [F64], shapes: [List<F64>], band: F64, 
 }
 
 // Sums the squared gaps, but charges the same 1 for every gross error.
-fn misfit(row: Row, pattern: [F64]) -> F64 {
+pub fn misfit(row: Row, pattern: [F64]) -> F64 {
   require pattern.size == row.readings.size
 
   limit = row.gross_gap()

@@ -9,11 +9,11 @@
 // 2. It runs again with those cells hidden. Runs of errors that overlap in several rows leak into
 //    the first pattern as false shapes, and this leaves only the true ones.
 // 3. Each column and then each row is refitted from all its readings, so a cell that was wrongly
-//    hidden is cleared.
+//    hidden is cleared. That's repeated while it helps, since each is fitted to the other.
 
 import math
 import ./factors { Factors, is_made_of }
-import ./refit { refit }
+import ./refit { misfit, refit }
 import ./scaling { Row, Scaled, are_few, count_outsized, have_width }
 import ./settling { Pace, Shrinking }
 import ./svd
@@ -25,6 +25,11 @@ const noise_margin = 1.25
 // In a column's refit, a row counts as at most this many times the size of an ordinary one. A row
 // that was 1e38 times the rest would otherwise round them all away.
 const heaviest_witness = 1000.0
+
+// The refit is repeated while a round takes this share off the misfit. Most matrices need two
+// rounds, and a small one can creep on for many.
+const least_gain = 0.005
+const max_rounds = 20
 
 // The noise level is never raised above this share of the pattern's peak.
 const most_noise = 1e-8
@@ -92,8 +97,7 @@ fn fit_scaled(scaled: Scaled) -> Fit {
 
   sound_rows = without_gross_errors(rows, pursue(rows, columns, weights, :soft).pattern)
   var estimate = pursue(sound_rows, columns, weights, :fading)
-  estimate.refit_columns(scaled, find_witnesses(rows, sound_rows))
-  estimate.refit_rows(scaled)
+  estimate.refit_until_settled(scaled, find_witnesses(rows, sound_rows))
 
   if not estimate.is_borne_out(rows, columns) { estimate.shapes.clear() }
 
@@ -157,6 +161,30 @@ fn Estimate.is_borne_out(self, rows: [Row], columns: Size) -> Bool {
   rank = @shapes.size
   freedom = i128(rank) * (witnesses.size + column_counts.count(count => count > 0) - rank)
   witnesses.size > rank and 4 * column_counts.sum(count => i128(count)) > 5 * freedom
+}
+
+fn Estimate.total_misfit(self, rows: [Row]) -> F64 {
+  proved require @pattern.size == rows.size
+    and every i, row in rows { @pattern[i].size == row.readings.size }
+
+  List.filled_by(rows.size, i => misfit(rows[i], @pattern[i])).sum()
+}
+
+fn Estimate.refit_until_settled(edit self, scaled: Scaled, first_witnesses: [Int]) {
+  proved require @has_sides(scaled.rows.size, scaled.columns)
+  proved require are_under(first_witnesses, scaled.rows.size)
+  claim @has_sides(scaled.rows.size, scaled.columns)
+
+  var witnesses = copy first_witnesses, last_misfit = @total_misfit(scaled.rows)
+  for _ in 0..max_rounds {
+    @refit_columns(scaled, witnesses)
+    @refit_rows(scaled)
+
+    new_misfit = @total_misfit(scaled.rows)
+    if not (new_misfit < (1.0 - least_gain) * last_misfit) { return }
+    last_misfit = new_misfit
+    witnesses = find_witnesses(scaled.rows, without_gross_errors(scaled.rows, @pattern))
+  }
 }
 
 fn Estimate.refit_rows(edit self, scaled: Scaled) {
