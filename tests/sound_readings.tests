@@ -11,6 +11,7 @@ fn expect_households_left_alone(meters: Size, columns: Size, spread: F64, seed: 
   var rng = random.new(seed)
   readings = measure(mix(household_shapes(columns), meters, spread, edit rng), edit rng)
   found = pursuit.split(readings, noise)
+  expect found.rank == 3
   expect found.incidents == [] and found.untrustworthy_rows == []
 }
 
@@ -20,4 +21,9 @@ test "fifteen sound meters have no faults" {
 
 test "no small fleet of sound meters has a fault" (meters: FewMeters, columns: Columns, seed: u32) {
   expect_households_left_alone(meters, columns, spread: 4.0, seed)
+}
+
+test "a meter doesn't get a shape of its own, with its true peak as a fault" {
+  (meters, columns, spread, seed) = each((19, 30, 4.0, 0), (40, 24, 100.0, 158))
+  expect_households_left_alone(meters, columns, spread, u32(seed))
 }
