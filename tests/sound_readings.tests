@@ -5,6 +5,7 @@ import random
 import ./curves { household_shapes, measure, mix, noise }
 
 type FewMeters = Int where 18 <= it <= 24
+type ManyMeters = Int where 40 <= it <= 60
 type Columns = Int where 24 <= it <= 96
 
 fn expect_households_left_alone(meters: Size, columns: Size, spread: F64, seed: u32) {
@@ -26,4 +27,12 @@ test "no small fleet of sound meters has a fault" (meters: FewMeters, columns: C
 test "a meter doesn't get a shape of its own, with its true peak as a fault" {
   (meters, columns, spread, seed) = each((19, 30, 4.0, 0), (40, 24, 100.0, 158))
   expect_households_left_alone(meters, columns, spread, u32(seed))
+}
+
+test "nor does a fleet of very different sizes have a fault, or a spare shape" (
+  meters: ManyMeters,
+  columns: Columns,
+  seed: u32,
+) {
+  expect_households_left_alone(meters, columns, spread: 100.0, seed)
 }
