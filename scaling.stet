@@ -14,6 +14,9 @@ const least_noise = 1e-9
 // ordinary ones.
 pub const reach = 1e6
 
+// A gross error is more than this many noise levels from the pattern.
+pub const gross_sigmas = 5.0
+
 // A row's readings and their noise level, both divided by `scale`. A missing reading is NaN, which
 // lets the inner loops run on plain floats.
 pub data Row { readings: List<F64>, noise: F64, scale: F64 }
@@ -27,7 +30,7 @@ pub fn Row.usual_size(self) -> F64? {
 // The gap from the pattern that noise can't explain. The solver goes by this and not by the
 // caller's threshold, so that the pattern is the same whichever faults the caller wants to hear
 // about.
-pub fn Row.gross_gap(self) -> F64 { 5.0 * @noise }
+pub fn Row.gross_gap(self) -> F64 { gross_sigmas * @noise }
 
 // `noise` is in the caller's units.
 pub type Scaled {

@@ -4,12 +4,13 @@
 // sizes, plus a squared cost for what's left as noise. See Candès, Li, Ma and Wright, "Robust
 // principal component analysis?", and Zhou and others, "Stable principal component pursuit".
 //
-// That minimum needs no first guess, but it's biased, so the work has three stages:
+// That minimum needs no first guess, but it's biased, so the work has four stages:
 // 1. The pursuit itself finds the gross errors.
 // 2. It runs again with those cells hidden. Runs of errors that overlap in several rows leak into
 //    the first pattern as false shapes, and this leaves only the true ones.
 // 3. Each column and then each row is refitted from all its readings, so a cell that was wrongly
 //    hidden is cleared. That's repeated while it helps, since each is fitted to the other.
+// 4. The weakest shape is dropped, for as long as the others fit as well without it.
 
 import math
 import ./factors { Factors, is_made_of }
@@ -30,6 +31,11 @@ const heaviest_witness = 1000.0
 // rounds, and a small one can creep on for many.
 const least_gain = 0.005
 const max_rounds = 20
+
+// A shape may be spare if one row or column has this much of its unit vector, or if it's no more
+// than this share of the strongest. Finding out takes a refit, so the others aren't tried.
+const lopsided = 0.5
+const faint = 0.01
 
 // The noise level is never raised above this share of the pattern's peak.
 const most_noise = 1e-8
@@ -98,6 +104,7 @@ fn fit_scaled(scaled: Scaled) -> Fit {
   sound_rows = without_gross_errors(rows, pursue(rows, columns, weights, :soft).pattern)
   var estimate = pursue(sound_rows, columns, weights, :fading)
   estimate.refit_until_settled(scaled, find_witnesses(rows, sound_rows))
+  estimate.drop_spare_shapes(scaled)
 
   if not estimate.is_borne_out(rows, columns) { estimate.shapes.clear() }
 
@@ -185,6 +192,44 @@ fn Estimate.refit_until_settled(edit self, scaled: Scaled, first_witnesses: [Int
     last_misfit = new_misfit
     witnesses = find_witnesses(scaled.rows, without_gross_errors(scaled.rows, @pattern))
   }
+}
+
+// The pursuit can leave a hidden cell's wrong value behind as a shape. The refit then keeps it, as
+// it fits the other cells' noise.
+fn Estimate.drop_spare_shapes(edit self, scaled: Scaled) {
+  proved require @has_sides(scaled.rows.size, scaled.columns)
+  claim @has_sides(scaled.rows.size, scaled.columns)
+
+  // Any shape takes up to this much off the misfit, just by fitting noise.
+  sides = F64(scaled.rows.size).sqrt() + F64(scaled.columns).sqrt()
+  allowance = (noise_margin * sides / scaling.gross_sigmas).powi(2)
+
+  for _ in 1..@shapes.size {
+    var simpler = @without_doubtful_shape(scaled.columns) else return
+    witnesses = find_witnesses(scaled.rows, without_gross_errors(scaled.rows, @pattern))
+    simpler.refit_until_settled(scaled, witnesses)
+    if simpler.total_misfit(scaled.rows) > @total_misfit(scaled.rows) + allowance { return }
+    self = simpler
+  }
+}
+
+// Returns the estimate without its weakest shape, if that may be spare.
+fn Estimate.without_doubtful_shape(self, columns: Size) -> Estimate? {
+  proved require @has_sides(@pattern.size, columns)
+  claim if result is some(simpler) { simpler.has_sides(@pattern.size, columns) }
+
+  var parts = svd.decompose_along(@pattern, columns, @shapes)
+  weakest = try parts.pop()
+  strongest = try parts.first()
+  share = max(vectors.largest_size(weakest.left), vectors.largest_size(weakest.right))
+  if share < lopsided and weakest.value > faint * strongest.value { return none }
+
+  var pattern = copy @pattern
+  for i, edit row in pattern {
+    vectors.add_scaled(edit row, -weakest.value * weakest.left[i], weakest.right)
+  }
+
+  Estimate { pattern, shapes: parts.map(part => part.right) }
 }
 
 fn Estimate.refit_rows(edit self, scaled: Scaled) {

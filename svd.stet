@@ -62,8 +62,9 @@ fn Tracker.add_probes(edit self, wanted: Int) {
   }
 }
 
-// Decomposes the part of the matrix that lies in the span of its products with the probes.
-fn decompose_along(matrix: [List<F64>], columns: Size, probes: [List<F64>]) -> List<Component> {
+// Decomposes the part of the matrix that lies in the span of its products with the probes. The
+// largest component comes first.
+pub fn decompose_along(matrix: [List<F64>], columns: Size, probes: [List<F64>]) -> List<Component> {
   proved require have_size(matrix, columns) and have_size(probes, columns)
   claim fit_matrix(result, matrix.size, columns)
 
