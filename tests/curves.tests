@@ -1,5 +1,6 @@
 // Makes up sound load curves for the other tests.
 
+import math { pi }
 import random { Rng }
 
 pub const noise = 0.02
@@ -9,6 +10,14 @@ pub fn household_shapes(columns: Size) -> List<List<F64>> {
   List.filled_by(3, k => List.filled_by(columns, c => {
     0.2 + (-(9.6 * (F64(c) / F64(columns) - F64(k + 1) / 4.0)).powi(2)).exp()
   }))
+}
+
+// A load that's off for most of the day. It's flat like a charger's, or round like a solar panel's.
+pub fn short_peak(columns: Size, start: Size, width: Size, is_flat: Bool) -> List<F64> {
+  List.filled_by(columns, c => {
+    if not (start <= c < start + width) { return 0.0 }
+    if is_flat { 1.0 } else { (pi * F64(c - start + 1) / F64(width + 1)).sin() }
+  })
 }
 
 // Gives each meter its own mix of the shapes, and a size of up to `spread` times the smallest.

@@ -2,7 +2,7 @@
 
 import pursuit
 import random
-import ./curves { household_shapes, measure, mix, noise }
+import ./curves { household_shapes, measure, mix, noise, short_peak }
 
 type FewMeters = Int where 18 <= it <= 24
 type ManyMeters = Int where 40 <= it <= 60
@@ -35,4 +35,16 @@ test "nor does a fleet of very different sizes have a fault, or a spare shape" (
   seed: u32,
 ) {
   expect_households_left_alone(meters, columns, spread: 100.0, seed)
+}
+
+fn expect_peaks_left_alone(width: Size, is_flat: Bool, standby: F64, seed: u32) {
+  var rng = random.new(seed)
+  peak = short_peak(48, start: rng.below(48 - width), width, is_flat)
+  peaks = mix([peak], meters: 80, spread: 30.0, edit rng)
+  readings = measure(peaks.map(row => row.map(load => load + standby)), edit rng)
+  expect pursuit.split(readings, noise).incidents == []
+}
+
+test "the largest chargers' two hours of load aren't wiped out as faults" {
+  expect_peaks_left_alone(width: 4, is_flat: true, standby: each(0.0, 0.3), seed: 1)
 }
