@@ -1,11 +1,12 @@
 // A sound reading is never a fault, so cleaning leaves it alone.
 
-import pursuit
+import pursuit { Incident }
 import random
 import ./curves { household_shapes, measure, mix, noise, short_peak }
 
 type FewMeters = Int where 18 <= it <= 24
 type ManyMeters = Int where 40 <= it <= 60
+type PeakWidth = Int where 4 <= it <= 24
 type Columns = Int where 24 <= it <= 96
 
 fn expect_households_left_alone(meters: Size, columns: Size, spread: F64, seed: u32) {
@@ -47,4 +48,22 @@ fn expect_peaks_left_alone(width: Size, is_flat: Bool, standby: F64, seed: u32) 
 
 test "the largest chargers' two hours of load aren't wiped out as faults" {
   expect_peaks_left_alone(width: 4, is_flat: true, standby: each(0.0, 0.3), seed: 1)
+}
+
+test "no peak that the whole fleet shares is a fault" (
+  width: PeakWidth,
+  is_flat: Bool,
+  has_standby: Bool,
+  seed: u32,
+) {
+  expect_peaks_left_alone(width, is_flat, standby: if has_standby { 0.3 } else { 0.0 }, seed)
+}
+
+test "a wild run isn't taken for a flat peak, even if it covers just that" {
+  var rng = random.new(1)
+  truth = mix([short_peak(48, start: 30, width: 4, is_flat: true)], 80, spread: 4.0, edit rng)
+  var readings = truth.map(row => row.map(load => some(load)))
+  readings[7][30..34].fill(each(999.0, 65535.0))
+  expect pursuit.split(readings, each(0.0, noise)).incidents
+    == [Incident { row: 7, start: 30, end: 34 }]
 }
