@@ -17,9 +17,11 @@ import ./vectors { have_size }
 // peak. The narrower resists a long run of small faults, and the wider wins back a lost peak.
 const wide_bands = [0.05, 0.5]
 
-// If they leave more than this share of the row unexplained, a last one starts wider than the peak.
-const poor_fit = 0.25
+// A last search starts wider than the peak. It finds more by luck, so it has to win back more than
+// one reading, and leave no more than this share of the row unexplained.
 const widest_band = 2.0
+const clear_gain = 1.5
+const poor_fit = 0.25
 
 const narrowing = 0.6
 
@@ -37,8 +39,8 @@ const finest_band = 1e-15
 const least_restraint = 1e-10
 
 // Returns the sum of the shapes that best explains the row, searching from the pursuit's pattern.
-// The shapes are perpendicular unit vectors.
-pub fn refit(row: Row, pattern: [F64], shapes: [List<F64>]) -> List<F64> {
+// The shapes are perpendicular unit vectors, and `tallest` is the highest peak in any row.
+pub fn refit(row: Row, pattern: [F64], shapes: [List<F64>], tallest: F64 = 0.0) -> List<F64> {
   proved require pattern.size == row.readings.size and have_size(shapes, pattern.size)
   claim result.size == pattern.size
 
@@ -61,11 +63,15 @@ pub fn refit(row: Row, pattern: [F64], shapes: [List<F64>]) -> List<F64> {
     if cost < cost_to_beat { (best, cost_to_beat) = (candidate, cost) }
   }
 
-  // Dropouts can hold those searches at zero, in a row that the pursuit has shrunk to nothing. A
-  // search from further off finds more by luck, so it has to do far better.
-  if cost_to_beat > poor_fit * F64(row.observed()) {
-    candidate = fit_from_band(row, start, shapes, widest_band * peak, peak)
-    if misfit(row, candidate) < 0.5 * cost_to_beat { best = candidate }
+  // Those searches stay at zero where the pursuit has taken a whole peak for errors, or if dropouts
+  // hold them there. The last one reaches as far as the tallest row does. Any further, and a run of
+  // wild readings could pass for a flat peak.
+  if row.count_gross(best) >= 2 {
+    far_peak = max(peak, tallest)
+    candidate = fit_from_band(row, start, shapes, widest_band * far_peak, far_peak)
+    if misfit(row, candidate) < min(cost_to_beat - clear_gain, poor_fit * F64(row.observed())) {
+      best = candidate
+    }
   }
 
   best

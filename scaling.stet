@@ -32,6 +32,17 @@ pub fn Row.usual_size(self) -> F64? {
 // about.
 pub fn Row.gross_gap(self) -> F64 { gross_sigmas * @noise }
 
+pub fn Row.count_gross(self, pattern: [F64]) -> Size {
+  proved require pattern.size == @readings.size
+
+  var count: Size = 0
+  for j, reading in @readings {
+    if (reading - pattern[j]).abs() > @gross_gap() { count += 1 }
+  }
+
+  count
+}
+
 // `noise` is in the caller's units.
 pub type Scaled {
   pub readonly rows: List<Row>,

@@ -236,7 +236,8 @@ fn Estimate.refit_rows(edit self, scaled: Scaled) {
   proved require @has_sides(scaled.rows.size, scaled.columns)
   claim @has_sides(scaled.rows.size, scaled.columns)
 
-  for i, row in scaled.rows { @pattern[i] = refit(row, @pattern[i], @shapes) }
+  tallest = vectors.largest_cell(@pattern)
+  for i, row in scaled.rows { @pattern[i] = refit(row, @pattern[i], @shapes, tallest) }
 }
 
 // Refits each column to the witness rows' amounts of the shapes, which gives new shapes. The rows
