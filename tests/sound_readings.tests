@@ -67,3 +67,22 @@ test "a wild run isn't taken for a flat peak, even if it covers just that" {
   expect pursuit.split(readings, each(0.0, noise)).incidents
     == [Incident { row: 7, start: 30, end: 34 }]
 }
+
+// The peak's tails are tiny but not zero, which puts the peak far above the row's usual size.
+fn expect_only_glitches_found(peak_width: F64, seed: u32) {
+  var rng = random.new(seed)
+  peak = List.filled_by(48, c => (-(F64(c - 24) / peak_width).powi(2)).exp())
+  truth = mix([peak], meters: 60, spread: 4.0, edit rng)
+  var readings = truth.map(row => row.map(load => if rng.chance(0.05) { none } else { some(load) }))
+  glitches = List.filled_by(60, row => {
+    column = rng.below(48)
+    readings[row][column] = 100.0 * rng.normal()
+    Incident { row, start: column, end: column + 1 }
+  })
+
+  expect pursuit.split(readings, noise: 0.0).incidents == glitches
+}
+
+test "exact data with gaps doesn't lose a whole row" {
+  expect_only_glitches_found(peak_width: 5.0, seed: each(3, 8, 21))
+}
