@@ -7,6 +7,7 @@ import ./curves { household_shapes, measure, mix, noise, short_peak }
 type FewMeters = Int where 18 <= it <= 24
 type ManyMeters = Int where 40 <= it <= 60
 type PeakWidth = Int where 4 <= it <= 24
+type HalfWidth = Int where 4 <= it <= 12
 type Columns = Int where 24 <= it <= 96
 
 fn expect_households_left_alone(meters: Size, columns: Size, spread: F64, seed: u32) {
@@ -69,9 +70,9 @@ test "a wild run isn't taken for a flat peak, even if it covers just that" {
 }
 
 // The peak's tails are tiny but not zero, which puts the peak far above the row's usual size.
-fn expect_only_glitches_found(peak_width: F64, seed: u32) {
+fn expect_only_glitches_found(half_width: F64, seed: u32) {
   var rng = random.new(seed)
-  peak = List.filled_by(48, c => (-(F64(c - 24) / peak_width).powi(2)).exp())
+  peak = List.filled_by(48, c => (-(F64(c - 24) / half_width).powi(2)).exp())
   truth = mix([peak], meters: 60, spread: 4.0, edit rng)
   var readings = truth.map(row => row.map(load => if rng.chance(0.05) { none } else { some(load) }))
   glitches = List.filled_by(60, row => {
@@ -84,5 +85,9 @@ fn expect_only_glitches_found(peak_width: F64, seed: u32) {
 }
 
 test "exact data with gaps doesn't lose a whole row" {
-  expect_only_glitches_found(peak_width: 5.0, seed: each(3, 8, 21))
+  expect_only_glitches_found(half_width: 5.0, seed: each(3, 8, 21))
+}
+
+test "in exact data, the faults are the glitches and no more" (half_width: HalfWidth, seed: u32) {
+  expect_only_glitches_found(F64(half_width), seed)
 }
