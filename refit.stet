@@ -35,8 +35,9 @@ const fits_at_last_band = 3
 // Bands under this are lost in the rounding of scaled readings.
 const finest_band = 1e-15
 
-// Keeps the equations solvable when a row has too few cells to settle every amount.
-const least_restraint = 1e-10
+// Keeps the equations solvable when a row has too few cells to settle every amount. It only
+// shortens a step. As a pull toward the start, it would be larger than the noise in exact data.
+const least_damping = 1e-10
 
 // Returns the sum of the shapes that best explains the row, searching from the pursuit's pattern.
 // The shapes are perpendicular unit vectors, and `tallest` is the highest peak in any row.
@@ -146,7 +147,7 @@ simd fn Fit.improve(edit self, readings: [F64], shapes: [List<F64>], band: F64, 
 
   // A slight pull toward the pursuit's fit stops a shape that lies mostly in missing cells from
   // being set by the noise in its tails. It lets each cell move by about the peak's size.
-  restraint = max((band / last_band / peak).powi(2) / F64(readings.size), least_restraint)
+  restraint = (band / last_band / peak).powi(2) / F64(readings.size)
   for k, shape in shapes {
     @changes[k] = math.dot(@weighted, shape) - restraint * @shifts[k]
   }
@@ -154,7 +155,7 @@ simd fn Fit.improve(edit self, readings: [F64], shapes: [List<F64>], band: F64, 
   for k, shape in shapes {
     for j, height in shape { @weighted[j] = @weights[j] * height }
     for other in 0..=k { @equations[k][other] = math.dot(@weighted, shapes[other]) }
-    @equations[k][k] += restraint
+    @equations[k][k] += max(restraint, least_damping)
   }
 
   cholesky.solve(edit @equations, edit @changes)
