@@ -2,6 +2,9 @@
 
 import pursuit { Incident }
 import random
+import ./curves { household_shapes, measure, mix }
+
+type Bystander = idle | noisy | glitchy | nearly_dead
 
 test "two huge glitches don't hide a smaller one" {
   var readings = List.filled(20, List.filled(24, some(0.0)))
@@ -86,4 +89,28 @@ test "glitches of more sizes than there are attempts don't hide the smallest" {
   noise = each(0.01, 0.0)
   found = pursuit.split(cells.chunks(80).map(row => row.map(cell => some(cell))), noise)
   expect found.fault_threshold == 5.0 * noise and found.errors.flat_map(row => row) == cells
+}
+
+fn bystander_readings(kind: Bystander, edit rng: random.Rng) -> List<F64?> {
+  match kind {
+    :idle => List.filled(24, some(0.0))
+    :noisy => measure([List.filled(24, 0.0)], edit rng)[0]
+    :glitchy => List.filled_by(24, _ => some(if rng.chance(0.02) { 65535.0 } else { 0.0 }))
+    :nearly_dead => List.filled_by(24, c => if c == 0 { some(1.0) } else { none })
+  }
+}
+
+fn expect_busy_meters_left_alone(kind: Bystander, count: Size, seed: u32) {
+  var rng = random.new(seed)
+  busy = measure(mix(household_shapes(24), meters: 30, spread: 4.0, edit rng), edit rng)
+  readings = busy + List.filled_by(count, _ => bystander_readings(kind, edit rng))
+  found = pursuit.split(readings, curves.noise)
+  expect found.incidents.filter(incident => incident.row < 30) == []
+  expect found.untrustworthy_rows.all(row => row >= 30)
+  expect found.cleaned.all(row => not row.has(65535.0))
+}
+
+test "a crowd of idle or nearly dead meters doesn't make faults in the busy ones" {
+  (kind, count) = each((Bystander.idle, 120), (Bystander.nearly_dead, 270))
+  expect_busy_meters_left_alone(kind, count, seed: 1)
 }
