@@ -4,6 +4,7 @@ import pursuit { Incident }
 import random
 import ./curves { household_shapes, measure, mix }
 
+type Bystanders = Int where 0 <= it <= 300
 type Bystander = idle | noisy | glitchy | nearly_dead
 
 test "two huge glitches don't hide a smaller one" {
@@ -113,4 +114,8 @@ fn expect_busy_meters_left_alone(kind: Bystander, count: Size, seed: u32) {
 test "a crowd of idle or nearly dead meters doesn't make faults in the busy ones" {
   (kind, count) = each((Bystander.idle, 120), (Bystander.nearly_dead, 270))
   expect_busy_meters_left_alone(kind, count, seed: 1)
+}
+
+test "nor does any number of them" (kind: Bystander, count: Bystanders, seed: u32) {
+  expect_busy_meters_left_alone(kind, count, seed)
 }
