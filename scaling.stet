@@ -51,6 +51,17 @@ pub type Scaled {
 }
   claim have_width(@rows, @columns)
 
+pub fn Scaled.only(self, chosen: [Int]) -> Scaled {
+  proved require every i in chosen { 0 <= i < @rows.size }
+  claim result.rows.size == chosen.size and result.columns == @columns
+
+  Scaled {
+    rows: List.filled_by(chosen.size, k => @rows[chosen[k]]),
+    columns: @columns,
+    noise: @noise,
+  }
+}
+
 pub spec fn have_width(rows: [Row], columns: Int) -> Bool {
   every row in rows { row.readings.size == columns }
 }

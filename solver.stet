@@ -98,18 +98,66 @@ fn fit_scaled(scaled: Scaled) -> Fit {
   claim result.rank == 0 or result.rank < scaled.rows.size
   claim identical(result.noise, scaled.noise)
 
+  var estimate = find_estimate(scaled)
+
+  // Idle and nearly dead rows make each shape seem rarer, until it's cheaper as errors. So where
+  // they're the majority, see whether the others' shapes fit better.
+  busy = estimate.busy_rows(scaled)
+  if 2 * busy.size < scaled.rows.size {
+    rival = estimate_from(busy, scaled)
+    if rival.total_misfit(scaled.rows) < estimate.total_misfit(scaled.rows) { estimate = rival }
+  }
+
+  found = estimate.into_factors(scaled)
+  Fit { pattern: found.multiply(scaled.columns), rank: found.shapes.size, noise: scaled.noise }
+}
+
+fn find_estimate(scaled: Scaled) -> Estimate {
+  claim result.has_sides(scaled.rows.size, scaled.columns)
+  claim result.shapes.is_empty() or result.shapes.size < scaled.rows.size
+
   (rows, columns) = (scaled.rows, scaled.columns)
   weights = weigh(rows, columns)
 
   sound_rows = without_gross_errors(rows, pursue(rows, columns, weights, :soft).pattern)
   var estimate = pursue(sound_rows, columns, weights, :fading)
-  estimate.refit_until_settled(scaled, find_witnesses(rows, sound_rows))
+  estimate.refit_until_settled(scaled, estimate.witnesses(rows, sound_rows))
   estimate.drop_spare_shapes(scaled)
 
-  if not estimate.is_borne_out(rows, columns) { estimate.shapes.clear() }
+  if estimate.is_borne_out(rows, columns) { estimate } else { Estimate.zero(rows.size, columns) }
+}
 
-  found = estimate.into_factors(scaled)
-  Fit { pattern: found.multiply(columns), rank: found.shapes.size, noise: scaled.noise }
+// Finds the shapes in the chosen rows alone, and fits every row to them.
+fn estimate_from(chosen: [Int], scaled: Scaled) -> Estimate {
+  proved require are_under(chosen, scaled.rows.size)
+  claim result.has_sides(scaled.rows.size, scaled.columns)
+  claim result.shapes.is_empty() or result.shapes.size < chosen.size
+
+  found = find_estimate(scaled.only(chosen))
+  var estimate = Estimate {
+    ..Estimate.zero(scaled.rows.size, scaled.columns),
+    shapes: found.shapes,
+  }
+
+  for k, i in chosen { estimate.pattern[i] = found.pattern[k] }
+  estimate.refit_rows(scaled)
+  estimate
+}
+
+fn Estimate.zero(rows: Size, columns: Size) -> Estimate {
+  Estimate { pattern: List.filled(rows, List.filled(columns, 0.0)), shapes: [] }
+}
+
+// Returns the rows that have most of their readings, and a load that stands clear of the noise.
+fn Estimate.busy_rows(self, scaled: Scaled) -> List<Int> {
+  proved require @pattern.size == scaled.rows.size
+  claim are_under(result, scaled.rows.size)
+
+  List.filled_by(scaled.rows.size, i => i).filter(i => {
+    row = scaled.rows[i]
+    load = max(row.usual_size() else 0.0, vectors.largest_size(@pattern[i]))
+    2 * row.observed() > scaled.columns and load > row.gross_gap()
+  })
 }
 
 // Keeps only the part of the pattern that the shapes account for.
@@ -146,12 +194,16 @@ fn without_gross_errors(rows: [Row], pattern: [List<F64>]) -> List<Row> {
   })
 }
 
-// Returns the rows that kept more than half of their readings. The others' patterns are guesses.
-fn find_witnesses(rows: [Row], sound_rows: [Row]) -> List<Int> {
+// Returns the rows that kept more than half of their readings, and more than any shapes could fit.
+// The others' patterns are guesses.
+fn Estimate.witnesses(self, rows: [Row], sound_rows: [Row]) -> List<Int> {
   require sound_rows.size == rows.size
   claim result.size <= rows.size and are_under(result, rows.size)
 
-  List.filled_by(rows.size, i => i).filter(i => 2 * sound_rows[i].observed() > rows[i].observed())
+  List.filled_by(rows.size, i => i).filter(i => {
+    kept = sound_rows[i].observed()
+    2 * kept > rows[i].observed() and kept > @shapes.size
+  })
 }
 
 // A pattern can pass through as many cells as it has degrees of freedom, whatever they hold, and
@@ -161,7 +213,7 @@ fn Estimate.is_borne_out(self, rows: [Row], columns: Size) -> Bool {
   claim if result { @shapes.size < rows.size }
 
   sound_rows = without_gross_errors(rows, @pattern)
-  witnesses = find_witnesses(rows, sound_rows)
+  witnesses = @witnesses(rows, sound_rows)
   column_counts =
     List.filled_by(columns, j => witnesses.count(i => not sound_rows[i].readings[j].is_nan()))
 
@@ -190,7 +242,7 @@ fn Estimate.refit_until_settled(edit self, scaled: Scaled, first_witnesses: [Int
     new_misfit = @total_misfit(scaled.rows)
     if not (new_misfit < (1.0 - least_gain) * last_misfit) { return }
     last_misfit = new_misfit
-    witnesses = find_witnesses(scaled.rows, without_gross_errors(scaled.rows, @pattern))
+    witnesses = @witnesses(scaled.rows, without_gross_errors(scaled.rows, @pattern))
   }
 }
 
@@ -205,28 +257,28 @@ fn Estimate.drop_spare_shapes(edit self, scaled: Scaled) {
   allowance = (noise_margin * sides / scaling.gross_sigmas).powi(2)
 
   for _ in 1..@shapes.size {
-    var simpler = @without_doubtful_shape(scaled.columns) else return
-    witnesses = find_witnesses(scaled.rows, without_gross_errors(scaled.rows, @pattern))
+    witnesses = @witnesses(scaled.rows, without_gross_errors(scaled.rows, @pattern))
+    var simpler = @without_doubtful_shape(witnesses, scaled.columns) else return
     simpler.refit_until_settled(scaled, witnesses)
     if simpler.total_misfit(scaled.rows) > @total_misfit(scaled.rows) + allowance { return }
     self = simpler
   }
 }
 
-// Returns the estimate without its weakest shape, if that may be spare.
-fn Estimate.without_doubtful_shape(self, columns: Size) -> Estimate? {
-  proved require @has_sides(@pattern.size, columns)
+// Returns the estimate without the witnesses' weakest shape, if that may be spare.
+fn Estimate.without_doubtful_shape(self, witnesses: [Int], columns: Size) -> Estimate? {
+  proved require @has_sides(@pattern.size, columns) and are_under(witnesses, @pattern.size)
   claim if result is some(simpler) { simpler.has_sides(@pattern.size, columns) }
 
-  var parts = svd.decompose_along(@pattern, columns, @shapes)
+  var parts = svd.decompose_along(witnesses.map(i => @pattern[i]), columns, @shapes)
   weakest = try parts.pop()
   strongest = try parts.first()
   share = max(vectors.largest_size(weakest.left), vectors.largest_size(weakest.right))
   if share < lopsided and weakest.value > faint * strongest.value { return none }
 
   var pattern = copy @pattern
-  for i, edit row in pattern {
-    vectors.add_scaled(edit row, -weakest.value * weakest.left[i], weakest.right)
+  for edit row in pattern {
+    vectors.add_scaled(edit row, -math.dot(row, weakest.right), weakest.right)
   }
 
   Estimate { pattern, shapes: parts.map(part => part.right) }

@@ -119,3 +119,7 @@ test "a crowd of idle or nearly dead meters doesn't make faults in the busy ones
 test "nor does any number of them" (kind: Bystander, count: Bystanders, seed: u32) {
   expect_busy_meters_left_alone(kind, count, seed)
 }
+
+test "a minority of nearly dead meters can't hold a column or a spare shape in place" {
+  expect_busy_meters_left_alone(:nearly_dead, count: 20, seed: each(0, 98, 1121))
+}
