@@ -1,0 +1,36 @@
+// A broken meter often sends the largest number that it can. That mustn't harm the sound ones.
+
+import pursuit { Incident }
+import random
+import ./curves { household_shapes, measure, mix, noise }
+
+// The first `sound` of 100 meters have one glitch and one gap, and the rest are stuck.
+fn expect_sound_meters_cleaned(sound: Size, stuck_at: F64, seed: u32) {
+  var rng = random.new(seed)
+  truth = mix(household_shapes(24), meters: sound, spread: 4.0, edit rng)
+  var readings = measure(truth, edit rng)
+  readings[3][11] = truth[3][11] + 5.0
+  readings[5][18] = none
+  readings.grow_to(100, List.filled(24, some(stuck_at)))
+
+  found = pursuit.split(readings, noise)
+  expect found.fault_threshold == 5.0 * noise
+  expect found.incidents.filter(incident => incident.row < sound)
+    == [Incident { row: 3, start: 11, end: 12 }]
+  expect (found.cleaned[5][18] - truth[5][18]).abs() < 5.0 * noise
+}
+
+test "many stuck meters don't hide a sound meter's glitch" {
+  expect_sound_meters_cleaned(sound: 60, stuck_at: each(4294967295.0, 3.4e38), seed: 1)
+}
+
+test "nor does a huge value that idle meters share" {
+  var readings = List.filled(100, List.filled(24, some(0.0)))
+  (meters, hours) = each((90, 2), (3, 24))
+  for edit row in readings[..meters] { row[..hours].fill(3.4e38) }
+  readings[95][6] = 100.0
+
+  found = pursuit.split(readings, noise)
+  expect found.fault_threshold == 5.0 * noise and found.errors[95][6] == 100.0
+  expect found.cleaned[0][0] == 0.0 or found.untrustworthy_rows.has(0)
+}
