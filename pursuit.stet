@@ -11,7 +11,7 @@ must not panic
 import ./cells { has_shape_of }
 import ./factors { is_made_of }
 import ./incidents { are_apart, is_fault, times_covered }
-import ./scaling { are_few, count_outsized }
+import ./scaling { are_few, count_ordinary, count_outsized }
 import ./solver
 import ./trust { Standard, has_too_few, rises_under }
 
@@ -152,7 +152,12 @@ pub fn split(readings: [List<F64?>], noise: F64, options: Options = Options {}) 
     result.fault_threshold == options.fault_sigmas * noise
   }
 
-  // Nor can many, unless the pattern is so large that its rounding has to be allowed for.
+  // Nor can any number, if there are ordinary readings whose faults that would hide.
+  claim if succeeds and not are_few(count_ordinary(readings, noise), readings) {
+    result.fault_threshold == options.fault_sigmas * noise
+  }
+
+  // Otherwise it's only raised if the pattern is so large that its rounding has to be allowed for.
   claim if succeeds {
     result.fault_threshold == options.fault_sigmas * noise or any row in result.pattern {
       any cell in row {

@@ -139,6 +139,13 @@ pub spec fn count_outsized(readings: [List<F64?>], noise: F64) -> Int {
   readings.sum(row => row.count(cell => cell is some(reading) and 1e-9 * reading.abs() > noise))
 }
 
+// How many readings stand clear of the noise, without being outsized.
+pub spec fn count_ordinary(readings: [List<F64?>], noise: F64) -> Int {
+  readings.sum(row => row.count(cell => {
+    cell is some(reading) and reading.abs() > 5.0 * noise and 1e-9 * reading.abs() <= noise
+  }))
+}
+
 // Whether a count is no more than the square root of the number of readings.
 pub spec fn are_few(count: Int, readings: [List<F64?>]) -> Bool {
   count * count <= readings.sum(row => row.count(cell => cell is not none))

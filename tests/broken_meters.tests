@@ -4,6 +4,9 @@ import pursuit { Incident }
 import random
 import ./curves { household_shapes, measure, mix, noise }
 
+type SoundMeters = Int where 30 <= it <= 99
+type Exponent = Int where 4 <= it <= 300
+
 // The first `sound` of 100 meters have one glitch and one gap, and the rest are stuck.
 fn expect_sound_meters_cleaned(sound: Size, stuck_at: F64, seed: u32) {
   var rng = random.new(seed)
@@ -22,6 +25,10 @@ fn expect_sound_meters_cleaned(sound: Size, stuck_at: F64, seed: u32) {
 
 test "many stuck meters don't hide a sound meter's glitch" {
   expect_sound_meters_cleaned(sound: 60, stuck_at: each(4294967295.0, 3.4e38), seed: 1)
+}
+
+test "nor do any number, stuck at any size" (sound: SoundMeters, exponent: Exponent, seed: u32) {
+  expect_sound_meters_cleaned(sound, stuck_at: (10.0).pow(F64(exponent)), seed)
 }
 
 test "nor does a huge value that idle meters share" {
