@@ -71,29 +71,53 @@ pub spec fn have_width(rows: [Row], columns: Int) -> Bool {
 pub fn typical_size(readings: [List<F64?>], stated_noise: F64, ceiling: F64) -> F64 {
   proved require stated_noise >= 0.0
   claim result >= 0.0
-  claim if are_few(count_outsized(readings, stated_noise), readings) {
-    1e-9 * result <= stated_noise
-  }
+  claim if must_keep_noise(readings, stated_noise) { 1e-9 * result <= stated_noise }
 
-  // Among zeros, even a single glitch would be typical, and would raise the noise level. A pattern
-  // has to fill more cells than a side of the matrix does, so fewer readings than that have no say.
-  may_raise_noise = has_many_outsized(readings, stated_noise)
+  may_raise = may_raise_noise(readings, stated_noise)
   candidates = readings.flat_map(row => sizes(row).filter(size => {
-    0.0 < size < ceiling and (may_raise_noise or least_noise * size <= stated_noise)
+    0.0 < size < ceiling and (may_raise or least_noise * size <= stated_noise)
   }))
 
   usual_size(candidates) else 0.0
 }
 
-fn has_many_outsized(readings: [List<F64?>], noise: F64) -> Bool {
-  claim result == not are_few(count_outsized(readings, noise), readings)
+// Whether the readings that are too large for the stated noise level may count as typical.
+fn may_raise_noise(readings: [List<F64?>], noise: F64) -> Bool {
+  claim if result { not must_keep_noise(readings, noise) }
 
   observed = readings.sum(row => i128(row.count(cell => cell is not none)))
   outsized = readings.sum(row => {
     i128(row.count(cell => cell is some(reading) and least_noise * reading.abs() > noise))
   })
 
-  outsized > 0 and outsized > observed / outsized
+  // Among zeros, even a single glitch would be typical. A pattern has to fill more cells than a
+  // side of the matrix does, so fewer readings than that have no say.
+  if not is_many(outsized, observed) { return false }
+
+  // Broken meters can outnumber the sound ones, whose faults a higher level would hide.
+  ordinary = readings.sum(row => {
+    i128(row.count(cell => {
+      cell is some(reading)
+        and reading.abs() > gross_sigmas * noise
+        and least_noise * reading.abs() <= noise
+    }))
+  })
+
+  not is_many(ordinary, observed) and (noise == 0.0 or not outsized_are_stuck(readings, noise))
+}
+
+fn is_many(count: i128, observed: i128) -> Bool {
+  proved require count >= 0 and observed >= 0
+  claim result == (count * count > observed)
+
+  count > 0 and count > observed / count
+}
+
+// Whether most of the outsized readings are the very same size, as noisy readings never are.
+fn outsized_are_stuck(readings: [List<F64?>], noise: F64) -> Bool {
+  outsized = readings.flat_map(row => sizes(row).filter(size => least_noise * size > noise))
+  usual = usual_size(outsized) else return false
+  2 * outsized.count(size => size == usual) > outsized.size
 }
 
 pub fn scale_rows(
@@ -132,6 +156,11 @@ fn usual_size(candidates: [F64]) -> F64? {
   var bits = candidates.map(size => size.bits())
   sorted.select_nth(edit bits, at, (a, b) => a < b)
   F64.from_bits(bits[at])
+}
+
+pub spec fn must_keep_noise(readings: [List<F64?>], noise: F64) -> Bool {
+  are_few(count_outsized(readings, noise), readings)
+    or not are_few(count_ordinary(readings, noise), readings)
 }
 
 // How many readings are more than a billion times the noise level.

@@ -15,7 +15,7 @@
 import math
 import ./factors { Factors, is_made_of }
 import ./refit { misfit, refit }
-import ./scaling { Row, Scaled, are_few, count_outsized, have_width }
+import ./scaling { Row, Scaled, have_width, must_keep_noise }
 import ./settling { Pace, Shrinking }
 import ./svd
 import ./vectors { have_size }
@@ -72,7 +72,7 @@ pub fn fit(readings: [List<F64?>], columns: Size, noise: F64) -> Fit {
   claim is_made_of(result.pattern, result.rank)
   claim result.rank == 0 or result.rank < readings.size
   claim result.noise >= noise
-  claim if are_few(count_outsized(readings, noise), readings) { result.noise == noise }
+  claim if must_keep_noise(readings, noise) { result.noise == noise }
   claim result.noise == noise or is_tiny_beside(result.noise, result.pattern)
 
   var ceiling = F64.infinity()
