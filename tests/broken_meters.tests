@@ -41,3 +41,12 @@ test "nor does a huge value that idle meters share" {
   expect found.fault_threshold == 5.0 * noise and found.errors[95][6] == 100.0
   expect found.cleaned[0][0] == 0.0 or found.untrustworthy_rows.has(0)
 }
+
+test "a few meters that are stuck together aren't the pattern of a steady or idle fleet" {
+  (load, start, end) = each((0.0, 0, 24), (0.0, 6, 16), (5.0, 6, 7), (5.0, 6, 16))
+  var readings = List.filled(400, List.filled(24, some(load)))
+  for edit row in readings[..5] { row[start..end].fill(9999.0) }
+
+  expect pursuit.split(readings, noise).incidents
+    == List.filled_by(5, row => Incident { row, start, end })
+}
