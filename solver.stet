@@ -148,7 +148,7 @@ fn Estimate.zero(rows: Size, columns: Size) -> Estimate {
   Estimate { pattern: List.filled(rows, List.filled(columns, 0.0)), shapes: [] }
 }
 
-// Returns the rows that have most of their readings, and a load that stands clear of the noise.
+// Returns the rows that have most of their readings, and a real load that's clear of the noise.
 fn Estimate.busy_rows(self, scaled: Scaled) -> List<Int> {
   proved require @pattern.size == scaled.rows.size
   claim are_under(result, scaled.rows.size)
@@ -156,7 +156,7 @@ fn Estimate.busy_rows(self, scaled: Scaled) -> List<Int> {
   List.filled_by(scaled.rows.size, i => i).filter(i => {
     row = scaled.rows[i]
     load = max(row.usual_size() else 0.0, vectors.largest_size(@pattern[i]))
-    2 * row.observed() > scaled.columns and load > row.gross_gap()
+    2 * row.observed() > scaled.columns and load > row.gross_gap() and not row.is_stuck()
   })
 }
 
