@@ -53,3 +53,7 @@ test "a few meters that are stuck together aren't the pattern of a steady or idl
   expect pursuit.split(readings, noise).incidents
     == List.filled_by(5, row => Incident { row, start, end })
 }
+
+test "one meter that's stuck at the largest F64 doesn't get the whole fleet refused" {
+  expect_sound_meters_cleaned(sound: 99, stuck_at: each(1.0, -1.0) * F64.max_value(), seed: 1)
+}
