@@ -57,3 +57,22 @@ test "a few meters that are stuck together aren't the pattern of a steady or idl
 test "one meter that's stuck at the largest F64 doesn't get the whole fleet refused" {
   expect_sound_meters_cleaned(sound: 99, stuck_at: each(1.0, -1.0) * F64.max_value(), seed: 1)
 }
+
+test "nor does a row with any amount of such numbers in it" (seed: u32) {
+  var rng = random.new(seed)
+  var readings = measure(mix(household_shapes(24), meters: 40, spread: 4.0, edit rng), edit rng)
+  extremes = rng.sample([1.0, -1.0, 0.7, -0.7, 0.01], 1 + rng.below(3))
+  broken_rows = 1 + rng.below(3)
+  for edit row in readings[..broken_rows] {
+    share = rng.float()
+    for edit cell in row {
+      if rng.chance(share) { cell = extremes[rng.below(extremes.size)] * F64.max_value() }
+    }
+  }
+
+  found = pursuit.split(readings, noise)
+  expect found.incidents.all(incident => incident.row < broken_rows)
+  for r, row in found.cleaned {
+    expect found.untrustworthy_rows.has(r) or row.all(load => load.abs() < 100.0)
+  }
+}
