@@ -108,6 +108,7 @@ fn fit_scaled(scaled: Scaled) -> Fit {
     if rival.total_misfit(scaled.rows) < estimate.total_misfit(scaled.rows) { estimate = rival }
   }
 
+  estimate.clear_overflowing_guesses(scaled)
   found = estimate.into_factors(scaled)
   Fit { pattern: found.multiply(scaled.columns), rank: found.shapes.size, noise: scaled.noise }
 }
@@ -158,6 +159,19 @@ fn Estimate.busy_rows(self, scaled: Scaled) -> List<Int> {
     load = max(row.usual_size() else 0.0, vectors.largest_size(@pattern[i]))
     2 * row.observed() > scaled.columns and load > row.gross_gap() and not row.is_stuck()
   })
+}
+
+// Where a row's noise is lost in its rounding, its pattern is only a guess. One that could overflow
+// would fail the whole call, so it's left at zero.
+fn Estimate.clear_overflowing_guesses(edit self, scaled: Scaled) {
+  proved require @has_sides(scaled.rows.size, scaled.columns)
+  claim @has_sides(scaled.rows.size, scaled.columns) and @shapes.size == old @shapes.size
+
+  for i, row in scaled.rows {
+    if row.noise >= F64.epsilon() { continue }
+    widest_gap = vectors.largest_size(row.readings) + vectors.largest_size(@pattern[i])
+    if not (2.0 * widest_gap * row.scale).is_finite() { @pattern[i].fill(0.0) }
+  }
 }
 
 // Keeps only the part of the pattern that the shapes account for.

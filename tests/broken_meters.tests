@@ -76,3 +76,11 @@ test "nor does a row with any amount of such numbers in it" (seed: u32) {
     expect found.untrustworthy_rows.has(r) or row.all(load => load.abs() < 100.0)
   }
 }
+
+test "nor does a meter whose only reading is such a number" {
+  var rng = random.new(1)
+  var readings = measure(mix(household_shapes(24), meters: 40, spread: 4.0, edit rng), edit rng)
+  readings[0].fill(none)
+  readings[0][each(0..24)] = F64.max_value()
+  expect pursuit.split(readings, noise).untrustworthy_rows == [0]
+}
