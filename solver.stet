@@ -408,7 +408,11 @@ fn pursue(rows: [Row], columns: Size, weights: Weights, shrinking: Shrinking) ->
       pace.errors_moved(moved, row.noise)
     }
 
-    components = tracker.shrink(targets, pace.step / weights.error_price, shrinking)
+    // If the stated noise level is too low, the pulls are large enough to pass for many shapes.
+    components = tracker.shrink(targets, pace.step / weights.error_price, shrinking, () => {
+      pace.step * svd.noise_edge(pulls, columns)
+    })
+
     for i, row in rows {
       next_row.fill(0.0)
       for part in components {

@@ -12,6 +12,13 @@ import ./vectors { have_size }
 // How many vectors are followed beyond those that are kept, so that a new shape can be noticed.
 const spare_vectors = 4
 
+// This many shapes are kept even if noise could explain them. In a small matrix, the real ones are
+// no larger than that while they're being found.
+const unquestioned_rank = 8
+
+// How far a further one has to stand above the largest that noise would give.
+const edge_margin = 1.1
+
 // Jacobi's method needs under ten sweeps. Past this many it would only be turning rounding errors.
 const max_sweeps = 30
 
@@ -25,12 +32,14 @@ pub type Tracker { pub readonly columns: Size, probes: List<List<F64>>, rng: ran
 pub fn Tracker.new(columns: Size) -> Tracker { Tracker { columns, probes: [], rng: random.new(1) } }
 
 // Returns the components whose values exceed the threshold, largest first, with each value shrunk.
-// They're estimates, which get better with each call on a similar matrix.
+// They're estimates, which get better with each call on a similar matrix. Beyond the first few,
+// they have to exceed the noise's edge too, which is only found if there are that many.
 pub fn Tracker.shrink(
   edit self,
   matrix: [List<F64>],
   threshold: F64,
   shrinking: Shrinking,
+  find_edge: fn() -> F64,
 ) -> List<Component> {
   proved require have_size(matrix, @columns)
   claim @columns == old @columns and fit_matrix(result, matrix.size, @columns)
@@ -38,7 +47,11 @@ pub fn Tracker.shrink(
   @add_probes(spare_vectors)
 
   var components = decompose_along(matrix, @columns, @probes)
-  rank = components.count(component => component.value > threshold)
+  var rank = components.count(component => component.value > threshold)
+  if rank > unquestioned_rank {
+    floor = max(threshold, edge_margin * find_edge())
+    rank = max(components.count(component => component.value > floor), unquestioned_rank)
+  }
 
   wanted = min(rank + spare_vectors, min(matrix.size, @columns))
   @probes = components.first_items(wanted).map(component => component.right)
@@ -53,6 +66,22 @@ pub fn Tracker.shrink(
   }
 
   components
+}
+
+// Returns about the largest singular value that a matrix would have if its cells had random signs.
+// That's the length of a row plus that of a column, where the longer ones count for more.
+pub simd fn noise_edge(matrix: [List<F64>], columns: Size) -> F64 {
+  proved require have_size(matrix, columns)
+
+  across = matrix.map(row => math.dot(row, row))
+  var down = List.filled(columns, 0.0)
+  for row in matrix {
+    for j, cell in row { down[j] += cell * cell }
+  }
+
+  total = across.sum()
+  if total == 0.0 { return 0.0 }
+  (math.dot(across, across) / total).sqrt() + (math.dot(down, down) / total).sqrt()
 }
 
 fn Tracker.add_probes(edit self, wanted: Int) {

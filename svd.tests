@@ -21,10 +21,11 @@ fn settled_components(
   matrix: [List<F64>],
   threshold: F64,
   shrinking: Shrinking = :soft,
+  edge: F64 = 0.0,
 ) -> List<Component> {
   var tracker = Tracker.new(matrix[0].size)
-  for _ in 0..20 { _ = tracker.shrink(matrix, threshold, shrinking) }
-  tracker.shrink(matrix, threshold, shrinking)
+  for _ in 0..20 { _ = tracker.shrink(matrix, threshold, shrinking, () => edge) }
+  tracker.shrink(matrix, threshold, shrinking, () => edge)
 }
 
 test "values above the threshold are lowered by it, and the rest are dropped" {
@@ -59,4 +60,10 @@ test "every value is found when all exceed the threshold" {
 
 test "a matrix of zeros has no components" {
   expect settled_components(with_singular_values([], 3, 3), 0.0).is_empty()
+}
+
+test "beyond the first eight, a value has to exceed the noise's edge too" {
+  matrix = with_singular_values(List.filled_by(12, k => F64(120 - 10 * k)), 14, 14)
+  (edge, rank) = each((0.0, 12), (20.0, 10), (1000.0, 8))
+  expect settled_components(matrix, 1.0, edge: edge).size == rank
 }
