@@ -248,7 +248,8 @@ fn Estimate.refit_until_settled(edit self, scaled: Scaled, first_witnesses: [Int
   proved require are_under(first_witnesses, scaled.rows.size)
   claim @has_sides(scaled.rows.size, scaled.columns)
 
-  var witnesses = copy first_witnesses, last_misfit = @total_misfit(scaled.rows)
+  // The first round can make things worse on its way to better, so a second always follows.
+  var witnesses = copy first_witnesses, last_misfit = F64.infinity()
   for _ in 0..max_rounds {
     @refit_columns(scaled, witnesses)
     @refit_rows(scaled)

@@ -30,11 +30,19 @@ test "many stuck meters don't hide a sound meter's glitch" {
   expect_sound_meters_cleaned(sound: 60, stuck_at: each(4294967295.0, 3.4e38), seed: 1)
 }
 
-test "nor do any number, stuck at any size" (sound: SoundMeters, exponent: Exponent, seed: u32) {
+test "no number of stuck meters hides a glitch, whatever they're stuck at" (
+  sound: SoundMeters,
+  exponent: Exponent,
+  seed: u32,
+) {
   expect_sound_meters_cleaned(sound, stuck_at: (10.0).pow(F64(exponent)), seed)
 }
 
-test "nor does a huge value that idle meters share" {
+test "stuck meters don't cut the refit short, and leave a fault in a sound one" {
+  expect_sound_meters_cleaned(sound: 62, stuck_at: 1e9, seed: 2)
+}
+
+test "a huge value that idle meters share doesn't hide a glitch" {
   var readings = List.filled(100, List.filled(24, some(0.0)))
   (meters, hours) = each((90, 2), (3, 24))
   for edit row in readings[..meters] { row[..hours].fill(3.4e38) }
