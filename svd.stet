@@ -16,7 +16,8 @@ const spare_vectors = 4
 // no larger than that while they're being found.
 const unquestioned_rank = 8
 
-// How far a further one has to stand above the largest that noise would give.
+// How far a further one has to stand above the largest that noise would give. At 1.2, forty real
+// shapes in 200 by 200 cells can be lost.
 const edge_margin = 1.1
 
 // Jacobi's method needs under ten sweeps. Past this many it would only be turning rounding errors.

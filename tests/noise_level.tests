@@ -11,11 +11,17 @@ type Percent = Int where 0 <= it <= 100
 fn expect_few_shapes(meters: Size, columns: Size, stated_noise: F64, seed: u32) {
   var rng = random.new(seed)
   readings = measure(mix(household_shapes(columns), meters, spread: 4.0, edit rng), edit rng)
-  expect pursuit.split(readings, stated_noise).rank <= 8
+
+  // Eight shapes go unquestioned, and now and then noise gets another past the edge.
+  expect pursuit.split(readings, stated_noise).rank <= 10
 }
 
 test "a quarter of the true noise level doesn't give dozens of shapes" {
   expect_few_shapes(meters: 100, columns: 100, stated_noise: noise / 4.0, seed: 1)
+}
+
+test "nor does a level at which one more gets past the edge" {
+  expect_few_shapes(meters: 50, columns: 75, stated_noise: noise * 0.12, seed: 0)
 }
 
 test "nor does any other level" (meters: Side, columns: Side, percent: Percent, seed: u32) {
