@@ -3,13 +3,23 @@
 ## Open questions
 SPEC.md is a short brief. These are the choices that its owner may want to make differently.
 
+- **Is a meter that repeats one number all day broken?** Not by that alone, since a steady load looks
+  the same. So five in a hundred that are stuck at 65535 or 4294967295 are a shape, and are trusted.
+  The alternative is to mark every such row, or to let the caller list its "no data" values.
+- **Is a very tall short peak a large meter or a wild run?** Beyond about ten times any other meter's
+  peak, it's a fault. So a lone solar farm among rooftops can be cleaned to zero on a winter's day.
+  The alternative would pass a run of 999 that covers a charger's hours as sound.
 - **How few clean cells are too few?** Under 75% of the row, which the caller can change.
 - **Does a run of faults continue across a missing cell?** No. An incident holds faults and nothing
   else, so a gap ends it. Nor does it continue into another row.
 - **Is a fault that many meters share a fault?** Not always. Over several columns it's low-rank, so it
-  can become part of the pattern.
-- **Can a peak in a single column be a shape, if every other reading is 0?** Not if it's far above
-  the noise. It can't be told from a wild value that every meter reports, so it's a fault in each.
+  can become part of the pattern, even if only one meter in twenty has it. The alternative is an
+  option for how common a shape has to be.
+- **Can a peak in a single column be a shape?** Not if it's far above the other readings and the
+  noise, or has a size of its own in each meter. It can't be told from a wild value that every meter
+  reports, so it's a fault in each, and the column is marked.
+- **Should a row be trusted if a whole peak of it is missing?** It is, if it has enough clean cells,
+  though that peak's filling may be a guess. The alternative is to mark it.
 - **What is the cleaned matrix?** The readings, with the pattern in place of each faulty or missing
   one. The pattern by itself is returned too.
 
@@ -29,6 +39,9 @@ SPEC.md is a short brief. These are the choices that its owner may want to make 
   rounding isn't reported as faults. `fault_threshold` shows the level that was used. Zeros aren't
   typical, and nor are glitches: to raise the level, readings have to outnumber the square root of
   the number of readings, and the pattern has to reach a tenth of their size.
+- A stated level above 0 is never raised if that many readings are of a size that it suits, or if most
+  of the huge ones are the very same number.
+- A broken row whose pattern could overflow gets a pattern of 0, so that the others are still cleaned.
 - If the readings don't bear out any pattern, as in a single row or in random numbers, the rank is 0
   and the pattern is 0. Every reading beyond the threshold is then a fault.
 - A wild value that every meter reports in a single column is a fault in each.
