@@ -106,6 +106,10 @@ test "three dropouts in a half-idle row don't hold its pattern at zero" {
   expect_unbent([0.0; 5], each(406878481, 11860, 17180))
 }
 
+test "four glitches in idle meters' idle hours don't wipe out the pattern" {
+  expect_unbent([476.0, 509.0, 319.0, F64.nan(), -11843893.0], 1360752615)
+}
+
 // Counts the rows that elimination leaves standing. It shares no code with the solver.
 fn plain_rank(matrix: [List<F64>]) -> Int {
   var rest = copy matrix, rank = 0
