@@ -4,6 +4,8 @@ import pursuit { Incident }
 import random
 import ./curves { household_shapes, measure, mix }
 
+type Exponent = Int where 1 <= it <= 40
+type Exponents = List<Exponent> where it.size <= 10
 type Bystanders = Int where 0 <= it <= 300
 type Bystander = idle | noisy | glitchy | nearly_dead
 
@@ -122,4 +124,18 @@ test "nor does any number of them" (kind: Bystander, count: Bystanders, seed: u3
 
 test "a minority of nearly dead meters can't hold a column or a spare shape in place" {
   expect_busy_meters_left_alone(:nearly_dead, count: 20, seed: each(0, 98, 1121))
+}
+
+test "glitches that are each alone in their row and column don't hide the pattern" (
+  exponents: Exponents,
+) {
+  // The first 12 meters are idle, and so are the first 12 hours.
+  var readings = List.filled_by(30, r => List.filled_by(24, c => {
+    some(if r < 12 or c < 12 { 0.0 } else { load(busy: 30, r, c) })
+  }))
+
+  for k, exponent in exponents { readings[k][k] = (10.0).pow(F64(exponent)) }
+
+  expect pursuit.split(readings, 0.01).incidents
+    == List.filled_by(exponents.size, k => Incident { row: k, start: k, end: k + 1 })
 }
