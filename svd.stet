@@ -54,8 +54,10 @@ pub fn Tracker.shrink(
     rank = max(components.count(component => component.value > floor), unquestioned_rank)
   }
 
+  // One spare is always drawn afresh. Glitches among zeros can capture the others so exactly that
+  // they'd never see another shape.
   wanted = min(rank + spare_vectors, min(matrix.size, @columns))
-  @probes = components.first_items(wanted).map(component => component.right)
+  @probes = components.first_items(max(rank, wanted - 1)).map(component => component.right)
   @add_probes(wanted)
 
   components.truncate(rank)
