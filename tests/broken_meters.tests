@@ -18,9 +18,6 @@ fn expect_sound_meters_cleaned(sound: Size, stuck_at: F64, seed: u32) {
 
   found = pursuit.split(readings, noise)
   expect found.fault_threshold == 5.0 * noise
-
-  // A shape has to be common, so where half of the meters are stuck the weaker ones can be lost.
-  if sound < 60 { return }
   expect found.incidents.filter(incident => incident.row < sound)
     == [Incident { row: 3, start: 11, end: 12 }]
   expect (found.cleaned[5][18] - truth[5][18]).abs() < 5.0 * noise

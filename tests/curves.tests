@@ -38,3 +38,12 @@ pub fn mix(shapes: [List<F64>], meters: Size, spread: F64, edit rng: Rng) -> Lis
 pub fn measure(truth: [List<F64>], edit rng: Rng) -> List<List<F64?>> {
   truth.map(row => row.map(load => some(load + noise * (12.0).sqrt() * (rng.float() - 0.5))))
 }
+
+// Forty meters that follow one rising shape exactly, for 24 hours.
+pub fn houses() -> List<List<F64?>> {
+  List.filled_by(40, r => List.filled_by(24, c => some(house_load(r, c))))
+}
+
+pub fn house_load(row: Int, column: Int) -> F64 {
+  (1.0 + F64(row) / 10.0) * (1.0 + F64(column) / 8.0)
+}

@@ -1,0 +1,64 @@
+// A meter that repeats one number all day is never trusted, and has no say in the others' answers.
+
+import pursuit { Incident }
+import ./curves { house_load, houses, noise }
+
+const glitch = Incident { row: 39, start: 10, end: 11 }
+
+fn houses_with_glitch() -> List<List<F64?>> {
+  var readings = houses()
+  readings[39][10] = house_load(39, 10) + 50.0
+  readings
+}
+
+fn first_rows(count: Size) -> List<Size> { List.filled_by(count, row => row) }
+
+test "stuck meters are marked, and each is one incident that's cleaned to 0" {
+  (stuck, is_frozen) = (each(4, 36), each(false, true))
+  var readings = houses_with_glitch()
+  for r in 0..stuck {
+    readings[r].fill(if is_frozen { house_load(r, 0) } else { 65535.0 })
+  }
+
+  found = pursuit.split(readings, noise)
+  expect found.rank == 1 and found.untrustworthy_rows == first_rows(stuck)
+  expect found.incidents
+    == first_rows(stuck).map(row => Incident { row, start: 0, end: 24 }) + [glitch]
+  expect found.cleaned[..stuck].all(row => row.all(load => load == 0.0))
+  expect (found.cleaned[39][10] - 11.025).abs() < 0.01
+}
+
+test "stuck meters don't vouch for one that sticks later in the day" {
+  var readings = houses_with_glitch()
+  for edit row in readings[..4] { row.fill(65535.0) }
+  readings[4][3..].fill(65535.0)
+  expect pursuit.split(readings, noise).untrustworthy_rows == first_rows(5)
+}
+
+test "stuck meters don't raise the threshold of exact data" {
+  var readings = houses_with_glitch()
+  for edit row in readings[..20] { row.fill(3.4e38) }
+
+  found = pursuit.split(readings, noise: 0.0)
+  expect found.untrustworthy_rows == first_rows(20) and found.fault_threshold < 1e-6
+  expect found.incidents.filter(incident => incident.row >= 20) == [glitch]
+}
+
+test "a meter that stays within the noise of 0 is idle, and is trusted" {
+  var readings = houses()
+  readings[0].fill(0.0)
+  readings[1].fill(0.05)
+
+  found = pursuit.split(readings, noise)
+  expect found.incidents == [] and found.untrustworthy_rows == []
+}
+
+test "a fleet that's all stuck has no pattern" {
+  found = pursuit.split(List.filled(20, List.filled(12, some(5.0))), noise)
+  expect found.rank == 0 and found.untrustworthy_rows == first_rows(20)
+}
+
+test "eleven readings are too few to be stuck" {
+  found = pursuit.split(List.filled(20, List.filled(11, some(5.0))), noise)
+  expect found.rank == 1 and found.incidents == [] and found.untrustworthy_rows == []
+}
