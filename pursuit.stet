@@ -13,6 +13,7 @@ import ./factors { is_made_of }
 import ./incidents { are_apart, is_fault, times_covered }
 import ./scaling { are_few, count_ordinary, count_outsized }
 import ./solver
+import ./stuck { is_stuck }
 import ./trust { Standard, has_too_few, rises_under }
 
 pub type Incident = incidents.Incident
@@ -192,6 +193,15 @@ pub fn split(readings: [List<F64?>], noise: F64, options: Options = Options {}) 
   claim if succeeds and result.rank == 0 {
     every row in result.pattern {
       every cell in row { cell == 0.0 }
+    }
+  }
+
+  // A stuck meter is never trusted, and its pattern is 0.
+  claim if succeeds {
+    every r, row in readings {
+      if is_stuck(row, noise) {
+        result.untrustworthy_rows.has(r) and every cell in result.pattern[r] { cell == 0.0 }
+      }
     }
   }
 

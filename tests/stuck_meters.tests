@@ -1,7 +1,11 @@
 // A meter that repeats one number all day is never trusted, and has no say in the others' answers.
 
 import pursuit { Incident }
-import ./curves { house_load, houses, noise }
+import random
+import ./curves { house_load, household_shapes, houses, measure, mix, noise }
+
+type Meters = Int where 1 <= it <= 30
+type Columns = Int where 12 <= it <= 30
 
 const glitch = Incident { row: 39, start: 10, end: 11 }
 
@@ -61,4 +65,43 @@ test "a fleet that's all stuck has no pattern" {
 test "eleven readings are too few to be stuck" {
   found = pursuit.split(List.filled(20, List.filled(11, some(5.0))), noise)
   expect found.rank == 1 and found.incidents == [] and found.untrustworthy_rows == []
+}
+
+// Each stuck row has its own number and its own gaps, and the others have glitches and gaps too.
+test "every other answer is exactly what it would be if the stuck meters had sent nothing" (
+  meters: Meters,
+  columns: Columns,
+  is_exact: Bool,
+  seed: u32,
+) {
+  var rng = random.new(seed)
+  truth = mix(household_shapes(columns), meters, spread: 4.0, edit rng)
+  var readings = if is_exact {
+    truth.map(row => row.map(load => some(load)))
+  } else {
+    measure(truth, edit rng)
+  }
+
+  for edit row in readings {
+    row[rng.below(columns)] = if rng.chance(0.5) { none } else { some(99.0) }
+  }
+
+  numbers = [0.11, -3.0, 65535.0, 3.4e38, F64.max_value()]
+  stuck = rng.sample(first_rows(meters), 1 + rng.below(meters))
+  var silent = copy readings
+  for r in stuck {
+    silent[r].fill(none)
+    readings[r].fill(numbers[rng.below(numbers.size)])
+    readings[r][12 + rng.below(columns - 11)..].fill(none)
+    rng.shuffle(edit readings[r])
+  }
+
+  stated_noise = if is_exact { 0.0 } else { noise }
+  (found, expected) = (pursuit.split(readings, stated_noise), pursuit.split(silent, stated_noise))
+  expect stuck.all(r => found.untrustworthy_rows.has(r) and found.pattern[r].all(it => it == 0.0))
+  expect found.rank == expected.rank and found.fault_threshold == expected.fault_threshold
+  expect found.pattern == expected.pattern and found.cleaned == expected.cleaned
+  expect found.incidents.filter(incident => not stuck.has(incident.row)) == expected.incidents
+  expect found.untrustworthy_rows == expected.untrustworthy_rows
+  expect found.untrustworthy_columns == expected.untrustworthy_columns
 }
