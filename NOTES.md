@@ -3,9 +3,10 @@
 ## Open questions
 SPEC.md is a short brief. These are the choices that its owner may want to make differently.
 
-- **Is a meter that repeats one number all day broken?** Not by that alone, since a steady load looks
-  the same. So five in a hundred that are stuck at 65535 or 4294967295 are a shape, and are trusted.
-  The alternative is to mark every such row, or to let the caller list its "no data" values.
+- **Is a meter stuck if one of its readings differs?** No, by the owner's rule. So ten in a hundred
+  that send 65535 in all but one hour are a shape, and are trusted. Likewise, in a steady fleet
+  without `trust_steady_rows`, only the meters that have a glitch are left to make the pattern. The
+  alternative is to call a row stuck if most of its readings are the same.
 - **Is a very tall short peak a large meter or a wild run?** Beyond about ten times any other meter's
   peak, it's a fault. So a lone solar farm among rooftops can be cleaned to zero on a winter's day.
   The alternative would pass a run of 999 that covers a charger's hours as sound.
@@ -31,16 +32,21 @@ SPEC.md is a short brief. These are the choices that its owner may want to make 
 5. Cleaning never changes a reading that isn't a fault.
 6. A few glitches, however large, don't bend the pattern.
 7. Nor do they move the fault threshold, which is `fault_sigmas` times the noise level unless the
-   pattern's rounding needs more.
+   pattern's rounding needs more. Only the rows that aren't stuck count toward that.
+8. A stuck meter is never trusted, and never changes another meter's answer.
 
 ## Other rules
-- The same input always gives the same answer, and the options don't change the pattern.
+- The same input always gives the same answer, and no option but `trust_steady_rows` changes the
+  pattern.
 - The noise level is taken to be at least a billionth of the typical reading, so that the solver's
   rounding isn't reported as faults. `fault_threshold` shows the level that was used. Zeros aren't
   typical, and nor are glitches: to raise the level, readings have to outnumber the square root of
-  the number of readings, and the pattern has to reach a tenth of their size.
+  the number of readings, and the pattern has to reach a tenth of their size. A stuck row's readings
+  aren't counted at all.
 - A stated level above 0 is never raised if that many readings are of a size that it suits, or if most
   of the huge ones are the very same number.
+- The five noise levels that tell a stuck meter from an idle one don't follow `fault_sigmas`. So a
+  stuck row's readings can be under the fault threshold. They're then kept, and the row is still marked.
 - A broken row whose pattern could overflow gets a pattern of 0, so that the others are still cleaned.
 - If the readings don't bear out any pattern, as in a single row or in random numbers, the rank is 0
   and the pattern is 0. Every reading beyond the threshold is then a fault.

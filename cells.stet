@@ -13,9 +13,9 @@ pub fn errors(readings: [List<F64?>], pattern: [List<F64>], threshold: F64) -> L
   claim every r, row in readings {
     every c, cell in row {
       if cell is some(reading) and (reading - pattern[r][c]).abs() > threshold {
-        result[r][c] == reading - pattern[r][c] and result[r][c] != 0.0
+        identical(result[r][c], reading - pattern[r][c]) and result[r][c] != 0.0
       } else {
-        result[r][c] == 0.0
+        identical(result[r][c], 0.0)
       }
     }
   }

@@ -10,6 +10,9 @@ pub fn Factors.multiply(self, columns: Size) -> List<List<F64>> {
   proved require @fit_together(columns)
   claim result.size == @scales.size and have_size(result, columns)
   claim @make(result)
+  claim every r, amounts in @amounts {
+    if (every amount in amounts { amount == 0.0 }) { are_zeros(result[r]) }
+  }
 
   List.filled_by(@scales.size, r => {
     mix(@amounts[r], @shapes, columns).map(cell => cell * @scales[r])
@@ -48,16 +51,20 @@ pub spec fn Factors.fit_together(self, columns: Int) -> Bool {
 
 // The sum of each amount times its shape's height in one column.
 spec fn mixed(amounts: [F64], shapes: [List<F64>], column: Int) -> F64 {
+  claim if (every amount in amounts { amount == 0.0 }) { result == 0.0 or result.is_nan() }
+
   amount = amounts.last() else return 0.0
   last = amounts.size - 1
   mixed(amounts[..last], shapes, column) + amount * (shapes.get(last)?.get(column) else 0.0)
 }
 
-// An infinite scale would give a NaN.
+// An infinite scale would give a NaN, which is refused later as an overflow.
+pub spec fn are_zeros(row: [F64]) -> Bool {
+  every cell in row { cell == 0.0 or cell.is_nan() }
+}
+
 pub proof fn no_shapes_make_zeros(pattern: [List<F64>]) {
   claim if is_made_of(pattern, 0) {
-    every row in pattern {
-      every cell in row { cell == 0.0 or cell.is_nan() }
-    }
+    every row in pattern { are_zeros(row) }
   }
 }

@@ -1,9 +1,82 @@
 // Rules that compare two calls.
 
-import ./pursuit { Options, split }
+import ./incidents { times_covered }
+import ./pursuit { Options, is_stuck, split }
+import ./scaling { is_silent }
+import ./trust
 
+// Only `trust_steady_rows` can change it.
 pub proof fn options_leave_the_pattern(readings: [List<F64?>], noise: F64, a: Options, b: Options) {
+  require a.trust_steady_rows == b.trust_steady_rows
   claim if split(readings, noise, a) returns first and split(readings, noise, b) returns second {
     identical(first.pattern, second.pattern) and first.rank == second.rank
+  }
+}
+
+pub proof fn stuck_rows_have_no_say(
+  readings: [List<F64?>],
+  others: [List<F64?>],
+  noise: F64,
+  options: Options,
+) {
+  require only_lack_stuck_rows(others, readings, noise, options)
+
+  claim if split(readings, noise, options) returns a and split(others, noise, options) returns b {
+    a.rank == b.rank
+      and identical(a.fault_threshold, b.fault_threshold)
+      and identical(a.pattern, b.pattern)
+  }
+
+  claim if split(readings, noise, options) returns a and split(others, noise, options) returns b {
+    every r, row in readings {
+      if not is_stuck(row, noise, options) {
+        identical(a.errors[r], b.errors[r])
+          and identical(a.cleaned[r], b.cleaned[r])
+          and every c: Size {
+            times_covered(a.incidents, r, c) == times_covered(b.incidents, r, c)
+          }
+      }
+    }
+  }
+
+  claim if split(readings, noise, options) returns a and split(others, noise, options) returns b {
+    every r in 0..readings.size { a.untrustworthy_rows.has(r) == b.untrustworthy_rows.has(r) }
+  }
+}
+
+pub proof fn stuck_rows_mark_no_column(
+  readings: [List<F64?>],
+  others: [List<F64?>],
+  noise: F64,
+  options: Options,
+) {
+  require only_lack_stuck_rows(others, readings, noise, options)
+
+  claim if split(readings, noise, options) returns a and split(others, noise, options) returns b {
+    every row in readings {
+      every c in 0..row.size {
+        a.untrustworthy_columns.has(c) == b.untrustworthy_columns.has(c)
+      }
+    }
+  }
+
+  stuck_rows_have_no_say(readings, others, noise, options)
+  if split(readings, noise, options) returns a and split(others, noise, options) returns b {
+    trust.columns_ignore_marked_rows(
+      readings, a.errors, a.untrustworthy_rows, others, b.errors, b.untrustworthy_rows,
+    )
+  }
+}
+
+// Whether `others` is the same matrix, with every cell missing in some or all of the stuck rows.
+spec fn only_lack_stuck_rows(
+  others: [List<F64?>],
+  readings: [List<F64?>],
+  noise: F64,
+  options: Options,
+) -> Bool {
+  others.size == readings.size and every r, row in readings {
+    identical(others[r], row)
+      or (is_stuck(row, noise, options) and others[r].size == row.size and is_silent(others[r]))
   }
 }

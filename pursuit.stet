@@ -13,7 +13,7 @@ import ./factors { is_made_of }
 import ./incidents { are_apart, is_fault, times_covered }
 import ./scaling { are_few, count_ordinary, count_outsized }
 import ./solver
-import ./stuck { is_stuck }
+import ./stuck
 import ./trust { Standard, has_too_few, rises_under }
 
 pub type Incident = incidents.Incident
@@ -26,6 +26,10 @@ pub data Options {
   // A row is trusted only if at least this share of its cells are clean: neither missing nor
   // faulty. It also needs more clean cells than the pattern's rank.
   min_clean_percent: Percent = 75,
+  // A row is stuck if it has at least 12 readings, all the very same and over five noise levels
+  // from 0. It's never trusted, its pattern is 0, and it has no say in the other rows' answers. A
+  // steady load looks the same, so if this is true, no row is stuck.
+  trust_steady_rows: Bool = false,
 }
 
 // Each matrix has the shape of the readings, and rows and columns are counted from 0.
@@ -38,7 +42,8 @@ pub data Split {
   cleaned: List<List<F64>>,
   // The runs of faults, by row and then by column.
   incidents: List<Incident>,
-  // The rows with too few clean cells, in order. Their cleaned values and their faults are guesses.
+  // The rows that are stuck or have too few clean cells, in order. Their cleaned values and their
+  // faults are guesses.
   untrustworthy_rows: List<Size>,
   // The columns with too few clean cells in the trusted rows, in order. Where no meter has a
   // reading, the pattern is 0, so the cleaned values in these columns are guesses too.
@@ -148,13 +153,16 @@ pub fn split(readings: [List<F64?>], noise: F64, options: Options = Options {}) 
   // The threshold is never under what the caller asked for.
   claim if succeeds { result.fault_threshold >= options.fault_sigmas * noise }
 
+  // The stuck rows' readings have no say in it.
+  spec counted = without_stuck(readings, noise, options)
+
   // A few glitches can't raise it, however large they are.
-  claim if succeeds and are_few(count_outsized(readings, noise), readings) {
+  claim if succeeds and are_few(count_outsized(counted, noise), counted) {
     result.fault_threshold == options.fault_sigmas * noise
   }
 
   // Nor can any number, if there are ordinary readings whose faults that would hide.
-  claim if succeeds and not are_few(count_ordinary(readings, noise), readings) {
+  claim if succeeds and not are_few(count_ordinary(counted, noise), counted) {
     result.fault_threshold == options.fault_sigmas * noise
   }
 
@@ -199,19 +207,20 @@ pub fn split(readings: [List<F64?>], noise: F64, options: Options = Options {}) 
   // A stuck meter is never trusted, and its pattern is 0.
   claim if succeeds {
     every r, row in readings {
-      if is_stuck(row, noise) {
+      if is_stuck(row, noise, options) {
         result.untrustworthy_rows.has(r) and every cell in result.pattern[r] { cell == 0.0 }
       }
     }
   }
 
-  // A row is marked exactly when it has too few clean cells.
+  // A row is marked exactly when it's stuck or has too few clean cells.
   claim if succeeds {
     every r, row in readings {
-      result.untrustworthy_rows.has(r) == has_too_few(row, result.errors[r], Standard {
-        min_clean_percent: options.min_clean_percent,
-        rank: result.rank,
-      })
+      result.untrustworthy_rows.has(r)
+        == (is_stuck(row, noise, options) or has_too_few(row, result.errors[r], Standard {
+          min_clean_percent: options.min_clean_percent,
+          rank: result.rank,
+        }))
     }
   }
 
@@ -219,10 +228,13 @@ pub fn split(readings: [List<F64?>], noise: F64, options: Options = Options {}) 
   claim if succeeds {
     every c in 0..width(readings) {
       result.untrustworthy_columns.has(c)
-        == trust.column_has_too_few(readings, result.errors, c, Standard {
-          min_clean_percent: options.min_clean_percent,
-          rank: result.rank,
-        })
+        == trust.column_has_too_few(
+          readings,
+          result.errors,
+          result.untrustworthy_rows,
+          c,
+          Standard { min_clean_percent: options.min_clean_percent, rank: result.rank },
+        )
     }
   }
 
@@ -268,20 +280,29 @@ pub fn split(readings: [List<F64?>], noise: F64, options: Options = Options {}) 
   check_settings(noise, options)
   columns = check_readings(readings)
 
-  solver.Fit { pattern, rank, noise: used_noise } = solver.fit(readings, columns, noise)
+  // The solver gets each stuck row as one with no readings, so it can't tell the two apart.
+  are_stuck = readings.map(row => not options.trust_steady_rows and stuck.looks_stuck(row, noise))
+  silence = List<F64?>.filled(columns, none)
+  heard =
+    List.filled_by(readings.size, r => if are_stuck[r] { silence[..] } else { readings[r][..] })
+
+  solver.Fit { pattern, rank, noise: used_noise } = solver.fit(heard, columns, noise)
   proof factors.no_shapes_make_zeros(pattern)
   fault_threshold = options.fault_sigmas * used_noise
   errors = cells.errors(readings, pattern, fault_threshold)
   cleaned = cells.cleaned(readings, pattern, errors)
   residual = cells.residual(readings, pattern, errors) else fail Problem.overflow
   standard = Standard { min_clean_percent: options.min_clean_percent, rank }
+  untrustworthy_rows = trust.untrustworthy_rows(readings, errors, are_stuck, standard)
   Split {
     pattern,
     errors,
     cleaned,
     incidents: incidents.group(errors),
-    untrustworthy_rows: trust.untrustworthy_rows(readings, errors, standard),
-    untrustworthy_columns: trust.untrustworthy_columns(readings, errors, columns, standard),
+    untrustworthy_rows,
+    untrustworthy_columns: trust.untrustworthy_columns(
+      readings, errors, untrustworthy_rows, columns, standard,
+    ),
     residual,
     fault_threshold,
     rank,
@@ -314,6 +335,15 @@ fn check_readings(readings: [List<F64?>]) -> Size fails Problem {
   }
 
   columns
+}
+
+internal spec fn is_stuck(row: [F64?], noise: F64, options: Options) -> Bool {
+  not options.trust_steady_rows and stuck.is_stuck(row, noise)
+}
+
+// The readings, with every cell of a stuck row missing.
+spec fn without_stuck(readings: [List<F64?>], noise: F64, options: Options) -> [[F64?]] {
+  readings.map(row => if is_stuck(row, noise, options) { row.map(_ => none) } else { row })
 }
 
 spec fn width(readings: [List<F64?>]) -> Int {

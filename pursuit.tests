@@ -46,7 +46,7 @@ test "fault_sigmas decides how small a fault can be" {
   expect 0.05 < lenient.residual < 0.1
 }
 
-test "the options don't change the pattern" {
+test "the options for faults and clean cells don't change the pattern" {
   var readings = meters()
   readings[2][3] = 900.0
   readings[4][4] = true_load(4, 4) - 0.08

@@ -28,7 +28,7 @@ pub fn Row.usual_size(self) -> F64? {
 }
 
 // Whether the readings that are clear of the noise are all the very same.
-pub fn Row.is_stuck(self) -> Bool {
+pub fn Row.has_one_load(self) -> Bool {
   loads = @readings.filter(reading => reading.abs() > @gross_gap())
   loads.all(load => load == loads[0])
 }
@@ -74,7 +74,7 @@ pub spec fn have_width(rows: [Row], columns: Int) -> Bool {
 
 // Returns the usual size of the readings that are above zero and under the ceiling, or 0 if there
 // are none.
-pub fn typical_size(readings: [List<F64?>], stated_noise: F64, ceiling: F64) -> F64 {
+pub fn typical_size(readings: [[F64?]], stated_noise: F64, ceiling: F64) -> F64 {
   proved require stated_noise >= 0.0
   claim result >= 0.0
   claim if must_keep_noise(readings, stated_noise) { 1e-9 * result <= stated_noise }
@@ -88,7 +88,7 @@ pub fn typical_size(readings: [List<F64?>], stated_noise: F64, ceiling: F64) -> 
 }
 
 // Whether the readings that are too large for the stated noise level may count as typical.
-fn may_raise_noise(readings: [List<F64?>], noise: F64) -> Bool {
+fn may_raise_noise(readings: [[F64?]], noise: F64) -> Bool {
   claim if result { not must_keep_noise(readings, noise) }
 
   observed = readings.sum(row => i128(row.count(cell => cell is not none)))
@@ -120,19 +120,17 @@ fn is_many(count: i128, observed: i128) -> Bool {
 }
 
 // Whether most of the outsized readings are the very same size, as noisy readings never are.
-fn outsized_are_stuck(readings: [List<F64?>], noise: F64) -> Bool {
+fn outsized_are_stuck(readings: [[F64?]], noise: F64) -> Bool {
   outsized = readings.flat_map(row => sizes(row).filter(size => least_noise * size > noise))
   usual = usual_size(outsized) else return false
   2 * outsized.count(size => size == usual) > outsized.size
 }
 
-pub fn scale_rows(
-  readings: [List<F64?>],
-  columns: Size,
-  stated_noise: F64,
-  typical: F64,
-) -> Scaled {
+pub fn scale_rows(readings: [[F64?]], columns: Size, stated_noise: F64, typical: F64) -> Scaled {
   proved require every row in readings { row.size == columns }
+  claim result.rows.size == readings.size and every r, row in readings {
+    if is_silent(row) { result.rows[r].observed() == 0 }
+  }
 
   noise = max(stated_noise, least_noise * typical)
 
@@ -164,24 +162,28 @@ fn usual_size(candidates: [F64]) -> F64? {
   F64.from_bits(bits[at])
 }
 
-pub spec fn must_keep_noise(readings: [List<F64?>], noise: F64) -> Bool {
+pub spec fn is_silent(row: [F64?]) -> Bool {
+  every cell in row { cell is none }
+}
+
+pub spec fn must_keep_noise(readings: [[F64?]], noise: F64) -> Bool {
   are_few(count_outsized(readings, noise), readings)
     or not are_few(count_ordinary(readings, noise), readings)
 }
 
 // How many readings are more than a billion times the noise level.
-pub spec fn count_outsized(readings: [List<F64?>], noise: F64) -> Int {
+pub spec fn count_outsized(readings: [[F64?]], noise: F64) -> Int {
   readings.sum(row => row.count(cell => cell is some(reading) and 1e-9 * reading.abs() > noise))
 }
 
 // How many readings stand clear of the noise, without being outsized.
-pub spec fn count_ordinary(readings: [List<F64?>], noise: F64) -> Int {
+pub spec fn count_ordinary(readings: [[F64?]], noise: F64) -> Int {
   readings.sum(row => row.count(cell => {
     cell is some(reading) and reading.abs() > 5.0 * noise and 1e-9 * reading.abs() <= noise
   }))
 }
 
 // Whether a count is no more than the square root of the number of readings.
-pub spec fn are_few(count: Int, readings: [List<F64?>]) -> Bool {
+pub spec fn are_few(count: Int, readings: [[F64?]]) -> Bool {
   count * count <= readings.sum(row => row.count(cell => cell is not none))
 }

@@ -13,7 +13,7 @@
 // 4. The weakest shape is dropped, for as long as the others fit as well without it.
 
 import math
-import ./factors { Factors, is_made_of }
+import ./factors { Factors, are_zeros, is_made_of }
 import ./refit { misfit, refit }
 import ./scaling { Row, Scaled, have_width, must_keep_noise }
 import ./settling { Pace, Shrinking }
@@ -66,11 +66,15 @@ spec fn are_under(indexes: [Int], limit: Int) -> Bool {
   every i in indexes { 0 <= i < limit }
 }
 
-pub fn fit(readings: [List<F64?>], columns: Size, noise: F64) -> Fit {
+pub fn fit(readings: [[F64?]], columns: Size, noise: F64) -> Fit {
   proved require noise >= 0.0 and every row in readings { row.size == columns }
   claim result.pattern.size == readings.size and have_size(result.pattern, columns)
   claim is_made_of(result.pattern, result.rank)
   claim result.rank == 0 or result.rank < readings.size
+  claim every r, row in readings {
+    if scaling.is_silent(row) { are_zeros(result.pattern[r]) }
+  }
+
   claim result.noise >= noise
   claim if must_keep_noise(readings, noise) { result.noise == noise }
   claim result.noise == noise or is_tiny_beside(result.noise, result.pattern)
@@ -97,6 +101,9 @@ fn fit_scaled(scaled: Scaled) -> Fit {
   claim is_made_of(result.pattern, result.rank)
   claim result.rank == 0 or result.rank < scaled.rows.size
   claim identical(result.noise, scaled.noise)
+  claim every r, row in scaled.rows {
+    if row.observed() == 0 { are_zeros(result.pattern[r]) }
+  }
 
   var estimate = find_estimate(scaled)
 
@@ -157,7 +164,7 @@ fn Estimate.busy_rows(self, scaled: Scaled) -> List<Int> {
   List.filled_by(scaled.rows.size, i => i).filter(i => {
     row = scaled.rows[i]
     load = max(row.usual_size() else 0.0, vectors.largest_size(@pattern[i]))
-    2 * row.observed() > scaled.columns and load > row.gross_gap() and not row.is_stuck()
+    2 * row.observed() > scaled.columns and load > row.gross_gap() and not row.has_one_load()
   })
 }
 
@@ -174,13 +181,19 @@ fn Estimate.clear_overflowing_guesses(edit self, scaled: Scaled) {
   }
 }
 
-// Keeps only the part of the pattern that the shapes account for.
+// Keeps only the part of the pattern that the shapes account for. A row with no readings has none.
 fn Estimate.into_factors(take self, scaled: Scaled) -> Factors {
   proved require @has_sides(scaled.rows.size, scaled.columns)
   claim result.fit_together(scaled.columns) and result.scales.size == scaled.rows.size
   claim result.shapes.size == old @shapes.size
+  claim every r, row in scaled.rows {
+    if row.observed() == 0 {
+      every amount in result.amounts[r] { amount == 0.0 }
+    }
+  }
 
   amounts = List.filled_by(@pattern.size, i => {
+    if scaled.rows[i].observed() == 0 { return List.filled(@shapes.size, 0.0) }
     List.filled_by(@shapes.size, k => math.dot(@pattern[i], @shapes[k]))
   })
 

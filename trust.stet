@@ -1,4 +1,4 @@
-// Decides which rows and columns have too few clean cells to trust.
+// Decides which rows and columns can't be trusted.
 
 import ./cells { has_shape_of }
 
@@ -17,11 +17,13 @@ fn is_clean(cell: F64?, error: F64) -> Bool { cell is not none and error == 0.0 
 pub fn untrustworthy_rows(
   readings: [List<F64?>],
   errors: [List<F64>],
+  are_stuck: [Bool],
   standard: Standard,
 ) -> List<Size> {
-  proved require has_shape_of(errors, readings)
+  proved require has_shape_of(errors, readings) and are_stuck.size == readings.size
   claim every r: Size {
-    result.has(r) == (r < readings.size and has_too_few(readings[r], errors[r], standard))
+    result.has(r)
+      == (r < readings.size and (are_stuck[r] or has_too_few(readings[r], errors[r], standard)))
   }
 
   claim every r, row in readings {
@@ -32,7 +34,7 @@ pub fn untrustworthy_rows(
 
   var found = List<Size>()
   for r, row in readings {
-    if not standard.is_met(count_clean(row, errors[r]), row.size) { found.push(r) }
+    if are_stuck[r] or not standard.is_met(count_clean(row, errors[r]), row.size) { found.push(r) }
   }
 
   found
@@ -55,31 +57,40 @@ fn count_clean(row: [F64?], errors: [F64]) -> Size {
 pub fn untrustworthy_columns(
   readings: [List<F64?>],
   errors: [List<F64>],
+  marked_rows: [Size],
   columns: Size,
   standard: Standard,
 ) -> List<Size> {
-  proved require has_shape_of(errors, readings)
+  proved require has_shape_of(errors, readings) and rises_under(marked_rows, readings.size)
   proved require every row in readings { row.size == columns }
   claim every c in 0..columns {
-    result.has(c) == column_has_too_few(readings, errors, c, standard)
+    result.has(c) == column_has_too_few(readings, errors, marked_rows, c, standard)
   }
 
   claim every c in 0..columns {
     result.has(c) or any r, row in readings {
-      not has_too_few(row, errors[r], standard) and row[c] is not none and errors[r][c] == 0.0
+      not marked_rows.has(r) and row[c] is not none and errors[r][c] == 0.0
     }
   }
 
   claim rises_under(result, columns)
 
+  var is_marked = List.filled(readings.size, false)
+  for i, marked in marked_rows {
+    invariant is_marked.size == readings.size
+    invariant every r in 0..readings.size { is_marked[r] == not is_trusted(marked_rows[..i], r) }
+
+    is_marked[marked] = true
+  }
+
   var trusted_rows: Size = 0, clean_counts = List<Size>.filled(columns, 0)
   for r, row in readings {
-    invariant trusted_rows == count_trusted(readings, errors, r, standard)
+    invariant trusted_rows == count_trusted(marked_rows, r)
     invariant every c in 0..columns {
-      clean_counts[c] == count_clean_in_column(readings, errors, c, r, standard)
+      clean_counts[c] == count_clean_in_column(readings, errors, marked_rows, c, r)
     }
 
-    if not standard.is_met(count_clean(row, errors[r]), row.size) { continue }
+    if is_marked[r] { continue }
     trusted_rows += 1
     add_clean(edit clean_counts, row, errors[r])
   }
@@ -117,50 +128,63 @@ pub spec fn has_too_few(row: [F64?], errors: [F64], standard: Standard) -> Bool 
 pub spec fn column_has_too_few(
   readings: [List<F64?>],
   errors: [List<F64>],
+  marked_rows: [Size],
   column: Int,
   standard: Standard,
 ) -> Bool {
-  trusted = count_trusted(readings, errors, readings.size, standard)
-  clean = count_clean_in_column(readings, errors, column, readings.size, standard)
+  trusted = count_trusted(marked_rows, readings.size)
+  clean = count_clean_in_column(readings, errors, marked_rows, column, readings.size)
   clean <= standard.rank or clean * 100 < standard.min_clean_percent * trusted
 }
 
 // How many of the first `rows` rows are trusted.
-spec fn count_trusted(
-  readings: [List<F64?>],
-  errors: [List<F64>],
-  rows: Int,
-  standard: Standard,
-) -> Int {
-  range_list(0, rows).count(r => is_trusted(readings, errors, r, standard))
+spec fn count_trusted(marked_rows: [Size], rows: Int) -> Int {
+  range_list(0, rows).count(r => is_trusted(marked_rows, r))
 }
 
 // How many of those have a clean cell in the column.
 spec fn count_clean_in_column(
   readings: [List<F64?>],
   errors: [List<F64>],
+  marked_rows: [Size],
   column: Int,
   rows: Int,
-  standard: Standard,
 ) -> Int {
   range_list(0, rows).count(
-    r => is_trusted(readings, errors, r, standard)
-      and readings[r].get(column) is some(some(_))
-      and errors[r].get(column) == some(0.0)
+    r => is_trusted(marked_rows, r)
+      and readings.get(r)?.get(column) is some(some(_))
+      and errors.get(r)?.get(column) == some(0.0)
   )
 }
 
-spec fn is_trusted(
-  readings: [List<F64?>],
-  errors: [List<F64>],
-  row: Int,
-  standard: Standard,
-) -> Bool {
-  0 <= row < min(readings.size, errors.size)
-    and not has_too_few(readings[row], errors[row], standard)
+spec fn is_trusted(marked_rows: [Size], row: Int) -> Bool {
+  every marked in marked_rows { marked != row }
 }
 
 // Whether each number is above the one before it, and all are under the limit.
 pub spec fn rises_under(numbers: [Size], limit: Int) -> Bool {
   every i, number in numbers { number < limit and (i == 0 or numbers[i - 1] < number) }
+}
+
+// What's in the marked rows makes no difference to a column.
+pub proof fn columns_ignore_marked_rows(
+  readings: [List<F64?>],
+  errors: [List<F64>],
+  marked_rows: [Size],
+  other_readings: [List<F64?>],
+  other_errors: [List<F64>],
+  other_marked_rows: [Size],
+) {
+  require has_shape_of(errors, readings) and has_shape_of(other_errors, other_readings)
+  require other_readings.size == readings.size and every r, row in readings {
+    marked_rows.has(r) == other_marked_rows.has(r)
+      and (marked_rows.has(r)
+        or (identical(other_readings[r], row) and identical(other_errors[r], errors[r])))
+  }
+
+  claim count_trusted(marked_rows, readings.size) == count_trusted(other_marked_rows, readings.size)
+  claim every c: Int {
+    count_clean_in_column(readings, errors, marked_rows, c, readings.size)
+      == count_clean_in_column(other_readings, other_errors, other_marked_rows, c, readings.size)
+  }
 }

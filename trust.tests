@@ -1,8 +1,15 @@
 test "a row needs more clean cells than the rank, however low the percentage" {
   readings: List<List<F64?>> = [[1.0, 1.0, 1.0], [1.0, none, 1.0], [1.0, 1.0, 9.0]]
   errors: List<List<F64>> = [[0.0, 0.0, 0.0], [0.0, 0.0, 0.0], [0.0, 0.0, 8.0]]
-  expect untrustworthy_rows(readings, errors, Standard { min_clean_percent: 0, rank: 1 }).is_empty()
-  expect untrustworthy_rows(readings, errors, Standard { min_clean_percent: 0, rank: 2 }) == [1, 2]
+  expect untrustworthy_rows(readings, errors, [false; 3], Standard {
+    min_clean_percent: 0,
+    rank: 1,
+  }).is_empty()
+
+  expect untrustworthy_rows(readings, errors, [false; 3], Standard {
+    min_clean_percent: 0,
+    rank: 2,
+  }) == [1, 2]
 }
 
 test "a column is judged by its faults and gaps in the trusted rows" {
@@ -12,6 +19,8 @@ test "a column is judged by its faults and gaps in the trusted rows" {
   errors[1][1] = 5.0
   errors[2][3] = 5.0
   errors[4].fill(5.0)
-  expect untrustworthy_columns(readings, errors, 4, Standard { min_clean_percent: 75, rank: 1 })
-    == [1]
+  expect untrustworthy_columns(readings, errors, [4], 4, Standard {
+    min_clean_percent: 75,
+    rank: 1,
+  }) == [1]
 }

@@ -1,6 +1,6 @@
 // A broken meter often sends the largest number that it can. That mustn't harm the sound ones.
 
-import pursuit { Incident }
+import pursuit { Incident, Options }
 import random
 import ./curves { household_shapes, measure, mix, noise }
 
@@ -16,8 +16,12 @@ fn expect_sound_meters_cleaned(sound: Size, stuck_at: F64, seed: u32) {
   readings[5][18] = none
   readings.grow_to(100, List.filled(24, some(stuck_at)))
 
-  found = pursuit.split(readings, noise)
+  trust_steady_rows = each(false, true)
+  found = pursuit.split(readings, noise, Options { trust_steady_rows })
   expect found.fault_threshold == 5.0 * noise
+
+  // Taken for steady loads, half of the meters or more make the others' weaker shapes too rare.
+  if trust_steady_rows and sound < 60 { return }
   expect found.incidents.filter(incident => incident.row < sound)
     == [Incident { row: 3, start: 11, end: 12 }]
   expect (found.cleaned[5][18] - truth[5][18]).abs() < 5.0 * noise
@@ -45,7 +49,7 @@ test "a huge value that idle meters share doesn't hide a glitch" {
   for edit row in readings[..meters] { row[..hours].fill(3.4e38) }
   readings[95][6] = 100.0
 
-  found = pursuit.split(readings, noise)
+  found = pursuit.split(readings, noise, Options { trust_steady_rows: each(false, true) })
   expect found.fault_threshold == 5.0 * noise and found.errors[95][6] == 100.0
   expect found.cleaned[0][0] == 0.0 or found.untrustworthy_rows.has(0)
 }
@@ -55,7 +59,7 @@ test "a few meters that are stuck together aren't the pattern of a steady or idl
   var readings = List.filled(400, List.filled(24, some(load)))
   for edit row in readings[..5] { row[start..end].fill(9999.0) }
 
-  expect pursuit.split(readings, noise).incidents
+  expect pursuit.split(readings, noise, Options { trust_steady_rows: true }).incidents
     == List.filled_by(5, row => Incident { row, start, end })
 }
 

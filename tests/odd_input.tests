@@ -11,8 +11,13 @@ const odd_numbers = [
   0.0, -0.0, 5e-324, 1e-300, 1e-9, 1.0, -1.0, 3.0, 65535.0, 3.4e38, -1e150, 1e290,
 ]
 
-// The rules of SPEC.md, as a caller would check them.
-fn expect_rules_kept(readings: [List<F64?>], found: Split) {
+fn is_stuck(row: [F64?], noise: F64) -> Bool {
+  numbers = row.filter_map(cell => cell)
+  numbers.size >= 12 and numbers.min() == numbers.max() and numbers[0].abs() > 5.0 * noise
+}
+
+// The rules of SPEC.md and NOTES.md, as a caller would check them.
+fn expect_rules_kept(readings: [List<F64?>], noise: F64, found: Split) {
   for r, row in readings {
     var clean = 0
     for c, cell in row {
@@ -25,7 +30,8 @@ fn expect_rules_kept(readings: [List<F64?>], found: Split) {
       if listings == 0 { clean += 1 }
     }
 
-    expect found.untrustworthy_rows.has(r) == (4 * clean < 3 * row.size or clean <= found.rank)
+    expect found.untrustworthy_rows.has(r)
+      == (4 * clean < 3 * row.size or clean <= found.rank or is_stuck(row, noise))
   }
 }
 
@@ -37,10 +43,8 @@ fn expect_mix_split(rows: Size, columns: Size, seed: u32) {
     if rng.chance(gap_chance) { none } else { rng.choice(palette) }
   }))
 
-  expect_rules_kept(
-    readings,
-    pursuit.split(readings, odd_numbers[rng.below(odd_numbers.size)].abs()),
-  )
+  noise = odd_numbers[rng.below(odd_numbers.size)].abs()
+  expect_rules_kept(readings, noise, pursuit.split(readings, noise))
 }
 
 test "any mix of extreme numbers and gaps is split" (rows: Side, columns: Side, seed: u32) {
@@ -68,8 +72,9 @@ test "a row or column with no readings is filled with 0, and marked" (
   readings[dead_row].fill(none)
   for edit row in readings { row[dead_column] = none }
 
-  found = pursuit.split(readings, if rng.chance(0.5) { 0.0 } else { 0.01 })
-  expect_rules_kept(readings, found)
+  noise = if rng.chance(0.5) { 0.0 } else { 0.01 }
+  found = pursuit.split(readings, noise)
+  expect_rules_kept(readings, noise, found)
   expect found.untrustworthy_rows.has(dead_row) and found.untrustworthy_columns.has(dead_column)
   expect found.cleaned[dead_row].all(cell => cell == 0.0)
   expect found.cleaned.all(row => row[dead_column] == 0.0)
@@ -83,7 +88,8 @@ test "rows of wildly different sizes are split" (rows: Side, columns: Side, seed
     curve.map(load => some(size * load))
   })
 
-  expect_rules_kept(readings, pursuit.split(readings, if rng.chance(0.5) { 0.0 } else { 0.01 }))
+  noise = if rng.chance(0.5) { 0.0 } else { 0.01 }
+  expect_rules_kept(readings, noise, pursuit.split(readings, noise))
 }
 
 fn expect_garbage_distrusted(seed: u32) {
@@ -91,7 +97,7 @@ fn expect_garbage_distrusted(seed: u32) {
   readings = List.filled_by(14, _ => List.filled_by(12, _ => some(rng.normal())))
   found = pursuit.split(readings, 0.001)
   expect found.untrustworthy_rows.size == 14
-  expect_rules_kept(readings, found)
+  expect_rules_kept(readings, 0.001, found)
 }
 
 test "random numbers that are far above the stated noise aren't trusted" (seed: u32) {
@@ -109,5 +115,5 @@ test "garbage of every size leaves the threshold where the caller put it" {
   noise = each(0.0, 0.01)
   found = pursuit.split(readings, noise)
   expect found.rank == 0 and found.fault_threshold == 5.0 * noise
-  expect_rules_kept(readings, found)
+  expect_rules_kept(readings, noise, found)
 }

@@ -1,6 +1,6 @@
 // A meter that repeats one number all day is never trusted, and has no say in the others' answers.
 
-import pursuit { Incident }
+import pursuit { Incident, Options }
 import random
 import ./curves { house_load, household_shapes, houses, measure, mix, noise }
 
@@ -62,9 +62,22 @@ test "a fleet that's all stuck has no pattern" {
   expect found.rank == 0 and found.untrustworthy_rows == first_rows(20)
 }
 
-test "eleven readings are too few to be stuck" {
-  found = pursuit.split(List.filled(20, List.filled(11, some(5.0))), noise)
+test "a steady fleet is trusted if the caller says so, or if it has under twelve readings" {
+  (columns, trust_steady_rows) = each((12, true), (11, false))
+  readings = List.filled(20, List.filled(columns, some(5.0)))
+  found = pursuit.split(readings, noise, Options { trust_steady_rows })
   expect found.rank == 1 and found.incidents == [] and found.untrustworthy_rows == []
+}
+
+test "a stuck meter is marked even if none of its readings is a fault, and the columns ignore it" {
+  var readings = houses()
+  for edit row in readings[..36] { row.fill(0.2) }
+  for edit row in readings[36..] { row[7] = none }
+
+  found = pursuit.split(readings, noise, Options { fault_sigmas: 20.0, min_clean_percent: 0 })
+  expect found.untrustworthy_rows == first_rows(36) and found.untrustworthy_columns == [7]
+  expect found.incidents == [] and found.cleaned[0] == List.filled(24, 0.2)
+  expect found.residual == 0.2
 }
 
 // Each stuck row has its own number and its own gaps, and the others have glitches and gaps too.
