@@ -47,3 +47,10 @@ pub fn houses() -> List<List<F64?>> {
 pub fn house_load(row: Int, column: Int) -> F64 {
   (1.0 + F64(row) / 10.0) * (1.0 + F64(column) / 8.0)
 }
+
+// The same houses, each of which charges a car in columns 1 to 5.
+pub fn chargers() -> List<List<F64?>> {
+  List.filled_by(40, r => List.filled_by(24, c => {
+    some(house_load(r, c) + if 1 <= c <= 5 { F64(3 + 2 * (r % 4)) } else { 0.0 })
+  }))
+}
