@@ -1,8 +1,9 @@
 // Matrices that are no pattern plus rare faults at all must still get an answer that keeps the
 // rules.
 
-import pursuit { Split }
+import pursuit { Options, Split }
 import random
+import ./plain_trust { expect_marks_right }
 
 type Side = Int where 1 <= it <= 7
 type LongSide = Int where 8 <= it <= 32
@@ -11,15 +12,9 @@ const odd_numbers = [
   0.0, -0.0, 5e-324, 1e-300, 1e-9, 1.0, -1.0, 3.0, 65535.0, 3.4e38, -1e150, 1e290,
 ]
 
-fn is_stuck(row: [F64?], noise: F64) -> Bool {
-  numbers = row.filter_map(cell => cell)
-  numbers.size >= 12 and numbers.min() == numbers.max() and numbers[0].abs() > 5.0 * noise
-}
-
 // The rules of SPEC.md and NOTES.md, as a caller would check them.
 fn expect_rules_kept(readings: [List<F64?>], noise: F64, found: Split) {
   for r, row in readings {
-    var clean = 0
     for c, cell in row {
       expect found.cleaned[r][c].is_finite()
       listings = found.incidents.count(it => it.row == r and it.start <= c < it.end)
@@ -27,12 +22,10 @@ fn expect_rules_kept(readings: [List<F64?>], noise: F64, found: Split) {
 
       reading = cell else continue
       expect (found.pattern[r][c] + found.errors[r][c] - reading).abs() <= found.residual
-      if listings == 0 { clean += 1 }
     }
-
-    expect found.untrustworthy_rows.has(r)
-      == (4 * clean < 3 * row.size or clean <= found.rank or is_stuck(row, noise))
   }
+
+  expect_marks_right(readings, noise, Options {}, found)
 }
 
 fn expect_mix_split(rows: Size, columns: Size, seed: u32) {

@@ -1,0 +1,91 @@
+// Says which rows and columns should be marked, from only what a caller can see. It's slow and
+// plain, and shares no code with the package.
+
+import pursuit { Options, Split }
+
+pub fn expect_marks_right(readings: [List<F64?>], noise: F64, options: Options, found: Split) {
+  shapes = shapes_of(found)
+  clean = List.filled_by(readings.size, r => {
+    List.filled_by(readings[r].size, c => readings[r][c] is not none and found.errors[r][c] == 0.0)
+  })
+
+  var trusted = List<List<Bool>>()
+  for r, row in readings {
+    is_marked = found.untrustworthy_rows.has(r)
+    if not is_marked { trusted.push(clean[r]) }
+
+    if are_too_few(clean[r], options, found.rank) or is_stuck(row, noise, options) {
+      expect is_marked
+    } else {
+      share = largest_hidden_share(shapes, clean[r])
+      expect (share - 0.99).abs() <= 1e-6 or is_marked == (share > 0.99)
+    }
+  }
+
+  for c in 0..readings[0].size {
+    expect found.untrustworthy_columns.has(c)
+      == are_too_few(trusted.map(row => row[c]), options, found.rank)
+  }
+}
+
+fn are_too_few(clean: [Bool], options: Options, rank: Size) -> Bool {
+  count = clean.count(is_clean => is_clean)
+  count <= rank or 100 * count < options.min_clean_percent * clean.size
+}
+
+fn is_stuck(row: [F64?], noise: F64, options: Options) -> Bool {
+  numbers = row.filter_map(cell => cell)
+  not options.trust_steady_rows
+    and numbers.size >= 12
+    and numbers.min() == numbers.max()
+    and numbers[0].abs() > 5.0 * noise
+}
+
+// Returns perpendicular unit vectors that the pattern's rows are blends of.
+fn shapes_of(found: Split) -> List<List<F64>> {
+  var rest = found.pattern.map(row => unit(row)), shapes = List<List<F64>>()
+  for _ in 0..found.rank {
+    shape = unit(rest.max_by(row => dot(row, row)) else panic("a rank needs rows"))
+    for edit row in rest {
+      amount = dot(row, shape)
+      for c, height in shape { row[c] -= amount * height }
+    }
+
+    shapes.push(shape)
+  }
+
+  shapes
+}
+
+// Returns the largest share of its sum of squares that any blend has outside the clean cells.
+// That's the largest eigenvalue of the shapes' products there, which a high power of them singles
+// out.
+fn largest_hidden_share(shapes: [List<F64>], clean: [Bool]) -> F64 {
+  hidden =
+    shapes.map(shape => List.filled_by(clean.size, c => if clean[c] { 0.0 } else { shape[c] }))
+  products = hidden.map(a => hidden.map(b => dot(a, b)))
+
+  var power = copy products
+  for _ in 0..30 {
+    squared = unit(power.flat_map(a => power.map(b => dot(a, b))))
+    for i, edit row in power { row = squared[i * shapes.size..][..shapes.size] }
+  }
+
+  blend = unit(power.max_by(row => dot(row, row)) else return 0.0)
+  dot(blend, products.map(row => dot(row, blend)))
+}
+
+// Zeros stay as they are.
+fn unit(vector: [F64]) -> List<F64> {
+  largest = vector.map(x => x.abs()).max() else 0.0
+  if largest == 0.0 { return vector }
+  scaled = vector.map(x => x / largest)
+  length = dot(scaled, scaled).sqrt()
+  scaled.map(x => x / length)
+}
+
+fn dot(a: [F64], b: [F64]) -> F64 {
+  var total = 0.0
+  for i, x in a { total += x * b[i] }
+  total
+}
