@@ -19,8 +19,6 @@ SPEC.md is a short brief. These are the choices that its owner may want to make 
 - **Can a peak in a single column be a shape?** Not if it's far above the other readings and the
   noise, or has a size of its own in each meter. It can't be told from a wild value that every meter
   reports, so it's a fault in each, and the column is marked.
-- **Should a row be trusted if a whole peak of it is missing?** It is, if it has enough clean cells,
-  though that peak's filling may be a guess. The alternative is to mark it.
 - **What is the cleaned matrix?** The readings, with the pattern in place of each faulty or missing
   one. The pattern by itself is returned too.
 
@@ -34,6 +32,7 @@ SPEC.md is a short brief. These are the choices that its owner may want to make 
 7. Nor do they move the fault threshold, which is `fault_sigmas` times the noise level unless the
    pattern's rounding needs more. Only the rows that aren't stuck count toward that.
 8. A stuck meter is never trusted, and never changes another meter's answer.
+9. A row whose clean cells can't show one of the shapes is never trusted.
 
 ## Other rules
 - The same input always gives the same answer, and no option but `trust_steady_rows` changes the

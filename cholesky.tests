@@ -4,3 +4,9 @@ test "it solves three equations" {
   solve(edit matrix, edit values)
   expect values == [1.0, -2.0, 3.0]
 }
+
+test "a matrix is positive definite only if every direction is, and not just each axis" {
+  (corner, expected) = each((1.9, true), (-1.9, true), (2.0, false), (-2.1, false))
+  var matrix: List<List<F64>> = [[1.0, corner], [corner, 4.0]]
+  expect is_positive_definite(edit matrix) == expected
+}

@@ -31,9 +31,11 @@ fn mix(amounts: [F64], shapes: [List<F64>], columns: Size) -> List<F64> {
   row
 }
 
-// Whether every row of the pattern is a mix of the same `rank` shapes.
-pub spec fn is_made_of(pattern: [List<F64>], rank: Int) -> Bool {
-  any factors: Factors { factors.shapes.size == rank and factors.make(pattern) }
+// Whether every row of the pattern is a mix of these shapes.
+pub spec fn is_made_of(pattern: [List<F64>], shapes: [List<F64>]) -> Bool {
+  any factors: Factors {
+    identical(factors.shapes[..], shapes) and factors.make(pattern)
+  }
 }
 
 pub spec fn Factors.make(self, pattern: [List<F64>]) -> Bool {
@@ -63,8 +65,8 @@ pub spec fn are_zeros(row: [F64]) -> Bool {
   every cell in row { cell == 0.0 or cell.is_nan() }
 }
 
-pub proof fn no_shapes_make_zeros(pattern: [List<F64>]) {
-  claim if is_made_of(pattern, 0) {
+pub proof fn no_shapes_make_zeros(pattern: [List<F64>], shapes: [List<F64>]) {
+  claim if shapes.is_empty() and is_made_of(pattern, shapes) {
     every row in pattern { are_zeros(row) }
   }
 }

@@ -1,7 +1,7 @@
 // Rules that compare two calls.
 
 import ./incidents { times_covered }
-import ./pursuit { Options, is_stuck, split }
+import ./pursuit { Options, is_stuck, split, without_stuck }
 import ./scaling { is_silent }
 import ./trust
 
@@ -42,6 +42,9 @@ pub proof fn stuck_rows_have_no_say(
   claim if split(readings, noise, options) returns a and split(others, noise, options) returns b {
     every r in 0..readings.size { a.untrustworthy_rows.has(r) == b.untrustworthy_rows.has(r) }
   }
+
+  // The solver is given the same matrix in both calls.
+  prove identical(without_stuck(readings, noise, options), without_stuck(others, noise, options))
 }
 
 pub proof fn stuck_rows_mark_no_column(

@@ -15,6 +15,7 @@ import ./scaling { are_few, count_ordinary, count_outsized }
 import ./solver
 import ./stuck
 import ./trust { Standard, has_too_few, rises_under }
+import ./vectors { have_size }
 
 pub type Incident = incidents.Incident
 pub type Percent = trust.Percent
@@ -42,8 +43,8 @@ pub data Split {
   cleaned: List<List<F64>>,
   // The runs of faults, by row and then by column.
   incidents: List<Incident>,
-  // The rows that are stuck or have too few clean cells, in order. Their cleaned values and their
-  // faults are guesses.
+  // The rows that are stuck, have too few clean cells, or have clean cells that can't show one of
+  // the shapes, in order. Their cleaned values and their faults are guesses.
   untrustworthy_rows: List<Size>,
   // The columns with too few clean cells in the trusted rows, in order. Where no meter has a
   // reading, the pattern is 0, so the cleaned values in these columns are guesses too.
@@ -192,7 +193,11 @@ pub fn split(readings: [List<F64?>], noise: F64, options: Options = Options {}) 
   }
 
   // The rank that decides which rows are trusted is the pattern's: it has no more shapes than that.
-  claim if succeeds { is_made_of(result.pattern, result.rank) }
+  claim if succeeds {
+    any shapes: List<List<F64>> {
+      shapes.size == result.rank and is_made_of(result.pattern, shapes)
+    }
+  }
 
   // Nor can the rank be so high that each row has a shape of its own.
   claim if succeeds { result.rank == 0 or result.rank < readings.size }
@@ -213,28 +218,52 @@ pub fn split(readings: [List<F64?>], noise: F64, options: Options = Options {}) 
     }
   }
 
-  // A row is marked exactly when it's stuck or has too few clean cells.
+  // A row with too few clean cells is always marked.
   claim if succeeds {
     every r, row in readings {
-      result.untrustworthy_rows.has(r)
-        == (is_stuck(row, noise, options) or has_too_few(row, result.errors[r], Standard {
-          min_clean_percent: options.min_clean_percent,
-          rank: result.rank,
-        }))
+      if has_too_few(row, result.errors[r], standard_for(options, result.rank)) {
+        result.untrustworthy_rows.has(r)
+      }
+    }
+  }
+
+  // A row is marked exactly when it's stuck, has too few clean cells, or hides a blend of the
+  // shapes that the pattern is made of. The arithmetic of `hides_a_shape` is only tested.
+  claim if succeeds {
+    any shapes: List<List<F64>> {
+      shapes.size == result.rank
+        and is_made_of(result.pattern, shapes)
+        and every r, row in readings {
+          have_size(shapes, row.size)
+            and result.untrustworthy_rows.has(r)
+              == (is_stuck(row, noise, options)
+                or has_too_few(row, result.errors[r], standard_for(options, result.rank))
+                or trust.hides_a_shape(row, result.errors[r], shapes))
+        }
+    }
+  }
+
+  // Whatever that arithmetic says, it marks nothing at rank 0, nor a row whose cells are all clean.
+  claim if succeeds {
+    every r, row in readings {
+      if result.rank == 0 or trust.clean_cells(row, result.errors[r]) == row.size {
+        result.untrustworthy_rows.has(r)
+          == (is_stuck(row, noise, options)
+            or has_too_few(row, result.errors[r], standard_for(options, result.rank)))
+      }
     }
   }
 
   // A column is marked exactly when it has too few clean cells in the rows that aren't.
   claim if succeeds {
     every c in 0..width(readings) {
-      result.untrustworthy_columns.has(c)
-        == trust.column_has_too_few(
-          readings,
-          result.errors,
-          result.untrustworthy_rows,
-          c,
-          Standard { min_clean_percent: options.min_clean_percent, rank: result.rank },
-        )
+      result.untrustworthy_columns.has(c) == trust.column_has_too_few(
+        readings,
+        result.errors,
+        result.untrustworthy_rows,
+        c,
+        standard_for(options, result.rank),
+      )
     }
   }
 
@@ -286,14 +315,18 @@ pub fn split(readings: [List<F64?>], noise: F64, options: Options = Options {}) 
   heard =
     List.filled_by(readings.size, r => if are_stuck[r] { silence[..] } else { readings[r][..] })
 
-  solver.Fit { pattern, rank, noise: used_noise } = solver.fit(heard, columns, noise)
-  proof factors.no_shapes_make_zeros(pattern)
+  // This step keeps the proofs about the threshold quick.
+  prove identical(heard[..], counted)
+
+  solver.Fit { pattern, shapes, noise: used_noise } = solver.fit(heard, columns, noise)
+  rank = shapes.size
+  proof factors.no_shapes_make_zeros(pattern, shapes)
   fault_threshold = options.fault_sigmas * used_noise
   errors = cells.errors(readings, pattern, fault_threshold)
   cleaned = cells.cleaned(readings, pattern, errors)
   residual = cells.residual(readings, pattern, errors) else fail Problem.overflow
   standard = Standard { min_clean_percent: options.min_clean_percent, rank }
-  untrustworthy_rows = trust.untrustworthy_rows(readings, errors, are_stuck, standard)
+  untrustworthy_rows = trust.untrustworthy_rows(readings, errors, are_stuck, shapes, standard)
   Split {
     pattern,
     errors,
@@ -342,8 +375,12 @@ internal spec fn is_stuck(row: [F64?], noise: F64, options: Options) -> Bool {
 }
 
 // The readings, with every cell of a stuck row missing.
-spec fn without_stuck(readings: [List<F64?>], noise: F64, options: Options) -> [[F64?]] {
+internal spec fn without_stuck(readings: [List<F64?>], noise: F64, options: Options) -> [[F64?]] {
   readings.map(row => if is_stuck(row, noise, options) { row.map(_ => none) } else { row })
+}
+
+spec fn standard_for(options: Options, rank: Size) -> Standard {
+  Standard { min_clean_percent: options.min_clean_percent, rank }
 }
 
 spec fn width(readings: [List<F64?>]) -> Int {

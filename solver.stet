@@ -45,7 +45,7 @@ const max_attempts = 10
 
 // `noise` is the level that was used, which is the stated one unless the pattern's rounding needs
 // more.
-pub data Fit { pattern: List<List<F64>>, rank: Size, noise: F64 }
+pub data Fit { pattern: List<List<F64>>, shapes: List<List<F64>>, noise: F64 }
 
 // `error_price` is the papers' lambda. `slack` is the gap, in noise levels, at which a cell begins
 // to have an error.
@@ -69,8 +69,8 @@ spec fn are_under(indexes: [Int], limit: Int) -> Bool {
 pub fn fit(readings: [[F64?]], columns: Size, noise: F64) -> Fit {
   proved require noise >= 0.0 and every row in readings { row.size == columns }
   claim result.pattern.size == readings.size and have_size(result.pattern, columns)
-  claim is_made_of(result.pattern, result.rank)
-  claim result.rank == 0 or result.rank < readings.size
+  claim is_made_of(result.pattern, result.shapes) and have_size(result.shapes, columns)
+  claim result.shapes.is_empty() or result.shapes.size < readings.size
   claim every r, row in readings {
     if scaling.is_silent(row) { are_zeros(result.pattern[r]) }
   }
@@ -98,8 +98,8 @@ pub fn fit(readings: [[F64?]], columns: Size, noise: F64) -> Fit {
 
 fn fit_scaled(scaled: Scaled) -> Fit {
   claim result.pattern.size == scaled.rows.size and have_size(result.pattern, scaled.columns)
-  claim is_made_of(result.pattern, result.rank)
-  claim result.rank == 0 or result.rank < scaled.rows.size
+  claim is_made_of(result.pattern, result.shapes) and have_size(result.shapes, scaled.columns)
+  claim result.shapes.is_empty() or result.shapes.size < scaled.rows.size
   claim identical(result.noise, scaled.noise)
   claim every r, row in scaled.rows {
     if row.observed() == 0 { are_zeros(result.pattern[r]) }
@@ -117,7 +117,7 @@ fn fit_scaled(scaled: Scaled) -> Fit {
 
   estimate.clear_overflowing_guesses(scaled)
   found = estimate.into_factors(scaled)
-  Fit { pattern: found.multiply(scaled.columns), rank: found.shapes.size, noise: scaled.noise }
+  Fit { pattern: found.multiply(scaled.columns), shapes: found.shapes, noise: scaled.noise }
 }
 
 fn find_estimate(scaled: Scaled) -> Estimate {

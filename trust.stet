@@ -1,6 +1,13 @@
 // Decides which rows and columns can't be trusted.
 
+import math
 import ./cells { has_shape_of }
+import ./cholesky
+import ./vectors { have_size }
+
+// A blend of the shapes is hidden from a row if more than this share of its sum of squares is in
+// the cells that aren't clean.
+const hidden_share = 0.99
 
 pub type Percent = Int where 0 <= it <= 100
 
@@ -18,12 +25,17 @@ pub fn untrustworthy_rows(
   readings: [List<F64?>],
   errors: [List<F64>],
   are_stuck: [Bool],
+  shapes: [List<F64>],
   standard: Standard,
 ) -> List<Size> {
   proved require has_shape_of(errors, readings) and are_stuck.size == readings.size
+  proved require every row in readings { have_size(shapes, row.size) }
   claim every r: Size {
     result.has(r)
-      == (r < readings.size and (are_stuck[r] or has_too_few(readings[r], errors[r], standard)))
+      == (r < readings.size
+        and (are_stuck[r]
+          or has_too_few(readings[r], errors[r], standard)
+          or hides_a_shape(readings[r], errors[r], shapes)))
   }
 
   claim every r, row in readings {
@@ -34,10 +46,40 @@ pub fn untrustworthy_rows(
 
   var found = List<Size>()
   for r, row in readings {
-    if are_stuck[r] or not standard.is_met(count_clean(row, errors[r]), row.size) { found.push(r) }
+    if are_stuck[r]
+        or not standard.is_met(count_clean(row, errors[r]), row.size)
+        or hides_a_shape(row, errors[r], shapes) {
+      found.push(r)
+    }
   }
 
   found
+}
+
+// Whether some blend of the shapes is hidden from the row, which leaves its amount a guess. Trying
+// each shape alone would miss most, since the solver's shapes are themselves blends of real loads.
+pub fn hides_a_shape(row: [F64?], errors: [F64], shapes: [List<F64>]) -> Bool {
+  proved require errors.size == row.size and have_size(shapes, row.size)
+  claim if result {
+    not shapes.is_empty() and clean_cells(row, errors) < row.size
+  }
+
+  if count_clean(row, errors) == row.size { return false }
+
+  // With these weights, a blend's squares add up to less than 0 just when it's hidden. That sum is
+  // x * products * x, where x holds the blend's amount of each shape.
+  var products = List.filled(shapes.size, List.filled(shapes.size, 0.0))
+  var weighted = List.filled(row.size, 0.0)
+  for k, shape in shapes {
+    for c, cell in row {
+      weight = if is_clean(cell, errors[c]) { hidden_share } else { hidden_share - 1.0 }
+      weighted[c] = weight * shape[c]
+    }
+
+    for other in 0..=k { products[k][other] = math.dot(weighted, shapes[other]) }
+  }
+
+  not cholesky.is_positive_definite(edit products)
 }
 
 fn count_clean(row: [F64?], errors: [F64]) -> Size {

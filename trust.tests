@@ -1,12 +1,12 @@
 test "a row needs more clean cells than the rank, however low the percentage" {
   readings: List<List<F64?>> = [[1.0, 1.0, 1.0], [1.0, none, 1.0], [1.0, 1.0, 9.0]]
   errors: List<List<F64>> = [[0.0, 0.0, 0.0], [0.0, 0.0, 0.0], [0.0, 0.0, 8.0]]
-  expect untrustworthy_rows(readings, errors, [false; 3], Standard {
+  expect untrustworthy_rows(readings, errors, [false; 3], [], Standard {
     min_clean_percent: 0,
     rank: 1,
   }).is_empty()
 
-  expect untrustworthy_rows(readings, errors, [false; 3], Standard {
+  expect untrustworthy_rows(readings, errors, [false; 3], [], Standard {
     min_clean_percent: 0,
     rank: 2,
   }) == [1, 2]
@@ -23,4 +23,11 @@ test "a column is judged by its faults and gaps in the trusted rows" {
     min_clean_percent: 75,
     rank: 1,
   }) == [1]
+}
+
+test "a blend can be hidden though each shape shows in the clean cells" {
+  shapes: List<List<F64>> = [[0.5, 0.5, 0.5, 0.5], [-0.5, 0.5, 0.5, 0.5]]
+  expect hides_a_shape([none, 1.0, 1.0, 1.0], [0.0; 4], shapes)
+  expect hides_a_shape([9.0, 1.0, 1.0, 1.0], [8.0, 0.0, 0.0, 0.0], shapes)
+  expect not hides_a_shape([1.0, none, none, 1.0], [0.0; 4], shapes)
 }
