@@ -1,26 +1,12 @@
 # Notes
 
 ## Open questions
-SPEC.md is a short brief. These are the choices that its owner may want to make differently.
+SPEC.md is a short brief. This is a choice that its owner may want to make differently.
 
 - **Is a meter stuck if one of its readings differs?** No, by the owner's rule. So ten in a hundred
   that send 65535 in all but one hour are a shape, and are trusted. Likewise, in a steady fleet
   without `trust_steady_rows`, only the meters that have a glitch are left to make the pattern. The
   alternative is to call a row stuck if most of its readings are the same.
-- **Is a very tall short peak a large meter or a wild run?** Beyond about ten times any other meter's
-  peak, it's a fault. So a lone solar farm among rooftops can be cleaned to zero on a winter's day.
-  The alternative would pass a run of 999 that covers a charger's hours as sound.
-- **How few clean cells are too few?** Under 75% of the row, which the caller can change.
-- **Does a run of faults continue across a missing cell?** No. An incident holds faults and nothing
-  else, so a gap ends it. Nor does it continue into another row.
-- **Is a fault that many meters share a fault?** Not always. Over several columns it's low-rank, so it
-  can become part of the pattern, even if only one meter in twenty has it. The alternative is an
-  option for how common a shape has to be.
-- **Can a peak in a single column be a shape?** Not if it's far above the other readings and the
-  noise, or has a size of its own in each meter. It can't be told from a wild value that every meter
-  reports, so it's a fault in each, and the column is marked.
-- **What is the cleaned matrix?** The readings, with the pattern in place of each faulty or missing
-  one. The pattern by itself is returned too.
 
 ## Rules that must always hold
 1. The pattern and the errors add back to every observed cell, within the reported residual.
@@ -35,6 +21,17 @@ SPEC.md is a short brief. These are the choices that its owner may want to make 
 9. A row whose clean cells can't show one of the shapes is never trusted.
 
 ## Other rules
+The owner has decided these:
+- A meter that reads 0 all day is idle, and is trusted.
+- A dropout that many meters share can become a shape, even if only one meter in twenty has it.
+  Callers pass known outages as missing.
+- A very tall short peak, beyond about ten times any other meter's, can be a fault. So can a peak in a
+  single column, which can't be told from a wild value that every meter reports.
+- By default a row needs 75% of its cells clean.
+- A missing cell ends an incident, and so does the end of a row.
+- The cleaned matrix keeps the sound readings, and has the pattern only in the faulty and missing cells.
+
+These are the package's own choices:
 - The same input always gives the same answer, and no option but `trust_steady_rows` changes the
   pattern.
 - The noise level is taken to be at least a billionth of the typical reading, so that the solver's
