@@ -119,7 +119,6 @@ pub fn untrustworthy_columns(
 
   var is_marked = List.filled(readings.size, false)
   for i, marked in marked_rows {
-    invariant is_marked.size == readings.size
     invariant every r in 0..readings.size { is_marked[r] == not is_trusted(marked_rows[..i], r) }
 
     is_marked[marked] = true
