@@ -45,6 +45,13 @@ pub proof fn stuck_rows_have_no_say(
 
   // The solver is given the same matrix in both calls.
   prove identical(without_stuck(readings, noise, options), without_stuck(others, noise, options))
+
+  // A stuck row is marked in both, since one with no readings is never trusted either.
+  if split(others, noise, options) returns b {
+    prove every r, row in readings {
+      if is_stuck(row, noise, options) { b.untrustworthy_rows.has(r) }
+    }
+  }
 }
 
 pub proof fn stuck_rows_mark_no_column(
