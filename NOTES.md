@@ -1,12 +1,7 @@
 # Notes
 
 ## Open questions
-SPEC.md is a short brief. This is a choice that its owner may want to make differently.
-
-- **Is a meter stuck if one of its readings differs?** No, by the owner's rule. So ten in a hundred
-  that send 65535 in all but one hour are a shape, and are trusted. Likewise, in a steady fleet
-  without `trust_steady_rows`, only the meters that have a glitch are left to make the pattern. The
-  alternative is to call a row stuck if most of its readings are the same.
+None.
 
 ## Rules that must always hold
 1. The pattern and the errors add back to every observed cell, within the reported residual.
@@ -15,13 +10,27 @@ SPEC.md is a short brief. This is a choice that its owner may want to make diffe
 4. A row with too few clean cells is marked as untrustworthy.
 5. Cleaning never changes a reading that isn't a fault.
 6. A few glitches, however large, don't bend the pattern.
-7. Nor do they move the fault threshold, which is `fault_sigmas` times the noise level unless the
-   pattern's rounding needs more. Only the rows that aren't stuck count toward that.
+7. Nor do they move `fault_threshold`, the part of the threshold that all cells share. It's
+   `fault_sigmas` times `noise` unless the pattern's rounding needs more. Only the rows that aren't
+   stuck count toward that.
 8. A stuck meter is never trusted, and never changes another meter's answer.
 9. A row whose clean cells can't show one of the shapes is never trusted.
+10. A cell's threshold follows the pattern and never the reading, so a wild reading can't excuse
+    itself. A reading is a fault exactly when it's further from the pattern than that.
+11. A large meter's ordinary scatter doesn't become a shape, or bend a small meter's pattern.
+12. All of these hold at any `noise_percent`. At 0, every cell's threshold is `fault_threshold`.
+13. A stuck or silent meter never changes the noise estimate, and a few glitches, however large,
+    don't inflate it.
+14. The estimate is always in the range that the split accepts, and the same readings always give the
+    same one.
 
 ## Other rules
 The owner has decided these:
+- A meter with one differing reading isn't stuck.
+- Whether a row is stuck goes by `noise` alone, and not by `noise_percent`.
+- A row counts toward the estimate only if it has at least 12 readings that aren't all the very same
+  number, and the estimate needs 10 such rows.
+- The estimate takes no longer than about ten splits of the same readings.
 - A meter that reads 0 all day is idle, and is trusted.
 - A dropout that many meters share can become a shape, even if only one meter in twenty has it.
   Callers pass known outages as missing.
@@ -32,8 +41,8 @@ The owner has decided these:
 - The cleaned matrix keeps the sound readings, and has the pattern only in the faulty and missing cells.
 
 These are the package's own choices:
-- The same input always gives the same answer, and no option but `trust_steady_rows` changes the
-  pattern.
+- The same input always gives the same answer, and no options but `trust_steady_rows` and
+  `noise_percent` change the pattern.
 - The noise level is taken to be at least a billionth of the typical reading, so that the solver's
   rounding isn't reported as faults. `fault_threshold` shows the level that was used. Zeros aren't
   typical, and nor are glitches: to raise the level, readings have to outnumber the square root of
