@@ -4,15 +4,30 @@ pub spec fn has_shape_of(matrix: [List<F64>], readings: [List<F64?>]) -> Bool {
   matrix.size == readings.size and every r, row in readings { matrix[r].size == row.size }
 }
 
-// Returns the gap from the pattern for each reading that's further than the threshold, and 0 for
+// How far from the pattern a reading may be: `shared`, plus `growth` times the pattern's size.
+pub data Threshold { shared: F64, growth: F64 }
+
+pub fn Threshold.at(self, expected: F64) -> F64 {
+  claim if @shared >= 0.0 and @growth >= 0.0 { not (result < 0.0) }
+
+  @shared + @growth * expected.abs()
+}
+
+// Returns the gap from the pattern for each reading that's further than its threshold, and 0 for
 // the other cells.
-pub fn errors(readings: [List<F64?>], pattern: [List<F64>], threshold: F64) -> List<List<F64>> {
+pub fn errors(
+  readings: [List<F64?>],
+  pattern: [List<F64>],
+  threshold: Threshold,
+) -> List<List<F64>> {
   proved require has_shape_of(pattern, readings)
-  require threshold >= 0.0
+  proved require threshold.shared >= 0.0
+    and threshold.growth >= 0.0
+    and threshold.growth.is_finite()
   claim has_shape_of(result, readings)
   claim every r, row in readings {
     every c, cell in row {
-      if cell is some(reading) and (reading - pattern[r][c]).abs() > threshold {
+      if cell is some(reading) and (reading - pattern[r][c]).abs() > threshold.at(pattern[r][c]) {
         identical(result[r][c], reading - pattern[r][c]) and result[r][c] != 0.0
       } else {
         identical(result[r][c], 0.0)
@@ -23,19 +38,24 @@ pub fn errors(readings: [List<F64?>], pattern: [List<F64>], threshold: F64) -> L
   claim every r, row in readings {
     every c, cell in row {
       if cell is some(reading) and reading.is_finite() and pattern[r][c].is_finite() {
-        is_close(reading, pattern[r][c], result[r][c], threshold)
+        is_close(reading, pattern[r][c], result[r][c], threshold.at(pattern[r][c]))
       }
     }
   }
 
   List.filled_by(readings.size, r => {
-    List.filled_by(readings[r].size, c => error(readings[r][c], pattern[r][c], threshold))
+    List.filled_by(
+      readings[r].size,
+      c => error(readings[r][c], pattern[r][c], threshold.at(pattern[r][c])),
+    )
   })
 }
 
 fn error(cell: F64?, expected: F64, threshold: F64) -> F64 {
-  proved require threshold >= 0.0
-  claim if cell is some(reading) and reading.is_finite() and expected.is_finite() {
+  claim if cell is some(reading)
+      and reading.is_finite()
+      and expected.is_finite()
+      and threshold >= 0.0 {
     is_close(reading, expected, result, threshold)
   }
 

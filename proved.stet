@@ -24,6 +24,7 @@ pub proof fn stuck_rows_have_no_say(
   claim if split(readings, noise, options) returns a and split(others, noise, options) returns b {
     a.rank == b.rank
       and identical(a.fault_threshold, b.fault_threshold)
+      and identical(a.threshold_growth, b.threshold_growth)
       and identical(a.pattern, b.pattern)
   }
 

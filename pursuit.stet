@@ -8,7 +8,7 @@ pub module
 
 must not panic
 
-import ./cells { has_shape_of }
+import ./cells { Threshold, has_shape_of }
 import ./factors { is_made_of }
 import ./incidents { are_apart, is_fault, times_covered }
 import ./scaling { are_few, count_ordinary, count_outsized }
@@ -21,7 +21,7 @@ pub type Incident = incidents.Incident
 pub type Percent = trust.Percent
 
 pub data Options {
-  // A reading is a fault if it's further from the pattern than this many times the noise level. At
+  // A reading is a fault if it's further from the pattern than this many times its noise level. At
   // 5, normal noise gives about one false fault in two million cells.
   fault_sigmas: F64 = 5.0,
   // A row is trusted only if at least this share of its cells are clean: neither missing nor
@@ -31,6 +31,9 @@ pub data Options {
   // from 0. It's never trusted, its pattern is 0, and it has no say in the other rows' answers. A
   // steady load looks the same, so if this is true, no row is stuck.
   trust_steady_rows: Bool = false,
+  // A cell's noise level is `noise`, plus this percent of the pattern's absolute value there. It's
+  // from 0 to 100. Whether a row is stuck goes by `noise` alone.
+  noise_percent: F64 = 0.0,
 }
 
 // Each matrix has the shape of the readings, and rows and columns are counted from 0.
@@ -51,21 +54,39 @@ pub data Split {
   untrustworthy_columns: List<Size>,
   // The most by which the pattern plus the error misses any reading.
   residual: F64,
-  // How far from the pattern a reading had to be to count as a fault.
+  // The part of the threshold that all cells share. `threshold_at` gives a cell's whole threshold.
   fault_threshold: F64,
+  // What a cell's threshold gains for each unit of the pattern's absolute value there.
+  threshold_growth: F64,
   // How many shapes the pattern's rows are made of.
   rank: Size,
 }
 
+// Returns how far from the pattern a reading in this cell had to be to count as a fault. A missing
+// cell has a threshold too.
+pub fn Split.threshold_at(self, row: Size, column: Size) -> F64 {
+  require row < @pattern.size and column < @pattern[row].size
+  claim identical(result, @fault_threshold + @threshold_growth * @pattern[row][column].abs())
+
+  Threshold { shared: @fault_threshold, growth: @threshold_growth }.at(@pattern[row][column])
+}
+
 pub data Cell { row: Size, column: Size }
 
-pub type Problem = bad_noise | bad_fault_sigmas | uneven_row(Size) | not_finite(Cell) | overflow
+pub type Problem =
+  | bad_noise
+  | bad_fault_sigmas
+  | uneven_row(Size)
+  | not_finite(Cell)
+  | overflow
+  | bad_noise_percent
 
 Problem is Shown {
   fn text(self) -> Text {
     match self {
       :bad_noise => "the noise level must be finite, and 0 or more"
       :bad_fault_sigmas => "fault_sigmas must be finite, and more than 0"
+      :bad_noise_percent => "noise_percent must be from 0 to 100"
       :uneven_row(row) => "row {row} isn't as long as row 0"
       :not_finite(cell) =>
         "row {cell.row}, column {cell.column} isn't finite (a missing cell is none)"
@@ -75,7 +96,8 @@ Problem is Shown {
 }
 
 // `noise` is the standard deviation of a sound reading about the pattern, in the readings' units.
-// Rounding counts as noise, so pass 0 only for exact data.
+// Rounding counts as noise, so pass 0 only for exact data. If larger loads scatter more, it's the
+// part that they all share, and `options.noise_percent` is the rest.
 pub fn split(readings: [List<F64?>], noise: F64, options: Options = Options {}) -> Split
     fails Problem uses nothing {
   claim never panics
@@ -113,7 +135,7 @@ pub fn split(readings: [List<F64?>], noise: F64, options: Options = Options {}) 
       every c, cell in row {
         (result.errors[r][c] != 0.0)
           == (cell is some(reading)
-            and (reading - result.pattern[r][c]).abs() > result.fault_threshold)
+            and (reading - result.pattern[r][c]).abs() > result.threshold_at(r, c))
       }
     }
   }
@@ -128,13 +150,18 @@ pub fn split(readings: [List<F64?>], noise: F64, options: Options = Options {}) 
     }
   }
 
-  // So the residual can't cover up a wrong part. A reading is missed by no more than the threshold,
+  // So the residual can't cover up a wrong part. A reading is missed by no more than its threshold,
   // or by a fault's rounding. The prover only follows rounding in numbers of up to about 1e60.
   claim if succeeds {
     every r, row in readings {
       every c, cell in row {
         if cell is some(reading) {
-          cells.is_close(reading, result.pattern[r][c], result.errors[r][c], result.fault_threshold)
+          cells.is_close(
+            reading,
+            result.pattern[r][c],
+            result.errors[r][c],
+            result.threshold_at(r, c),
+          )
         }
       }
     }
@@ -151,7 +178,28 @@ pub fn split(readings: [List<F64?>], noise: F64, options: Options = Options {}) 
     }
   }
 
-  // The threshold is never under what the caller asked for.
+  // A cell's threshold goes by the pattern there, and not by the reading.
+  claim if succeeds {
+    every r, row in result.pattern {
+      every c, expected in row {
+        result.threshold_at(r, c)
+          == result.fault_threshold
+            + options.fault_sigmas * (options.noise_percent / 100.0) * expected.abs()
+      }
+    }
+  }
+
+  // No cell's is under the part that they all share, and with no percent that's all there is.
+  claim if succeeds {
+    every r, row in result.pattern {
+      every c in 0..row.size {
+        result.threshold_at(r, c) >= result.fault_threshold
+          and (options.noise_percent > 0.0 or result.threshold_at(r, c) == result.fault_threshold)
+      }
+    }
+  }
+
+  // The shared part is never under what the caller asked for.
   claim if succeeds { result.fault_threshold >= options.fault_sigmas * noise }
 
   // The stuck rows' readings have no say in it.
@@ -321,8 +369,12 @@ pub fn split(readings: [List<F64?>], noise: F64, options: Options = Options {}) 
   solver.Fit { pattern, shapes, noise: used_noise } = solver.fit(heard, columns, noise)
   rank = shapes.size
   proof factors.no_shapes_make_zeros(pattern, shapes)
-  fault_threshold = options.fault_sigmas * used_noise
-  errors = cells.errors(readings, pattern, fault_threshold)
+  threshold = Threshold {
+    shared: options.fault_sigmas * used_noise,
+    growth: options.fault_sigmas * (options.noise_percent / 100.0),
+  }
+
+  errors = cells.errors(readings, pattern, threshold)
   cleaned = cells.cleaned(readings, pattern, errors)
   residual = cells.residual(readings, pattern, errors) else fail Problem.overflow
   standard = Standard { min_clean_percent: options.min_clean_percent, rank }
@@ -337,7 +389,8 @@ pub fn split(readings: [List<F64?>], noise: F64, options: Options = Options {}) 
       readings, errors, untrustworthy_rows, columns, standard,
     ),
     residual,
-    fault_threshold,
+    fault_threshold: threshold.shared,
+    threshold_growth: threshold.growth,
     rank,
   }
 }
@@ -347,6 +400,8 @@ fn check_settings(noise: F64, options: Options) fails Problem {
   if not (options.fault_sigmas.is_finite() and options.fault_sigmas > 0.0) {
     fail :bad_fault_sigmas
   }
+
+  if not (0.0 <= options.noise_percent <= 100.0) { fail :bad_noise_percent }
 }
 
 // Returns the number of columns. A NaN is refused and not taken as missing, since that would hide
@@ -390,6 +445,7 @@ spec fn width(readings: [List<F64?>]) -> Int {
 spec fn is_sound_input(readings: [List<F64?>], noise: F64, options: Options) -> Bool {
   (noise.is_finite() and noise >= 0.0)
     and (options.fault_sigmas.is_finite() and options.fault_sigmas > 0.0)
+    and 0.0 <= options.noise_percent <= 100.0
     and is_sound_matrix(readings)
 }
 
