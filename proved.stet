@@ -5,9 +5,9 @@ import ./pursuit { Options, is_stuck, split, without_stuck }
 import ./scaling { is_silent }
 import ./trust
 
-// Only `trust_steady_rows` can change it.
+// Only `trust_steady_rows` and `noise_percent` can change it.
 pub proof fn options_leave_the_pattern(readings: [List<F64?>], noise: F64, a: Options, b: Options) {
-  require a.trust_steady_rows == b.trust_steady_rows
+  require a.trust_steady_rows == b.trust_steady_rows and identical(a.noise_percent, b.noise_percent)
   claim if split(readings, noise, a) returns first and split(readings, noise, b) returns second {
     identical(first.pattern, second.pattern) and first.rank == second.rank
   }

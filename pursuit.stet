@@ -366,12 +366,13 @@ pub fn split(readings: [List<F64?>], noise: F64, options: Options = Options {}) 
   // This step keeps the proofs about the threshold quick.
   prove identical(heard[..], counted)
 
-  solver.Fit { pattern, shapes, noise: used_noise } = solver.fit(heard, columns, noise)
+  noise_share = options.noise_percent / 100.0
+  solver.Fit { pattern, shapes, noise: used_noise } = solver.fit(heard, columns, noise, noise_share)
   rank = shapes.size
   proof factors.no_shapes_make_zeros(pattern, shapes)
   threshold = Threshold {
     shared: options.fault_sigmas * used_noise,
-    growth: options.fault_sigmas * (options.noise_percent / 100.0),
+    growth: options.fault_sigmas * noise_share,
   }
 
   errors = cells.errors(readings, pattern, threshold)

@@ -52,8 +52,14 @@ test "the options for faults and clean cells don't change the pattern" {
   readings[4][4] = true_load(4, 4) - 0.08
   readings[7][..4].fill(none)
 
-  options = Options { fault_sigmas: each(0.01, 10.0, 1e9), min_clean_percent: each(0, 100) }
-  (usual, found) = (split(readings, 0.01), split(readings, 0.01, options))
+  plain = Options { noise_percent: each(0.0, 2.0) }
+  options = Options {
+    ..plain,
+    fault_sigmas: each(0.01, 10.0, 1e9),
+    min_clean_percent: each(0, 100),
+  }
+
+  (usual, found) = (split(readings, 0.01, plain), split(readings, 0.01, options))
   expect found.pattern == usual.pattern and found.rank == usual.rank
 }
 

@@ -6,7 +6,7 @@
 // with its amount of each shape left free, takes that pull away.
 //
 // The fit is by least squares, with little weight on the cells that are outside a band around the
-// last fit. The band narrows each time, until it's about as wide as the noise.
+// last fit. The band narrows each time, until it's about as wide as each cell's noise.
 
 import math
 import ./cholesky
@@ -38,6 +38,10 @@ const finest_band = 1e-15
 // Keeps the equations solvable when a row has too few cells to settle every amount. It only
 // shortens a step. As a pull toward the start, it would be larger than the noise in exact data.
 const least_damping = 1e-10
+
+// A row's cells are weighted by their noise levels, over at most this ratio of levels. Beyond it,
+// the damping and the rounding would swamp the noisiest cells.
+const widest_spread = 1e4
 
 // Returns the sum of the shapes that best explains the row, searching from the pursuit's pattern.
 // The shapes are perpendicular unit vectors, and `tallest` is the highest peak in any row.
@@ -91,12 +95,12 @@ fn fit_from_band(
   narrowest = max(last_band * row.noise, finest_band)
   var fit = Fit.new(start, shapes.size), band = first_band
   for _ in 0..max_narrowings {
-    if not (band > narrowest) { break }
-    fit.improve(row.readings, shapes, band, peak)
+    if not (band > max(narrowest, last_band * row.least_noise(fit.pattern))) { break }
+    fit.improve(row, shapes, band, peak)
     band *= narrowing
   }
 
-  for _ in 0..fits_at_last_band { fit.improve(row.readings, shapes, narrowest, peak) }
+  for _ in 0..fits_at_last_band { fit.improve(row, shapes, narrowest, peak) }
   fit.pattern
 }
 
@@ -127,15 +131,23 @@ fn Fit.new(start: [F64], rank: Size) -> Fit {
   }
 }
 
-// Takes one step of reweighted least squares, with Geman and McClure's weights.
-simd fn Fit.improve(edit self, readings: [F64], shapes: [List<F64>], band: F64, peak: F64) {
-  proved require readings.size == @pattern.size
+// Takes one step of reweighted least squares, with Geman and McClure's weights. No cell's band is
+// narrower than its own noise calls for.
+simd fn Fit.improve(edit self, row: Row, shapes: [List<F64>], least_band: F64, peak: F64) {
+  proved require row.readings.size == @pattern.size
   proved require shapes.size == @shifts.size and have_size(shapes, @pattern.size)
   claim @pattern.size == old @pattern.size and @shifts.size == old @shifts.size
 
-  for j, reading in readings {
+  // A cell with this band gets the full weight, and a noisier one gets less.
+  band = max(least_band, last_band * row.noise_at(peak) / widest_spread)
+  for j, reading in row.readings {
     gap = reading - @pattern[j]
-    root = 1.0 / (1.0 + (gap / band) * (gap / band))
+    root = if row.noise_share == 0.0 {
+      closeness(gap, band)
+    } else {
+      own_band = max(least_band, last_band * row.noise_at(@pattern[j]))
+      closeness(gap, own_band) * min(band / own_band, 1.0)
+    }
 
     // The test fails for a missing cell's NaN too.
     (@weights[j], @weighted[j]) = if root > 0.0 {
@@ -147,7 +159,7 @@ simd fn Fit.improve(edit self, readings: [F64], shapes: [List<F64>], band: F64, 
 
   // A slight pull toward the pursuit's fit stops a shape that lies mostly in missing cells from
   // being set by the noise in its tails. It lets each cell move by about the peak's size.
-  restraint = (band / last_band / peak).powi(2) / F64(readings.size)
+  restraint = (band / last_band / peak).powi(2) / F64(row.readings.size)
   for k, shape in shapes {
     @changes[k] = math.dot(@weighted, shape) - restraint * @shifts[k]
   }
@@ -165,13 +177,19 @@ simd fn Fit.improve(edit self, readings: [F64], shapes: [List<F64>], band: F64, 
   }
 }
 
+inline fn closeness(gap: F64, band: F64) -> F64 { 1.0 / (1.0 + (gap / band) * (gap / band)) }
+
 // Sums the squared gaps, but charges the same 1 for every gross error.
 pub fn misfit(row: Row, pattern: [F64]) -> F64 {
   require pattern.size == row.readings.size
 
-  limit = row.gross_gap()
   math.sum_of_pairs(row.readings, pattern, (reading, expected) => {
-    gap = (reading - expected).abs()
-    if gap.is_nan() { 0.0 } else if gap < limit { (gap / limit).powi(2) } else { 1.0 }
+    (gap, limit) = ((reading - expected).abs(), row.gross_gap(expected))
+    if gap.is_nan() { return 0.0 }
+    if not (gap < limit) { return 1.0 }
+
+    // By the pattern's level alone, a pattern that chased a wild reading would raise the row's
+    // levels enough to excuse missing all the others. So the reading's level has half of the say.
+    min((gap / limit) * (gap / row.gross_gap(reading)), 1.0)
   })
 }

@@ -5,6 +5,7 @@
 // nor which cells are wrong, and it keeps the arithmetic far from overflow in any units.
 
 import sorted
+import ./vectors
 
 // The least noise that's assumed, as a share of the typical reading. Without it, the solver's own
 // rounding would be reported as faults.
@@ -18,8 +19,19 @@ pub const reach = 1e6
 pub const gross_sigmas = 5.0
 
 // A row's readings and their noise level, both divided by `scale`. A missing reading is NaN, which
-// lets the inner loops run on plain floats.
-pub data Row { readings: List<F64>, noise: F64, scale: F64 }
+// lets the inner loops run on plain floats. A cell's level is `noise`, plus `noise_share` of the
+// pattern there, and that share is the same on any scale.
+pub data Row { readings: List<F64>, noise: F64, scale: F64, noise_share: F64 = 0.0 }
+
+// The noise level of a cell that has this load.
+pub inline fn Row.noise_at(self, load: F64) -> F64 {
+  if @noise_share == 0.0 { @noise } else { @noise + @noise_share * load.abs() }
+}
+
+// The lowest level that any of the row's cells has.
+pub fn Row.least_noise(self, pattern: [F64]) -> F64 {
+  if @noise_share == 0.0 { @noise } else { @noise_at(vectors.smallest_size(pattern)) }
+}
 
 pub fn Row.observed(self) -> Size { @readings.count(reading => not reading.is_nan()) }
 
@@ -33,17 +45,17 @@ pub fn Row.has_one_load(self) -> Bool {
   loads.all(load => load == loads[0])
 }
 
-// The gap from the pattern that noise can't explain. The solver goes by this and not by the
+// The gap from a pattern of `load` that noise can't explain. The solver goes by this and not by the
 // caller's threshold, so that the pattern is the same whichever faults the caller wants to hear
 // about.
-pub fn Row.gross_gap(self) -> F64 { gross_sigmas * @noise }
+pub inline fn Row.gross_gap(self, load: F64 = 0.0) -> F64 { gross_sigmas * @noise_at(load) }
 
 pub fn Row.count_gross(self, pattern: [F64]) -> Size {
   proved require pattern.size == @readings.size
 
   var count: Size = 0
   for j, reading in @readings {
-    if (reading - pattern[j]).abs() > @gross_gap() { count += 1 }
+    if (reading - pattern[j]).abs() > @gross_gap(pattern[j]) { count += 1 }
   }
 
   count
@@ -54,6 +66,7 @@ pub type Scaled {
   pub readonly rows: List<Row>,
   pub readonly columns: Size,
   pub readonly noise: F64,
+  pub readonly noise_share: F64,
 }
   claim have_width(@rows, @columns)
 
@@ -65,6 +78,7 @@ pub fn Scaled.only(self, chosen: [Int]) -> Scaled {
     rows: List.filled_by(chosen.size, k => @rows[chosen[k]]),
     columns: @columns,
     noise: @noise,
+    noise_share: @noise_share,
   }
 }
 
@@ -126,7 +140,13 @@ fn outsized_are_stuck(readings: [[F64?]], noise: F64) -> Bool {
   2 * outsized.count(size => size == usual) > outsized.size
 }
 
-pub fn scale_rows(readings: [[F64?]], columns: Size, stated_noise: F64, typical: F64) -> Scaled {
+pub fn scale_rows(
+  readings: [[F64?]],
+  columns: Size,
+  stated_noise: F64,
+  noise_share: F64,
+  typical: F64,
+) -> Scaled {
   proved require every row in readings { row.size == columns }
   claim result.rows.size == readings.size and every r, row in readings {
     if is_silent(row) { result.rows[r].observed() == 0 }
@@ -138,10 +158,15 @@ pub fn scale_rows(readings: [[F64?]], columns: Size, stated_noise: F64, typical:
   least_scale = max(max(typical, noise), F64.smallest_normal())
   rows = readings.map(row => {
     scale = max(usual_size(sizes(row)) else 0.0, least_scale)
-    Row { readings: row.map(cell => (cell else F64.nan()) / scale), noise: noise / scale, scale }
+    Row {
+      readings: row.map(cell => (cell else F64.nan()) / scale),
+      noise: noise / scale,
+      scale,
+      noise_share,
+    }
   })
 
-  Scaled { rows, columns, noise }
+  Scaled { rows, columns, noise, noise_share }
 }
 
 fn sizes(row: [F64?]) -> List<F64> { row.filter_map(cell => cell.map(reading => reading.abs())) }

@@ -5,7 +5,7 @@
 // has been shrunk out of it, on a scale of -1 to 1. So a glitch of 1e300 pulls no harder than one
 // of 100, and never enters a sum where it would swamp the other readings.
 
-import ./scaling
+import ./scaling { Row }
 import ./vectors
 
 // The parts have settled when no cell moves by more than this share of the noise.
@@ -23,9 +23,9 @@ pub const max_iterations = 500
 pub type Shrinking = soft | fading
 
 // Shrinks the errors of one row, and writes the row that the pattern should be fitted to next. A
-// gap of up to `slack` is taken as noise. Returns how far the errors moved.
+// gap of up to `slack` noise levels is taken as noise. Returns how far the errors moved.
 pub simd fn shrink_errors(
-  readings: [F64],
+  row: Row,
   pattern: [F64],
   edit pulls: [F64],
   edit target: [F64],
@@ -33,12 +33,12 @@ pub simd fn shrink_errors(
   slack: F64,
   shrinking: Shrinking,
 ) -> F64 {
-  require pattern.size == readings.size, pulls.size == readings.size, target.size == readings.size
+  require pattern.size == row.readings.size, pulls.size == pattern.size, target.size == pattern.size
 
-  gain = 1.0 / (step + slack)
   var largest_change = 0.0
-  for j in 0..readings.size {
-    gap = readings[j] - pattern[j]
+  for j in 0..pattern.size {
+    gain = 1.0 / (step + slack * row.noise_at(pattern[j]))
+    gap = row.readings[j] - pattern[j]
     excess = 0.5 * gap * gain
     limit = if shrinking is :fading and excess.abs() > 1.0 { 1.0 / (excess * excess) } else { 1.0 }
     pull = if gap.is_nan() { 0.0 } else { ((gap + step * pulls[j]) * gain).clamp(-limit, limit) }

@@ -43,8 +43,8 @@ const most_noise = 1e-8
 // Each attempt is a whole fit. If this many find no typical reading, the stated noise level stands.
 const max_attempts = 10
 
-// `noise` is the level that was used, which is the stated one unless the pattern's rounding needs
-// more.
+// `noise` is the shared level that was used, which is the stated one unless the pattern's rounding
+// needs more.
 pub data Fit { pattern: List<List<F64>>, shapes: List<List<F64>>, noise: F64 }
 
 // `error_price` is the papers' lambda. `slack` is the gap, in noise levels, at which a cell begins
@@ -66,7 +66,8 @@ spec fn are_under(indexes: [Int], limit: Int) -> Bool {
   every i in indexes { 0 <= i < limit }
 }
 
-pub fn fit(readings: [[F64?]], columns: Size, noise: F64) -> Fit {
+// A cell's noise level is `noise`, plus `noise_share` of the pattern's absolute value there.
+pub fn fit(readings: [[F64?]], columns: Size, noise: F64, noise_share: F64) -> Fit {
   proved require noise >= 0.0 and every row in readings { row.size == columns }
   claim result.pattern.size == readings.size and have_size(result.pattern, columns)
   claim is_made_of(result.pattern, result.shapes) and have_size(result.shapes, columns)
@@ -82,7 +83,7 @@ pub fn fit(readings: [[F64?]], columns: Size, noise: F64) -> Fit {
   var ceiling = F64.infinity()
   for _ in 0..max_attempts {
     typical = scaling.typical_size(readings, noise, ceiling)
-    found = fit_scaled(scaling.scale_rows(readings, columns, noise, typical))
+    found = fit_scaled(scaling.scale_rows(readings, columns, noise, noise_share, typical))
     peak = vectors.largest_cell(found.pattern)
     proof peak_bounds_noise(found.pattern, peak, found.noise)
     if found.noise == noise or found.noise <= most_noise * peak { return found }
@@ -93,7 +94,7 @@ pub fn fit(readings: [[F64?]], columns: Size, noise: F64) -> Fit {
     ceiling = max(2.0 * peak, typical / scaling.reach)
   }
 
-  fit_scaled(scaling.scale_rows(readings, columns, noise, typical: 0.0))
+  fit_scaled(scaling.scale_rows(readings, columns, noise, noise_share, typical: 0.0))
 }
 
 fn fit_scaled(scaled: Scaled) -> Fit {
@@ -214,10 +215,11 @@ fn without_gross_errors(rows: [Row], pattern: [List<F64>]) -> List<Row> {
   List.filled_by(rows.size, i => {
     readings = List.filled_by(rows[i].readings.size, j => {
       reading = rows[i].readings[j]
-      if (reading - pattern[i][j]).abs() > gross_gap { F64.nan() } else { reading }
+      limit = max(gross_gap, rows[i].gross_gap(pattern[i][j]))
+      if (reading - pattern[i][j]).abs() > limit { F64.nan() } else { reading }
     })
 
-    Row { readings, noise: rows[i].noise, scale: rows[i].scale }
+    Row { readings, noise: rows[i].noise, scale: rows[i].scale, noise_share: rows[i].noise_share }
   })
 }
 
@@ -321,7 +323,7 @@ fn Estimate.refit_rows(edit self, scaled: Scaled) {
 }
 
 // Refits each column to the witness rows' amounts of the shapes, which gives new shapes. The rows
-// go back to their true proportions for this, so that every cell has the same noise.
+// go back to their true proportions for this, so that one rule gives every cell's noise.
 fn Estimate.refit_columns(edit self, scaled: Scaled, witnesses: [Int]) {
   proved require @has_sides(scaled.rows.size, scaled.columns)
   proved require are_under(witnesses, scaled.rows.size)
@@ -368,7 +370,9 @@ fn Panel.refit_column(
 
   readings = List.filled_by(@rows.size, w => @sizes[w] * scaled.rows[@rows[w]].readings[j])
   start = List.filled_by(@rows.size, w => @sizes[w] * pattern[@rows[w]][j])
-  column = refit(Row { readings, noise: scaled.noise / @scale, scale: @scale }, start, amounts)
+  noise = scaled.noise / @scale
+  column =
+    refit(Row { readings, noise, scale: @scale, noise_share: scaled.noise_share }, start, amounts)
   for w, i in @rows { pattern[i][j] = column[w] / @sizes[w] }
   column
 }
@@ -409,17 +413,16 @@ fn pursue(rows: [Row], columns: Size, weights: Weights, shrinking: Shrinking) ->
     invariant tracker.columns == columns and next_row.size == columns
 
     for i, row in rows {
-      slack = weights.slack * row.noise
       moved = settling.shrink_errors(
-        row.readings,
+        row,
         pattern[i],
         edit pulls[i],
         edit targets[i],
         pace.step,
-        slack,
+        weights.slack,
         shrinking,
       )
-      pace.errors_moved(moved, row.noise)
+      pace.errors_moved(moved, row.least_noise(pattern[i]))
     }
 
     // If the stated noise level is too low, the pulls are large enough to pass for many shapes.
@@ -433,7 +436,7 @@ fn pursue(rows: [Row], columns: Size, weights: Weights, shrinking: Shrinking) ->
         vectors.add_scaled(edit next_row, part.value * part.left[i], part.right)
       }
 
-      pace.pattern_moved(pattern[i], next_row, row.noise)
+      pace.pattern_moved(pattern[i], next_row, row.least_noise(next_row))
       pattern[i].copy_from(next_row)
     }
 

@@ -87,6 +87,16 @@ pub fn largest_cell(matrix: [List<F64>]) -> F64 {
   largest_size(matrix.map(row => largest_size(row)))
 }
 
+// Returns the smallest absolute value, ignoring NaNs, or infinity if there is none.
+pub simd fn smallest_size(vector: [F64]) -> F64 {
+  var smallest = F64.infinity()
+  for x in vector {
+    smallest = if x.abs() < smallest { x.abs() } else { smallest }
+  }
+
+  smallest
+}
+
 pub simd fn largest_difference(a: [F64], b: [F64]) -> F64 {
   require a.size == b.size
 

@@ -54,3 +54,30 @@ pub fn chargers() -> List<List<F64?>> {
     some(house_load(r, c) + if 1 <= c <= 5 { F64(3 + 2 * (r % 4)) } else { 0.0 })
   }))
 }
+
+// Adds uniform noise whose level is `level`, plus a percent of the load.
+pub fn scatter(truth: [List<F64>], level: F64, percent: F64, edit rng: Rng) -> List<List<F64?>> {
+  truth.map(row => row.map(load => {
+    some(load + (level + percent / 100.0 * load.abs()) * (12.0).sqrt() * (rng.float() - 0.5))
+  }))
+}
+
+// Two hundred meters from flats to factories, with normal noise of 0.01 plus a percent of the load.
+// Every fifth has one fault.
+pub fn mixed(percent: F64, seed: Int) -> List<List<F64?>> {
+  var rng = random.new(seed)
+  var readings = List.filled_by(200, r => List.filled_by(48, c => {
+    load = mixed_load(r, c)
+    some(load + (0.01 + percent / 100.0 * load) * rng.normal())
+  }))
+
+  for (r, c) in mixed_faults() { readings[r][c] = 3.0 * mixed_load(r, c) }
+  readings
+}
+
+pub fn mixed_load(row: Int, column: Int) -> F64 {
+  (c, swing) = (F64(column), F64(row % 4))
+  0.1 * (1.04).powi(row) * (1.0 + c / 16.0 + swing * (1.0 + (c / 4.0).sin()))
+}
+
+pub fn mixed_faults() -> List<(Size, Size)> { List.filled_by(40, k => (5 * k, 5 * k % 48)) }

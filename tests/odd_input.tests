@@ -13,7 +13,12 @@ const odd_numbers = [
 ]
 
 // The rules of SPEC.md and NOTES.md, as a caller would check them.
-fn expect_rules_kept(readings: [List<F64?>], noise: F64, found: Split) {
+fn expect_rules_kept(
+  readings: [List<F64?>],
+  noise: F64,
+  found: Split,
+  options: Options = Options {},
+) {
   for r, row in readings {
     for c, cell in row {
       expect found.cleaned[r][c].is_finite()
@@ -22,10 +27,14 @@ fn expect_rules_kept(readings: [List<F64?>], noise: F64, found: Split) {
 
       reading = cell else continue
       expect (found.pattern[r][c] + found.errors[r][c] - reading).abs() <= found.residual
+
+      growth = options.fault_sigmas * (options.noise_percent / 100.0) * found.pattern[r][c].abs()
+      is_too_far = (reading - found.pattern[r][c]).abs() > found.fault_threshold + growth
+      expect listings == Int(is_too_far)
     }
   }
 
-  expect_marks_right(readings, noise, Options {}, found)
+  expect_marks_right(readings, noise, options, found)
 }
 
 fn expect_mix_split(rows: Size, columns: Size, seed: u32) {
@@ -38,6 +47,9 @@ fn expect_mix_split(rows: Size, columns: Size, seed: u32) {
 
   noise = odd_numbers[rng.below(odd_numbers.size)].abs()
   expect_rules_kept(readings, noise, pursuit.split(readings, noise))
+
+  options = Options { noise_percent: [1e-300, 1e-6, 2.0, 25.0, 100.0][rng.below(5)] }
+  expect_rules_kept(readings, noise, pursuit.split(readings, noise, options), options)
 }
 
 test "any mix of extreme numbers and gaps is split" (rows: Side, columns: Side, seed: u32) {
@@ -83,6 +95,9 @@ test "rows of wildly different sizes are split" (rows: Side, columns: Side, seed
 
   noise = if rng.chance(0.5) { 0.0 } else { 0.01 }
   expect_rules_kept(readings, noise, pursuit.split(readings, noise))
+
+  options = Options { noise_percent: 100.0 * rng.float() }
+  expect_rules_kept(readings, noise, pursuit.split(readings, noise, options), options)
 }
 
 fn expect_garbage_distrusted(seed: u32) {
