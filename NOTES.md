@@ -55,6 +55,8 @@ These are the package's own choices:
 - A broken row whose pattern could overflow gets a pattern of 0, so that the others are still cleaned.
 - If the readings don't bear out any pattern, as in a single row or in random numbers, the rank is 0
   and the pattern is 0. Every reading beyond the threshold is then a fault.
-- A wild value that every meter reports in a single column is a fault in each.
+- A wild value that every meter reports in a single column is a fault in each. With a `noise_percent`,
+  a number has no say in the pattern if most of a column's readings are that very number, and are
+  over ten times the readings beside them.
 - Readings more than about a million times their row's usual size can't be part of the pattern.
 - An empty matrix gives an empty answer. A row with no readings is filled with 0, and marked.

@@ -5,6 +5,7 @@
 // nor which cells are wrong, and it keeps the arithmetic far from overflow in any units.
 
 import sorted
+import ./spikes { shared_spikes }
 import ./vectors
 
 // The least noise that's assumed, as a share of the typical reading. Without it, the solver's own
@@ -156,14 +157,19 @@ pub fn scale_rows(
 
   // Small rows aren't enlarged, since they may be nothing but noise.
   least_scale = max(max(typical, noise), F64.smallest_normal())
+  hidden = if noise_share == 0.0 {
+    List<F64?>.filled(columns, none)
+  } else {
+    shared_spikes(readings, columns)
+  }
+
   rows = readings.map(row => {
     scale = max(usual_size(sizes(row)) else 0.0, least_scale)
-    Row {
-      readings: row.map(cell => (cell else F64.nan()) / scale),
-      noise: noise / scale,
-      scale,
-      noise_share,
-    }
+    scaled = List.filled_by(columns, c => {
+      if row[c] is some(reading) and hidden[c] != reading { reading / scale } else { F64.nan() }
+    })
+
+    Row { readings: scaled, noise: noise / scale, scale, noise_share }
   })
 
   Scaled { rows, columns, noise, noise_share }

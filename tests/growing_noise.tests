@@ -2,7 +2,9 @@
 
 import pursuit { Incident, Options }
 import random
-import ./curves { household_shapes, mix, mixed, mixed_faults, mixed_load, scatter, short_peak }
+import ./curves {
+  household_shapes, houses, mix, mixed, mixed_faults, mixed_load, scatter, short_peak,
+}
 
 type Percent = Int where 1 <= it <= 10
 type Exponent = Int where 0 <= it <= 6
@@ -71,4 +73,23 @@ test "with a percent alone, loads that are off for hours are fitted, and a stray
 
   found = pursuit.split(readings, 0.0, Options { noise_percent: F64(percent) })
   expect found.rank == 1 and found.incidents == [Incident { row: 7, start: 2, end: 3 }]
+}
+
+test "a wild value that every meter reports in one column isn't excused as a tall peak" {
+  var readings = each(houses(), List.filled(40, List.filled(24, some(0.0))))
+  (column, glitch) = each((7, 65535.0), (0, -999.0))
+  for edit row in readings { row[column] = glitch }
+  for edit row in readings[..30] { row[column + 1] = none }
+
+  found = pursuit.split(readings, 0.02, Options { noise_percent: each(2.0, 10.0, 25.0, 100.0) })
+  expect found.incidents
+    == List.filled_by(40, row => Incident { row, start: column, end: column + 1 })
+  expect found.untrustworthy_columns == [column, column + 1]
+}
+
+test "a real peak in one column scatters, and is still fitted" {
+  var rng = random.new(1)
+  shape = List.filled_by(24, c => if c == 7 { 12.0 } else { 1.0 })
+  readings = scatter(mix([shape], meters: 40, spread: 4.0, edit rng), 0.01, 2.0, edit rng)
+  expect pursuit.split(readings, 0.01, Options { noise_percent: 2.0 }).incidents == []
 }
