@@ -2,6 +2,8 @@
 //
 //     found = pursuit.split(readings, noise: 0.02)
 //
+// If you don't know the noise level, `estimate_noise` measures it.
+//
 // Each row of `readings` is one curve, such as a meter's day, and `none` is a missing cell.
 
 pub module
@@ -10,12 +12,17 @@ must not panic
 
 import ./cells { Threshold, has_shape_of }
 import ./factors { is_made_of }
+import ./gauge
 import ./incidents { are_apart, is_fault, times_covered }
 import ./scaling { are_few, count_ordinary, count_outsized }
 import ./solver
 import ./stuck
 import ./trust { Standard, has_too_few, rises_under }
 import ./vectors { have_size }
+
+// The noise estimate needs this many rows that each have this many readings.
+const least_rows = 10
+const least_readings = 12
 
 pub type Incident = incidents.Incident
 pub type Percent = trust.Percent
@@ -71,6 +78,9 @@ pub fn Split.threshold_at(self, row: Size, column: Size) -> F64 {
   Threshold { shared: @fault_threshold, growth: @threshold_growth }.at(@pattern[row][column])
 }
 
+// The two numbers to pass to `split`, as its `noise` and as the option `noise_percent`.
+pub data NoiseEstimate { noise: F64, noise_percent: F64 }
+
 pub data Cell { row: Size, column: Size }
 
 pub type Problem =
@@ -80,6 +90,7 @@ pub type Problem =
   | not_finite(Cell)
   | overflow
   | bad_noise_percent
+  | too_few_rows
 
 Problem is Shown {
   fn text(self) -> Text {
@@ -90,6 +101,7 @@ Problem is Shown {
       :uneven_row(row) => "row {row} isn't as long as row 0"
       :not_finite(cell) =>
         "row {cell.row}, column {cell.column} isn't finite (a missing cell is none)"
+      :too_few_rows => "estimating the noise takes {least_rows} rows that each have {least_readings} readings, not all the same"
       :overflow => "the readings are so large that the pattern or an error doesn't fit in an F64"
     }
   }
@@ -396,6 +408,41 @@ pub fn split(readings: [List<F64?>], noise: F64, options: Options = Options {}) 
   }
 }
 
+// Measures how the sound readings scatter about the pattern. A row counts only if it has at least
+// 12 readings that aren't all the very same, and at least 10 rows have to count. It takes about as
+// long as two to eight splits.
+pub fn estimate_noise(readings: [List<F64?>]) -> NoiseEstimate fails Problem uses nothing {
+  claim never panics
+  claim terminates
+
+  // The split accepts both numbers.
+  claim if succeeds {
+    result.noise.is_finite() and result.noise >= 0.0 and 0.0 <= result.noise_percent <= 100.0
+  }
+
+  // Bad readings are refused first, in any row, and then too few rows. Anything else is an
+  // overflow.
+  spec has_enough = readings.count(row => counts(row)) >= 10
+  claim is_sound_matrix(readings) == not (fails :uneven_row(_) or fails :not_finite(_))
+  claim (is_sound_matrix(readings) and not has_enough) == fails :too_few_rows
+  claim (is_sound_matrix(readings) and has_enough) == (succeeds or fails :overflow)
+
+  columns = check_readings(readings)
+  counted = readings.filter(row => shows_scatter(row))
+  if counted.size < least_rows { fail :too_few_rows }
+
+  found = gauge.measure(counted, columns) else fail Problem.overflow
+  NoiseEstimate { noise: found.noise, noise_percent: 100.0 * found.share }
+}
+
+fn shows_scatter(row: [F64?]) -> Bool {
+  claim result == counts(row)
+
+  some(some(first)) = row.first_where(cell => cell is not none) else return false
+  row.count(cell => cell is not none) >= least_readings
+    and row.any(cell => cell is some(reading) and reading != first)
+}
+
 fn check_settings(noise: F64, options: Options) fails Problem {
   if not (noise.is_finite() and noise >= 0.0) { fail :bad_noise }
   if not (options.fault_sigmas.is_finite() and options.fault_sigmas > 0.0) {
@@ -428,6 +475,13 @@ fn check_readings(readings: [List<F64?>]) -> Size fails Problem {
 
 internal spec fn is_stuck(row: [F64?], noise: F64, options: Options) -> Bool {
   not options.trust_steady_rows and stuck.is_stuck(row, noise)
+}
+
+// Whether a row has at least 12 readings, and two that differ.
+internal spec fn counts(row: [F64?]) -> Bool {
+  row.count(cell => cell is not none) >= 12 and any a in row {
+    any b in row { a is some(one) and b is some(other) and one != other }
+  }
 }
 
 // The readings, with every cell of a stuck row missing.

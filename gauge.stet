@@ -1,0 +1,128 @@
+// Measures how the sound readings scatter about the pattern.
+//
+// Finding the pattern takes a noise level, and measuring the level takes a pattern. So this starts
+// from the gaps between neighboring readings, which are usually too large, and then finds each in
+// turn until they agree. Coming down from above, noise never gets the chance to become a shape.
+
+import ./cells { has_shape_of }
+import ./leverage
+import ./scatter { Sample, Scatter }
+import ./solver
+
+// Each is as much work as a split. Most fleets need two to five.
+const max_fits = 7
+
+// The estimate has settled when no cell's level changes by more than this share.
+const tolerance = 0.05
+
+// A gap with less of its cell's variance than this says more about the solver than about the noise.
+const least_variance = 0.05
+
+// Glitches seldom come this many in a row, each with a number of its own.
+const least_run = 3
+
+// Returns none if the pattern or the level overflows.
+pub fn measure(readings: [List<F64?>], columns: Size) -> Scatter? {
+  proved require every row in readings { row.size == columns }
+  claim if result is some(found) { found.is_in_range() }
+
+  rows = readings.map(row => row[..])
+  telling = telling_readings(readings)
+  var level = try scatter.fit(telling.flat_map(row => gaps_from_neighbors(row)))
+  var workable: Scatter? = none
+  for _ in 0..max_fits {
+    invariant level.is_in_range() and if workable is some(earlier) { earlier.is_in_range() }
+
+    fit = solver.fit(rows, columns, level.noise, level.share)
+    if not fit.pattern.all(row => row.all(cell => cell.is_finite())) { return none }
+
+    // A small fleet can lose its whole pattern at a low level, as the caller's split would too.
+    if fit.shapes.is_empty() and workable is not none { return workable }
+    if not fit.shapes.is_empty() { workable = level }
+
+    left = leverage.variance_left(readings, columns, fit, level.share)
+    samples = gaps_from_pattern(telling, fit.pattern, left)
+    if samples.is_empty() { break }
+
+    measured = try scatter.fit(samples)
+    if measured.is_near(level, samples, tolerance) { return measured }
+    level = measured
+  }
+
+  level
+}
+
+// Returns the readings that show the noise, with the others missing. A meter that's off or stuck
+// for a while repeats itself, which would pass for no noise at all. But if nearly all of the
+// readings are like that, then that's how they scatter.
+fn telling_readings(readings: [List<F64?>]) -> List<List<F64?>> {
+  claim result.size == readings.size and every r, row in readings { result[r].size == row.size }
+
+  lively = readings.map(row => without_repeats(row))
+  if count_readings(lively) > count_readings(readings).sqrt() { lively } else { readings }
+}
+
+fn count_readings(readings: [List<F64?>]) -> F64 {
+  readings.sum(row => F64(row.count(cell => cell is not none)))
+}
+
+// Keeps only the runs of readings that each differ from both of their neighbors. That leaves out a
+// glitch among repeats too, or an idle meter would have nothing but its glitches to show.
+fn without_repeats(row: [F64?]) -> List<F64?> {
+  claim result.size == row.size
+
+  present = List.filled_by(row.size, c => c).filter(c => row[c] is not none)
+  var kept = List<F64?>.filled(row.size, none), run = List<Size>()
+  for k, c in present {
+    invariant kept.size == row.size and every column in run { column < row.size }
+
+    if (k > 0 and row[present[k - 1]] == row[c])
+        or (k + 1 < present.size and row[present[k + 1]] == row[c]) {
+      run.clear()
+      continue
+    }
+
+    run.push(c)
+    if run.size >= least_run {
+      for column in run.last_items(least_run) { kept[column] = row[column] }
+    }
+  }
+
+  kept
+}
+
+// Stands in for the gaps from the pattern, before there is one.
+fn gaps_from_neighbors(row: [F64?]) -> List<Sample> {
+  numbers = row.filter_map(cell => cell)
+  List.filled_by(max(numbers.size - 2, 0), k => {
+    (before, reading, after) = (numbers[k], numbers[k + 1], numbers[k + 2])
+    Sample {
+      load: reading.clamp(min(before, after), max(before, after)).abs(),
+      // The mean of the two neighbors adds half as much variance again.
+      gap: (reading - (0.5 * before + 0.5 * after)).abs() / (1.5).sqrt(),
+    }
+  })
+}
+
+// `left` is the share of each cell's variance that its gap still has.
+fn gaps_from_pattern(
+  readings: [List<F64?>],
+  pattern: [List<F64>],
+  left: [List<F64>],
+) -> List<Sample> {
+  proved require has_shape_of(pattern, readings) and has_shape_of(left, readings)
+
+  var samples = List<Sample>()
+  for r, row in readings {
+    for c, cell in row {
+      reading = cell else continue
+      if not (left[r][c] > least_variance) { continue }
+
+      // A reading of 0 misses by 100% of the pattern, even if that's only a trace of rounding.
+      load = if reading == 0.0 { 0.0 } else { pattern[r][c].abs() }
+      samples.push(Sample { load, gap: (reading - pattern[r][c]).abs() / left[r][c].sqrt() })
+    }
+  }
+
+  samples
+}
