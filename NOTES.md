@@ -59,4 +59,8 @@ These are the package's own choices:
   a number has no say in the pattern if most of a column's readings are that very number, and are
   over ten times the readings beside them.
 - Readings more than about a million times their row's usual size can't be part of the pattern.
+- The estimate leaves out a row's zeros, any number that fills a third of the row, and runs of one or
+  two readings between those. They do count if there's no pattern, or if they're nine tenths of the
+  fleet's nonzero readings.
+- A part of the estimate that's negligible, or only the solver's rounding, is given as 0.
 - An empty matrix gives an empty answer. A row with no readings is filled with 0, and marked.

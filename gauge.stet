@@ -18,8 +18,10 @@ const tolerance = 0.05
 // A gap with less of its cell's variance than this says more about the solver than about the noise.
 const least_variance = 0.05
 
-// Glitches seldom come this many in a row, each with a number of its own.
+// Fewer readings than this between a meter's flat parts are likely to be glitches. So are all of
+// them, if they're under this share of the readings that aren't 0.
 const least_run = 3
+const least_moving = 0.1
 
 // Returns none if the pattern or the level overflows.
 pub fn measure(readings: [List<F64?>], columns: Size) -> Scatter? {
@@ -41,7 +43,13 @@ pub fn measure(readings: [List<F64?>], columns: Size) -> Scatter? {
     if not fit.shapes.is_empty() { workable = level }
 
     left = leverage.variance_left(readings, columns, fit, level.share)
-    samples = gaps_from_pattern(telling, fit.pattern, left)
+
+    // Where there's no pattern at all, the zeros are the sound readings.
+    samples = gaps_from_pattern(
+      if fit.shapes.is_empty() { readings } else { telling[..] },
+      fit.pattern,
+      left,
+    )
     if samples.is_empty() { break }
 
     measured = try scatter.fit(samples)
@@ -53,36 +61,35 @@ pub fn measure(readings: [List<F64?>], columns: Size) -> Scatter? {
 }
 
 // Returns the readings that show the noise, with the others missing. A meter that's off or stuck
-// for a while repeats itself, which would pass for no noise at all. But if nearly all of the
-// readings are like that, then that's how they scatter.
+// for part of the day repeats one number, which would pass for no noise at all. But if nearly every
+// load is like that, then that's how they scatter.
 fn telling_readings(readings: [List<F64?>]) -> List<List<F64?>> {
   claim result.size == readings.size and every r, row in readings { result[r].size == row.size }
 
-  lively = readings.map(row => without_repeats(row))
-  if count_readings(lively) > count_readings(readings).sqrt() { lively } else { readings }
+  moving = readings.map(row => without_flat_parts(row))
+  if count_loads(moving) > least_moving * count_loads(readings) { moving } else { readings }
 }
 
-fn count_readings(readings: [List<F64?>]) -> F64 {
-  readings.sum(row => F64(row.count(cell => cell is not none)))
+fn count_loads(readings: [List<F64?>]) -> F64 {
+  readings.sum(row => F64(row.count(cell => cell is some(reading) and reading != 0.0)))
 }
 
-// Keeps only the runs of readings that each differ from both of their neighbors. That leaves out a
-// glitch among repeats too, or an idle meter would have nothing but its glitches to show.
-fn without_repeats(row: [F64?]) -> List<F64?> {
+// Leaves out the zeros, and any number that fills a third of the row. Short runs between those go
+// too, or an idle meter would have nothing but its glitches to show.
+fn without_flat_parts(row: [F64?]) -> List<F64?> {
   claim result.size == row.size
 
-  present = List.filled_by(row.size, c => c).filter(c => row[c] is not none)
+  numbers = row.filter_map(cell => cell).sorted()
+  flat = numbers.chunks_by(it => it).filter_map(same => {
+    if 3 * same.size >= numbers.size { same.first() } else { none }
+  })
+
   var kept = List<F64?>.filled(row.size, none), run = List<Size>()
-  for k, c in present {
+  for c, cell in row {
     invariant kept.size == row.size and every column in run { column < row.size }
 
-    if (k > 0 and row[present[k - 1]] == row[c])
-        or (k + 1 < present.size and row[present[k + 1]] == row[c]) {
-      run.clear()
-      continue
-    }
-
-    run.push(c)
+    reading = cell else continue
+    if reading == 0.0 or flat.has(reading) { run.clear() } else { run.push(c) }
     if run.size >= least_run {
       for column in run.last_items(least_run) { kept[column] = row[column] }
     }
