@@ -62,5 +62,6 @@ These are the package's own choices:
 - The estimate leaves out a row's zeros, any number that fills a third of the row, and runs of one or
   two readings between those. They do count if there's no pattern, or if they're nine tenths of the
   fleet's nonzero readings.
+- If the solver loses the pattern at the measured level, the estimate is a higher one that kept it.
 - A part of the estimate that's negligible, or only the solver's rounding, is given as 0.
 - An empty matrix gives an empty answer. A row with no readings is filled with 0, and marked.

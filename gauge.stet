@@ -15,6 +15,11 @@ const max_fits = 7
 // The estimate has settled when no cell's level changes by more than this share.
 const tolerance = 0.05
 
+// A level has lost the pattern if its gaps are this many times too large. The next one is this
+// share of the way back.
+const worst_rebound = 4.0
+const retreat = 0.1
+
 // A gap with less of its cell's variance than this says more about the solver than about the noise.
 const least_variance = 0.05
 
@@ -31,33 +36,39 @@ pub fn measure(readings: [List<F64?>], columns: Size) -> Scatter? {
   rows = readings.map(row => row[..])
   telling = telling_readings(readings)
   var level = try scatter.fit(telling.flat_map(row => gaps_from_neighbors(row)))
-  var workable: Scatter? = none
+  load = scatter.median(telling.flat_map(row => row.filter_map(cell => cell.map(it => it.abs()))))
+
+  // The last level at which a pattern was found, and whether a later one has lost it.
+  var workable: Scatter? = none, has_lost = false
   for _ in 0..max_fits {
     invariant level.is_in_range() and if workable is some(earlier) { earlier.is_in_range() }
 
     fit = solver.fit(rows, columns, level.noise, level.share)
     if not fit.pattern.all(row => row.all(cell => cell.is_finite())) { return none }
 
-    // A small fleet can lose its whole pattern at a low level, as the caller's split would too.
-    if fit.shapes.is_empty() and workable is not none { return workable }
-    if not fit.shapes.is_empty() { workable = level }
-
-    left = leverage.variance_left(readings, columns, fit, level.share)
-
     // Where there's no pattern at all, the zeros are the sound readings.
-    samples = gaps_from_pattern(
-      if fit.shapes.is_empty() { readings } else { telling[..] },
-      fit.pattern,
-      left,
-    )
+    sound = if fit.shapes.is_empty() { readings } else { telling[..] }
+    left = leverage.variance_left(readings, columns, fit, level.share)
+    samples = gaps_from_pattern(sound, fit.pattern, left)
     if samples.is_empty() { break }
-
     measured = try scatter.fit(samples)
+
+    // A small or damaged fleet can lose some or all of its pattern at a low level, as the caller's
+    // split would too. So go back toward the last level that kept it.
+    if workable is some(earlier)
+        and level.at(load) < earlier.at(load)
+        and (fit.shapes.is_empty() or measured.at(load) > worst_rebound * level.at(load)) {
+      level = try level.toward(earlier, retreat)
+      has_lost = true
+      continue
+    }
+
     if measured.is_near(level, samples, tolerance) { return measured }
+    if not fit.shapes.is_empty() { workable = level }
     level = measured
   }
 
-  level
+  if has_lost { workable } else { level }
 }
 
 // Returns the readings that show the noise, with the others missing. A meter that's off or stuck

@@ -56,11 +56,19 @@ pub fn fit(samples: [Sample]) -> Scatter? {
   loads = samples.filter_map(it => if it.load > 0.0 { it.load } else { none })
   if found.noise < least_noise * median(loads) { found.noise = 0.0 }
   if found.share < least_share { found.share = 0.0 }
-  if found.noise.is_finite() and found.noise >= 0.0 and 0.0 <= found.share <= 1.0 {
-    found
-  } else {
-    none
-  }
+  found.checked()
+}
+
+// Returns the level that's a share of the way to the other, or none if that overflows.
+pub fn Scatter.toward(self, other: Scatter, way: F64) -> Scatter? {
+  claim if result is some(found) { found.is_in_range() }
+
+  noise = @noise + way * (other.noise - @noise)
+  Scatter { noise, share: @share + way * (other.share - @share) }.checked()
+}
+
+fn Scatter.checked(self) -> Scatter? {
+  if @noise.is_finite() and @noise >= 0.0 and 0.0 <= @share <= 1.0 { self } else { none }
 }
 
 pub spec fn Scatter.is_in_range(self) -> Bool {
@@ -105,7 +113,7 @@ fn Scatter.improve(edit self, samples: [Sample]) -> Bool {
 }
 
 // Returns 0 if there are no sizes.
-fn median(sizes: [F64]) -> F64 {
+pub fn median(sizes: [F64]) -> F64 {
   if sizes.is_empty() { return 0.0 }
   var bits = sizes.map(size => size.bits())
   sorted.select_nth(edit bits, sizes.size / 2, (a, b) => a < b)

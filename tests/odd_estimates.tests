@@ -103,3 +103,21 @@ test "readings with no pattern scatter about 0" {
     pursuit.estimate_noise(List.filled_by(40, _ => List.filled_by(24, _ => some(rng.normal()))))
   expect 0.9 < estimate.noise < 1.1 and estimate.noise_percent == 0.0
 }
+
+test "if the split loses the pattern at the true level, the estimate is a low one that keeps it" {
+  // These readings are exact, but the idle meters' glitches make a level of 0 lose the pattern.
+  var rng = random.new(each(1..=8))
+  truth = mix(household_shapes(24), meters: 40, spread: 30.0, edit rng)
+  var readings = truth.map(row => row.map(load => if rng.chance(0.05) { none } else { some(load) }))
+  for _ in 0..30 {
+    var idle = List.filled(24, some(0.0))
+    idle[rng.below(24)] = if rng.chance(0.3) { 65535.0 } else { 0.06 * rng.float() }
+    readings.push(idle)
+  }
+
+  estimate = pursuit.estimate_noise(readings)
+  expect estimate.noise < 0.01 and estimate.noise_percent < 0.5
+
+  options = Options { noise_percent: estimate.noise_percent }
+  expect pursuit.split(readings, estimate.noise, options).rank == 3
+}
