@@ -66,6 +66,11 @@ fn error(cell: F64?, expected: F64, threshold: F64) -> F64 {
   }
 }
 
+pub spec fn error_of(cell: F64?, expected: F64, threshold: F64) -> F64 {
+  reading = cell else return 0.0
+  if (reading - expected).abs() > threshold { reading - expected } else { 0.0 }
+}
+
 pub fn cleaned(
   readings: [List<F64?>],
   pattern: [List<F64>],

@@ -28,23 +28,51 @@ pub fn variance_left(
 
   // Each row is in units of its own peak.
   peaks = fit.pattern.map(row => max(vectors.largest_size(row), F64.smallest_normal()))
-  amounts = fit.shapes.map(shape => List.filled_by(readings.size, r => {
-    math.sum_of_pairs(fit.pattern[r], shape, (cell, height) => cell / peaks[r] * height)
-  }))
-
+  amounts = fit.shapes.map(shape => amounts_of(shape, fit.pattern, peaks))
+  prove have_size(amounts, readings.size)
   levels = Scatter { noise: fit.noise, share }
-  weights = List.filled_by(readings.size, r => List.filled_by(columns, c => {
-    reading = readings[r][c] else return 0.0
-    level = max(levels.at(fit.pattern[r][c].abs()), finest_level * peaks[r])
-    if (reading - fit.pattern[r][c]).abs() <= gross_sigmas * level { peaks[r] / level } else { 0.0 }
-  }))
+  weights = List.filled_by(readings.size, r => weigh(readings[r], fit.pattern[r], peaks[r], levels))
 
-  var left = weights.map(row => left_after(fit.shapes, row))
-  for c in 0..columns {
-    for r, part in left_after(amounts, weights.map(row => row[c])) { left[r][c] *= part }
-  }
+  prove have_size(weights, columns)
+  down = List.filled_by(columns, c => left_after(amounts, column_of(weights, c)))
+  List.filled_by(readings.size, r => times(left_after(fit.shapes, weights[r]), column_of(down, r)))
+}
 
-  left
+fn column_of(matrix: [List<F64>], column: Size) -> List<F64> {
+  proved require every row in matrix { column < row.size }
+  claim result.size == matrix.size
+
+  matrix.map(row => row[column])
+}
+
+fn times(a: [F64], b: [F64]) -> List<F64> {
+  proved require a.size == b.size
+  claim result.size == a.size
+
+  List.filled_by(a.size, i => a[i] * b[i])
+}
+
+// Returns how much of a shape each row has, for each unit of its peak.
+fn amounts_of(shape: [F64], pattern: [List<F64>], peaks: [F64]) -> List<F64> {
+  proved require have_size(pattern, shape.size) and peaks.size == pattern.size
+  claim result.size == pattern.size
+
+  List.filled_by(pattern.size, r => {
+    peak = peaks[r]
+    math.sum_of_pairs(pattern[r], shape, (cell, height) => cell / peak * height)
+  })
+}
+
+// Returns the row's peak over each cell's level, or 0 for a cell that has no say in the pattern.
+fn weigh(row: [F64?], pattern: [F64], peak: F64, levels: Scatter) -> List<F64> {
+  proved require pattern.size == row.size
+  claim result.size == row.size
+
+  List.filled_by(row.size, c => {
+    reading = row[c] else return 0.0
+    level = max(levels.at(pattern[c].abs()), finest_level * peak)
+    if (reading - pattern[c]).abs() <= gross_sigmas * level { peak / level } else { 0.0 }
+  })
 }
 
 // Returns 1 less each cell's leverage, in a weighted least squares fit to the vectors.
@@ -53,10 +81,9 @@ fn left_after(basis: [List<F64>], weights: [F64]) -> List<F64> {
   claim result.size == weights.size
 
   heaviest = max(vectors.largest_size(weights), F64.smallest_normal())
-  weighted =
-    basis.map(vector => List.filled_by(weights.size, i => weights[i] / heaviest * vector[i]))
+  shares = weights.map(weight => weight / heaviest)
   var left = List.filled(weights.size, 1.0)
-  for unit in vectors.orthonormalize(weighted) {
+  for unit in vectors.orthonormalize(basis.map(vector => times(shares, vector))) {
     for i, x in unit { left[i] -= x * x }
   }
 

@@ -1,7 +1,7 @@
 // Rules that compare two calls.
 
 import ./incidents { times_covered }
-import ./pursuit { Options, is_stuck, split, without_stuck }
+import ./pursuit { Options, counts, estimate_noise, is_stuck, split, without_stuck }
 import ./scaling { is_silent }
 import ./trust
 
@@ -13,7 +13,7 @@ pub proof fn options_leave_the_pattern(readings: [List<F64?>], noise: F64, a: Op
   }
 }
 
-pub proof fn stuck_rows_have_no_say(
+pub proof fn stuck_rows_leave_the_pattern(
   readings: [List<F64?>],
   others: [List<F64?>],
   noise: F64,
@@ -27,6 +27,18 @@ pub proof fn stuck_rows_have_no_say(
       and identical(a.threshold_growth, b.threshold_growth)
       and identical(a.pattern, b.pattern)
   }
+
+  // The solver is given the same matrix in both calls.
+  prove identical(without_stuck(readings, noise, options), without_stuck(others, noise, options))
+}
+
+pub proof fn stuck_rows_have_no_say(
+  readings: [List<F64?>],
+  others: [List<F64?>],
+  noise: F64,
+  options: Options,
+) {
+  require only_lack_stuck_rows(others, readings, noise, options)
 
   claim if split(readings, noise, options) returns a and split(others, noise, options) returns b {
     every r, row in readings {
@@ -44,8 +56,23 @@ pub proof fn stuck_rows_have_no_say(
     every r in 0..readings.size { a.untrustworthy_rows.has(r) == b.untrustworthy_rows.has(r) }
   }
 
-  // The solver is given the same matrix in both calls.
+  stuck_rows_leave_the_pattern(readings, others, noise, options)
+
+  // The solver is given the same matrix, so it returns the same shapes too.
   prove identical(without_stuck(readings, noise, options), without_stuck(others, noise, options))
+
+  // So every cell has the same threshold in both, and the same reading has the same error.
+  if split(readings, noise, options) returns a and split(others, noise, options) returns b {
+    prove every r, row in readings {
+      if not is_stuck(row, noise, options) {
+        every c in 0..row.size { identical(a.errors[r][c], b.errors[r][c]) }
+      }
+    }
+
+    prove every r, row in readings {
+      if not is_stuck(row, noise, options) { identical(a.errors[r], b.errors[r]) }
+    }
+  }
 
   // A stuck row is marked in both, since one with no readings is never trusted either.
   if split(others, noise, options) returns b {
@@ -77,6 +104,20 @@ pub proof fn stuck_rows_mark_no_column(
       readings, a.errors, a.untrustworthy_rows, others, b.errors, b.untrustworthy_rows,
     )
   }
+}
+
+// The estimate depends on nothing but the rows that count, in their order.
+pub proof fn other_rows_leave_the_estimate(readings: [List<F64?>], others: [List<F64?>]) {
+  require identical(readings.filter(row => counts(row)), others.filter(row => counts(row)))
+
+  claim if estimate_noise(readings) returns a and estimate_noise(others) returns b {
+    identical(a, b)
+  }
+}
+
+// So a stuck or silent meter never changes it, whatever the noise level that makes it stuck.
+pub proof fn stuck_and_silent_rows_never_count(row: [F64?], noise: F64, options: Options) {
+  claim if is_stuck(row, noise, options) or is_silent(row) { not counts(row) }
 }
 
 // Whether `others` is the same matrix, with every cell missing in some or all of the stuck rows.

@@ -162,6 +162,19 @@ pub fn split(readings: [List<F64?>], noise: F64, options: Options = Options {}) 
     }
   }
 
+  // Nothing but a cell's own reading, pattern and threshold decides its error, down to the last
+  // bit.
+  claim if succeeds {
+    every r, row in readings {
+      every c, cell in row {
+        identical(
+          result.errors[r][c],
+          cells.error_of(cell, result.pattern[r][c], result.threshold_at(r, c)),
+        )
+      }
+    }
+  }
+
   // So the residual can't cover up a wrong part. A reading is missed by no more than its threshold,
   // or by a fault's rounding. The prover only follows rounding in numbers of up to about 1e60.
   claim if succeeds {
@@ -387,6 +400,7 @@ pub fn split(readings: [List<F64?>], noise: F64, options: Options = Options {}) 
     growth: options.fault_sigmas * noise_share,
   }
 
+  proof solver.tiny_noise_gives_tiny_threshold(used_noise, pattern, options.fault_sigmas)
   errors = cells.errors(readings, pattern, threshold)
   cleaned = cells.cleaned(readings, pattern, errors)
   residual = cells.residual(readings, pattern, errors) else fail Problem.overflow

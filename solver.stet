@@ -453,6 +453,15 @@ pub spec fn is_tiny_beside(noise: F64, pattern: [List<F64>]) -> Bool {
   }
 }
 
+pub proof fn tiny_noise_gives_tiny_threshold(noise: F64, pattern: [List<F64>], sigmas: F64) {
+  require sigmas.is_finite() and sigmas > 0.0
+  claim if is_tiny_beside(noise, pattern) {
+    any row in pattern {
+      any cell in row { sigmas * noise <= sigmas * (1e-8 * cell.abs()) }
+    }
+  }
+}
+
 proof fn peak_bounds_noise(pattern: [List<F64>], peak: F64, noise: F64) {
   require peak == 0.0 or any row in pattern {
     any cell in row { cell.abs() == peak }

@@ -79,3 +79,11 @@ test "bad readings are refused first, even in a row that doesn't count" {
   readings[rows][3] = each(F64.nan(), F64.infinity())
   expect pursuit.estimate_noise(readings) fails :not_finite(Cell { row: rows, column: 3 })
 }
+
+test "readings that scatter over the whole range of an F64 are refused as an overflow" {
+  readings = List.filled_by(10, r => List.filled_by(12, c => {
+    some(F64.max_value() * (1.0 - F64(c) / 100.0) * if (r * r + c) % 2 == 0 { 1.0 } else { -1.0 })
+  }))
+
+  expect pursuit.estimate_noise(readings) fails :overflow
+}

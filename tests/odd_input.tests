@@ -60,6 +60,39 @@ test "so is a larger mix" (rows: LongSide, columns: LongSide, seed: u32) {
   expect_mix_split(rows, columns, seed)
 }
 
+test "any mix of extreme numbers and gaps gets an estimate that the split accepts" (
+  rows: LongSide,
+  columns: LongSide,
+  seed: u32,
+) {
+  var rng = random.new(seed)
+  palette = rng.sample(odd_numbers, 2 + rng.below(4))
+  readings = List.filled_by(rows, _ => List.filled_by(columns, _ => {
+    if rng.chance(0.1) { none } else { rng.choice(palette) }
+  }))
+
+  counted = readings.filter(row => {
+    numbers = row.filter_map(cell => cell)
+    numbers.size >= 12 and numbers.min() != numbers.max()
+  })
+
+  if counted.size < 10 {
+    expect pursuit.estimate_noise(readings) fails :too_few_rows
+    return
+  }
+
+  estimate = pursuit.estimate_noise(readings)
+  expect pursuit.estimate_noise(counted) == estimate
+
+  options = Options { noise_percent: estimate.noise_percent }
+  expect_rules_kept(
+    readings,
+    estimate.noise,
+    pursuit.split(readings, estimate.noise, options),
+    options,
+  )
+}
+
 test "a row or column with no readings is filled with 0, and marked" (
   rows: LongSide,
   columns: LongSide,
