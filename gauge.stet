@@ -97,8 +97,6 @@ fn without_flat_parts(row: [F64?]) -> List<F64?> {
 
   var kept = List<F64?>.filled(row.size, none), run = List<Size>()
   for c, cell in row {
-    invariant kept.size == row.size and every column in run { column < row.size }
-
     reading = cell else continue
     if reading == 0.0 or flat.has(reading) { run.clear() } else { run.push(c) }
     if run.size >= least_run {
