@@ -1,6 +1,7 @@
-// Times the split of large matrices of rank 3, with 2% of the cells glitched and 5% missing.
+// Times the split and the noise estimate of large matrices of rank 3, with 2% of the cells glitched
+// and 5% missing.
 
-import pursuit
+import pursuit { Options }
 import random
 
 const noise = 0.02
@@ -27,6 +28,16 @@ fn time_split(rows: Size, columns: Size) {
   Console.print(
     "{rows} x {columns}: rank {found.rank}, {faults} faults for {glitches} glitches, in {elapsed}"
   )
+
+  estimate_start = Clock.monotonic()
+  estimate = pursuit.estimate_noise(readings)
+  Console.print(
+    "  noise {estimate.noise.to_fixed(4)} and {estimate.noise_percent.to_fixed(4)}%, in {Clock.monotonic() - estimate_start}"
+  )
+
+  percent_start = Clock.monotonic()
+  rank = pursuit.split(readings, noise, Options { noise_percent: 1.0 }).rank
+  Console.print("  rank {rank} at 1%, in {Clock.monotonic() - percent_start}")
 }
 
 fn main() {
