@@ -32,11 +32,16 @@ test "a few factories' scatter doesn't become a shape, or bend the flats' patter
   readings = scatter(truth, 0.01, noise_percent, edit rng)
   found = pursuit.split(readings, 0.01, Options { noise_percent })
   expect found.rank == 3 and found.incidents == []
-  for r, row in truth {
-    for c, load in row {
-      expect (found.pattern[r][c] - load).abs() < 2.5 * (0.01 + noise_percent / 100.0 * load)
-    }
-  }
+
+  // In noise levels. With even noise and no factories, such a fleet's pattern misses by about 0.45
+  // on average, and now and then by 3 in one cell.
+  misses = List.filled_by(50 * 24, k => {
+    (r, c) = (k / 24, k % 24)
+    (found.pattern[r][c] - truth[r][c]).abs() / (0.01 + noise_percent / 100.0 * truth[r][c])
+  })
+
+  expect misses.all(miss => miss < 4.0)
+    and (misses.sum(miss => miss * miss) / (50.0 * 24.0)).sqrt() < 0.6
 }
 
 test "a few glitches of any sizes don't bend the pattern at any percent" (
