@@ -424,7 +424,7 @@ pub fn split(readings: [List<F64?>], noise: F64, options: Options = Options {}) 
 
 // Measures how the sound readings scatter about the pattern. A row counts only if it has at least
 // 12 readings that aren't all the very same, and at least 10 rows have to count. It takes about as
-// long as two to eight splits.
+// long as two to seven splits.
 pub fn estimate_noise(readings: [List<F64?>]) -> NoiseEstimate fails Problem uses nothing {
   claim never panics
   claim terminates
