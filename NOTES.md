@@ -1,14 +1,16 @@
 # Notes
 
 ## Open questions
-None.
+- Should a floor also raise a sound reading that's under it? Today it doesn't: a meter that really
+  read -0.01, within its threshold of the pattern, keeps -0.01 at a floor of 0, and billing would
+  reject that day. Cleaning didn't make that load up, and raising it would break rule 5.
 
 ## Rules that must always hold
 1. The pattern and the errors add back to every observed cell, within the reported residual.
 2. A missing cell is never listed as a fault.
 3. Each fault belongs to exactly one incident, and an incident holds nothing but faults.
 4. A row with too few clean cells is marked as untrustworthy.
-5. Cleaning never changes a reading that isn't a fault.
+5. Cleaning never changes a reading that isn't a fault, even one that's under the floor.
 6. A few glitches, however large, don't bend the pattern.
 7. Nor do they move `fault_threshold`, the part of the threshold that all cells share. It's
    `fault_sigmas` times `noise` unless the pattern's rounding needs more. Only the rows that aren't
@@ -23,6 +25,8 @@ None.
     don't inflate it.
 14. The estimate is always in the range that the split accepts, and the same readings always give the
     same one.
+15. Cleaning never makes up a load that's under the floor, in any row or column, trusted or not.
+16. A floor changes nothing but the cleaned values.
 
 ## Other rules
 The owner has decided these:
@@ -39,6 +43,9 @@ The owner has decided these:
 - By default a row needs 75% of its cells clean.
 - A missing cell ends an incident, and so does the end of a row.
 - The cleaned matrix keeps the sound readings, and has the pattern only in the faulty and missing cells.
+  Where the pattern is under the floor, those get exactly the floor.
+- There's no floor by default. It may be any finite number, and is checked after the other options and
+  before the readings. The noise estimate takes none.
 
 These are the package's own choices:
 - The same input always gives the same answer, and no options but `trust_steady_rows` and
@@ -64,4 +71,5 @@ These are the package's own choices:
   fleet's nonzero readings.
 - If the solver loses the pattern at the measured level, the estimate is a higher one that kept it.
 - A part of the estimate that's negligible, or only the solver's rounding, is given as 0.
-- An empty matrix gives an empty answer. A row with no readings is filled with 0, and marked.
+- An empty matrix gives an empty answer. A row with no readings is marked, and is filled with 0, or
+  with the floor if that's higher.
