@@ -71,16 +71,19 @@ pub spec fn error_of(cell: F64?, expected: F64, threshold: F64) -> F64 {
   if (reading - expected).abs() > threshold { reading - expected } else { 0.0 }
 }
 
+// Returns the sound readings as they are, even under the floor, and fills in the other cells.
 pub fn cleaned(
   readings: [List<F64?>],
   pattern: [List<F64>],
   errors: [List<F64>],
+  floor: F64?,
 ) -> List<List<F64>> {
   proved require has_shape_of(pattern, readings) and has_shape_of(errors, readings)
 
   List.filled_by(readings.size, r => {
     List.filled_by(readings[r].size, c => {
-      if readings[r][c] is some(reading) and errors[r][c] == 0.0 { reading } else { pattern[r][c] }
+      if readings[r][c] is some(reading) and errors[r][c] == 0.0 { return reading }
+      if floor is some(lowest) and pattern[r][c] < lowest { lowest } else { pattern[r][c] }
     })
   })
 }

@@ -41,6 +41,9 @@ pub data Options {
   // A cell's noise level is `noise`, plus this percent of the pattern's absolute value there. It's
   // from 0 to 100. Whether a row is stuck goes by `noise` alone.
   noise_percent: F64 = 0.0,
+  // The lowest load that cleaning may put in a faulty or missing cell, which can be any finite
+  // number. A sound reading is kept even if it's lower, and only `cleaned` changes.
+  floor: F64? = none,
 }
 
 // Each matrix has the shape of the readings, and rows and columns are counted from 0.
@@ -49,7 +52,8 @@ pub data Split {
   pattern: List<List<F64>>,
   // The reading minus the pattern at each fault, and exactly 0 everywhere else.
   errors: List<List<F64>>,
-  // The readings, with the pattern in place of those that are faulty or missing.
+  // The readings, with the pattern in place of those that are faulty or missing, or the floor
+  // where the pattern is under it.
   cleaned: List<List<F64>>,
   // The runs of faults, by row and then by column.
   incidents: List<Incident>,
@@ -91,6 +95,7 @@ pub type Problem =
   | overflow
   | bad_noise_percent
   | too_few_rows
+  | bad_floor
 
 Problem is Shown {
   fn text(self) -> Text {
@@ -98,6 +103,7 @@ Problem is Shown {
       :bad_noise => "the noise level must be finite, and 0 or more"
       :bad_fault_sigmas => "fault_sigmas must be finite, and more than 0"
       :bad_noise_percent => "noise_percent must be from 0 to 100"
+      :bad_floor => "the floor must be finite (no floor is none)"
       :uneven_row(row) => "row {row} isn't as long as row 0"
       :not_finite(cell) =>
         "row {cell.row}, column {cell.column} isn't finite (a missing cell is none)"
@@ -366,12 +372,15 @@ pub fn split(readings: [List<F64?>], noise: F64, options: Options = Options {}) 
     }
   }
 
-  // Cleaning replaces the faulty and the missing cells, and never changes another.
+  // Cleaning replaces the faulty and the missing cells, and never changes another. They get the
+  // pattern, or exactly the floor if the pattern is under it.
   claim if succeeds {
     every r, row in readings {
       every c, cell in row {
         if cell is some(reading) and result.errors[r][c] == 0.0 {
           identical(result.cleaned[r][c], reading)
+        } else if options.floor is some(floor) and result.pattern[r][c] < floor {
+          identical(result.cleaned[r][c], floor)
         } else {
           identical(result.cleaned[r][c], result.pattern[r][c])
         }
@@ -402,7 +411,7 @@ pub fn split(readings: [List<F64?>], noise: F64, options: Options = Options {}) 
 
   proof solver.tiny_noise_gives_tiny_threshold(used_noise, pattern, options.fault_sigmas)
   errors = cells.errors(readings, pattern, threshold)
-  cleaned = cells.cleaned(readings, pattern, errors)
+  cleaned = cells.cleaned(readings, pattern, errors, options.floor)
   residual = cells.residual(readings, pattern, errors) else fail Problem.overflow
   standard = Standard { min_clean_percent: options.min_clean_percent, rank }
   untrustworthy_rows = trust.untrustworthy_rows(readings, errors, are_stuck, shapes, standard)
@@ -464,6 +473,7 @@ fn check_settings(noise: F64, options: Options) fails Problem {
   }
 
   if not (0.0 <= options.noise_percent <= 100.0) { fail :bad_noise_percent }
+  if options.floor is some(floor) and not floor.is_finite() { fail :bad_floor }
 }
 
 // Returns the number of columns. A NaN is refused and not taken as missing, since that would hide
@@ -515,6 +525,7 @@ spec fn is_sound_input(readings: [List<F64?>], noise: F64, options: Options) -> 
   (noise.is_finite() and noise >= 0.0)
     and (options.fault_sigmas.is_finite() and options.fault_sigmas > 0.0)
     and 0.0 <= options.noise_percent <= 100.0
+    and (if options.floor is some(floor) { floor.is_finite() })
     and is_sound_matrix(readings)
 }
 
