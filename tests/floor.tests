@@ -1,7 +1,8 @@
 // Cleaning never makes up a load that's under the floor, and a floor changes nothing else.
 
 import pursuit { Incident, Options, Split }
-import ./curves { houses, noise }
+import random
+import ./curves { houses, noise, short_peak }
 
 fn houses_with(change: fn(F64) -> F64) -> List<List<F64?>> {
   houses().map(row => row.map(cell => cell.map(load => change(load))))
@@ -94,6 +95,26 @@ test "an empty matrix with a floor gives an empty answer" {
 test "a sound reading that's under the floor is kept" {
   (_, floored) = split_both_ways(houses_with(load => load - 1.05), floor: 0.0, each_percent())
   expect floored.incidents == [] and floored.cleaned[0][0] == 1.0 - 1.05
+}
+
+test "solar meters that never read under 0 are never cleaned to under 0" {
+  var rng = random.new(each(1, 2, 3))
+
+  // Half of the panels face east, and half face west. In the shade, they read exactly 0.
+  shapes = [short_peak(24, 6, 12, is_flat: false), short_peak(24, 9, 10, is_flat: false)]
+  var readings = List.filled_by(200, r => shapes[r % 2].map(sun => {
+    load = sun * (1.0 + F64(r) / 50.0)
+    some(if load == 0.0 { 0.0 } else { max(load + noise * rng.normal(), 0.0) })
+  }))
+
+  for edit row in readings {
+    row[rng.below(24)] = none
+    row[rng.below(24)] = 65535.0
+  }
+
+  (plain, floored) = split_both_ways(readings, floor: 0.0, each_percent())
+  expect plain.cleaned.any(row => row.any(load => load < 0.0))
+  expect floored.cleaned.all(row => row.all(load => load >= 0.0))
 }
 
 test "a value that's just at the floor keeps even the sign of its zero" {

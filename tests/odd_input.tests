@@ -60,6 +60,40 @@ test "so is a larger mix" (rows: LongSide, columns: LongSide, seed: u32) {
   expect_mix_split(rows, columns, seed)
 }
 
+test "an extreme floor raises just the made-up loads that are under it" (
+  rows: LongSide,
+  columns: LongSide,
+  seed: u32,
+) {
+  var rng = random.new(seed)
+  curve = List.filled_by(columns, _ => rng.normal())
+  palette = rng.sample(odd_numbers, 3)
+  readings = List.filled_by(rows, _ => {
+    size = palette[rng.below(2)]
+    curve.map(load => {
+      if rng.chance(0.1) { none } else if rng.chance(0.05) { palette[2] } else { some(size * load) }
+    })
+  })
+
+  options = Options { noise_percent: if rng.chance(0.5) { 0.0 } else { 2.0 } }
+  plain = pursuit.split(readings, 0.01, options)
+
+  // The last one ties with a cleaned value.
+  floors = palette + [F64.max_value(), -F64.max_value(), plain.cleaned[0][0]]
+  floor = floors[rng.below(floors.size)]
+  floored = pursuit.split(readings, 0.01, Options { ..options, floor })
+  expect Split { ..floored, cleaned: plain.cleaned } == plain
+
+  for r, row in plain.cleaned {
+    for c, load in row {
+      is_made_up =
+        readings[r][c] is none or plain.incidents.any(it => it.row == r and it.start <= c < it.end)
+      expected = if is_made_up and load < floor { floor } else { load }
+      expect floored.cleaned[r][c].bits() == expected.bits()
+    }
+  }
+}
+
 test "any mix of extreme numbers and gaps gets an estimate that the split accepts" (
   rows: LongSide,
   columns: LongSide,
