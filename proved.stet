@@ -1,7 +1,7 @@
 // Rules that compare two calls.
 
 import ./incidents { times_covered }
-import ./pursuit { Options, counts, estimate_noise, is_stuck, split, without_stuck }
+import ./pursuit { Options, Split, counts, estimate_noise, is_stuck, split, width, without_stuck }
 import ./scaling { is_silent }
 import ./trust
 
@@ -10,6 +10,36 @@ pub proof fn options_leave_the_pattern(readings: [List<F64?>], noise: F64, a: Op
   require a.trust_steady_rows == b.trust_steady_rows and identical(a.noise_percent, b.noise_percent)
   claim if split(readings, noise, a) returns first and split(readings, noise, b) returns second {
     identical(first.pattern, second.pattern) and first.rank == second.rank
+  }
+}
+
+pub proof fn a_floor_changes_only_cleaned(
+  readings: [List<F64?>],
+  noise: F64,
+  options: Options,
+  floor: F64,
+) {
+  require options.floor is none and floor.is_finite()
+
+  spec with_floor = Options { ..options, floor }
+
+  // It doesn't decide whether there's an answer.
+  claim (split(readings, noise, options) returns _)
+    == (split(readings, noise, with_floor) returns _)
+
+  claim if split(readings, noise, options) returns a
+      and split(readings, noise, with_floor) returns b {
+    identical(Split { ..b, cleaned: a.cleaned }, a)
+  }
+
+  // A cleaned value changes only if it was under the floor, and then it's exactly the floor.
+  claim if split(readings, noise, options) returns a
+      and split(readings, noise, with_floor) returns b {
+    every r, row in a.cleaned {
+      every c, load in row {
+        identical(b.cleaned[r][c], load) or (load < floor and identical(b.cleaned[r][c], floor))
+      }
+    }
   }
 }
 
@@ -29,6 +59,7 @@ pub proof fn stuck_rows_leave_the_pattern(
   }
 
   // The solver is given the same matrix in both calls.
+  prove width(readings) == width(others)
   prove identical(without_stuck(readings, noise, options), without_stuck(others, noise, options))
 }
 
@@ -59,6 +90,7 @@ pub proof fn stuck_rows_have_no_say(
   stuck_rows_leave_the_pattern(readings, others, noise, options)
 
   // The solver is given the same matrix, so it returns the same shapes too.
+  prove width(readings) == width(others)
   prove identical(without_stuck(readings, noise, options), without_stuck(others, noise, options))
 
   // So every cell has the same threshold in both, and the same reading has the same error.
@@ -71,6 +103,18 @@ pub proof fn stuck_rows_have_no_say(
 
     prove every r, row in readings {
       if not is_stuck(row, noise, options) { identical(a.errors[r], b.errors[r]) }
+    }
+
+    prove every r, row in readings {
+      if not is_stuck(row, noise, options) {
+        identical(others[r], row) and not is_stuck(others[r], noise, options)
+      }
+    }
+
+    prove every r, row in readings {
+      if not is_stuck(row, noise, options) {
+        a.untrustworthy_rows.has(r) == b.untrustworthy_rows.has(r)
+      }
     }
   }
 

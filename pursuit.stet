@@ -255,6 +255,21 @@ pub fn split(readings: [List<F64?>], noise: F64, options: Options = Options {}) 
     }
   }
 
+  // The pattern, the shared threshold and the shapes that mark a row all come from the solver's fit
+  // of those readings. The rules in proved.stet compare two calls through it.
+  claim if succeeds {
+    fit = solver.fit(counted, width(readings), noise, options.noise_percent / 100.0)
+    identical(result.pattern, fit.pattern)
+      and result.rank == fit.shapes.size
+      and identical(result.fault_threshold, options.fault_sigmas * fit.noise)
+      and every r, row in readings {
+        result.untrustworthy_rows.has(r)
+          == (is_stuck(row, noise, options)
+            or has_too_few(row, result.errors[r], standard_for(options, result.rank))
+            or trust.hides_a_shape(row, result.errors[r], fit.shapes))
+      }
+  }
+
   // Each fault is in exactly one incident, no other cell is in any, and each is a whole run.
   claim if succeeds {
     are_apart(result.incidents) and every r: Size, c: Size {
@@ -388,6 +403,19 @@ pub fn split(readings: [List<F64?>], noise: F64, options: Options = Options {}) 
     }
   }
 
+  // Whatever the marks, a load under the floor is never made up. The meter sent that very number,
+  // and it's in no incident.
+  claim if succeeds and options.floor is some(floor) {
+    every r, row in readings {
+      every c, cell in row {
+        result.cleaned[r][c] >= floor
+          or (cell is some(reading)
+            and identical(result.cleaned[r][c], reading)
+            and times_covered(result.incidents, r, c) == 0)
+      }
+    }
+  }
+
   check_settings(noise, options)
   columns = check_readings(readings)
 
@@ -517,7 +545,7 @@ spec fn standard_for(options: Options, rank: Size) -> Standard {
   Standard { min_clean_percent: options.min_clean_percent, rank }
 }
 
-spec fn width(readings: [List<F64?>]) -> Int {
+internal spec fn width(readings: [List<F64?>]) -> Int {
   if readings.is_empty() { 0 } else { readings[0].size }
 }
 
