@@ -79,3 +79,79 @@ README.md or NOTES.md allows each of these. Except in the last, no row or column
   floor of 0, still has -0.05 at row 0, column 0, so billing would reject that day.
 - **A stuck meter is cleaned to the floor all day.** At a floor of 0.5, billing gets 0.5 in every hour,
   unless the caller checks `untrustworthy_rows`.
+
+## 2027-01-09, second review, at a66d761
+I looked where the review above didn't, and didn't recheck its bugs. From a caller that isn't
+committed, I tried several thousand fleets whose true loads I knew: fleets of 2 to 100 kinds of meter,
+staggered peaks, readings every minute, gaps that follow a kind of meter or a cadence, one changed cell
+at a time, catch-up readings, running totals, clipped or shifted rows, one large meter with faults of
+its own, and steady crowds. Nothing panicked. The slowest calls were on a million cells with 100 shapes:
+36 seconds to split and 128 to estimate, both rightly. Bugs 1 to 3 give wrong loads with **no row or
+column marked**.
+
+The conventions, Houses and the wobble are as above.
+
+### Bugs, worst first
+**1. One dropout in one meter wipes the sound peaks of nine others.**
+- Input: Houses, with 7 added in columns 1 to 5 of every fourth row (0, 4, … 36). That has rank 2 and no
+  incident. Now set row 0, column 1 to 0.
+- Right answer: that cell is the only incident, as it is with 65535 there. A few glitches mustn't bend
+  the pattern (NOTES.md, rule 6).
+- It did: rank 1, and columns 1 to 5 of all ten rows are incidents, with 49 false faults. At row 4,
+  column 1, a sound 8.575 is cleaned to 1.575. Nothing is marked.
+- A 0 in any one of the peak's 50 cells wipes sound readings. So does one missing cell, at row 20,
+  column 3. With normal noise of 0.02, ten draws of ten were right without the dropout, and wrong with it.
+
+**2. A fleet that charges in four shifts loses all of its charging, and is trusted.**
+- Input: Houses, with 7 added in the four columns of row r that start at 4 × (r mod 4). No cell is
+  faulty or missing.
+- Right answer: no incident, as with three shifts, or with these four in quarter hours. Every meter
+  charges, and each shift has a quarter of the fleet. README.md says that a four-hour charging load was
+  a shape when one meter in five had it, and only warns of peaks under four columns wide.
+- It did: rank 1, and an incident in each of the 40 rows. The fleet's 8,023 is cleaned to 6,903. Nothing
+  is marked. It's the same with 4,000 rows, with one of the shifts alone, and in ten noisy draws of ten.
+- With chargers alone, which read 1 + r/10 in their shift and 0 otherwise, the rank is 0 and **the whole
+  matrix is cleaned to 0, with every row and column trusted.**
+
+**3. An hour that all the chargers missed is filled without their load, and is trusted.**
+- Input: Houses, with 7 added in columns 1 to 8 of every fourth row. Column 3 is missing in just those
+  ten rows, as README.md advises for an outage.
+- Right answer: column 3 or those rows are marked. No reading shows that shape's height there, so the
+  fill is a guess. A row that can't show a shape is marked for the same reason (NOTES.md, rule 9), and
+  README.md doesn't warn that a column can hide one.
+- It did: rank 2 and no mark. Row 0 is filled with 2.0 for a true 8.375, between readings of 8.25 and
+  8.5. It fails with every fifth row too, so it isn't a matter of the tie at 75%.
+- If row 20 sends a dropout of 0 there instead, it's no incident and is kept, and it sets the other nine
+  meters' fills. Five of those are negative, down to -2.75 in row 0.
+
+**4. In a small fleet with frequent readings, a peak that every meter has is wiped.**
+- Input: 40 by 288, reading (1 + r/10) × (1 + c/96), with 3 + 2 × (r mod 4) added in columns 12 to 23.
+  That's Chargers in five-minute readings, with a peak of one hour.
+- Right answer: rank 2 and no incident, as for the same meters in a fleet of 100. The peak is twelve
+  columns wide, all the meters have it, and none is over three times another's. README.md's limits on
+  peaks don't cover it.
+- It did: rank 1, and 468 false faults in 39 rows. At row 3, column 12, a sound 10.46 is cleaned to
+  3.61. The twelve columns are marked, but no row is, so a caller who checks each meter's day misses it.
+- Twenty meters with a reading each minute lose a two-hour peak the same way, 120 columns wide. Both
+  failed in ten noisy draws of ten.
+
+**5. A four-hour gap wipes the rest of a larger solar meter's day.**
+- Input: 40 by 24, reading (1 + r/10) × max(0, sin((c − 6)π/12)), with row 39 multiplied by 5, and then
+  the wobble added to every cell. Columns 10 to 13 of row 39 are missing.
+- Right answer: no incident and no mark, as without the gap or without the wobble. There's one shape,
+  the row has 20 sound readings of 24, and seven of them show its size.
+- It did: all seven are faults. A sound 17.34 is cleaned to 0.54, noon is filled with 0.77 for a true
+  24.5, and the row is marked.
+
+### More gaps that could hurt, for the owner to decide
+README.md or NOTES.md comes close to allowing each of these.
+- **A steady majority costs the others a shape, even without `trust_steady_rows`.** README.md only warns
+  of it with that option, but a steady load with noise isn't stuck. In 60 by 24 with the wobble, let
+  every third row read (1 + (r mod 40)/10) × max(0, sin((c − 6)π/12)) × (1 + (r mod 5 − 2)(c − 12)/12), and
+  the others 1 + (r mod 40)/10. There are 156 false faults, and 16 marked rows. Alone, those 20 have none.
+- **A clipped peak is cleaned downward.** In Chargers, cap row 7 at 10. Its true 10.91 to 11.76 come
+  back as 9.58 to 10.42, in a trusted row.
+- **A very large meter's small faults aren't reported.** In Houses, multiply row 7 by 1000, add the
+  wobble, and add 5 at its column 12. That's 50 thresholds, and there's no incident.
+- **Where net load crosses 0, a false fault can change its sign.** In one draw of 1,000 exporting homes
+  at 5%, a sound 2.88 between loads of 31 and -30 was cleaned to -1.15, in a trusted row.
