@@ -1,6 +1,7 @@
 // Makes up sound load curves for the other tests.
 
 import math { pi }
+import pursuit { Split }
 import random { Rng }
 
 pub const noise = 0.02
@@ -81,3 +82,13 @@ pub fn mixed_load(row: Int, column: Int) -> F64 {
 }
 
 pub fn mixed_faults() -> List<(Size, Size)> { List.filled_by(40, k => (5 * k, 5 * k % 48)) }
+
+// Exact readings of the load in each row and column.
+pub fn fleet(rows: Size, columns: Size, load: fn(Int, Int) -> F64) -> List<List<F64?>> {
+  List.filled_by(rows, r => List.filled_by(columns, c => some(load(r, c))))
+}
+
+// Whether there's no incident, no marked row and no marked column.
+pub fn is_spotless(found: Split) -> Bool {
+  found.incidents == [] and found.untrustworthy_rows == [] and found.untrustworthy_columns == []
+}

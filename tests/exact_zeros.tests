@@ -1,0 +1,67 @@
+// Readings of exactly 0, at night or in idle meters, don't turn sound readings into faults.
+
+import pursuit { Incident, Options }
+import random
+import ./curves { fleet, is_spotless, noise }
+
+// Each office is `growth` times the size of the one before, and reads 0 outside columns 8 to 17.
+fn offices(growth: F64) -> List<List<F64?>> {
+  fleet(200, 24, (r, c) => {
+    if not (8 <= c <= 17) { return 0.0 }
+    growth.powi(r) * (2.0 + (F64(c) / 2.0).sin() + F64(r % 5 * (c - 8)) / 10.0)
+  })
+}
+
+// Forty meters with a morning and an evening bump, and then the idle ones.
+fn bumps(idle: Size) -> List<List<F64?>> {
+  fleet(40 + idle, 24, (r, c) => {
+    if r >= 40 { return 0.0 }
+    (1.0 + F64(r) / 10.0) * (1.0 + F64(1 + r % 3) * bump(c - 7) + F64(r % 5) * bump(c - 19))
+  })
+}
+
+fn bump(distance: Int) -> F64 { (-F64(distance).powi(2) / 4.0).exp() }
+
+test "offices with rounded readings are spotless, at their true level or at their estimate" {
+  readings = offices(1.03).map(row => row.map(cell => cell.map(load => load.round_to(2))))
+  level = if each(false, true) {
+    pursuit.estimate_noise(readings)
+  } else {
+    pursuit.NoiseEstimate { noise: 0.0029, noise_percent: 0.0 }
+  }
+
+  found = pursuit.split(readings, level.noise, Options { noise_percent: level.noise_percent })
+  expect is_spotless(found) and found.rank == 2
+}
+
+test "so are offices with exact readings" {
+  found = pursuit.split(offices(1.03), noise: 0.0)
+  expect is_spotless(found) and found.rank == 2
+}
+
+test "so are offices that are only noisy by day" {
+  var rng = random.new(each(1..=10)), readings = offices(1.035)
+  for edit row in readings {
+    for edit cell in row[8..18] { cell = cell.map(load => load + noise * rng.normal()) }
+  }
+
+  expect is_spotless(pursuit.split(readings, noise))
+}
+
+test "thirty idle meters don't spoil forty exact ones" {
+  found = pursuit.split(bumps(idle: each(0, 30)), noise: 0.0)
+  expect is_spotless(found) and found.rank == 3
+}
+
+test "nor do they if each has a glitch" {
+  var readings = bumps(idle: 30)
+  glitches = List.filled_by(30, k => {
+    (row, column) = (40 + k, (40 + k) % 24)
+    readings[row][column] = 65535.0
+    Incident { row, start: column, end: column + 1 }
+  })
+
+  found = pursuit.split(readings, noise: 0.0)
+  expect found.incidents == glitches and found.rank == 3
+  expect found.untrustworthy_rows == [] and found.untrustworthy_columns == []
+}
