@@ -2,7 +2,11 @@
 
 import pursuit { Incident, Options }
 import random
-import ./curves { fleet, is_spotless, noise }
+import ./curves { fleet, household_shapes, is_spotless, measure, mix, noise }
+
+type Hours = Int where 0 <= it <= 40
+type IdleMeters = Int where 0 <= it <= 90
+type Exponent = Int where 0 <= it <= 3
 
 // Each office is `growth` times the size of the one before, and reads 0 outside columns 8 to 17.
 fn offices(growth: F64) -> List<List<F64?>> {
@@ -64,4 +68,42 @@ test "nor do they if each has a glitch" {
   found = pursuit.split(readings, noise: 0.0)
   expect found.incidents == glitches and found.rank == 3
   expect found.untrustworthy_rows == [] and found.untrustworthy_columns == []
+}
+
+// The sizes are up to a thousandfold apart. With so short a day, the second shape is easy to lose.
+test "any night and any idle crowd leave a sound fleet spotless" (
+  morning: Hours,
+  evening: Hours,
+  idle: IdleMeters,
+  exponent: Exponent,
+  is_exact: Bool,
+  seed: u32,
+) {
+  var rng = random.new(seed)
+  shapes: List<List<F64>> = [
+    List.filled_by(10, c => 2.0 + (4.0 + F64(c) / 2.0).sin()),
+    List.filled_by(10, c => F64(c) / 5.0),
+  ]
+
+  truth = mix(shapes, meters: 40, spread: (10.0).powi(exponent), edit rng)
+  days = if is_exact { fleet(40, 10, (r, c) => truth[r][c]) } else { measure(truth, edit rng) }
+  var readings = days.map(day => zeros(1 + morning) + day + zeros(1 + evening))
+  readings.grow_by(idle, zeros(readings[0].size))
+  rng.shuffle(edit readings)
+
+  found = pursuit.split(readings, if is_exact { 0.0 } else { noise })
+  expect is_spotless(found) and found.rank == 2
+}
+
+fn zeros(count: Size) -> List<F64?> { List.filled(count, some(0.0)) }
+
+// Leaving the zeros out makes any shape seem more common, and so it would a shared fault.
+test "a number that a quarter of the meters send for hours is still a fault, whatever the night" {
+  var rng = random.new(each(1..=4))
+  days = measure(mix(household_shapes(24)[..1], meters: 24, spread: 4.0, edit rng), edit rng)
+  var readings = days.map(day => day + zeros(72))
+  for edit row in readings[..6] { row[10..15].fill(65535.0) }
+
+  expect pursuit.split(readings, noise).incidents
+    == List.filled_by(6, row => Incident { row, start: 10, end: 15 })
 }
