@@ -27,6 +27,7 @@
     same one.
 15. Cleaning never makes up a load that's under the floor, in any row or column, trusted or not.
 16. A floor changes nothing but the cleaned values.
+17. Exact zeros, in idle meters or at night, don't turn sound readings into faults.
 
 ## Other rules
 The owner has decided these:

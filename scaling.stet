@@ -179,7 +179,7 @@ fn sizes(row: [F64?]) -> List<F64> { row.filter_map(cell => cell.map(reading => 
 
 // Returns the size that a third of the sizes exceed. Glitches don't move it, and unlike the median
 // it isn't zero for a meter that's idle half of the day.
-fn usual_size(candidates: [F64]) -> F64? {
+pub fn usual_size(candidates: [F64]) -> F64? {
   claim if result is some(size) {
     any candidate in candidates { identical(candidate, size) }
   }

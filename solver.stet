@@ -5,7 +5,8 @@
 // principal component analysis?", and Zhou and others, "Stable principal component pursuit".
 //
 // That minimum needs no first guess, but it's biased, so the work has four stages:
-// 1. The pursuit itself finds the gross errors.
+// 1. The pursuit itself finds the gross errors. If it finds many, and many readings are exactly 0,
+//    it's tried without those too.
 // 2. It runs again with those cells hidden. Runs of errors that overlap in several rows leak into
 //    the first pattern as false shapes, and this leaves only the true ones.
 // 3. Each column and then each row is refitted from all its readings, so a cell that was wrongly
@@ -19,6 +20,7 @@ import ./scaling { Row, Scaled, have_width, must_keep_noise }
 import ./settling { Pace, Shrinking }
 import ./svd
 import ./vectors { have_size }
+import ./zeros
 
 // How far a singular value has to stand above the largest that noise alone would give.
 const noise_margin = 1.25
@@ -36,6 +38,9 @@ const max_rounds = 20
 // than this share of the strongest. Finding out takes a refit, so the others aren't tried.
 const lopsided = 0.5
 const faint = 0.01
+
+// The zeros stay out of the pursuit if that leaves no more than this share of the gross errors.
+const fewer_errors = 2.0 / 3.0
 
 // The noise level is never raised above this share of the pattern's peak.
 const most_noise = 1e-8
@@ -109,9 +114,10 @@ fn fit_scaled(scaled: Scaled) -> Fit {
   var estimate = find_estimate(scaled)
 
   // Idle and nearly dead rows make each shape seem rarer, until it's cheaper as errors. So where
-  // they're the majority, see whether the others' shapes fit better.
+  // they're the majority and the others have errors, see whether those rows' shapes fit better.
   busy = estimate.busy_rows(scaled)
-  if 2 * busy.size < scaled.rows.size {
+  if 2 * busy.size < scaled.rows.size
+      and busy.any(i => scaled.rows[i].count_gross(estimate.pattern[i]) > 0) {
     rival = estimate_from(busy, scaled)
     if rival.total_misfit(scaled.rows) < estimate.total_misfit(scaled.rows) { estimate = rival }
   }
@@ -129,11 +135,49 @@ fn find_estimate(scaled: Scaled) -> Estimate {
   weights = weigh(rows, columns)
 
   sound_rows = without_gross_errors(rows, pursue(rows, columns, weights, :soft).pattern)
-  var estimate = pursue(sound_rows, columns, weights, :fading)
-  estimate.refit_until_settled(scaled, estimate.witnesses(rows, sound_rows))
-  estimate.drop_spare_shapes(scaled)
+  if estimate_without_zeros(scaled, sound_rows) is some(found) { return found }
 
+  var estimate = pursue(sound_rows, columns, weights, :fading)
+  estimate.refine(scaled, estimate.witnesses(rows, sound_rows))
   if estimate.is_borne_out(rows, columns) { estimate } else { Estimate.zero(rows.size, columns) }
+}
+
+// Returns none unless zeros are why `sound_rows` lacks so many readings.
+fn estimate_without_zeros(scaled: Scaled, sound_rows: [Row]) -> Estimate? {
+  proved require sound_rows.size == scaled.rows.size and have_width(sound_rows, scaled.columns)
+  claim if result is some(found) {
+    found.has_sides(scaled.rows.size, scaled.columns) and found.shapes.size < scaled.rows.size
+  }
+
+  columns = scaled.columns
+  busy = try zeros.without_idle(scaled.rows, sound_rows, columns)
+  rows = busy.map(row => zeros.enlarged(row))
+  weights = weigh(rows, columns)
+
+  // Exact rows get as much leeway as the noisiest, or a rough pattern would hide all their cells.
+  leeway = scaling.gross_sigmas * zeros.most_noise
+  kept = without_gross_errors(rows, pursue(rows, columns, weights, :soft).pattern, leeway)
+  if zeros.count_errors(rows, kept) > fewer_errors * zeros.count_errors(rows, sound_rows) {
+    return none
+  }
+
+  var estimate = pursue(kept, columns, weights, :fading)
+  for i, row in rows {
+    vectors.scale(edit estimate.pattern[i], row.scale / busy[i].scale)
+  }
+
+  estimate.refine(scaled, estimate.witnesses(rows, kept))
+  if estimate.is_borne_out(busy, columns) { estimate } else { none }
+}
+
+// Takes the pursuit's estimate through the later stages.
+fn Estimate.refine(edit self, scaled: Scaled, witnesses: [Int]) {
+  proved require @has_sides(scaled.rows.size, scaled.columns)
+  proved require are_under(witnesses, scaled.rows.size)
+  claim @has_sides(scaled.rows.size, scaled.columns)
+
+  @refit_until_settled(scaled, witnesses)
+  @drop_spare_shapes(scaled)
 }
 
 // Finds the shapes in the chosen rows alone, and fits every row to them.
@@ -202,7 +246,7 @@ fn Estimate.into_factors(take self, scaled: Scaled) -> Factors {
 }
 
 // Returns the rows with their gross errors made missing.
-fn without_gross_errors(rows: [Row], pattern: [List<F64>]) -> List<Row> {
+fn without_gross_errors(rows: [Row], pattern: [List<F64>], least_gap: F64 = 0.0) -> List<Row> {
   proved require pattern.size == rows.size
     and every i, row in rows { pattern[i].size == row.readings.size }
   claim result.size == rows.size
@@ -210,7 +254,7 @@ fn without_gross_errors(rows: [Row], pattern: [List<F64>]) -> List<Row> {
 
   // A large row misses a rough pattern by more than the noise all along, yet it has the most to say
   // about the shapes. So an error has to be gross by the ordinary rows' scale.
-  gross_gap = vectors.largest_size(rows.map(row => row.gross_gap()))
+  gross_gap = max(vectors.largest_size(rows.map(row => row.gross_gap())), least_gap)
 
   List.filled_by(rows.size, i => {
     readings = List.filled_by(rows[i].readings.size, j => {

@@ -107,3 +107,14 @@ test "a number that a quarter of the meters send for hours is still a fault, wha
   expect pursuit.split(readings, noise).incidents
     == List.filled_by(6, row => Incident { row, start: 10, end: 15 })
 }
+
+test "flat runs of glitches in an idle fleet are still faults" {
+  var rng = random.new(each(1..=4)), readings = List.filled(400, zeros(24))
+  runs = List.filled_by(12, row => {
+    start = rng.below(5)
+    readings[row][start..start + 20].fill(10.0 + 1000.0 * rng.float())
+    Incident { row, start, end: start + 20 }
+  })
+
+  expect pursuit.split(readings, noise).incidents == runs
+}

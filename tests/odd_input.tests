@@ -60,6 +60,10 @@ test "so is a larger mix" (rows: LongSide, columns: LongSide, seed: u32) {
   expect_mix_split(rows, columns, seed)
 }
 
+test "so is one whose pattern has subnormal rows" {
+  expect_mix_split(rows: 31, columns: 32, seed: 1780)
+}
+
 test "an extreme floor raises just the made-up loads that are under it" (
   rows: LongSide,
   columns: LongSide,

@@ -43,7 +43,13 @@ fn is_stuck(row: [F64?], noise: F64, options: Options) -> Bool {
 
 // Returns perpendicular unit vectors that the pattern's rows are blends of.
 fn shapes_of(found: Split) -> List<List<F64>> {
-  var rest = found.pattern.map(row => unit(row)), shapes = List<List<F64>>()
+  // A row of subnormal numbers is mostly rounding, so it's used only if the others run out.
+  var shapes = List<List<F64>>()
+  var rest = found.pattern.map(row => {
+    weight = if row.all(cell => cell.abs() < F64.smallest_normal()) { 1e-6 } else { 1.0 }
+    unit(row).map(x => weight * x)
+  })
+
   for _ in 0..found.rank {
     shape = unit(rest.max_by(row => dot(row, row)) else panic("a rank needs rows"))
     for edit row in rest {

@@ -1,0 +1,118 @@
+// Keeps readings of exactly 0 from misleading the pursuit.
+//
+// They do that in two ways. An error's price goes by the matrix's size, so idle meters and idle
+// hours make each shape seem rarer than it is, until it's cheaper as errors. And the typical
+// reading leaves the zeros out, so most rows are smaller than it, and a few large ones decide all.
+
+import ./scaling { Row, have_width }
+import ./spikes
+
+// Zeros do no harm if they're no more than this share of the readings, and have done none if the
+// gross errors are no more than this share of the loads.
+const few_zeros = 0.02
+const few_errors = 0.02
+
+// An idle row or column has more than this many zeros for each stray reading.
+const zeros_per_stray = 9.0
+
+// With fewer rows than this whose loads vary, the fleet may be idle but for runs of glitches.
+const least_varied_rows = 8
+
+// A small row is enlarged to a size of 1, but by no more than this factor, nor past this noise.
+const most_enlargement = 1000.0
+pub const most_noise = 0.02
+
+// Returns the rows with the idle ones and the idle columns missing, if zeros may be why the pursuit
+// found so many gross errors. Those are the readings that `sound_rows` lacks.
+pub fn without_idle(rows: [Row], sound_rows: [Row], columns: Size) -> List<Row>? {
+  proved require have_width(rows, columns) and have_width(sound_rows, columns)
+  proved require sound_rows.size == rows.size
+  claim if result is some(busy) { busy.size == rows.size and have_width(busy, columns) }
+
+  zeros = rows.sum(row => F64(row.readings.count(reading => reading == 0.0)))
+  loads = rows.sum(row => F64(row.readings.count(reading => reading.abs() > 0.0)))
+  if zeros <= few_zeros * (zeros + loads) { return none }
+
+  idle_rows = rows.map(row => List.filled_by(columns, j => vote(row.readings, j)).sum() > 0.0)
+  varied = List.filled_by(rows.size, i => not idle_rows[i] and not rows[i].has_one_load())
+  if varied.count(is_varied => is_varied) < least_varied_rows { return none }
+
+  var votes = List.filled(columns, 0.0)
+  for i, row in rows {
+    if idle_rows[i] { continue }
+    for j in 0..columns { votes[j] += vote(row.readings, j) }
+  }
+
+  // A fault that many meters share would seem more common too, so it's left out.
+  are_shared = shared_errors(rows, sound_rows, columns)
+  busy = List.filled_by(rows.size, i => {
+    readings = List.filled_by(columns, j => {
+      if idle_rows[i] or votes[j] > 0.0 { return F64.nan() }
+      if are_shared[j] { sound_rows[i].readings[j] } else { rows[i].readings[j] }
+    })
+
+    Row { ..rows[i], readings }
+  })
+
+  if count_errors(busy, sound_rows) > few_errors * loads { busy } else { none }
+}
+
+// Counts the readings that `sound_rows` lacks.
+pub fn count_errors(rows: [Row], sound_rows: [Row]) -> F64 {
+  proved require sound_rows.size == rows.size
+    and every i, row in rows { sound_rows[i].readings.size == row.readings.size }
+
+  var count = 0.0
+  for i, row in rows {
+    for j, reading in row.readings {
+      if not reading.is_nan() and sound_rows[i].readings[j].is_nan() { count += 1.0 }
+    }
+  }
+
+  count
+}
+
+// A row or a column is idle if its cells' votes add up to more than 0. A stray reading has zeros on
+// both sides, and any other may be part of a load.
+fn vote(readings: [F64], j: Size) -> F64 {
+  proved require j < readings.size
+
+  if readings[j].is_nan() { return 0.0 }
+  if readings[j] == 0.0 { return 1.0 }
+  is_stray =
+    (j == 0 or readings[j - 1] == 0.0) and (j + 1 == readings.size or readings[j + 1] == 0.0)
+  if is_stray { -zeros_per_stray } else { -F64.infinity() }
+}
+
+// Tells for each column whether its gross errors are mostly the very same reading.
+fn shared_errors(rows: [Row], sound_rows: [Row], columns: Size) -> List<Bool> {
+  proved require have_width(rows, columns) and have_width(sound_rows, columns)
+  proved require sound_rows.size == rows.size
+  claim result.size == columns
+
+  var errors = List.filled(columns, List<F64>())
+  for i, row in rows {
+    for j, reading in row.readings {
+      if not reading.is_nan() and sound_rows[i].readings[j].is_nan() {
+        errors[j].push(reading * row.scale)
+      }
+    }
+  }
+
+  errors.map(readings => spikes.are_one_number(readings))
+}
+
+// Returns the row on a scale that suits its own loads, if they're small.
+pub fn enlarged(row: Row) -> Row {
+  claim result.readings.size == row.readings.size
+
+  loads = row.readings.filter(reading => reading.abs() > 0.0).map(reading => reading.abs())
+  size = max(scaling.usual_size(loads) else 1.0, row.noise / most_noise)
+  factor = max(min(1.0 / size, most_enlargement), 1.0)
+  Row {
+    readings: row.readings.map(reading => factor * reading),
+    noise: factor * row.noise,
+    scale: row.scale / factor,
+    noise_share: row.noise_share,
+  }
+}
