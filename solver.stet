@@ -157,7 +157,8 @@ fn estimate_without_zeros(scaled: Scaled, sound_rows: [Row]) -> Estimate? {
   // Exact rows get as much leeway as the noisiest, or a rough pattern would hide all their cells.
   leeway = scaling.gross_sigmas * zeros.most_noise
   kept = without_gross_errors(rows, pursue(rows, columns, weights, :soft).pattern, leeway)
-  if zeros.count_errors(rows, kept) > fewer_errors * zeros.count_errors(rows, sound_rows) {
+  if zeros.count_errors(rows, kept, columns)
+      > fewer_errors * zeros.count_errors(rows, sound_rows, columns) {
     return none
   }
 

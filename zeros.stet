@@ -8,9 +8,12 @@ import ./scaling { Row, have_width }
 import ./spikes
 
 // Zeros do no harm if they're no more than this share of the readings, and have done none if the
-// gross errors are no more than this share of the loads.
+// crowded errors are no more than this share of the loads.
 const few_zeros = 0.02
 const few_errors = 0.02
+
+// A column's errors are crowded if they're more than this share of its readings.
+const crowded = 0.1
 
 // An idle row or column has more than this many zeros for each stray reading.
 const zeros_per_stray = 9.0
@@ -43,33 +46,40 @@ pub fn without_idle(rows: [Row], sound_rows: [Row], columns: Size) -> List<Row>?
     for j in 0..columns { votes[j] += vote(row.readings, j) }
   }
 
-  // A fault that many meters share would seem more common too, so it's left out.
+  // A fault that many meters share would seem more common too. So an error is left out if it
+  // repeats the other meters' number, or the meter's own last reading.
   are_shared = shared_errors(rows, sound_rows, columns)
   busy = List.filled_by(rows.size, i => {
     readings = List.filled_by(columns, j => {
       if idle_rows[i] or votes[j] > 0.0 { return F64.nan() }
-      if are_shared[j] { sound_rows[i].readings[j] } else { rows[i].readings[j] }
+      is_frozen = j > 0 and rows[i].readings[j] == rows[i].readings[j - 1]
+      if are_shared[j] or is_frozen { sound_rows[i].readings[j] } else { rows[i].readings[j] }
     })
 
     Row { ..rows[i], readings }
   })
 
-  if count_errors(busy, sound_rows) > few_errors * loads { busy } else { none }
+  if count_errors(busy, sound_rows, columns) > few_errors * loads { busy } else { none }
 }
 
-// Counts the readings that `sound_rows` lacks.
-pub fn count_errors(rows: [Row], sound_rows: [Row]) -> F64 {
+// Counts the readings that `sound_rows` lacks, in the columns where they're crowded. A lost shape
+// crowds them, and scattered glitches don't.
+pub fn count_errors(rows: [Row], sound_rows: [Row], columns: Size) -> F64 {
+  proved require have_width(rows, columns) and have_width(sound_rows, columns)
   proved require sound_rows.size == rows.size
-    and every i, row in rows { sound_rows[i].readings.size == row.readings.size }
 
-  var count = 0.0
+  var observed = List.filled(columns, 0.0), errors = List.filled(columns, 0.0)
   for i, row in rows {
     for j, reading in row.readings {
-      if not reading.is_nan() and sound_rows[i].readings[j].is_nan() { count += 1.0 }
+      if reading.is_nan() { continue }
+      observed[j] += 1.0
+      if sound_rows[i].readings[j].is_nan() { errors[j] += 1.0 }
     }
   }
 
-  count
+  List
+    .filled_by(columns, j => if errors[j] > crowded * observed[j] { errors[j] } else { 0.0 })
+    .sum()
 }
 
 // A row or a column is idle if its cells' votes add up to more than 0. A stray reading has zeros on

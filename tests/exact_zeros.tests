@@ -2,7 +2,7 @@
 
 import pursuit { Incident, Options }
 import random
-import ./curves { fleet, household_shapes, is_spotless, measure, mix, noise }
+import ./curves { fleet, household_shapes, is_spotless, measure, mix, noise, short_peak }
 
 type Hours = Int where 0 <= it <= 40
 type IdleMeters = Int where 0 <= it <= 90
@@ -117,4 +117,14 @@ test "flat runs of glitches in an idle fleet are still faults" {
   })
 
   expect pursuit.split(readings, noise).incidents == runs
+}
+
+test "so are the hours of daylight in which a fifth of the meters freeze" {
+  var rng = random.new(1)
+  truth = mix([short_peak(24, start: 7, width: 11, is_flat: false)], 100, spread: 4.0, edit rng)
+  var readings = fleet(100, 24, (r, c) => truth[r][c])
+  for edit row in readings[..20] { row[8..12].fill(row[7]) }
+
+  expect pursuit.split(readings, noise: 0.0).incidents
+    == List.filled_by(20, row => Incident { row, start: 8, end: 12 })
 }
