@@ -17,6 +17,10 @@ import ./vectors { have_size }
 // peak. The narrower resists a long run of small faults, and the wider wins back a lost peak.
 const wide_bands = [0.05, 0.5]
 
+// They have nothing to win if that fit has no gross error, and under this misfit for each reading.
+// Noise alone gives 0.04.
+const close_fit = 0.1
+
 // A last search starts wider than the peak. It finds more by luck, so it has to win back more than
 // one reading, and leave no more than this share of the row unexplained.
 const widest_band = 2.0
@@ -59,6 +63,9 @@ pub fn refit(row: Row, pattern: [F64], shapes: [List<F64>], tallest: F64 = 0.0) 
   peak = max(vectors.largest_size(start), usual_size.clamp(1.0, scaling.reach))
 
   var best = fit_from_band(row, start, shapes, 0.0, peak)
+  if row.count_gross(best) == 0 and misfit(row, best) < close_fit * F64(row.observed()) {
+    return best
+  }
 
   // A search from afar can always pass through a few wild readings, so it has to explain most.
   var cost_to_beat = min(misfit(row, best), 0.5 * F64(row.observed()))
