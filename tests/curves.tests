@@ -92,3 +92,15 @@ pub fn fleet(rows: Size, columns: Size, load: fn(Int, Int) -> F64) -> List<List<
 pub fn is_spotless(found: Split) -> Bool {
   found.incidents == [] and found.untrustworthy_rows == [] and found.untrustworthy_columns == []
 }
+
+// The same houses, every fourth of which charges a car in columns 1 to `last`.
+pub fn quarter(last: Int = 5) -> List<List<F64?>> {
+  fleet(40, 24, (r, c) => house_load(r, c) + if r % 4 == 0 and 1 <= c <= last { 7.0 } else { 0.0 })
+}
+
+// Adds a stand-in for noise, which is never over one level.
+pub fn wobbled(readings: [List<F64?>]) -> List<List<F64?>> {
+  List.filled_by(readings.size, r => List.filled_by(readings[r].size, c => {
+    readings[r][c].map(load => load + noise * F64(24 * r + c).powi(2).sin())
+  }))
+}
