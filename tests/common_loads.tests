@@ -2,7 +2,17 @@
 // never wiped in a trusted row and column.
 
 import pursuit { Incident }
-import ./curves { fleet, house_load, houses, is_spotless, noise, quarter, wobbled }
+import random { Rng }
+import ./curves {
+  fleet, house_load, household_shapes, houses, is_spotless, measure, mix, noise, quarter,
+  short_peak, wobbled,
+}
+
+type Meters = Int where 40 <= it <= 60
+type Households = Int where 0 <= it <= 2
+type Groups = Int where 1 <= it <= 3
+type Width = Int where 4 <= it <= 7
+type Damage = nothing | gap | dropout | wild
 
 // Each of the houses charges a car in one of four shifts.
 fn shifts(rows: Size = 40) -> List<List<F64?>> {
@@ -58,4 +68,65 @@ test "a wild value in one column of every meter is still a fault in each" {
   for edit row in readings { row[10] = 65535.0 }
   expect pursuit.split(readings, noise).incidents
     == List.filled_by(40, row => Incident { row, start: 10, end: 11 })
+}
+
+// Returns the households' true loads, which are all 0 if they have no shapes.
+fn base_loads(meters: Size, households: Households, edit rng: Rng) -> List<List<F64>> {
+  if households == 0 { return List.filled(meters, List.filled(24, 0.0)) }
+  mix(household_shapes(24)[..households], meters, spread: 4.0, edit rng)
+}
+
+// Adds the peak to just enough of the meters, from the `group`th fifth of them.
+fn add_common_load(edit truth: [List<F64>], group: Size, peak: [F64], edit rng: Rng) {
+  owners = truth.size.ceil_div(5)
+  for edit row in truth[group * owners..][..owners] {
+    amount = 3.0 + 6.0 * rng.float()
+    for c, height in peak { row[c] += amount * height }
+  }
+}
+
+fn expect_trusted_loads_right(truth: [List<F64>], found: pursuit.Split) {
+  for r, row in truth {
+    for c, load in row {
+      expect found.untrustworthy_rows.has(r)
+        or found.untrustworthy_columns.has(c)
+        or (found.cleaned[r][c] - load).abs() < 10.0 * noise
+    }
+  }
+}
+
+test "common loads in their own hours are kept, even if one cell is wrong or missing" (
+  meters: Meters,
+  households: Households,
+  groups: Groups,
+  width: Width,
+  is_flat: Bool,
+  damage: Damage,
+  seed: u32,
+) {
+  var rng = random.new(seed)
+  var truth = base_loads(meters, households, edit rng)
+  first = rng.below(24 - groups * width + 1)
+  for group in 0..groups {
+    add_common_load(
+      edit truth,
+      group,
+      short_peak(24, first + group * width, width, is_flat),
+      edit rng,
+    )
+  }
+
+  var readings = measure(truth, edit rng)
+  (row, column) = (rng.below(8), first + rng.below(width))
+  match damage {
+    :nothing => {}
+    :gap => readings[row][column] = none
+    :dropout => readings[row][column] = 0.0
+    :wild => readings[row][column] = 65535.0
+  }
+
+  found = pursuit.split(readings, noise)
+  expect_trusted_loads_right(truth, found)
+  expect found.incidents.all(it => it == Incident { row, start: column, end: column + 1 })
+  expect found.untrustworthy_rows == [] and found.untrustworthy_columns == []
 }
