@@ -24,7 +24,7 @@ const close_fit = 0.1
 // A last search starts wider than the peak. It finds more by luck, so it has to win back more than
 // one reading, and leave no more than this share of the row unexplained.
 const widest_band = 2.0
-const clear_gain = 1.5
+const clear_gain = 1.1
 const poor_fit = 0.25
 
 const narrowing = 0.6
@@ -47,9 +47,18 @@ const least_damping = 1e-10
 // the damping and the rounding would swamp the noisiest cells.
 const widest_spread = 1e4
 
+// Polishing stays near the pattern that it's given, and takes a fraction of a search's time.
+pub type Effort = search | polish
+
 // Returns the sum of the shapes that best explains the row, searching from the pursuit's pattern.
 // The shapes are perpendicular unit vectors, and `tallest` is the highest peak in any row.
-pub fn refit(row: Row, pattern: [F64], shapes: [List<F64>], tallest: F64 = 0.0) -> List<F64> {
+pub fn refit(
+  row: Row,
+  pattern: [F64],
+  shapes: [List<F64>],
+  tallest: F64 = 0.0,
+  effort: Effort = :search,
+) -> List<F64> {
   proved require pattern.size == row.readings.size and have_size(shapes, pattern.size)
   claim result.size == pattern.size
 
@@ -63,6 +72,7 @@ pub fn refit(row: Row, pattern: [F64], shapes: [List<F64>], tallest: F64 = 0.0) 
   peak = max(vectors.largest_size(start), usual_size.clamp(1.0, scaling.reach))
 
   var best = fit_from_band(row, start, shapes, 0.0, peak)
+  if effort is :polish { return best }
   if row.count_gross(best) == 0 and misfit(row, best) < close_fit * F64(row.observed()) {
     return best
   }

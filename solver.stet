@@ -4,7 +4,7 @@
 // sizes, plus a squared cost for what's left as noise. See Candès, Li, Ma and Wright, "Robust
 // principal component analysis?", and Zhou and others, "Stable principal component pursuit".
 //
-// That minimum needs no first guess, but it's biased, so the work has four stages:
+// That minimum needs no first guess, but it's biased, so the work has five stages:
 // 1. The pursuit itself finds the gross errors. If it finds many, and many readings are exactly 0,
 //    it's tried without those too.
 // 2. It runs again with those cells hidden. Runs of errors that overlap in several rows leak into
@@ -12,10 +12,12 @@
 // 3. Each column and then each row is refitted from all its readings, so a cell that was wrongly
 //    hidden is cleared. That's repeated while it helps, since each is fitted to the other.
 // 4. The weakest shape is dropped, for as long as the others fit as well without it.
+// 5. Errors of one shape that enough meters share are a load, and are put back in the pattern.
 
 import math
 import ./factors { Factors, are_zeros, is_made_of }
-import ./refit { misfit, refit }
+import ./loads
+import ./refit { Effort, misfit, refit }
 import ./scaling { Row, Scaled, have_width, must_keep_noise }
 import ./settling { Pace, Shrinking }
 import ./svd
@@ -179,6 +181,12 @@ fn Estimate.refine(edit self, scaled: Scaled, witnesses: [Int]) {
 
   @refit_until_settled(scaled, witnesses)
   @drop_spare_shapes(scaled)
+
+  // This comes last, since in a large matrix a short load can pass for a spare shape.
+  if loads.restore(scaled.rows, scaled.columns, edit @pattern, edit @shapes) {
+    sound_rows = without_gross_errors(scaled.rows, @pattern)
+    @refit_until_settled(scaled, @witnesses(scaled.rows, sound_rows), :polish)
+  }
 }
 
 // Finds the shapes in the chosen rows alone, and fits every row to them.
@@ -303,7 +311,12 @@ fn Estimate.total_misfit(self, rows: [Row]) -> F64 {
   List.filled_by(rows.size, i => misfit(rows[i], @pattern[i])).sum()
 }
 
-fn Estimate.refit_until_settled(edit self, scaled: Scaled, first_witnesses: [Int]) {
+fn Estimate.refit_until_settled(
+  edit self,
+  scaled: Scaled,
+  first_witnesses: [Int],
+  effort: Effort = :search,
+) {
   proved require @has_sides(scaled.rows.size, scaled.columns)
   proved require are_under(first_witnesses, scaled.rows.size)
   claim @has_sides(scaled.rows.size, scaled.columns)
@@ -311,8 +324,8 @@ fn Estimate.refit_until_settled(edit self, scaled: Scaled, first_witnesses: [Int
   // The first round can make things worse on its way to better, so a second always follows.
   var witnesses = copy first_witnesses, last_misfit = F64.infinity()
   for _ in 0..max_rounds {
-    @refit_columns(scaled, witnesses)
-    @refit_rows(scaled)
+    @refit_columns(scaled, witnesses, effort)
+    @refit_rows(scaled, effort)
 
     new_misfit = @total_misfit(scaled.rows)
     if not (new_misfit < (1.0 - least_gain) * last_misfit) { return }
@@ -359,17 +372,19 @@ fn Estimate.without_doubtful_shape(self, witnesses: [Int], columns: Size) -> Est
   Estimate { pattern, shapes: parts.map(part => part.right) }
 }
 
-fn Estimate.refit_rows(edit self, scaled: Scaled) {
+fn Estimate.refit_rows(edit self, scaled: Scaled, effort: Effort = :search) {
   proved require @has_sides(scaled.rows.size, scaled.columns)
   claim @has_sides(scaled.rows.size, scaled.columns)
 
   tallest = vectors.largest_cell(@pattern)
-  for i, row in scaled.rows { @pattern[i] = refit(row, @pattern[i], @shapes, tallest) }
+  for i, row in scaled.rows {
+    @pattern[i] = refit(row, @pattern[i], @shapes, tallest, effort)
+  }
 }
 
 // Refits each column to the witness rows' amounts of the shapes, which gives new shapes. The rows
 // go back to their true proportions for this, so that one rule gives every cell's noise.
-fn Estimate.refit_columns(edit self, scaled: Scaled, witnesses: [Int]) {
+fn Estimate.refit_columns(edit self, scaled: Scaled, witnesses: [Int], effort: Effort) {
   proved require @has_sides(scaled.rows.size, scaled.columns)
   proved require are_under(witnesses, scaled.rows.size)
   claim @has_sides(scaled.rows.size, scaled.columns)
@@ -380,11 +395,14 @@ fn Estimate.refit_columns(edit self, scaled: Scaled, witnesses: [Int]) {
   panel = Panel { rows: witnesses, sizes, scale }
   amounts = vectors.orthonormalize(@shapes.map(shape => panel.amounts_of(shape, @pattern)))
 
+  peaks = List.filled_by(sizes.size, w => sizes[w] * vectors.largest_size(@pattern[witnesses[w]]))
+  tallest = vectors.largest_size(peaks)
+
   var shapes = List.filled(amounts.size, List.filled(scaled.columns, 0.0))
   for j in 0..scaled.columns {
     invariant shapes.size == amounts.size and have_size(shapes, scaled.columns)
 
-    column = panel.refit_column(j, scaled, amounts, edit @pattern)
+    column = panel.refit_column(j, scaled, amounts, tallest, effort, edit @pattern)
     for k, amount in amounts { shapes[k][j] = math.dot(column, amount) }
   }
 
@@ -405,6 +423,8 @@ fn Panel.refit_column(
   j: Size,
   scaled: Scaled,
   amounts: [List<F64>],
+  tallest: F64,
+  effort: Effort,
   edit pattern: [List<F64>],
 ) -> List<F64> {
   proved require j < scaled.columns
@@ -416,8 +436,8 @@ fn Panel.refit_column(
   readings = List.filled_by(@rows.size, w => @sizes[w] * scaled.rows[@rows[w]].readings[j])
   start = List.filled_by(@rows.size, w => @sizes[w] * pattern[@rows[w]][j])
   noise = scaled.noise / @scale
-  column =
-    refit(Row { readings, noise, scale: @scale, noise_share: scaled.noise_share }, start, amounts)
+  cells = Row { readings, noise, scale: @scale, noise_share: scaled.noise_share }
+  column = refit(cells, start, amounts, tallest, effort)
   for w, i in @rows { pattern[i][j] = column[w] / @sizes[w] }
   column
 }

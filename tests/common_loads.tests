@@ -104,6 +104,30 @@ test "common loads in their own hours are kept, even if one cell is wrong or mis
   damage: Damage,
   seed: u32,
 ) {
+  expect_loads_kept(meters, households, groups, width, is_flat, damage, seed)
+}
+
+test "a dropout doesn't hold one hour of a charger's shape at zero" {
+  expect_loads_kept(
+    41,
+    households: 0,
+    groups: 3,
+    width: 7,
+    is_flat: false,
+    damage: :dropout,
+    seed: 1,
+  )
+}
+
+fn expect_loads_kept(
+  meters: Meters,
+  households: Households,
+  groups: Groups,
+  width: Width,
+  is_flat: Bool,
+  damage: Damage,
+  seed: u32,
+) {
   var rng = random.new(seed)
   var truth = base_loads(meters, households, edit rng)
   first = rng.below(24 - groups * width + 1)

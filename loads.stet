@@ -1,0 +1,204 @@
+// Wins back a common load that the pursuit took for errors.
+//
+// A short load is cheaper as errors unless a large share of the meters have it. What gives it away
+// is that those errors all have one shape, in different amounts.
+
+import ./common { Grade, count_faults, has_whole_run, is_common, width }
+import ./refit { misfit, refit }
+import ./scaling { Row, have_width }
+import ./spikes
+import ./vectors { have_size }
+
+// Each try is a pass over the matrix, and each load slows the refit.
+const max_tries = 16
+const max_loads = 8
+
+// A load is tried once this fraction of the meters that it needs have lost all of it. The others
+// may have a gap there, or a part of some load that overlaps it.
+const first_share = 4
+
+// A meter has a load if no more than this share of the load's cells stay errors, and if it takes
+// this much off the misfit for each of them.
+const most_errors = 0.25
+const least_gain = 0.25
+
+// One of the rows, with its pattern so far and what that makes of its cells.
+type Meter { index: Size, row: read Row, pattern: List<F64>, grades: List<Grade> }
+  claim @pattern.size == @row.readings.size and @grades.size == @pattern.size
+
+spec fn all_fit(meters: [Meter], rows: Int, columns: Int) -> Bool {
+  every meter in meters { meter.index < rows and meter.pattern.size == columns }
+}
+
+// Adds the common loads to the pattern, and their shapes to the others. Returns whether there were
+// any.
+pub fn restore(
+  rows: [Row],
+  columns: Size,
+  edit pattern: [List<F64>],
+  edit shapes: List<List<F64>>,
+) -> Bool {
+  proved require have_width(rows, columns) and have_size(shapes, columns)
+  proved require pattern.size == rows.size and have_size(pattern, columns)
+  claim have_size(pattern, columns) and have_size(shapes, columns)
+
+  var meters = List.filled_by(rows.size, i => Meter.new(i, rows[i], pattern[i]))
+  fleet = meters.count(meter => meter.has_say())
+
+  var tries = 0, found = 0
+  for end in width..=columns {
+    invariant all_fit(meters, rows.size, columns) and have_size(shapes, columns)
+
+    start = end - width
+    owners = meters.filter(meter => has_whole_run(meter.grades, start) and meter.has_say())
+    if not is_common(first_share * owners.size, fleet) or are_broken(owners, start) { continue }
+
+    if tries == max_tries or found == max_loads { break }
+    tries += 1
+
+    load = shape_of(owners, start, columns)
+    if 2 * owners.count(meter => meter.with_load(load) is not none) <= owners.size { continue }
+
+    more_shapes = vectors.orthonormalize(shapes + [load])
+    loaded = meters.map(meter => meter.with_load(load))
+    count = loaded.count(fuller => fuller is not none)
+    if not is_common(count, fleet) {
+      others = meters.count(meter => {
+        meter.with_load(load) is none and meter.would_swap_to(load, start, more_shapes)
+      })
+
+      if not is_common(count + others, fleet) { continue }
+    }
+
+    for k, edit meter in meters {
+      if loaded[k] is some(fuller) { meter = Meter.new(meter.index, rows[meter.index], fuller) }
+    }
+
+    shapes = more_shapes
+    found += 1
+  }
+
+  if found == 0 { return false }
+
+  tallest = vectors.largest_size(meters.map(meter => vectors.largest_size(meter.pattern)))
+  for meter in meters {
+    pattern[meter.index] = if meter.has_close_faults() {
+      refit(meter.row, meter.pattern, shapes, tallest)
+    } else {
+      meter.pattern
+    }
+  }
+
+  true
+}
+
+fn Meter.new(index: Size, row: Row, take pattern: List<F64>) -> Meter {
+  proved require pattern.size == row.readings.size
+  claim result.index == index and result.pattern.size == row.readings.size
+
+  grades = List.filled_by(pattern.size, j => grade(row, j, pattern[j]))
+  Meter { index, row, pattern, grades }
+}
+
+fn grade(row: Row, j: Size, expected: F64) -> Grade {
+  proved require j < row.readings.size
+
+  gap = (row.readings[j] - expected).abs()
+  if gap.is_nan() { :missing } else if gap > row.gross_gap(expected) { :faulty } else { :clean }
+}
+
+// A broken or idle meter doesn't make a load any rarer.
+fn Meter.has_say(self) -> Bool {
+  common.is_mostly_clean(@grades)
+    and (vectors.largest_size(@pattern) > @row.gross_gap() or @has_close_faults())
+}
+
+fn Meter.has_close_faults(self) -> Bool {
+  for end in width..=@grades.size {
+    if count_faults(@grades[end - width..end]) >= 2 { return true }
+  }
+
+  false
+}
+
+// Whether the meters repeat each other's number or their own, as in an outage. A load hardly does.
+fn are_broken(owners: [Meter], start: Size) -> Bool {
+  proved require every meter in owners { start + width <= meter.pattern.size }
+
+  if 2 * owners.count(meter => meter.is_frozen(start)) > owners.size { return true }
+  for j in start..start + width {
+    readings = owners.map(meter => meter.row.readings[j] * meter.row.scale)
+    if not spikes.are_one_number(readings.filter(reading => not reading.is_nan())) { return false }
+  }
+
+  true
+}
+
+// Whether the four readings from `start` on are the very same, though the pattern moves.
+fn Meter.is_frozen(self, start: Size) -> Bool {
+  proved require start + width <= @pattern.size
+
+  readings = @row.readings[start..start + width].filter(reading => not reading.is_nan())
+  readings.min() == readings.max()
+    and @pattern[start..start + width].any(
+      load => (load - @pattern[start]).abs() > @row.gross_gap()
+    )
+}
+
+// Returns the usual shape of the owners' errors, which is 0 where most of them have none.
+fn shape_of(owners: [Meter], start: Size, columns: Size) -> List<F64> {
+  proved require start + width <= columns
+  proved require every meter in owners { meter.pattern.size == columns }
+  claim result.size == columns
+
+  sizes = owners.map(meter => median(List.filled_by(width, k => meter.gap(start + k))))
+  List.filled_by(columns, j => {
+    faults = owners.count(meter => meter.grades[j] is :faulty)
+    if faults <= owners.count(meter => meter.grades[j] is :clean) { return 0.0 }
+    median(List.filled_by(owners.size, k => owners[k].gap(j) / sizes[k]))
+  })
+}
+
+fn Meter.gap(self, j: Size) -> F64 {
+  proved require j < @pattern.size
+
+  @row.readings[j] - @pattern[j]
+}
+
+// Returns the pattern with the meter's amount of the load added, or none if it doesn't have the
+// load.
+fn Meter.with_load(self, load: [F64]) -> List<F64>? {
+  proved require load.size == @pattern.size
+  claim if result is some(fuller) { fuller.size == @pattern.size }
+
+  hours = List.filled_by(load.size, j => j).filter(j => load[j] != 0.0)
+  var pattern = copy @pattern
+  vectors.add_scaled(edit pattern, median(hours.map(j => @gap(j) / load[j])), load)
+  if not @is_improved_by(pattern, load) or vectors.largest_size(pattern) > scaling.reach {
+    return none
+  }
+
+  errors = hours.count(j => grade(@row, j, pattern[j]) is :faulty)
+  if F64(errors) <= most_errors * F64(hours.size) { pattern } else { none }
+}
+
+// A meter may have been given a load that overlaps its own, which leaves errors on either side.
+fn Meter.would_swap_to(self, load: [F64], start: Size, shapes: [List<F64>]) -> Bool {
+  proved require start + width <= @pattern.size and have_size(shapes, @pattern.size)
+
+  count_faults(@grades[max(start - width, 0)..min(start + 2 * width, @grades.size)]) >= 2
+    and @is_improved_by(refit(@row, @pattern, shapes), load)
+}
+
+fn Meter.is_improved_by(self, pattern: [F64], load: [F64]) -> Bool {
+  proved require pattern.size == @pattern.size
+
+  gain = misfit(@row, @pattern) - misfit(@row, pattern)
+  gain > least_gain * F64(load.count(height => height != 0.0))
+}
+
+// Returns 0 if none of the numbers is finite.
+fn median(numbers: [F64]) -> F64 {
+  finite = numbers.filter(number => number.is_finite()).sorted()
+  finite.get(finite.size / 2) else 0.0
+}
