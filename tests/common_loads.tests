@@ -154,3 +154,46 @@ fn expect_loads_kept(
   expect found.incidents.all(it => it == Incident { row, start: column, end: column + 1 })
   expect found.untrustworthy_rows == [] and found.untrustworthy_columns == []
 }
+
+test "chargers that all read the very same can't be told from a fault, so their hours are marked" {
+  var readings = fleet(40, 24, (r, c) => if r < 8 and 1 <= c <= 4 { 7.0 } else { 0.0 })
+  readings[0][2] = each(some(7.0), none, some(0.0), some(65535.0))
+  expect pursuit.split(readings, noise).untrustworthy_columns == [1, 2, 3, 4]
+}
+
+test "where one load outlasts another, the hours that are left over are marked" {
+  truth = List.filled_by(40, r => List.filled_by(24, c => {
+    house_load(r, c) + if r % 4 < 2 and 8 <= c < 13 + r % 4 { 7.0 } else { 0.0 }
+  }))
+
+  expect_trusted_loads_right(truth, pursuit.split(fleet(40, 24, (r, c) => truth[r][c]), noise))
+}
+
+test "a wild run that's common is still a fault in each meter, and marks its hours" {
+  var readings = houses()
+  for edit row in readings[..8] { row[1..5].fill(65535.0) }
+
+  found = pursuit.split(readings, noise)
+  expect found.incidents == List.filled_by(8, row => Incident { row, start: 1, end: 5 })
+  expect found.untrustworthy_rows == [] and found.untrustworthy_columns == [1, 2, 3, 4]
+}
+
+test "one that's rarer or shorter marks nothing" {
+  (rows, meters, end) = each((40, 7, 5), (30, 7, 5), (41, 8, 5), (40, 10, 4))
+  var readings = fleet(rows, 24, house_load)
+  for edit row in readings[..meters] { row[1..end].fill(65535.0) }
+
+  found = pursuit.split(readings, noise)
+  expect found.incidents == List.filled_by(meters, row => Incident { row, start: 1, end })
+  expect found.untrustworthy_rows == [] and found.untrustworthy_columns == []
+}
+
+test "rows of garbage don't make a run in one sound meter common" {
+  var rng = random.new(1), readings = houses()
+  for edit row in readings[..10] { row = row.map(_ => some(100.0 * rng.float())) }
+  readings[20][1..5].fill(65535.0)
+
+  found = pursuit.split(readings, noise)
+  expect found.untrustworthy_rows == List.filled_by(10, row => row)
+  expect found.untrustworthy_columns == []
+}
