@@ -1,12 +1,13 @@
 // A load that one meter in five has, and at least eight, in the same four adjacent columns, is
 // never wiped in a trusted row and column.
 
-import pursuit { Incident }
+import pursuit { Incident, Options, Percent }
 import random { Rng }
 import ./curves {
   fleet, house_load, household_shapes, houses, is_spotless, measure, mix, noise, quarter,
   short_peak, wobbled,
 }
+import ./plain_trust { expect_marks_right }
 
 type Meters = Int where 40 <= it <= 60
 type Households = Int where 0 <= it <= 2
@@ -196,4 +197,26 @@ test "rows of garbage don't make a run in one sound meter common" {
   found = pursuit.split(readings, noise)
   expect found.untrustworthy_rows == List.filled_by(10, row => row)
   expect found.untrustworthy_columns == []
+}
+
+// The runs are near the line in width and in number, and some of their cells are sound or missing.
+test "whatever the solver makes of shared runs, their columns are marked just when they're common" (
+  meters: Meters,
+  min_clean_percent: Percent,
+  seed: u32,
+) {
+  var rng = random.new(seed)
+  var readings = measure(base_loads(meters, households: 1, edit rng), edit rng)
+  for _ in 0..2 {
+    (start, width, size) = (rng.below(18), 1 + rng.below(7), (10.0).powi(rng.below(4)))
+    for edit row in readings[rng.below(20)..][..meters / 5 - 1 + rng.below(4)] {
+      for edit cell in row[start..start + width] {
+        if rng.chance(0.03) { continue }
+        cell = if rng.chance(0.03) { none } else { cell.map(it => it + size * (0.3 + rng.float())) }
+      }
+    }
+  }
+
+  options = Options { min_clean_percent }
+  expect_marks_right(readings, noise, options, pursuit.split(readings, noise, options))
 }

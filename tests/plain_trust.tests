@@ -22,10 +22,44 @@ pub fn expect_marks_right(readings: [List<F64?>], noise: F64, options: Options, 
     }
   }
 
+  heard = List.filled_by(readings.size, r => r).filter(r => not is_stuck(readings[r], noise, options))
+  counted = heard.filter(r => {
+    not found.untrustworthy_rows.has(r) or 2 * clean[r].count(it => it) > clean[r].size
+  })
+
   for c in 0..readings[0].size {
     expect found.untrustworthy_columns.has(c)
-      == are_too_few(trusted.map(row => row[c]), options, found.rank)
+      == (are_too_few(trusted.map(row => row[c]), options, found.rank)
+        or may_have_lost_a_load(found, clean, heard, counted, c))
   }
+}
+
+// README.md's rule for a column that may hold a common load.
+fn may_have_lost_a_load(
+  found: Split,
+  clean: [List<Bool>],
+  heard: [Int],
+  counted: [Int],
+  column: Int,
+) -> Bool {
+  needed = max(8, counted.size.ceil_div(5))
+  for start in max(column - 3, 0)..=min(column, clean[0].size - 4) {
+    runs = heard.filter(r => found.errors[r][start..start + 4].count(error => error != 0.0) >= 3)
+    whole = runs.count(r => counted.has(r) and not clean[r][start..start + 4].has(true))
+    if runs.size >= needed and 2 * whole >= needed and not are_all_marked(found, runs) { return true }
+  }
+
+  edges = counted.filter(r => {
+    near = found.pattern[r][max(column - 3, 0)..].first_items(min(column, 3) + 4).sorted()
+    0.0 < found.errors[r][column].abs() <= 2.0 * (near[near.size - 1] - near[0])
+  })
+
+  damaged = counted.count(r => not clean[r][column])
+  min(edges.size + 1, damaged) >= needed and not are_all_marked(found, edges)
+}
+
+fn are_all_marked(found: Split, rows: [Int]) -> Bool {
+  rows.all(r => found.untrustworthy_rows.has(r))
 }
 
 fn are_too_few(clean: [Bool], options: Options, rank: Size) -> Bool {
