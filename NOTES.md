@@ -28,6 +28,9 @@
 15. Cleaning never makes up a load that's under the floor, in any row or column, trusted or not.
 16. A floor changes nothing but the cleaned values.
 17. Exact zeros, in idle meters or at night, don't turn sound readings into faults.
+18. A common load is never wiped in a trusted row and column, even if one of its cells is wrong or
+    missing. It's common if at least one meter in five has it, and at least eight meters, in the same
+    four or more adjacent columns.
 
 ## Other rules
 The owner has decided these:

@@ -3,13 +3,15 @@
 // A short load is cheaper as errors unless a large share of the meters have it. What gives it away
 // is that those errors all have one shape, in different amounts.
 
-import ./common { Grade, count_faults, has_whole_run, is_common, width }
+import ./common { has_whole_run, is_common, width }
+import ./grades { Grade, count_faults, is_mostly_clean }
 import ./refit { misfit, refit }
 import ./scaling { Row, have_width }
 import ./spikes
 import ./vectors { have_size }
 
-// Each try is a pass over the matrix, and each load slows the refit.
+// Each try is a pass over the matrix, and each load slows the refit. Any that are left stay
+// faults, and get their columns marked.
 const max_tries = 16
 const max_loads = 8
 
@@ -96,8 +98,8 @@ fn Meter.new(index: Size, row: Row, take pattern: List<F64>) -> Meter {
   proved require pattern.size == row.readings.size
   claim result.index == index and result.pattern.size == row.readings.size
 
-  grades = List.filled_by(pattern.size, j => grade(row, j, pattern[j]))
-  Meter { index, row, pattern, grades }
+  cells = List.filled_by(pattern.size, j => grade(row, j, pattern[j]))
+  Meter { index, row, pattern, grades: cells }
 }
 
 fn grade(row: Row, j: Size, expected: F64) -> Grade {
@@ -109,7 +111,7 @@ fn grade(row: Row, j: Size, expected: F64) -> Grade {
 
 // A broken or idle meter doesn't make a load any rarer.
 fn Meter.has_say(self) -> Bool {
-  common.is_mostly_clean(@grades)
+  is_mostly_clean(@grades)
     and (vectors.largest_size(@pattern) > @row.gross_gap() or @has_close_faults())
 }
 

@@ -11,8 +11,10 @@ pub module
 must not panic
 
 import ./cells { Threshold, has_shape_of }
+import ./common
 import ./factors { is_made_of }
 import ./gauge
+import ./grades
 import ./incidents { are_apart, is_fault, times_covered }
 import ./scaling { are_few, count_ordinary, count_outsized }
 import ./solver
@@ -60,8 +62,8 @@ pub data Split {
   // The rows that are stuck, have too few clean cells, or have clean cells that can't show one of
   // the shapes, in order. Their cleaned values and their faults are guesses.
   untrustworthy_rows: List<Size>,
-  // The columns with too few clean cells in the trusted rows, in order. Where no meter has a
-  // reading, the pattern is 0, so the cleaned values in these columns are guesses too.
+  // The columns that have too few clean cells in the trusted rows, or faults so common that they
+  // may be a load, in order. Their cleaned values are guesses too.
   untrustworthy_columns: List<Size>,
   // The most by which the pattern plus the error misses any reading.
   residual: F64,
@@ -348,16 +350,19 @@ pub fn split(readings: [List<F64?>], noise: F64, options: Options = Options {}) 
     }
   }
 
-  // A column is marked exactly when it has too few clean cells in the rows that aren't.
+  // A column is marked exactly when it has too few clean cells in the rows that aren't, or its
+  // faults may be a common load.
   claim if succeeds {
+    summary = grades.reports(counted, result.pattern, result.errors, result.untrustworthy_rows)
     every c in 0..width(readings) {
-      result.untrustworthy_columns.has(c) == trust.column_has_too_few(
-        readings,
-        result.errors,
-        result.untrustworthy_rows,
-        c,
-        standard_for(options, result.rank),
-      )
+      result.untrustworthy_columns.has(c)
+        == (trust.column_has_too_few(
+          readings,
+          result.errors,
+          result.untrustworthy_rows,
+          c,
+          standard_for(options, result.rank),
+        ) or common.may_hold_loads(summary, width(readings))[c])
     }
   }
 
@@ -443,6 +448,8 @@ pub fn split(readings: [List<F64?>], noise: F64, options: Options = Options {}) 
   residual = cells.residual(readings, pattern, errors) else fail Problem.overflow
   standard = Standard { min_clean_percent: options.min_clean_percent, rank }
   untrustworthy_rows = trust.untrustworthy_rows(readings, errors, are_stuck, shapes, standard)
+  reports = grades.reports(heard, pattern, errors, untrustworthy_rows)
+  are_in_doubt = common.may_hold_loads(reports, columns)
   Split {
     pattern,
     errors,
@@ -450,7 +457,7 @@ pub fn split(readings: [List<F64?>], noise: F64, options: Options = Options {}) 
     incidents: incidents.group(errors),
     untrustworthy_rows,
     untrustworthy_columns: trust.untrustworthy_columns(
-      readings, errors, untrustworthy_rows, columns, standard,
+      readings, errors, untrustworthy_rows, are_in_doubt, standard,
     ),
     residual,
     fault_threshold: threshold.shared,

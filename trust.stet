@@ -95,18 +95,22 @@ fn count_clean(row: [F64?], errors: [F64]) -> Size {
   count
 }
 
-// Only the trusted rows are counted, so that a batch of dead meters doesn't condemn every column.
+// Returns the columns that are in doubt, or have too few clean cells. For that only the trusted
+// rows are counted, so that a batch of dead meters doesn't condemn every column.
 pub fn untrustworthy_columns(
   readings: [List<F64?>],
   errors: [List<F64>],
   marked_rows: [Size],
-  columns: Size,
+  are_in_doubt: [Bool],
   standard: Standard,
 ) -> List<Size> {
+  spec columns = are_in_doubt.size
+
   proved require has_shape_of(errors, readings) and rises_under(marked_rows, readings.size)
   proved require every row in readings { row.size == columns }
   claim every c in 0..columns {
-    result.has(c) == column_has_too_few(readings, errors, marked_rows, c, standard)
+    result.has(c)
+      == (are_in_doubt[c] or column_has_too_few(readings, errors, marked_rows, c, standard))
   }
 
   claim every c in 0..columns {
@@ -124,7 +128,7 @@ pub fn untrustworthy_columns(
     is_marked[marked] = true
   }
 
-  var trusted_rows: Size = 0, clean_counts = List<Size>.filled(columns, 0)
+  var trusted_rows: Size = 0, clean_counts = List<Size>.filled(are_in_doubt.size, 0)
   for r, row in readings {
     invariant trusted_rows == count_trusted(marked_rows, r)
     invariant every c in 0..columns {
@@ -138,7 +142,7 @@ pub fn untrustworthy_columns(
 
   var found = List<Size>()
   for c, clean in clean_counts {
-    if not standard.is_met(clean, trusted_rows) { found.push(c) }
+    if are_in_doubt[c] or not standard.is_met(clean, trusted_rows) { found.push(c) }
   }
 
   found

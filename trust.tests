@@ -19,7 +19,7 @@ test "a column is judged by its faults and gaps in the trusted rows" {
   errors[1][1] = 5.0
   errors[2][3] = 5.0
   errors[4].fill(5.0)
-  expect untrustworthy_columns(readings, errors, [4], 4, Standard {
+  expect untrustworthy_columns(readings, errors, [4], [false; 4], Standard {
     min_clean_percent: 75,
     rank: 1,
   }) == [1]

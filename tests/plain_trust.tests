@@ -22,7 +22,8 @@ pub fn expect_marks_right(readings: [List<F64?>], noise: F64, options: Options, 
     }
   }
 
-  heard = List.filled_by(readings.size, r => r).filter(r => not is_stuck(readings[r], noise, options))
+  heard =
+    List.filled_by(readings.size, r => r).filter(r => not is_stuck(readings[r], noise, options))
   counted = heard.filter(r => {
     not found.untrustworthy_rows.has(r) or 2 * clean[r].count(it => it) > clean[r].size
   })
@@ -46,7 +47,9 @@ fn may_have_lost_a_load(
   for start in max(column - 3, 0)..=min(column, clean[0].size - 4) {
     runs = heard.filter(r => found.errors[r][start..start + 4].count(error => error != 0.0) >= 3)
     whole = runs.count(r => counted.has(r) and not clean[r][start..start + 4].has(true))
-    if runs.size >= needed and 2 * whole >= needed and not are_all_marked(found, runs) { return true }
+    if runs.size >= needed and 2 * whole >= needed and not are_all_marked(found, runs) {
+      return true
+    }
   }
 
   edges = counted.filter(r => {

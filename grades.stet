@@ -1,0 +1,82 @@
+// Sums up what became of each meter's cells, for the rules that look across the meters.
+
+// A fault is an edge if the pattern within this many columns rises or falls by at least half of it,
+// as it would if only part of a load had been kept.
+const edge_reach = 3
+
+pub type Grade = clean | missing | faulty | edge
+
+// A marked row still counts if most of its cells are clean. Otherwise it's broken.
+pub type Standing = trusted | marked | broken
+
+pub data Report { grades: List<Grade>, standing: Standing }
+
+pub fn Report.counts(self) -> Bool { @standing is not :broken }
+
+pub spec fn have_columns(reports: [Report], columns: Int) -> Bool {
+  every report in reports { report.grades.size == columns }
+}
+
+pub fn count_faults(grades: [Grade]) -> Size { grades.count(grade => grade is :faulty | :edge) }
+
+pub fn is_mostly_clean(grades: [Grade]) -> Bool {
+  2 * grades.count(grade => grade is :clean) > grades.size
+}
+
+pub fn reports(
+  readings: [[F64?]],
+  pattern: [List<F64>],
+  errors: [List<F64>],
+  marked_rows: [Size],
+) -> List<Report> {
+  proved require pattern.size == readings.size and errors.size == readings.size
+  proved require every r, row in readings {
+    pattern[r].size == row.size and errors[r].size == row.size
+  }
+
+  proved require every r in marked_rows { r < readings.size }
+  claim result.size == readings.size and every r, row in readings {
+    identical(result[r], report(row, pattern[r], errors[r], marked_rows.has(r)))
+  }
+
+  var is_marked = List.filled(readings.size, false)
+  for i, marked in marked_rows {
+    invariant every r in 0..readings.size { is_marked[r] == marked_rows[..i].has(r) }
+
+    is_marked[marked] = true
+  }
+
+  List.filled_by(readings.size, r => report(readings[r], pattern[r], errors[r], is_marked[r]))
+}
+
+pub fn report(row: [F64?], pattern: [F64], errors: [F64], is_marked: Bool) -> Report {
+  proved require pattern.size == row.size and errors.size == row.size
+  claim result.grades.size == row.size
+
+  grades = List.filled_by(row.size, c => {
+    if row[c] is none { return Grade.missing }
+    if errors[c] == 0.0 { return Grade.clean }
+    if errors[c].abs() <= 2.0 * rise_near(pattern, c) { Grade.edge } else { Grade.faulty }
+  })
+
+  standing: Standing = if not is_marked {
+    :trusted
+  } else if is_mostly_clean(grades) {
+    :marked
+  } else {
+    :broken
+  }
+
+  Report { grades, standing }
+}
+
+fn rise_near(pattern: [F64], column: Size) -> F64 {
+  proved require column < pattern.size
+
+  var lowest = pattern[column], highest = pattern[column]
+  for load in pattern[max(column - edge_reach, 0)..min(column + edge_reach + 1, pattern.size)] {
+    (lowest, highest) = (min(lowest, load), max(highest, load))
+  }
+
+  highest - lowest
+}
