@@ -3,7 +3,7 @@
 // A short load is cheaper as errors unless a large share of the meters have it. What gives it away
 // is that those errors all have one shape, in different amounts.
 
-import ./common { has_whole_run, is_common, width }
+import ./common { has_run, has_whole_run, is_common, width }
 import ./grades { Grade, count_faults, is_mostly_clean }
 import ./refit { misfit, refit }
 import ./scaling { Row, have_width }
@@ -55,6 +55,8 @@ pub fn restore(
     owners = meters.filter(meter => has_whole_run(meter.grades, start) and meter.has_say())
     if not is_common(first_share * owners.size, fleet) or are_broken(owners, start) { continue }
 
+    // One column short of a load, the few whole runs are those with a gap or a glitch beside it.
+    if 3 * owners.size < meters.count(meter => has_run(meter.grades, start)) { continue }
     if tries == max_tries or found == max_loads { break }
     tries += 1
 
@@ -147,7 +149,8 @@ fn Meter.is_frozen(self, start: Size) -> Bool {
     )
 }
 
-// Returns the usual shape of the owners' errors, which is 0 where most of them have none.
+// Returns the usual shape of the owners' errors, which is 0 where most of them have none, or only
+// one has.
 fn shape_of(owners: [Meter], start: Size, columns: Size) -> List<F64> {
   proved require start + width <= columns
   proved require every meter in owners { meter.pattern.size == columns }
@@ -156,7 +159,7 @@ fn shape_of(owners: [Meter], start: Size, columns: Size) -> List<F64> {
   sizes = owners.map(meter => median(List.filled_by(width, k => meter.gap(start + k))))
   List.filled_by(columns, j => {
     faults = owners.count(meter => meter.grades[j] is :faulty)
-    if faults <= owners.count(meter => meter.grades[j] is :clean) { return 0.0 }
+    if faults < 2 or faults <= owners.count(meter => meter.grades[j] is :clean) { return 0.0 }
     median(List.filled_by(owners.size, k => owners[k].gap(j) / sizes[k]))
   })
 }

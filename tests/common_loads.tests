@@ -220,3 +220,13 @@ test "whatever the solver makes of shared runs, their columns are marked just wh
   options = Options { min_clean_percent }
   expect_marks_right(readings, noise, options, pursuit.split(readings, noise, options))
 }
+
+test "a glitch beside a load doesn't become part of its shape" {
+  var readings = shifts()
+  readings[1][3] = 65535.0
+  readings[5][3] = none
+
+  found = pursuit.split(readings, noise)
+  expect found.incidents == [Incident { row: 1, start: 3, end: 4 }]
+  expect found.untrustworthy_rows == [] and found.untrustworthy_columns == []
+}
