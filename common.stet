@@ -49,12 +49,12 @@ fn is_common_run(reports: [Report], meters: Size, start: Size) -> Bool {
 }
 
 // Where loads overlap, the pattern can keep the hours that they share and leave the rest as faults,
-// which may be a single column. One of its cells may be wrong or missing.
+// which may be a single column. A quarter of its cells may be wrong or missing.
 fn is_common_edge(reports: [Report], meters: Size, column: Size) -> Bool {
   proved require every report in reports { column < report.grades.size }
 
   edges = reports.count(report => report.counts() and report.grades[column] is :edge)
-  is_common(edges + 1, meters)
+  is_common(4 * edges / 3, meters)
     and is_common(reports.count(it => it.counts() and it.grades[column] is not :clean), meters)
     and reports.any(report => report.standing is :trusted and report.grades[column] is :edge)
 }

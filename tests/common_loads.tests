@@ -167,7 +167,9 @@ test "where one load outlasts another, the hours that are left over are marked" 
     house_load(r, c) + if r % 4 < 2 and 8 <= c < 13 + r % 4 { 7.0 } else { 0.0 }
   }))
 
-  expect_trusted_loads_right(truth, pursuit.split(fleet(40, 24, (r, c) => truth[r][c]), noise))
+  var readings = fleet(40, 24, (r, c) => truth[r][c])
+  for k in 0..each(0, 4) { readings[1 + 4 * k][13] = none }
+  expect_trusted_loads_right(truth, pursuit.split(readings, noise))
 }
 
 test "a wild run that's common is still a fault in each meter, and marks its hours" {

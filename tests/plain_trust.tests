@@ -58,7 +58,7 @@ fn may_have_lost_a_load(
   })
 
   damaged = counted.count(r => not clean[r][column])
-  min(edges.size + 1, damaged) >= needed and not are_all_marked(found, edges)
+  4 * edges.size >= 3 * needed and damaged >= needed and not are_all_marked(found, edges)
 }
 
 fn are_all_marked(found: Split, rows: [Int]) -> Bool {
