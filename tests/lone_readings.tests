@@ -2,7 +2,12 @@
 // the pattern.
 
 import pursuit { Split }
-import ./curves { house_load, houses, noise }
+import random
+import ./curves { house_load, household_shapes, houses, measure, mix, noise }
+
+type Shapes = Int where 1 <= it <= 3
+type Reporters = Int where 1 <= it <= 3
+type Exponent = Int where 0 <= it <= 8
 
 // Leaves the column with readings in just these rows.
 fn keep_only(edit readings: [List<F64?>], column: Size, rows: [Int]) {
@@ -38,4 +43,24 @@ test "a sound reading that's alone in its column is kept, and fills in the other
   found = pursuit.split(readings, noise)
   expect_harm_kept_to([], [10], found)
   expect (found.cleaned[0][10] - house_load(0, 10)).abs() < 0.05
+}
+
+test "whatever the few meters that report an hour send, the rest of the answer is sound" (
+  shapes: Shapes,
+  reporters: Reporters,
+  exponent: Exponent,
+  seed: u32,
+) {
+  var rng = random.new(seed)
+  truth = mix(household_shapes(24)[..shapes], meters: 40, spread: 4.0, edit rng)
+  var readings = measure(truth, edit rng)
+  (column, rows) = (rng.below(24), List.filled_by(reporters, row => row))
+  keep_only(edit readings, column, rows)
+  for edit row in readings[..1 + rng.below(reporters)] {
+    row[column] = (10.0).powi(exponent) * rng.normal()
+  }
+
+  found = pursuit.split(readings, noise)
+  expect_harm_kept_to(rows, [column], found)
+  expect found.rank == shapes
 }
