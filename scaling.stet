@@ -83,6 +83,23 @@ pub fn Scaled.only(self, chosen: [Int]) -> Scaled {
   }
 }
 
+// Returns the same rows, with every reading missing in the chosen columns.
+pub fn Scaled.without_columns(self, are_chosen: [Bool]) -> Scaled {
+  proved require are_chosen.size == @columns
+  claim result.rows.size == @rows.size and result.columns == @columns
+
+  rows = @rows.map(row => Row {
+    ..row,
+    readings: List.filled_by(@columns, j => if are_chosen[j] {
+      F64.nan()
+    } else {
+      row.readings[j]
+    }),
+  })
+
+  Scaled { rows, columns: @columns, noise: @noise, noise_share: @noise_share }
+}
+
 pub spec fn have_width(rows: [Row], columns: Int) -> Bool {
   every row in rows { row.readings.size == columns }
 }

@@ -10,7 +10,8 @@
 // 2. It runs again with those cells hidden. Runs of errors that overlap in several rows leak into
 //    the first pattern as false shapes, and this leaves only the true ones.
 // 3. Each column and then each row is refitted from all its readings, so a cell that was wrongly
-//    hidden is cleared. That's repeated while it helps, since each is fitted to the other.
+//    hidden is cleared. That's repeated while it helps, since each is fitted to the other. A
+//    column that a lone glitch has taken over is then left out.
 // 4. The weakest shape is dropped, for as long as the others fit as well without it.
 // 5. Errors of one shape that enough meters share are a load, and are put back in the pattern.
 
@@ -21,6 +22,7 @@ import ./refit { Effort, misfit, refit }
 import ./scaling { Row, Scaled, have_width, must_keep_noise }
 import ./settling { Pace, Shrinking }
 import ./svd
+import ./towers
 import ./vectors { have_size }
 import ./zeros
 
@@ -180,6 +182,21 @@ fn Estimate.refine(edit self, scaled: Scaled, witnesses: [Int]) {
   claim @has_sides(scaled.rows.size, scaled.columns)
 
   @refit_until_settled(scaled, witnesses)
+  are_towers = towers.find(scaled.rows, scaled.columns, @pattern, @shapes)
+  if not are_towers.has(true) { return @settle_rank(scaled) }
+
+  // The rest goes on as if no meter had reported those columns.
+  rest = scaled.without_columns(are_towers)
+  @pattern = @pattern.map(row => vectors.without(row, are_towers))
+  @shapes = vectors.orthonormalize(@shapes.map(shape => vectors.without(shape, are_towers)))
+  @refit_until_settled(rest, witnesses)
+  @settle_rank(rest)
+}
+
+fn Estimate.settle_rank(edit self, scaled: Scaled) {
+  proved require @has_sides(scaled.rows.size, scaled.columns)
+  claim @has_sides(scaled.rows.size, scaled.columns)
+
   @drop_spare_shapes(scaled)
 
   // This comes last, since in a large matrix a short load can pass for a spare shape.

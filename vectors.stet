@@ -12,6 +12,14 @@ pub fn scale(edit vector: [F64], factor: F64) {
   for edit x in vector { x *= factor }
 }
 
+// Returns the vector with 0 in the chosen places.
+pub fn without(vector: [F64], are_chosen: [Bool]) -> List<F64> {
+  proved require are_chosen.size == vector.size
+  claim result.size == vector.size
+
+  List.filled_by(vector.size, i => if are_chosen[i] { 0.0 } else { vector[i] })
+}
+
 // Adds `factor` times `vector` to `total`.
 pub simd fn add_scaled(edit total: [F64], factor: F64, vector: [F64]) {
   require vector.size == total.size

@@ -1,0 +1,50 @@
+// Finds a glitch that has become part of a shape, in a column that hardly any meter reported.
+//
+// The pattern can pass through as many of a column's readings as it has shapes, whatever they hold.
+// A wild one then towers over the rest of its shape, and every meter that lacks the column seems to
+// hide that shape.
+
+import math
+import ./cholesky
+import ./scaling { Row, have_width }
+import ./vectors { have_size }
+
+// A column towers if some blend of the shapes is this many times as long there as in all the
+// well-reported columns together.
+const steepness = 3.0
+
+// Keeps the equations solvable if a shape has nothing in those columns.
+const damping = 1e-14
+
+// Tells for each column whether it towers, and rests on at most one reading more than the rank.
+pub fn find(rows: [Row], columns: Size, pattern: [List<F64>], shapes: [List<F64>]) -> List<Bool> {
+  proved require have_width(rows, columns) and have_size(shapes, columns)
+  proved require pattern.size == rows.size and have_size(pattern, columns)
+  claim result.size == columns
+
+  // An idle meter's readings say nothing about a shape's height.
+  var busy_rows = 0.0, clean = List.filled(columns, 0.0)
+  for i, row in rows {
+    if not (vectors.largest_size(pattern[i]) > row.gross_gap()) { continue }
+    busy_rows += 1.0
+    for j, expected in pattern[i] {
+      if (row.readings[j] - expected).abs() <= row.gross_gap(expected) { clean[j] += 1.0 }
+    }
+  }
+
+  are_thin = clean.map(count => count <= F64(shapes.size + 1) and 2.0 * count < busy_rows)
+  if 2 * are_thin.count(is_thin => is_thin) >= columns { return List.filled(columns, false) }
+
+  rest = shapes.map(shape => vectors.without(shape, are_thin))
+  products = List.filled_by(rest.size, k => List.filled_by(rest.size, other => {
+    math.dot(rest[k], rest[other]) + if other == k { damping } else { 0.0 }
+  }))
+
+  List.filled_by(columns, j => {
+    if not are_thin[j] { return false }
+    heights = shapes.map(shape => shape[j])
+    var factor = copy products, blend = copy heights
+    cholesky.solve(edit factor, edit blend)
+    not (math.dot(heights, blend) <= steepness * steepness)
+  })
+}
