@@ -1,7 +1,17 @@
 // If what a column says of some shape rests on one reading or none, its filled cells are guesses.
 
-import pursuit
-import ./curves { fleet, house_load, is_spotless, noise, quarter, wobbled }
+import pursuit { Options }
+import random
+import ./curves {
+  fleet, house_load, household_shapes, is_spotless, mix, noise, quarter, scatter, short_peak,
+  wobbled,
+}
+import ./plain_trust { expect_marks_right }
+
+type Households = Int where 1 <= it <= 2
+type Chargers = Int where 8 <= it <= 10
+type Reporters = Int where 0 <= it <= 3
+type Exponent = Int where 0 <= it <= 3
 
 // Every fourth house charges in columns 1 to 8, and these many of those missed column 3.
 fn long(missed: Size) -> List<List<F64?>> {
@@ -43,4 +53,36 @@ test "a meter that's far larger than the rest gets no hour marked, even one that
   var readings = each(exact, wobbled(exact))
   if each(false, true) { readings[7][3] = none }
   expect is_spotless(pursuit.split(readings, noise))
+}
+
+// Ten meters are idle but for their noise, and one of the others may be a factory.
+test "an hour is marked if under two chargers report it, and just when some blend is hidden" (
+  households: Households,
+  chargers: Chargers,
+  reporters: Reporters,
+  exponent: Exponent,
+  has_percent: Bool,
+  seed: u32,
+) {
+  var rng = random.new(seed)
+  var truth = mix(household_shapes(24)[..households], meters: 40, spread: 4.0, edit rng)
+  start = rng.below(17)
+  for edit row in truth[..chargers] {
+    amount = 3.0 + 6.0 * rng.float()
+    for c, height in short_peak(24, start, 8, is_flat: true) { row[c] += amount * height }
+  }
+
+  truth[20] = truth[20].map(load => load * (10.0).powi(exponent))
+  for edit row in truth[30..] { row.fill(0.0) }
+
+  options = Options { noise_percent: if has_percent { 1.0 } else { 0.0 } }
+  var readings = scatter(truth, noise, options.noise_percent, edit rng)
+  hour = start + rng.below(8)
+  for edit row in readings[reporters..chargers] { row[hour] = none }
+  readings[20][(hour + 12) % 24] = none
+
+  found = pursuit.split(readings, noise, options)
+  expect reporters >= 2 or found.untrustworthy_columns.has(hour)
+  expect found.untrustworthy_columns.all(column => column == hour)
+  expect_marks_right(readings, noise, options, found)
 }

@@ -28,11 +28,74 @@ pub fn expect_marks_right(readings: [List<F64?>], noise: F64, options: Options, 
     not found.untrustworthy_rows.has(r) or 2 * clean[r].count(it => it) > clean[r].size
   })
 
+  amounts = amounts_in_levels(found, options, shapes, counted)
   for c in 0..readings[0].size {
-    expect found.untrustworthy_columns.has(c)
-      == (are_too_few(trusted.map(row => row[c]), options, found.rank)
-        or may_have_lost_a_load(found, clean, heard, counted, c))
+    is_marked = found.untrustworthy_columns.has(c)
+    if are_too_few(trusted.map(row => row[c]), options, found.rank)
+        or may_have_lost_a_load(found, clean, heard, counted, c) {
+      expect is_marked
+    } else {
+      // Rounding may decide a column that's on the line.
+      cells = counted.map(r => clean[r][c])
+      expect hides_a_blend(amounts, cells, ratio: if is_marked { 98.99 } else { 99.01 }) == is_marked
+    }
   }
+}
+
+// Returns each counted row's amounts of the shapes, scaled by README.md's rule for a column that
+// hides one.
+fn amounts_in_levels(
+  found: Split,
+  options: Options,
+  shapes: [List<F64>],
+  counted: [Int],
+) -> List<List<F64>> {
+  sizes = counted.map(r => {
+    length = dot(found.pattern[r], unit(found.pattern[r]))
+    typical = length / F64(found.pattern[r].size).sqrt()
+    if length == 0.0 { return 0.0 }
+    length / (found.fault_threshold / options.fault_sigmas + options.noise_percent / 100.0 * typical)
+  })
+
+  clear = sizes.filter(size => size > 10.0).sorted().reversed()
+  limit = min(clear.get(clear.size / 5) else 1000.0, 1000.0)
+  List.filled_by(counted.size, i => {
+    shapes.map(shape => min(sizes[i], limit) * dot(unit(found.pattern[counted[i]]), shape))
+  })
+}
+
+// Tries leaving out each of the clean cells in turn, and none of them.
+fn hides_a_blend(amounts: [List<F64>], clean: [Bool], ratio: F64) -> Bool {
+  if not clean.has(false) { return false }
+
+  // A blend x is hidden if x * balance * x is under 0.
+  rank = amounts[0].size
+  var balance = List.filled_by(rank, a => List.filled_by(rank, b => ratio * F64(Int(a == b))))
+  for i, row in amounts { add_square(edit balance, if clean[i] { ratio } else { -1.0 }, row) }
+
+  for i, row in amounts {
+    var rest = copy balance
+    if clean[i] { add_square(edit rest, -ratio, row) }
+    if has_negative_pivot(rest) { return true }
+  }
+
+  false
+}
+
+fn add_square(edit matrix: [List<F64>], weight: F64, vector: [F64]) {
+  for a, x in vector {
+    for b, y in vector { matrix[a][b] += weight * x * y }
+  }
+}
+
+fn has_negative_pivot(take matrix: List<List<F64>>) -> Bool {
+  for k in 0..matrix.size {
+    pivot = copy matrix[k]
+    if pivot[k] <= 0.0 { return true }
+    add_square(edit matrix, -1.0 / pivot[k], pivot)
+  }
+
+  false
 }
 
 // README.md's rule for a column that may hold a common load.
