@@ -31,6 +31,7 @@
 18. A common load is never wiped in a trusted row and column, even if one of its cells is wrong or
     missing. It's common if at least one meter in five has it, and at least eight meters, in the same
     four or more adjacent columns.
+19. A column whose clean cells can't show one of the shapes is never trusted.
 
 ## Other rules
 The owner has decided these:

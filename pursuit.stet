@@ -14,9 +14,11 @@ import ./cells { Threshold, has_shape_of }
 import ./common
 import ./factors { is_made_of }
 import ./gauge
-import ./grades
+import ./grades { Report, have_columns }
+import ./hours
 import ./incidents { are_apart, is_fault, times_covered }
 import ./scaling { are_few, count_ordinary, count_outsized }
+import ./scatter { Scatter }
 import ./solver
 import ./stuck
 import ./trust { Standard, has_too_few, rises_under }
@@ -62,8 +64,8 @@ pub data Split {
   // The rows that are stuck, have too few clean cells, or have clean cells that can't show one of
   // the shapes, in order. Their cleaned values and their faults are guesses.
   untrustworthy_rows: List<Size>,
-  // The columns that have too few clean cells in the trusted rows, or faults so common that they
-  // may be a load, in order. Their cleaned values are guesses too.
+  // The columns that have too few clean cells in the trusted rows, hide a shape, or have faults so
+  // common that they may be a load, in order. Their cleaned values are guesses too.
   untrustworthy_columns: List<Size>,
   // The most by which the pattern plus the error misses any reading.
   residual: F64,
@@ -350,19 +352,27 @@ pub fn split(readings: [List<F64?>], noise: F64, options: Options = Options {}) 
     }
   }
 
-  // A column is marked exactly when it has too few clean cells in the rows that aren't, or its
-  // faults may be a common load.
+  // A column with too few clean cells in the rows that aren't is always marked.
   claim if succeeds {
-    summary = grades.reports(counted, result.pattern, result.errors, result.untrustworthy_rows)
+    every c in 0..width(readings) {
+      if is_too_sparse(readings, options, result, c) { result.untrustworthy_columns.has(c) }
+    }
+  }
+
+  // Any other is marked exactly when its faults may be a common load, or it hides a shape.
+  claim if succeeds {
+    fit = solver.fit(counted, width(readings), noise, options.noise_percent / 100.0)
+    in_doubt = doubtful_columns(
+      grades.reports(counted, result.pattern, result.errors, result.untrustworthy_rows),
+      result.pattern,
+      fit.shapes,
+      Scatter { noise: fit.noise, share: options.noise_percent / 100.0 },
+      width(readings),
+    )
+
     every c in 0..width(readings) {
       result.untrustworthy_columns.has(c)
-        == (trust.column_has_too_few(
-          readings,
-          result.errors,
-          result.untrustworthy_rows,
-          c,
-          standard_for(options, result.rank),
-        ) or common.may_hold_loads(summary, width(readings))[c])
+        == (in_doubt[c] or is_too_sparse(readings, options, result, c))
     }
   }
 
@@ -449,7 +459,13 @@ pub fn split(readings: [List<F64?>], noise: F64, options: Options = Options {}) 
   standard = Standard { min_clean_percent: options.min_clean_percent, rank }
   untrustworthy_rows = trust.untrustworthy_rows(readings, errors, are_stuck, shapes, standard)
   reports = grades.reports(heard, pattern, errors, untrustworthy_rows)
-  are_in_doubt = common.may_hold_loads(reports, columns)
+  are_in_doubt = doubtful_columns(
+    reports,
+    pattern,
+    shapes,
+    Scatter { noise: used_noise, share: noise_share },
+    columns,
+  )
   Split {
     pattern,
     errors,
@@ -491,6 +507,23 @@ pub fn estimate_noise(readings: [List<F64?>]) -> NoiseEstimate fails Problem use
 
   found = gauge.measure(counted, columns) else fail Problem.overflow
   NoiseEstimate { noise: found.noise, noise_percent: 100.0 * found.share }
+}
+
+// Tells for each column whether its faults may be a common load, or it hides a shape.
+internal fn doubtful_columns(
+  reports: [Report],
+  pattern: [List<F64>],
+  shapes: [List<F64>],
+  levels: Scatter,
+  columns: Size,
+) -> List<Bool> {
+  proved require have_columns(reports, columns) and pattern.size == reports.size
+  proved require have_size(pattern, columns) and have_size(shapes, columns)
+  claim result.size == columns
+
+  may_hold_loads = common.may_hold_loads(reports, columns)
+  hide_shapes = hours.hide_shapes(reports, pattern, shapes, levels, columns)
+  List.filled_by(columns, c => may_hold_loads[c] or hide_shapes[c])
 }
 
 fn shows_scatter(row: [F64?]) -> Bool {
@@ -550,6 +583,11 @@ internal spec fn without_stuck(readings: [List<F64?>], noise: F64, options: Opti
 
 spec fn standard_for(options: Options, rank: Size) -> Standard {
   Standard { min_clean_percent: options.min_clean_percent, rank }
+}
+
+spec fn is_too_sparse(readings: [List<F64?>], options: Options, found: Split, column: Int) -> Bool {
+  standard = standard_for(options, found.rank)
+  trust.column_has_too_few(readings, found.errors, found.untrustworthy_rows, column, standard)
 }
 
 internal spec fn width(readings: [List<F64?>]) -> Int {

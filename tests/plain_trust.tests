@@ -37,7 +37,8 @@ pub fn expect_marks_right(readings: [List<F64?>], noise: F64, options: Options, 
     } else {
       // Rounding may decide a column that's on the line.
       cells = counted.map(r => clean[r][c])
-      expect hides_a_blend(amounts, cells, ratio: if is_marked { 98.99 } else { 99.01 }) == is_marked
+      expect hides_a_blend(amounts, cells, ratio: if is_marked { 98.99 } else { 99.01 })
+        == is_marked
     }
   }
 }
@@ -54,7 +55,8 @@ fn amounts_in_levels(
     length = dot(found.pattern[r], unit(found.pattern[r]))
     typical = length / F64(found.pattern[r].size).sqrt()
     if length == 0.0 { return 0.0 }
-    length / (found.fault_threshold / options.fault_sigmas + options.noise_percent / 100.0 * typical)
+    length
+      / (found.fault_threshold / options.fault_sigmas + options.noise_percent / 100.0 * typical)
   })
 
   clear = sizes.filter(size => size > 10.0).sorted().reversed()
@@ -71,7 +73,9 @@ fn hides_a_blend(amounts: [List<F64>], clean: [Bool], ratio: F64) -> Bool {
   // A blend x is hidden if x * balance * x is under 0.
   rank = amounts[0].size
   var balance = List.filled_by(rank, a => List.filled_by(rank, b => ratio * F64(Int(a == b))))
-  for i, row in amounts { add_square(edit balance, if clean[i] { ratio } else { -1.0 }, row) }
+  for i, row in amounts {
+    add_square(edit balance, if clean[i] { ratio } else { -1.0 }, row)
+  }
 
   for i, row in amounts {
     var rest = copy balance
