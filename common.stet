@@ -12,6 +12,7 @@ pub fn is_common(count: Int, meters: Size) -> Bool { count >= 8 and 5 * i128(cou
 // Whether the four cells from `start` on are faults, but for one at most.
 pub fn has_run(grades: [Grade], start: Size) -> Bool {
   proved require start + width <= grades.size
+  claim result == (faults_from(grades, start) >= 3)
 
   count_faults(grades[start..start + width]) >= width - 1
 }
@@ -19,6 +20,7 @@ pub fn has_run(grades: [Grade], start: Size) -> Bool {
 // The same, where that one is no clean cell either.
 pub fn has_whole_run(grades: [Grade], start: Size) -> Bool {
   proved require start + width <= grades.size
+  claim if faults_from(grades, start) == 4 { result }
 
   has_run(grades, start) and not grades[start..start + width].has(:clean)
 }
@@ -27,6 +29,14 @@ pub fn has_whole_run(grades: [Grade], start: Size) -> Bool {
 pub fn may_hold_loads(reports: [Report], columns: Size) -> List<Bool> {
   proved require have_columns(reports, columns)
   claim result.size == columns
+
+  // If a common load has been wiped, but for one cell, and any of that would be billed, its columns
+  // are all in doubt.
+  claim every start in 0..=columns - 4 {
+    if loses_a_load(reports, start) {
+      every c in start..start + 4 { result[c] }
+    }
+  }
 
   meters = reports.count(report => report.counts())
   runs = List.filled_by(columns, start => {
@@ -42,6 +52,9 @@ pub fn may_hold_loads(reports: [Report], columns: Size) -> List<Bool> {
 // three columns would do, or a batch of broken meters.
 fn is_common_run(reports: [Report], meters: Size, start: Size) -> Bool {
   proved require every report in reports { start + width <= report.grades.size }
+  claim if meters <= reports.size and loses_a_load(reports, start) { result }
+
+  proof runs_cover_faults(reports, start)
 
   is_common(reports.count(report => has_run(report.grades, start)), meters)
     and is_common(2 * reports.count(it => it.counts() and has_whole_run(it.grades, start)), meters)
@@ -57,4 +70,39 @@ fn is_common_edge(reports: [Report], meters: Size, column: Size) -> Bool {
   is_common(4 * edges / 3, meters)
     and is_common(reports.count(it => it.counts() and it.grades[column] is not :clean), meters)
     and reports.any(report => report.standing is :trusted and report.grades[column] is :edge)
+}
+
+// Whether one meter in five, and at least eight, have faults in the four columns from `start` on,
+// but for one cell, and one of those meters is trusted.
+pub spec fn loses_a_load(reports: [Report], start: Int) -> Bool {
+  lost = reports.count(report => faults_from(report.grades, start) >= 3)
+  wholly_lost = reports.count(report => report.counts() and faults_from(report.grades, start) == 4)
+  lost >= 8
+    and 5 * lost >= reports.size
+    and wholly_lost >= lost - 1
+    and reports.any(
+      report => report.standing is :trusted and faults_from(report.grades, start) >= 3
+    )
+}
+
+spec fn faults_from(grades: [Grade], start: Int) -> Int {
+  fault_at(grades, start)
+    + fault_at(grades, start + 1)
+    + fault_at(grades, start + 2)
+    + fault_at(grades, start + 3)
+}
+
+spec fn fault_at(grades: [Grade], column: Int) -> Int {
+  Int(grades.get(column) is some(:faulty) | some(:edge))
+}
+
+proof fn runs_cover_faults(reports: [Report], start: Size) {
+  require every report in reports { start + width <= report.grades.size }
+  decreases reports.size
+  claim reports.count(report => faults_from(report.grades, start) >= 3)
+    == reports.count(report => has_run(report.grades, start))
+  claim reports.count(report => report.counts() and faults_from(report.grades, start) == 4)
+    <= reports.count(it => it.counts() and has_whole_run(it.grades, start))
+
+  if not reports.is_empty() { runs_cover_faults(reports[..reports.size - 1], start) }
 }

@@ -1,5 +1,7 @@
 // Sums up what became of each meter's cells, for the rules that look across the meters.
 
+import ./scaling { is_silent }
+
 // A fault is an edge if the pattern within this many columns rises or falls by at least half of it,
 // as it would if only part of a load had been kept.
 const edge_reach = 3
@@ -51,7 +53,12 @@ pub fn reports(
 
 pub fn report(row: [F64?], pattern: [F64], errors: [F64], is_marked: Bool) -> Report {
   proved require pattern.size == row.size and errors.size == row.size
-  claim result.grades.size == row.size
+  claim result.grades.size == row.size and (result.standing is :trusted) == not is_marked
+  claim if is_silent(row) and is_marked { result.standing is :broken }
+  claim every c, grade in result.grades {
+    (grade is :missing) == (row[c] is none)
+      and (grade is :clean) == (row[c] is not none and errors[c] == 0.0)
+  }
 
   grades = List.filled_by(row.size, c => {
     if row[c] is none { return Grade.missing }
@@ -79,4 +86,39 @@ fn rise_near(pattern: [F64], column: Size) -> F64 {
   }
 
   highest - lowest
+}
+
+// The errors of a row with no readings make no difference to the reports.
+pub proof fn reports_ignore_silent_rows(
+  readings: [[F64?]],
+  pattern: [List<F64>],
+  errors: [List<F64>],
+  marked_rows: [Size],
+  other_errors: [List<F64>],
+  other_marked_rows: [Size],
+) {
+  require pattern.size == readings.size
+    and errors.size == readings.size
+    and other_errors.size == readings.size
+  require every r in marked_rows { r < readings.size }
+  require every r in other_marked_rows { r < readings.size }
+  require every r, row in readings {
+    pattern[r].size == row.size
+      and errors[r].size == row.size
+      and other_errors[r].size == row.size
+      and marked_rows.has(r) == other_marked_rows.has(r)
+      and (is_silent(row) or identical(errors[r], other_errors[r]))
+  }
+
+  claim identical(
+    reports(readings, pattern, errors, marked_rows),
+    reports(readings, pattern, other_errors, other_marked_rows),
+  )
+
+  prove every r, row in readings {
+    identical(
+      report(row, pattern[r], errors[r], marked_rows.has(r)),
+      report(row, pattern[r], other_errors[r], marked_rows.has(r)),
+    )
+  }
 }

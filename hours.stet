@@ -34,9 +34,17 @@ pub fn hide_shapes(
   proved require have_size(pattern, columns) and have_size(shapes, columns)
   claim result.size == columns
 
-  mixes = List.filled_by(reports.size, r => {
-    if reports[r].counts() { mix_of(pattern[r], shapes, levels) } else { no_mix(shapes.size) }
-  })
+  // Whatever the arithmetic says, there has to be a shape, and a cell to guess.
+  claim every c, hides in result {
+    if hides {
+      not shapes.is_empty() and any report in reports { report.grades[c] is not :clean }
+    }
+  }
+
+  var mixes = pattern.map(row => mix_of(row, shapes, levels))
+  for r, report in reports {
+    if not report.counts() { mixes[r].size = 0.0 }
+  }
 
   clear = mixes.map(mix => mix.size).filter(size => size > clear_size).sorted().reversed()
   limit = min(clear.get(clear.size / 5) else size_limit, size_limit)
@@ -89,7 +97,10 @@ fn mix_of(row: [F64], shapes: [List<F64>], levels: Scatter) -> Mix {
 
   // The sums are in units of the peak, so that they can't overflow.
   peak = vectors.largest_size(row)
-  if peak == 0.0 { return no_mix(shapes.size) }
+  if peak == 0.0 {
+    return Mix { direction: List.filled(shapes.size, 0.0), size: 0.0 }
+  }
+
   curve = row.map(load => load / peak)
   length = vectors.length(curve)
   Mix {
@@ -97,8 +108,6 @@ fn mix_of(row: [F64], shapes: [List<F64>], levels: Scatter) -> Mix {
     size: length / (levels.noise / peak + levels.share * length / F64(row.size).sqrt()),
   }
 }
-
-fn no_mix(rank: Size) -> Mix { Mix { direction: List.filled(rank, 0.0), size: 0.0 } }
 
 // Adds the weighted product of each two of the amounts to the matrix's lower triangle.
 fn add_square(edit matrix: [List<F64>], weight: F64, amounts: [F64]) {

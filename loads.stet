@@ -25,11 +25,11 @@ const most_errors = 0.25
 const least_gain = 0.25
 
 // One of the rows, with its pattern so far and what that makes of its cells.
-type Meter { index: Size, row: read Row, pattern: List<F64>, grades: List<Grade> }
+type Meter { row: Row, pattern: List<F64>, grades: List<Grade> }
   claim @pattern.size == @row.readings.size and @grades.size == @pattern.size
 
-spec fn all_fit(meters: [Meter], rows: Int, columns: Int) -> Bool {
-  every meter in meters { meter.index < rows and meter.pattern.size == columns }
+spec fn have_columns(meters: [Meter], columns: Int) -> Bool {
+  every meter in meters { meter.pattern.size == columns }
 }
 
 // Adds the common loads to the pattern, and their shapes to the others. Returns whether there were
@@ -44,40 +44,26 @@ pub fn restore(
   proved require pattern.size == rows.size and have_size(pattern, columns)
   claim have_size(pattern, columns) and have_size(shapes, columns)
 
-  var meters = List.filled_by(rows.size, i => Meter.new(i, rows[i], pattern[i]))
+  var meters = List.filled_by(rows.size, i => Meter.new(rows[i], pattern[i]))
   fleet = meters.count(meter => meter.has_say())
 
   var tries = 0, found = 0
   for end in width..=columns {
-    invariant all_fit(meters, rows.size, columns) and have_size(shapes, columns)
+    invariant meters.size == rows.size and have_columns(meters, columns)
+    invariant have_size(shapes, columns)
 
     start = end - width
-    owners = meters.filter(meter => has_whole_run(meter.grades, start) and meter.has_say())
-    if not is_common(first_share * owners.size, fleet) or are_broken(owners, start) { continue }
-
-    // One column short of a load, the few whole runs are those with a gap or a glitch beside it.
-    if 3 * owners.size < meters.count(meter => has_run(meter.grades, start)) { continue }
-    if tries == max_tries or found == max_loads { break }
+    owners = likely_owners(meters, fleet, start) else continue
+    if tries >= max_tries or found >= max_loads { break }
     tries += 1
 
     load = shape_of(owners, start, columns)
     if 2 * owners.count(meter => meter.with_load(load) is not none) <= owners.size { continue }
 
-    more_shapes = vectors.orthonormalize(shapes + [load])
-    loaded = meters.map(meter => meter.with_load(load))
-    count = loaded.count(fuller => fuller is not none)
-    if not is_common(count, fleet) {
-      others = meters.count(meter => {
-        meter.with_load(load) is none and meter.would_swap_to(load, start, more_shapes)
-      })
-
-      if not is_common(count + others, fleet) { continue }
-    }
-
-    for k, edit meter in meters {
-      if loaded[k] is some(fuller) { meter = Meter.new(meter.index, rows[meter.index], fuller) }
-    }
-
+    var more_shapes = copy shapes
+    more_shapes.push(load)
+    more_shapes = vectors.orthonormalize(more_shapes)
+    if not add_if_common(edit meters, fleet, load, start, more_shapes) { continue }
     shapes = more_shapes
     found += 1
   }
@@ -85,8 +71,8 @@ pub fn restore(
   if found == 0 { return false }
 
   tallest = vectors.largest_size(meters.map(meter => vectors.largest_size(meter.pattern)))
-  for meter in meters {
-    pattern[meter.index] = if meter.has_close_faults() {
+  for i, meter in meters {
+    pattern[i] = if meter.has_close_faults() {
       refit(meter.row, meter.pattern, shapes, tallest)
     } else {
       meter.pattern
@@ -96,12 +82,57 @@ pub fn restore(
   true
 }
 
-fn Meter.new(index: Size, row: Row, take pattern: List<F64>) -> Meter {
+// Returns the meters that have lost the four columns from `start` on, if that may be a common load.
+fn likely_owners(meters: [Meter], fleet: Size, start: Size) -> List<Meter>? {
+  proved require every meter in meters { start + width <= meter.pattern.size }
+  claim if result is some(owners) {
+    every owner in owners {
+      any meter in meters { owner.pattern.size == meter.pattern.size }
+    }
+  }
+
+  owners = meters.filter(meter => has_whole_run(meter.grades, start) and meter.has_say())
+  if not is_common(first_share * owners.size, fleet) or are_broken(owners, start) { return none }
+
+  // One column short of a load, the few whole runs are those with a gap or a glitch beside it.
+  if 3 * owners.size < meters.count(meter => has_run(meter.grades, start)) { none } else { owners }
+}
+
+// Gives the load to the meters that have it, if there are enough of them. `shapes` includes it.
+fn add_if_common(
+  edit meters: [Meter],
+  fleet: Size,
+  load: [F64],
+  start: Size,
+  shapes: [List<F64>],
+) -> Bool {
+  proved require have_columns(meters, load.size) and have_size(shapes, load.size)
+  proved require start + width <= load.size
+  claim have_columns(meters, load.size)
+
+  loaded = meters.map(meter => meter.with_load(load))
+  count = loaded.count(pattern => pattern is not none)
+  if not is_common(count, fleet) {
+    others = meters.count(meter => {
+      meter.with_load(load) is none and meter.would_swap_to(load, start, shapes)
+    })
+
+    if not is_common(count + others, fleet) { return false }
+  }
+
+  for i in 0..meters.size {
+    if loaded[i] is some(pattern) { meters[i] = Meter.new(meters[i].row, pattern) }
+  }
+
+  true
+}
+
+fn Meter.new(row: Row, take pattern: List<F64>) -> Meter {
   proved require pattern.size == row.readings.size
-  claim result.index == index and result.pattern.size == row.readings.size
+  claim result.pattern.size == row.readings.size
 
   cells = List.filled_by(pattern.size, j => grade(row, j, pattern[j]))
-  Meter { index, row, pattern, grades: cells }
+  Meter { row, pattern, grades: cells }
 }
 
 fn grade(row: Row, j: Size, expected: F64) -> Grade {

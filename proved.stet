@@ -1,7 +1,10 @@
 // Rules that compare two calls.
 
+import ./grades
 import ./incidents { times_covered }
-import ./pursuit { Options, Split, counts, estimate_noise, is_stuck, split, width, without_stuck }
+import ./pursuit {
+  Options, Split, counts, estimate_noise, is_stuck, is_too_sparse, split, width, without_stuck,
+}
 import ./scaling { is_silent }
 import ./trust
 
@@ -147,6 +150,27 @@ pub proof fn stuck_rows_mark_no_column(
     trust.columns_ignore_marked_rows(
       readings, a.errors, a.untrustworthy_rows, others, b.errors, b.untrustworthy_rows,
     )
+
+    // The other reasons to mark a column go by the solver's fit and the reports, and a stuck row is
+    // silent in both.
+    heard = without_stuck(readings, noise, options)
+    prove width(readings) == width(others)
+    prove identical(heard, without_stuck(others, noise, options))
+    prove identical(a.pattern, b.pattern) by {
+      stuck_rows_leave_the_pattern(readings, others, noise, options)
+    }
+
+    grades.reports_ignore_silent_rows(
+      heard, a.pattern, a.errors, a.untrustworthy_rows, b.errors, b.untrustworthy_rows,
+    )
+
+    prove every c in 0..width(readings) {
+      is_too_sparse(readings, options, a, c) == is_too_sparse(others, options, b, c)
+    }
+
+    prove every c in 0..width(readings) {
+      a.untrustworthy_columns.has(c) == b.untrustworthy_columns.has(c)
+    }
   }
 }
 

@@ -361,18 +361,38 @@ pub fn split(readings: [List<F64?>], noise: F64, options: Options = Options {}) 
 
   // Any other is marked exactly when its faults may be a common load, or it hides a shape.
   claim if succeeds {
-    fit = solver.fit(counted, width(readings), noise, options.noise_percent / 100.0)
-    in_doubt = doubtful_columns(
-      grades.reports(counted, result.pattern, result.errors, result.untrustworthy_rows),
-      result.pattern,
-      fit.shapes,
-      Scatter { noise: fit.noise, share: options.noise_percent / 100.0 },
-      width(readings),
-    )
-
+    share = options.noise_percent / 100.0
+    fit = solver.fit(counted, width(readings), noise, share)
+    summary = grades.reports(counted, result.pattern, result.errors, result.untrustworthy_rows)
+    levels = Scatter { noise: fit.noise, share }
+    in_doubt = doubtful_columns(summary, result.pattern, fit.shapes, levels, width(readings))
     every c in 0..width(readings) {
       result.untrustworthy_columns.has(c)
         == (in_doubt[c] or is_too_sparse(readings, options, result, c))
+    }
+  }
+
+  // Those calls do return, which a proof that compares two splits has to know.
+  claim if succeeds {
+    share = options.noise_percent / 100.0
+    fit = solver.fit(counted, width(readings), noise, share)
+    summary = grades.reports(counted, result.pattern, result.errors, result.untrustworthy_rows)
+    doubtful_columns(
+      summary,
+      result.pattern,
+      fit.shapes,
+      Scatter { noise: fit.noise, share },
+      width(readings),
+    ) returns _
+  }
+
+  // So where a common load has been wiped in a trusted row, its columns are marked.
+  claim if succeeds {
+    summary = grades.reports(counted, result.pattern, result.errors, result.untrustworthy_rows)
+    every start in 0..=width(readings) - 4 {
+      if common.loses_a_load(summary, start) {
+        every c in start..start + 4 { result.untrustworthy_columns.has(c) }
+      }
     }
   }
 
@@ -510,7 +530,7 @@ pub fn estimate_noise(readings: [List<F64?>]) -> NoiseEstimate fails Problem use
 }
 
 // Tells for each column whether its faults may be a common load, or it hides a shape.
-internal fn doubtful_columns(
+fn doubtful_columns(
   reports: [Report],
   pattern: [List<F64>],
   shapes: [List<F64>],
@@ -520,6 +540,11 @@ internal fn doubtful_columns(
   proved require have_columns(reports, columns) and pattern.size == reports.size
   proved require have_size(pattern, columns) and have_size(shapes, columns)
   claim result.size == columns
+  claim every start in 0..=columns - 4 {
+    if common.loses_a_load(reports, start) {
+      every c in start..start + 4 { result[c] }
+    }
+  }
 
   may_hold_loads = common.may_hold_loads(reports, columns)
   hide_shapes = hours.hide_shapes(reports, pattern, shapes, levels, columns)
@@ -585,7 +610,12 @@ spec fn standard_for(options: Options, rank: Size) -> Standard {
   Standard { min_clean_percent: options.min_clean_percent, rank }
 }
 
-spec fn is_too_sparse(readings: [List<F64?>], options: Options, found: Split, column: Int) -> Bool {
+internal spec fn is_too_sparse(
+  readings: [List<F64?>],
+  options: Options,
+  found: Split,
+  column: Int,
+) -> Bool {
   standard = standard_for(options, found.rank)
   trust.column_has_too_few(readings, found.errors, found.untrustworthy_rows, column, standard)
 }

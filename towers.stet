@@ -35,11 +35,7 @@ pub fn find(rows: [Row], columns: Size, pattern: [List<F64>], shapes: [List<F64>
   are_thin = clean.map(count => count <= F64(shapes.size + 1) and 2.0 * count < busy_rows)
   if 2 * are_thin.count(is_thin => is_thin) >= columns { return List.filled(columns, false) }
 
-  rest = shapes.map(shape => vectors.without(shape, are_thin))
-  products = List.filled_by(rest.size, k => List.filled_by(rest.size, other => {
-    math.dot(rest[k], rest[other]) + if other == k { damping } else { 0.0 }
-  }))
-
+  products = products_of(shapes.map(shape => vectors.without(shape, are_thin)))
   List.filled_by(columns, j => {
     if not are_thin[j] { return false }
     heights = shapes.map(shape => shape[j])
@@ -47,4 +43,13 @@ pub fn find(rows: [Row], columns: Size, pattern: [List<F64>], shapes: [List<F64>
     cholesky.solve(edit factor, edit blend)
     not (math.dot(heights, blend) <= steepness * steepness)
   })
+}
+
+fn products_of(shapes: [List<F64>]) -> List<List<F64>> {
+  proved require shapes.is_empty() or have_size(shapes, shapes[0].size)
+  claim result.size == shapes.size and have_size(result, shapes.size)
+
+  List.filled_by(shapes.size, k => List.filled_by(shapes.size, other => {
+    math.dot(shapes[k], shapes[other]) + if other == k { damping } else { 0.0 }
+  }))
 }
