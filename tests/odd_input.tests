@@ -157,6 +157,14 @@ test "a row or column with no readings is filled with 0, and marked" (
 }
 
 test "rows of wildly different sizes are split" (rows: Side, columns: Side, seed: u32) {
+  expect_sizes_split(rows, columns, seed)
+}
+
+test "even if a row's noise level is too small for an F64" {
+  expect_sizes_split(rows: 7, columns: 3, seed: 134508164)
+}
+
+fn expect_sizes_split(rows: Size, columns: Size, seed: u32) {
   var rng = random.new(seed)
   curve = List.filled_by(columns, _ => rng.normal())
   readings = List.filled_by(rows, _ => {

@@ -53,10 +53,9 @@ fn amounts_in_levels(
 ) -> List<List<F64>> {
   sizes = counted.map(r => {
     length = dot(found.pattern[r], unit(found.pattern[r]))
-    typical = length / F64(found.pattern[r].size).sqrt()
     if length == 0.0 { return 0.0 }
-    length
-      / (found.fault_threshold / options.fault_sigmas + options.noise_percent / 100.0 * typical)
+    growth = options.noise_percent / 100.0 / F64(found.pattern[r].size).sqrt()
+    1.0 / (found.fault_threshold / options.fault_sigmas / length + growth)
   })
 
   clear = sizes.filter(size => size > 10.0).sorted().reversed()
