@@ -114,11 +114,4 @@ pub proof fn reports_ignore_silent_rows(
     reports(readings, pattern, errors, marked_rows),
     reports(readings, pattern, other_errors, other_marked_rows),
   )
-
-  prove every r, row in readings {
-    identical(
-      report(row, pattern[r], errors[r], marked_rows.has(r)),
-      report(row, pattern[r], other_errors[r], marked_rows.has(r)),
-    )
-  }
 }
