@@ -1,9 +1,11 @@
 # Notes
 
 ## Open questions
-- Should a floor also raise a sound reading that's under it? Today it doesn't: a meter that really
-  read -0.01, within its threshold of the pattern, keeps -0.01 at a floor of 0, and billing would
-  reject that day. Cleaning didn't make that load up, and raising it would break rule 5.
+- Should a shared fault that looks just like a common load be kept? Today it is: if one meter in five
+  each sends its own flat number for the same four hours of a flat pattern, that's taken for charging.
+  Catching it would mean marking the hours of chargers that have no other load.
+- Is rule 18 met well enough? README.md's "Common loads" lists three kinds of fleet where part of a load
+  can still be wiped with no mark. Closing those would mean marking columns for far rarer faults.
 
 ## Rules that must always hold
 1. The pattern and the errors add back to every observed cell, within the reported residual.
@@ -49,6 +51,9 @@ The owner has decided these:
 - A missing cell ends an incident, and so does the end of a row.
 - The cleaned matrix keeps the sound readings, and has the pattern only in the faulty and missing cells.
   Where the pattern is under the floor, those get exactly the floor.
+- A sound reading that's under the floor is kept.
+- A load that's rarer or shorter than rule 18's may be a fault.
+- A meter that's merely far larger than the rest gets no column marked.
 - There's no floor by default. It may be any finite number, and is checked after the other options and
   before the readings. The noise estimate takes none.
 

@@ -15,9 +15,9 @@ import ./vectors { have_size }
 const max_tries = 16
 const max_loads = 8
 
-// A load is tried once this fraction of the meters that it needs have lost all of it. The others
+// A load is tried once one in this many of the meters that it needs have lost all of it. The others
 // may have a gap there, or a part of some load that overlaps it.
-const first_share = 4
+const first_one_in = 4
 
 // A meter has a load if no more than this share of the load's cells stay errors, and if it takes
 // this much off the misfit for each of them.
@@ -92,7 +92,7 @@ fn likely_owners(meters: [Meter], fleet: Size, start: Size) -> List<Meter>? {
   }
 
   owners = meters.filter(meter => has_whole_run(meter.grades, start) and meter.has_say())
-  if not is_common(first_share * owners.size, fleet) or are_broken(owners, start) { return none }
+  if not is_common(first_one_in * owners.size, fleet) or are_broken(owners, start) { return none }
 
   // One column short of a load, the few whole runs are those with a gap or a glitch beside it.
   if 3 * owners.size < meters.count(meter => has_run(meter.grades, start)) { none } else { owners }
