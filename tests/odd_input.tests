@@ -136,6 +136,14 @@ test "a row or column with no readings is filled with 0, and marked" (
   columns: LongSide,
   seed: u32,
 ) {
+  expect_empty_lines_marked(rows, columns, seed)
+}
+
+test "even if the only trusted rows are subnormal" {
+  expect_empty_lines_marked(rows: 10, columns: 12, seed: 5)
+}
+
+fn expect_empty_lines_marked(rows: Size, columns: Size, seed: u32) {
   var rng = random.new(seed)
   curves = List.filled_by(2, _ => List.filled_by(columns, _ => rng.normal()))
   sizes = rng.sample(odd_numbers, 2)

@@ -52,10 +52,12 @@ fn amounts_in_levels(
   counted: [Int],
 ) -> List<List<F64>> {
   sizes = counted.map(r => {
-    length = dot(found.pattern[r], unit(found.pattern[r]))
-    if length == 0.0 { return 0.0 }
+    // The length is in units of the peak, since a subnormal row's could round to 0.
+    peak = found.pattern[r].map(load => load.abs()).max() else 0.0
+    if peak == 0.0 { return 0.0 }
+    length = dot(found.pattern[r].map(load => load / peak), unit(found.pattern[r]))
     growth = options.noise_percent / 100.0 / F64(found.pattern[r].size).sqrt()
-    1.0 / (found.fault_threshold / options.fault_sigmas / length + growth)
+    1.0 / (found.fault_threshold / options.fault_sigmas / peak / length + growth)
   })
 
   clear = sizes.filter(size => size > 10.0).sorted().reversed()
