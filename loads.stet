@@ -113,8 +113,9 @@ fn add_if_common(
   loaded = meters.map(meter => meter.with_load(load))
   count = loaded.count(pattern => pattern is not none)
   if not is_common(count, fleet) {
+    tallest = vectors.largest_cell(loaded.filter_map(pattern => pattern))
     others = meters.count(meter => {
-      meter.with_load(load) is none and meter.would_swap_to(load, start, shapes)
+      meter.with_load(load) is none and meter.search_finds(load, start, shapes, tallest)
     })
 
     if not is_common(count + others, fleet) { return false }
@@ -218,12 +219,13 @@ fn Meter.with_load(self, load: [F64]) -> List<F64>? {
   if F64(errors) <= most_errors * F64(hours.size) { pattern } else { none }
 }
 
-// A meter may have been given a load that overlaps its own, which leaves errors on either side.
-fn Meter.would_swap_to(self, load: [F64], start: Size, shapes: [List<F64>]) -> Bool {
+// Whether a refit finds the load. A glitch can throw off the quick guess at its amount, and a meter
+// may have been given a load that overlaps its own, which leaves errors on either side.
+fn Meter.search_finds(self, load: [F64], start: Size, shapes: [List<F64>], tallest: F64) -> Bool {
   proved require start + width <= @pattern.size and have_size(shapes, @pattern.size)
 
   count_faults(@grades[max(start - width, 0)..min(start + 2 * width, @grades.size)]) >= 2
-    and @is_improved_by(refit(@row, @pattern, shapes), load)
+    and @is_improved_by(refit(@row, @pattern, shapes, tallest), load)
 }
 
 fn Meter.is_improved_by(self, pattern: [F64], load: [F64]) -> Bool {

@@ -120,6 +120,10 @@ test "a dropout doesn't hold one hour of a charger's shape at zero" {
   )
 }
 
+test "a wild cell in one of just eight chargers doesn't cost the others their load" {
+  expect_loads_kept(40, households: 0, groups: 1, width: 5, is_flat: false, damage: :wild, seed: 12)
+}
+
 fn expect_loads_kept(
   meters: Meters,
   households: Households,
