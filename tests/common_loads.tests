@@ -96,7 +96,7 @@ fn expect_trusted_loads_right(truth: [List<F64>], found: pursuit.Split) {
   }
 }
 
-test "common loads in their own hours are kept, even if one cell is wrong or missing" (
+test "common loads in their own hours are kept or marked, even if one cell is wrong or missing" (
   meters: Meters,
   households: Households,
   groups: Groups,
@@ -105,11 +105,17 @@ test "common loads in their own hours are kept, even if one cell is wrong or mis
   damage: Damage,
   seed: u32,
 ) {
-  expect_loads_kept(meters, households, groups, width, is_flat, damage, seed)
+  _ = check_loads(meters, households, groups, width, is_flat, damage, seed)
+}
+
+test "they're kept, and not just marked, in fleets of every kind" {
+  (households, groups, width) = (each(0..=2), each(1..=3), each(4..=7))
+  (is_flat, damage) = (each(false, true), each(Damage.all))
+  expect check_loads(40 + 3 * width - groups, households, groups, width, is_flat, damage, seed: 1)
 }
 
 test "a dropout doesn't hold one hour of a charger's shape at zero" {
-  expect_loads_kept(
+  expect check_loads(
     41,
     households: 0,
     groups: 3,
@@ -121,10 +127,23 @@ test "a dropout doesn't hold one hour of a charger's shape at zero" {
 }
 
 test "a wild cell in one of just eight chargers doesn't cost the others their load" {
-  expect_loads_kept(40, households: 0, groups: 1, width: 5, is_flat: false, damage: :wild, seed: 12)
+  expect check_loads(
+    40,
+    households: 0,
+    groups: 1,
+    width: 5,
+    is_flat: false,
+    damage: :wild,
+    seed: 12,
+  )
 }
 
-fn expect_loads_kept(
+test "a load that a stray shape hides from the search isn't wiped with no mark" {
+  _ = check_loads(40, households: 2, groups: 3, width: 5, is_flat: true, damage: :nothing, seed: 3)
+}
+
+// Expects every trusted cell to be right. Returns whether the loads were kept, with nothing marked.
+fn check_loads(
   meters: Meters,
   households: Households,
   groups: Groups,
@@ -132,7 +151,7 @@ fn expect_loads_kept(
   is_flat: Bool,
   damage: Damage,
   seed: u32,
-) {
+) -> Bool {
   var rng = random.new(seed)
   var truth = base_loads(meters, households, edit rng)
   first = rng.below(24 - groups * width + 1)
@@ -156,8 +175,12 @@ fn expect_loads_kept(
 
   found = pursuit.split(readings, noise)
   expect_trusted_loads_right(truth, found)
+  expect_marks_right(readings, noise, Options {}, found)
+  if found.untrustworthy_columns != [] { return false }
+
   expect found.incidents.all(it => it == Incident { row, start: column, end: column + 1 })
-  expect found.untrustworthy_rows == [] and found.untrustworthy_columns == []
+  expect found.untrustworthy_rows == []
+  true
 }
 
 test "chargers that all read the very same can't be told from a fault, so their hours are marked" {
