@@ -32,22 +32,23 @@ spec fn have_columns(meters: [Meter], columns: Int) -> Bool {
   every meter in meters { meter.pattern.size == columns }
 }
 
-// Adds the common loads to the pattern, and their shapes to the others. Returns whether there were
-// any.
+// Returns the pattern and its shapes with the common loads added, or none if there are none.
 pub fn restore(
   rows: [Row],
   columns: Size,
-  edit pattern: [List<F64>],
-  edit shapes: List<List<F64>>,
-) -> Bool {
-  proved require have_width(rows, columns) and have_size(shapes, columns)
+  pattern: [List<F64>],
+  known_shapes: [List<F64>],
+) -> (List<List<F64>>, List<List<F64>>)? {
+  proved require have_width(rows, columns) and have_size(known_shapes, columns)
   proved require pattern.size == rows.size and have_size(pattern, columns)
-  claim have_size(pattern, columns) and have_size(shapes, columns)
+  claim if result is some((fuller, more_shapes)) {
+    fuller.size == rows.size and have_size(fuller, columns) and have_size(more_shapes, columns)
+  }
 
   var meters = List.filled_by(rows.size, i => Meter.new(rows[i], pattern[i]))
   fleet = meters.count(meter => meter.has_say())
 
-  var tries = 0, found = 0
+  var shapes = copy known_shapes, tries = 0, found = 0
   for end in width..=columns {
     invariant meters.size == rows.size and have_columns(meters, columns)
     invariant have_size(shapes, columns)
@@ -68,18 +69,18 @@ pub fn restore(
     found += 1
   }
 
-  if found == 0 { return false }
+  if found == 0 { return none }
 
   tallest = vectors.largest_size(meters.map(meter => vectors.largest_size(meter.pattern)))
-  for i, meter in meters {
-    pattern[i] = if meter.has_close_faults() {
+  fuller = meters.map(meter => {
+    if meter.has_close_faults() {
       refit(meter.row, meter.pattern, shapes, tallest)
     } else {
       meter.pattern
     }
-  }
+  })
 
-  true
+  (fuller, shapes)
 }
 
 // Returns the meters that have lost the four columns from `start` on, if that may be a common load.

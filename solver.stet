@@ -126,6 +126,10 @@ fn fit_scaled(scaled: Scaled) -> Fit {
     if rival.total_misfit(scaled.rows) < estimate.total_misfit(scaled.rows) { estimate = rival }
   }
 
+  // This comes last. Any sooner, it could patch a lost shape with several short ones, or a short
+  // load could pass for a spare shape.
+  if estimate.with_common_loads(scaled) is some(fuller) { estimate = fuller }
+
   estimate.clear_overflowing_guesses(scaled)
   found = estimate.into_factors(scaled)
   Fit { pattern: found.multiply(scaled.columns), shapes: found.shapes, noise: scaled.noise }
@@ -175,35 +179,54 @@ fn estimate_without_zeros(scaled: Scaled, sound_rows: [Row]) -> Estimate? {
   if estimate.is_borne_out(busy, columns) { estimate } else { none }
 }
 
-// Takes the pursuit's estimate through the later stages.
+// Takes the pursuit's estimate through the third and fourth stages.
 fn Estimate.refine(edit self, scaled: Scaled, witnesses: [Int]) {
   proved require @has_sides(scaled.rows.size, scaled.columns)
   proved require are_under(witnesses, scaled.rows.size)
   claim @has_sides(scaled.rows.size, scaled.columns)
 
   @refit_until_settled(scaled, witnesses)
-  are_towers = towers.find(scaled.rows, scaled.columns, @pattern, @shapes)
-  if not are_towers.has(true) { return @settle_rank(scaled) }
+  if @drop_towers(scaled, witnesses) is some(rest) {
+    @drop_spare_shapes(rest)
+  } else {
+    @drop_spare_shapes(scaled)
+  }
+}
 
-  // The rest goes on as if no meter had reported those columns.
+// If lone glitches have taken over some columns, refits as if no meter had reported those, and
+// returns the rows without them.
+fn Estimate.drop_towers(edit self, scaled: Scaled, witnesses: [Int]) -> Scaled? {
+  proved require @has_sides(scaled.rows.size, scaled.columns)
+  proved require are_under(witnesses, scaled.rows.size)
+  claim @has_sides(scaled.rows.size, scaled.columns)
+  claim if result is some(rest) {
+    rest.rows.size == scaled.rows.size and rest.columns == scaled.columns
+  }
+
+  are_towers = towers.find(scaled.rows, scaled.columns, @pattern, @shapes)
+  if not are_towers.has(true) { return none }
+
   rest = scaled.without_columns(are_towers)
   @pattern = @pattern.map(row => vectors.without(row, are_towers))
   @shapes = vectors.orthonormalize(@shapes.map(shape => vectors.without(shape, are_towers)))
   @refit_until_settled(rest, witnesses)
-  @settle_rank(rest)
+  rest
 }
 
-fn Estimate.settle_rank(edit self, scaled: Scaled) {
+// Returns none if the estimate has lost no common load.
+fn Estimate.with_common_loads(self, scaled: Scaled) -> Estimate? {
   proved require @has_sides(scaled.rows.size, scaled.columns)
-  claim @has_sides(scaled.rows.size, scaled.columns)
-
-  @drop_spare_shapes(scaled)
-
-  // This comes last, since in a large matrix a short load can pass for a spare shape.
-  if loads.restore(scaled.rows, scaled.columns, edit @pattern, edit @shapes) {
-    sound_rows = without_gross_errors(scaled.rows, @pattern)
-    @refit_until_settled(scaled, @witnesses(scaled.rows, sound_rows), :polish)
+  claim if result is some(fuller) {
+    fuller.has_sides(scaled.rows.size, scaled.columns) and fuller.shapes.size < scaled.rows.size
   }
+
+  (rows, columns) = (scaled.rows, scaled.columns)
+  (pattern, shapes) = try loads.restore(rows, columns, @pattern, @shapes)
+  var fuller = Estimate { pattern, shapes }
+  witnesses = fuller.witnesses(rows, without_gross_errors(rows, fuller.pattern))
+  fuller.refit_until_settled(scaled, witnesses, :polish)
+  _ = fuller.drop_towers(scaled, witnesses)
+  if fuller.is_borne_out(rows, columns) { fuller } else { none }
 }
 
 // Finds the shapes in the chosen rows alone, and fits every row to them.

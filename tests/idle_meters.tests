@@ -122,6 +122,10 @@ test "nor does any number of them" (kind: Bystander, count: Bystanders, seed: u3
   expect_busy_meters_left_alone(kind, count, seed)
 }
 
+test "a shape that the crowd hides is found again, and not patched with short loads" {
+  expect_busy_meters_left_alone(:nearly_dead, count: 57, seed: 10)
+}
+
 test "a minority of nearly dead meters can't hold a column or a spare shape in place" {
   expect_busy_meters_left_alone(:nearly_dead, count: 20, seed: each(0, 98, 1121))
 }

@@ -3,7 +3,7 @@
 
 import pursuit { Split }
 import random
-import ./curves { house_load, household_shapes, houses, measure, mix, noise }
+import ./curves { house_load, household_shapes, houses, measure, mix, noise, quarter }
 
 type Shapes = Int where 1 <= it <= 3
 type Reporters = Int where 1 <= it <= 3
@@ -63,4 +63,12 @@ test "whatever the few meters that report an hour send, the rest of the answer i
   found = pursuit.split(readings, noise)
   expect_harm_kept_to(rows, [column], found)
   expect found.rank == shapes
+}
+
+test "a lone glitch stays out of the pattern when a common load is put back" {
+  var readings = quarter()
+  readings[0][1] = 0.0
+  keep_only(edit readings, 10, [20])
+  readings[20][10] = each(300.0, 65535.0)
+  expect_harm_kept_to([0, 20], [10], pursuit.split(readings, noise))
 }
