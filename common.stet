@@ -38,7 +38,8 @@ pub fn may_hold_loads(reports: [Report], columns: Size) -> List<Bool> {
     }
   }
 
-  meters = reports.count(report => report.counts())
+  // Idle meters don't make a load any rarer.
+  meters = reports.count(report => report.counts() and not report.is_idle)
   runs = List.filled_by(columns, start => {
     start + width <= columns and is_common_run(reports, meters, start)
   })

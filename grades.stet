@@ -11,7 +11,8 @@ pub type Grade = clean | missing | faulty | edge
 // A marked row still counts if most of its cells are clean. Otherwise it's broken.
 pub type Standing = trusted | marked | broken
 
-pub data Report { grades: List<Grade>, standing: Standing }
+// An idle meter's clean readings are all 0, and it has too few faults for those to be a load.
+pub data Report { grades: List<Grade>, standing: Standing, is_idle: Bool }
 
 pub fn Report.counts(self) -> Bool { @standing is not :broken }
 
@@ -74,7 +75,8 @@ pub fn report(row: [F64?], pattern: [F64], errors: [F64], is_marked: Bool) -> Re
     :broken
   }
 
-  Report { grades, standing }
+  has_load = List.filled_by(row.size, c => grades[c] is :clean and row[c] != 0.0).has(true)
+  Report { grades, standing, is_idle: not has_load and count_faults(grades) < 3 }
 }
 
 fn rise_near(pattern: [F64], column: Size) -> F64 {

@@ -147,7 +147,7 @@ fn grade(row: Row, j: Size, expected: F64) -> Grade {
 // A broken or idle meter doesn't make a load any rarer.
 fn Meter.has_say(self) -> Bool {
   is_mostly_clean(@grades)
-    and (vectors.largest_size(@pattern) > @row.gross_gap() or @has_close_faults())
+    and (vectors.largest_size(@pattern) > @row.gross_gap() or count_faults(@grades) >= width - 1)
 }
 
 fn Meter.has_close_faults(self) -> Bool {

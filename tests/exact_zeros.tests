@@ -128,3 +128,13 @@ test "so are the hours of daylight in which a fifth of the meters freeze" {
   expect pursuit.split(readings, noise: 0.0).incidents
     == List.filled_by(20, row => Incident { row, start: 8, end: 12 })
 }
+
+test "idle meters don't make a load too rare to keep, or to mark" {
+  (step, marked) = each((0.1, 0), (0.0, 4))
+  var readings = fleet(100, 24, (r, c) => if r < 8 and c < 4 { 7.0 + step * F64(r) } else { 0.0 })
+  for r in 8..100 { readings[r][6 + r % 17..][..2].fill(50.0 + F64(r)) }
+
+  found = pursuit.split(readings, noise)
+  expect found.untrustworthy_columns == List.filled_by(marked, column => column)
+  expect found.incidents.any(incident => incident.row < 8) == (marked > 0)
+}

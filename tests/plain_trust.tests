@@ -28,11 +28,16 @@ pub fn expect_marks_right(readings: [List<F64?>], noise: F64, options: Options, 
     not found.untrustworthy_rows.has(r) or 2 * clean[r].count(it => it) > clean[r].size
   })
 
+  busy = counted.count(r => {
+    found.errors[r].count(error => error != 0.0) >= 3
+      or List.filled_by(clean[r].size, c => clean[r][c] and readings[r][c] != 0.0).has(true)
+  })
+
   amounts = amounts_in_levels(found, options, shapes, counted)
   for c in 0..readings[0].size {
     is_marked = found.untrustworthy_columns.has(c)
     if are_too_few(trusted.map(row => row[c]), options, found.rank)
-        or may_have_lost_a_load(found, clean, heard, counted, c) {
+        or may_have_lost_a_load(found, clean, heard, counted, busy, c) {
       expect is_marked
     } else {
       // Rounding may decide a column that's on the line.
@@ -109,9 +114,10 @@ fn may_have_lost_a_load(
   clean: [List<Bool>],
   heard: [Int],
   counted: [Int],
+  busy: Size,
   column: Int,
 ) -> Bool {
-  needed = max(8, counted.size.ceil_div(5))
+  needed = max(8, busy.ceil_div(5))
   for start in max(column - 3, 0)..=min(column, clean[0].size - 4) {
     runs = heard.filter(r => found.errors[r][start..start + 4].count(error => error != 0.0) >= 3)
     whole = runs.count(r => counted.has(r) and not clean[r][start..start + 4].has(true))
