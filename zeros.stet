@@ -4,6 +4,7 @@
 // hours make each shape seem rarer than it is, until it's cheaper as errors. And the typical
 // reading leaves the zeros out, so most rows are smaller than it, and a few large ones decide all.
 
+import ./common { is_common }
 import ./scaling { Row, have_width }
 import ./spikes
 
@@ -14,6 +15,9 @@ const few_errors = 0.02
 
 // A column's errors are crowded if they're more than this share of its readings.
 const crowded = 0.1
+
+// Past this share, they're too many to be a load that was lost just for being short.
+const widespread = 0.35
 
 // An idle row or column has more than this many zeros for each stray reading.
 const zeros_per_stray = 9.0
@@ -63,22 +67,25 @@ pub fn without_idle(rows: [Row], sound_rows: [Row], columns: Size) -> List<Row>?
 }
 
 // Counts the readings that `sound_rows` lacks, in the columns where they're crowded. A lost shape
-// crowds them, and scattered glitches don't.
+// crowds them, and scattered glitches don't. A short common load is left out too, since
+// the search for those wins it back for less than a second pursuit.
 pub fn count_errors(rows: [Row], sound_rows: [Row], columns: Size) -> F64 {
   proved require have_width(rows, columns) and have_width(sound_rows, columns)
   proved require sound_rows.size == rows.size
 
-  var observed = List.filled(columns, 0.0), errors = List.filled(columns, 0.0)
-  for i, row in rows {
-    for j, reading in row.readings {
-      if reading.is_nan() { continue }
-      observed[j] += 1.0
-      if sound_rows[i].readings[j].is_nan() { errors[j] += 1.0 }
-    }
-  }
+  are_errors = List.filled_by(rows.size, i => List.filled_by(columns, j => {
+    not rows[i].readings[j].is_nan() and sound_rows[i].readings[j].is_nan()
+  }))
 
+  mostly_sound = are_errors.filter(row => 3 * row.count(is_error => is_error) <= columns)
   List
-    .filled_by(columns, j => if errors[j] > crowded * observed[j] { errors[j] } else { 0.0 })
+    .filled_by(columns, j => {
+      observed = rows.count(row => not row.readings[j].is_nan())
+      errors = F64(are_errors.count(row => row[j]))
+      is_short_load = errors <= widespread * F64(observed)
+        and is_common(mostly_sound.count(row => row[j]), observed)
+      if errors > crowded * F64(observed) and not is_short_load { errors } else { 0.0 }
+    })
     .sum()
 }
 
