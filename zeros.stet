@@ -73,20 +73,36 @@ pub fn count_errors(rows: [Row], sound_rows: [Row], columns: Size) -> F64 {
   proved require have_width(rows, columns) and have_width(sound_rows, columns)
   proved require sound_rows.size == rows.size
 
-  are_errors = List.filled_by(rows.size, i => List.filled_by(columns, j => {
-    not rows[i].readings[j].is_nan() and sound_rows[i].readings[j].is_nan()
-  }))
+  are_short = List.filled_by(rows.size, i => has_few_errors(rows[i], sound_rows[i]))
+  var total = 0.0
+  for j in 0..columns {
+    var observed: Size = 0, errors: Size = 0, in_short_runs: Size = 0
+    for i, row in rows {
+      if row.readings[j].is_nan() { continue }
+      observed += 1
+      if not sound_rows[i].readings[j].is_nan() { continue }
+      errors += 1
+      if are_short[i] { in_short_runs += 1 }
+    }
 
-  mostly_sound = are_errors.filter(row => 3 * row.count(is_error => is_error) <= columns)
-  List
-    .filled_by(columns, j => {
-      observed = rows.count(row => not row.readings[j].is_nan())
-      errors = F64(are_errors.count(row => row[j]))
-      is_short_load = errors <= widespread * F64(observed)
-        and is_common(mostly_sound.count(row => row[j]), observed)
-      if errors > crowded * F64(observed) and not is_short_load { errors } else { 0.0 }
-    })
-    .sum()
+    share = F64(errors) / F64(observed)
+    is_short_load = share <= widespread and is_common(in_short_runs, observed)
+    if share > crowded and not is_short_load { total += F64(errors) }
+  }
+
+  total
+}
+
+// Whether no more than a third of the row's cells are readings that `sound_row` lacks.
+fn has_few_errors(row: Row, sound_row: Row) -> Bool {
+  proved require sound_row.readings.size == row.readings.size
+
+  var errors: Size = 0
+  for j, reading in row.readings {
+    if not reading.is_nan() and sound_row.readings[j].is_nan() { errors += 1 }
+  }
+
+  3 * errors <= row.readings.size
 }
 
 // A row or a column is idle if its cells' votes add up to more than 0. A stray reading has zeros on
