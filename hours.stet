@@ -5,7 +5,7 @@
 
 import math
 import ./cholesky
-import ./grades { Report, have_columns }
+import ./grades { Report, count_faults, have_columns }
 import ./scatter { Scatter }
 import ./vectors { have_size }
 
@@ -43,7 +43,7 @@ pub fn hide_shapes(
 
   var mixes = pattern.map(row => mix_of(row, shapes, levels))
   for r, report in reports {
-    if not report.counts() { mixes[r].size = 0.0 }
+    if not has_known_mix(report) { mixes[r].size = 0.0 }
   }
 
   clear = mixes.map(mix => mix.size).filter(size => size > clear_size).sorted().reversed()
@@ -69,7 +69,7 @@ fn hides_a_shape(
   proved require amounts.size == reports.size
   proved require have_size(amounts, whole.size) and have_size(whole, whole.size)
 
-  are_clean = reports.map(report => report.grades[column] is :clean or not report.counts())
+  are_clean = reports.map(report => report.grades[column] is :clean)
   if whole.is_empty() or not are_clean.has(false) { return false }
 
   var balance = copy whole
@@ -89,6 +89,15 @@ fn hides_a_shape(
   }
 
   false
+}
+
+// A marked meter with a fault may have been fitted wrongly, even to a shape of its own.
+fn has_known_mix(report: Report) -> Bool {
+  match report.standing {
+    :trusted => true
+    :marked => count_faults(report.grades) == 0
+    :broken => false
+  }
 }
 
 fn mix_of(row: [F64], shapes: [List<F64>], levels: Scatter) -> Mix {

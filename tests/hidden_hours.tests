@@ -64,6 +64,28 @@ test "an hour is marked if under two chargers report it, and just when some blen
   has_percent: Bool,
   seed: u32,
 ) {
+  expect_hour_marked(households, chargers, reporters, exponent, has_percent, seed)
+}
+
+test "a factory that's fitted wrongly gets no other hour marked" {
+  expect_hour_marked(
+    2,
+    chargers: 8,
+    reporters: 0,
+    exponent: 2,
+    has_percent: false,
+    seed: each(6, 200),
+  )
+}
+
+fn expect_hour_marked(
+  households: Households,
+  chargers: Chargers,
+  reporters: Reporters,
+  exponent: Exponent,
+  has_percent: Bool,
+  seed: u32,
+) {
   var rng = random.new(seed)
   var truth = mix(household_shapes(24)[..households], meters: 40, spread: 4.0, edit rng)
   start = rng.below(17)

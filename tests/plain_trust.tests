@@ -33,7 +33,11 @@ pub fn expect_marks_right(readings: [List<F64?>], noise: F64, options: Options, 
       or List.filled_by(clean[r].size, c => clean[r][c] and readings[r][c] != 0.0).has(true)
   })
 
-  amounts = amounts_in_levels(found, options, shapes, counted)
+  known = counted.filter(r => {
+    not found.untrustworthy_rows.has(r) or found.errors[r].all(error => error == 0.0)
+  })
+
+  amounts = amounts_in_levels(found, options, shapes, known)
   for c in 0..readings[0].size {
     is_marked = found.untrustworthy_columns.has(c)
     if are_too_few(trusted.map(row => row[c]), options, found.rank)
@@ -41,7 +45,7 @@ pub fn expect_marks_right(readings: [List<F64?>], noise: F64, options: Options, 
       expect is_marked
     } else {
       // Rounding may decide a column that's on the line.
-      cells = counted.map(r => clean[r][c])
+      cells = known.map(r => clean[r][c])
       expect hides_a_blend(amounts, cells, ratio: if is_marked { 98.99 } else { 99.01 })
         == is_marked
     }
