@@ -78,6 +78,10 @@ test "a factory that's fitted wrongly gets no other hour marked" {
   )
 }
 
+test "if such a factory costs the chargers some hours, only those are marked too" {
+  expect_hour_marked(2, chargers: 8, reporters: 2, exponent: 2, has_percent: false, seed: 17)
+}
+
 fn expect_hour_marked(
   households: Households,
   chargers: Chargers,
@@ -105,6 +109,11 @@ fn expect_hour_marked(
 
   found = pursuit.split(readings, noise, options)
   expect reporters >= 2 or found.untrustworthy_columns.has(hour)
-  expect found.untrustworthy_columns.all(column => column == hour)
+
+  // Where the solver has wiped every charger's reading, the rule for common loads calls for a mark.
+  expect found.untrustworthy_columns.all(column => {
+    column == hour or found.errors[..chargers].all(row => row[column] != 0.0)
+  })
+
   expect_marks_right(readings, noise, options, found)
 }
