@@ -1,12 +1,5 @@
 # Notes
 
-## Open questions
-- Should a shared fault that looks just like a common load be kept? Today it is: if one meter in five
-  each sends its own flat number for the same four hours of a flat pattern, that's taken for charging.
-  Catching it would mean marking the hours of chargers that have no other load.
-- Is rule 18 met well enough? README.md's "Common loads" lists three kinds of fleet where part of a load
-  can still be wiped with no mark. Closing those would mean marking columns for far rarer faults.
-
 ## Rules that must always hold
 1. The pattern and the errors add back to every observed cell, within the reported residual.
 2. A missing cell is never listed as a fault.
@@ -32,11 +25,13 @@
 17. Exact zeros, in idle meters or at night, don't turn sound readings into faults.
 18. A common load is never wiped in a trusted row and column, even if one of its cells is wrong or
     missing. It's common if at least one meter in five has it, and at least eight meters, in the same
-    four or more adjacent columns.
+    four or more adjacent columns. README.md lists the fleets where the search for such loads falls
+    short of this, and the owner has accepted those.
 19. A column whose clean cells can't show one of the shapes is never trusted.
 
 ## Other rules
 The owner has decided these:
+- A shared fault that looks just like a common load is kept.
 - A meter with one differing reading isn't stuck.
 - Whether a row is stuck goes by `noise` alone, and not by `noise_percent`.
 - A row counts toward the estimate only if it has at least 12 readings that aren't all the very same
