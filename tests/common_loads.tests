@@ -36,6 +36,67 @@ test "so do chargers that have no other load" {
   expect is_spotless(found) and found.rank == 4
 }
 
+test "four shifts are kept with a noise percent" {
+  found = pursuit.split(shifts(), noise, Options { noise_percent: 2.0 })
+  expect is_spotless(found) and found.rank == 5
+}
+
+test "four shifts are kept if every reading is negative, or if a shift ends the day" {
+  negated = shifts().map(row => row.map(cell => cell.map(load => -load)))
+  found = pursuit.split(each(negated, shifts().map(row => row.reversed())), noise)
+  expect is_spotless(found) and found.rank == 5
+}
+
+test "stuck meters don't make four shifts too rare to keep" {
+  found = pursuit.split(shifts() + fleet(20, 24, (_, _) => 65535.0), noise)
+  stuck = List.filled_by(20, k => 40 + k)
+  expect found.untrustworthy_rows == stuck and found.untrustworthy_columns == []
+  expect found.incidents == stuck.map(row => Incident { row, start: 0, end: 24 })
+  expect found.rank == 5 and (found.cleaned.sum(row => row.sum()) - 8023.0).abs() < 1e-6
+}
+
+test "an hour's peak in five-minute readings is kept, even in a small fleet" {
+  readings = fleet(40, 288, (r, c) => {
+    peak = if 12 <= c <= 23 { F64(3 + 2 * (r % 4)) } else { 0.0 }
+    (1.0 + F64(r) / 10.0) * (1.0 + F64(c) / 96.0) + peak
+  })
+
+  found = pursuit.split(readings, noise)
+  expect is_spotless(found) and found.rank == 2
+}
+
+// The houses, the first few of which have 50 more in columns 10 to 13.
+fn houses_with_tall_load(owners: Size) -> List<List<F64?>> {
+  fleet(40, 24, (r, c) => house_load(r, c) + if r < owners and 10 <= c <= 13 { 50.0 } else { 0.0 })
+}
+
+test "a tall load that eight meters in forty have is kept" {
+  found = pursuit.split(houses_with_tall_load(owners: 8), noise)
+  expect is_spotless(found) and found.rank == 2
+}
+
+test "a tall load that seven meters in forty have is a fault in each, and marks nothing" {
+  found = pursuit.split(houses_with_tall_load(owners: 7), noise)
+  expect found.rank == 1
+  expect found.incidents == List.filled_by(7, row => Incident { row, start: 10, end: 14 })
+  expect found.untrustworthy_rows == [] and found.untrustworthy_columns == []
+}
+
+test "eight of ten common loads are put back, and the other two get their columns marked" {
+  readings = fleet(40, 96, (r, c) => {
+    is_charging = c / 4 == r % 5 or c / 4 == 5 + r / 8
+    (1.0 + F64(r) / 10.0) * (1.0 + F64(c) / 32.0) + if is_charging { 7.0 } else { 0.0 }
+  })
+
+  found = pursuit.split(readings, noise)
+  expect found.rank == 9
+  expect found.incidents
+    == List.filled_by(8, k => Incident { row: 24 + k, start: 32, end: 36 })
+      + List.filled_by(8, k => Incident { row: 32 + k, start: 36, end: 40 })
+  expect found.untrustworthy_rows == []
+  expect found.untrustworthy_columns == List.filled_by(8, k => 32 + k)
+}
+
 test "a dropout anywhere in the peak is the only fault" {
   (row, column) = (4 * each(0..10), each(1..=5))
   var readings = each(quarter(), wobbled(quarter()))

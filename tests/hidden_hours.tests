@@ -35,6 +35,15 @@ test "so is one that a single charger reported, whatever it sent" {
   expect found.untrustworthy_rows.all(row => row == 20) and found.incidents.all(it => it.row == 20)
 }
 
+test "a lone charger's dropout can't fill the others' hour with less than the floor" {
+  var readings = long(missed: 10)
+  readings[20][3] = 0.0
+
+  found = pursuit.split(readings, noise, Options { floor: 0.0 })
+  expect found.cleaned[0][3] == 0.0 and found.untrustworthy_columns == [3]
+  expect found.untrustworthy_rows == [] and found.incidents == []
+}
+
 test "an hour that two chargers missed is filled with their load" {
   var readings = quarter(last: 8)
   for row in [0, 20] { readings[row][3] = none }
