@@ -104,3 +104,13 @@ pub fn wobbled(readings: [List<F64?>]) -> List<List<F64?>> {
     readings[r][c].map(load => load + noise * F64(24 * r + c).powi(2).sin())
   }))
 }
+
+// Meters with a morning and an evening bump, in three shapes, and then the idle ones.
+pub fn bumps(busy: Size, idle: Size = 0) -> List<List<F64?>> {
+  fleet(busy + idle, 24, (r, c) => {
+    if r >= busy { return 0.0 }
+    (1.0 + F64(r) / 10.0) * (1.0 + F64(1 + r % 3) * bump(c - 7) + F64(r % 5) * bump(c - 19))
+  })
+}
+
+fn bump(distance: Int) -> F64 { (-F64(distance).powi(2) / 4.0).exp() }

@@ -2,7 +2,7 @@
 
 import pursuit { Incident, Options }
 import random
-import ./curves { fleet, household_shapes, is_spotless, measure, mix, noise, short_peak }
+import ./curves { bumps, fleet, household_shapes, is_spotless, measure, mix, noise, short_peak }
 
 type Hours = Int where 0 <= it <= 40
 type IdleMeters = Int where 0 <= it <= 90
@@ -15,16 +15,6 @@ fn offices(growth: F64) -> List<List<F64?>> {
     growth.powi(r) * (2.0 + (F64(c) / 2.0).sin() + F64(r % 5 * (c - 8)) / 10.0)
   })
 }
-
-// Forty meters with a morning and an evening bump, and then the idle ones.
-fn bumps(idle: Size) -> List<List<F64?>> {
-  fleet(40 + idle, 24, (r, c) => {
-    if r >= 40 { return 0.0 }
-    (1.0 + F64(r) / 10.0) * (1.0 + F64(1 + r % 3) * bump(c - 7) + F64(r % 5) * bump(c - 19))
-  })
-}
-
-fn bump(distance: Int) -> F64 { (-F64(distance).powi(2) / 4.0).exp() }
 
 test "offices with rounded readings are spotless, at their true level or at their estimate" {
   readings = offices(1.03).map(row => row.map(cell => cell.map(load => load.round_to(2))))
@@ -53,12 +43,12 @@ test "so are offices that are only noisy by day" {
 }
 
 test "thirty idle meters don't spoil forty exact ones" {
-  found = pursuit.split(bumps(idle: each(0, 30)), noise: 0.0)
+  found = pursuit.split(bumps(busy: 40, idle: each(0, 30)), noise: 0.0)
   expect is_spotless(found) and found.rank == 3
 }
 
 test "nor do they if each has a glitch" {
-  var readings = bumps(idle: 30)
+  var readings = bumps(busy: 40, idle: 30)
   glitches = List.filled_by(30, k => {
     (row, column) = (40 + k, (40 + k) % 24)
     readings[row][column] = 65535.0

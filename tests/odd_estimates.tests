@@ -2,7 +2,7 @@
 
 import pursuit { NoiseEstimate, Options }
 import random { Rng }
-import ./curves { household_shapes, mix, scatter, short_peak }
+import ./curves { bumps, household_shapes, is_spotless, mix, scatter, short_peak }
 
 type Exponent = Int where 0 <= it <= 308
 
@@ -104,8 +104,7 @@ test "readings with no pattern scatter about 0" {
   expect 0.9 < estimate.noise < 1.1 and estimate.noise_percent == 0.0
 }
 
-test "if the split loses the pattern at the true level, the estimate is a low one that keeps it" {
-  // These readings are exact, but the idle meters' glitches make a level of 0 lose the pattern.
+test "exact readings among glitchy idle meters get a low estimate that keeps the pattern" {
   var rng = random.new(each(1..=8))
   truth = mix(household_shapes(24), meters: 40, spread: 30.0, edit rng)
   var readings = truth.map(row => row.map(load => if rng.chance(0.05) { none } else { some(load) }))
@@ -120,4 +119,24 @@ test "if the split loses the pattern at the true level, the estimate is a low on
 
   options = Options { noise_percent: estimate.noise_percent }
   expect pursuit.split(readings, estimate.noise, options).rank == 3
+}
+
+// A small fleet loses all three of its shapes at a level of 0, and one with gaps loses one of them.
+test "if the split loses the pattern at the true level, the estimate is a low one that keeps it" {
+  (meters, has_gaps, rank_at_zero) = each((14, false, 0), (16, true, 2))
+  var readings = bumps(meters)
+  if has_gaps {
+    for k in 0..meters * 24 by 7 { readings[k / 24][k % 24] = none }
+  }
+
+  // If this fails, the fleet no longer reaches the retreat in `gauge.measure`, so find one that
+  // does.
+  expect pursuit.split(readings, noise: 0.0).rank == rank_at_zero
+
+  estimate = pursuit.estimate_noise(readings)
+  expect estimate != no_noise and estimate.noise < 0.001 and estimate.noise_percent < 0.05
+
+  options = Options { noise_percent: estimate.noise_percent }
+  found = pursuit.split(readings, estimate.noise, options)
+  expect found.rank == 3 and is_spotless(found)
 }
