@@ -5,8 +5,9 @@
 // turn until they agree. Coming down from above, noise never gets the chance to become a shape.
 
 import ./cells { has_shape_of }
+import ./levels { NoiseLevel }
 import ./leverage
-import ./scatter { Sample, Scatter }
+import ./scatter { Sample }
 import ./solver
 
 // Each is as much work as a split. Most fleets need two to five.
@@ -29,7 +30,7 @@ const least_run = 3
 const least_moving = 0.1
 
 // Returns none if the pattern or the level overflows.
-pub fn measure(readings: [List<F64?>], columns: Size) -> Scatter? {
+pub fn measure(readings: [List<F64?>], columns: Size) -> NoiseLevel? {
   proved require every row in readings { row.size == columns }
   claim if result is some(found) { found.is_in_range() }
 
@@ -39,16 +40,16 @@ pub fn measure(readings: [List<F64?>], columns: Size) -> Scatter? {
   load = scatter.median(telling.flat_map(row => row.filter_map(cell => cell.map(it => it.abs()))))
 
   // The last level at which a pattern was found, and whether a later one has lost it.
-  var workable: Scatter? = none, has_lost = false
+  var workable: NoiseLevel? = none, has_lost = false
   for _ in 0..max_fits {
     invariant level.is_in_range() and if workable is some(earlier) { earlier.is_in_range() }
 
-    fit = solver.fit(rows, columns, level.noise, level.share)
+    fit = solver.fit(rows, columns, level)
     if not fit.pattern.all(row => row.all(cell => cell.is_finite())) { return none }
 
     // Where there's no pattern at all, the zeros are the sound readings.
     sound = if fit.shapes.is_empty() { readings } else { telling[..] }
-    left = leverage.variance_left(readings, columns, fit, level.share)
+    left = leverage.variance_left(readings, columns, fit)
     samples = gaps_from_pattern(sound, fit.pattern, left)
     if samples.is_empty() { break }
     measured = try scatter.fit(samples)
@@ -63,7 +64,7 @@ pub fn measure(readings: [List<F64?>], columns: Size) -> Scatter? {
       continue
     }
 
-    if measured.is_near(level, samples, tolerance) { return measured }
+    if scatter.are_near(measured, level, samples, tolerance) { return measured }
     if not fit.shapes.is_empty() { workable = level }
     level = measured
   }

@@ -6,7 +6,7 @@
 import math
 import ./cholesky
 import ./grades { Report, count_faults, have_columns }
-import ./scatter { Scatter }
+import ./levels { NoiseLevel }
 import ./vectors { have_size }
 
 // A blend is hidden if its squared amounts in those meters add up to this many times what they do
@@ -22,12 +22,12 @@ const size_limit = 1000.0
 // A meter's amounts of the shapes are `size` times `direction`, which is a unit vector or 0.
 data Mix { direction: List<F64>, size: F64 }
 
-// Tells for each column whether it hides a shape. `levels` gives each cell's noise level.
+// Tells for each column whether it hides a shape.
 pub fn hide_shapes(
   reports: [Report],
   pattern: [List<F64>],
   shapes: [List<F64>],
-  levels: Scatter,
+  noise: NoiseLevel,
   columns: Size,
 ) -> List<Bool> {
   proved require have_columns(reports, columns) and pattern.size == reports.size
@@ -41,7 +41,7 @@ pub fn hide_shapes(
     }
   }
 
-  var mixes = pattern.map(row => mix_of(row, shapes, levels))
+  var mixes = pattern.map(row => mix_of(row, shapes, noise))
   for r, report in reports {
     if not has_known_mix(report) { mixes[r].size = 0.0 }
   }
@@ -100,7 +100,7 @@ fn has_known_mix(report: Report) -> Bool {
   }
 }
 
-fn mix_of(row: [F64], shapes: [List<F64>], levels: Scatter) -> Mix {
+fn mix_of(row: [F64], shapes: [List<F64>], noise: NoiseLevel) -> Mix {
   proved require have_size(shapes, row.size)
   claim result.direction.size == shapes.size
 
@@ -114,7 +114,7 @@ fn mix_of(row: [F64], shapes: [List<F64>], levels: Scatter) -> Mix {
   length = vectors.length(curve)
   Mix {
     direction: shapes.map(shape => math.dot(curve, shape) / length),
-    size: length / (levels.noise / peak + levels.share * length / F64(row.size).sqrt()),
+    size: length / (noise.base / peak + noise.share * length / F64(row.size).sqrt()),
   }
 }
 

@@ -5,8 +5,7 @@
 // its stated level is far too low. Uncorrected, such gaps would lower that level further.
 
 import math
-import ./scaling { gross_sigmas }
-import ./scatter { Scatter }
+import ./levels { NoiseLevel, gross_sigmas }
 import ./solver { Fit }
 import ./vectors { have_size }
 
@@ -14,12 +13,7 @@ import ./vectors { have_size }
 const finest_level = 1e-12
 
 // Returns the share of each cell's variance that's left, once its row and its column are fitted.
-pub fn variance_left(
-  readings: [List<F64?>],
-  columns: Size,
-  fit: Fit,
-  share: F64,
-) -> List<List<F64>> {
+pub fn variance_left(readings: [List<F64?>], columns: Size, fit: Fit) -> List<List<F64>> {
   proved require every row in readings { row.size == columns }
   proved require fit.pattern.size == readings.size
     and have_size(fit.pattern, columns)
@@ -30,8 +24,8 @@ pub fn variance_left(
   peaks = fit.pattern.map(row => max(vectors.largest_size(row), F64.smallest_normal()))
   amounts = fit.shapes.map(shape => amounts_of(shape, fit.pattern, peaks))
   prove have_size(amounts, readings.size)
-  levels = Scatter { noise: fit.noise, share }
-  weights = List.filled_by(readings.size, r => weigh(readings[r], fit.pattern[r], peaks[r], levels))
+  weights =
+    List.filled_by(readings.size, r => weigh(readings[r], fit.pattern[r], peaks[r], fit.noise))
 
   prove have_size(weights, columns)
   down = List.filled_by(columns, c => left_after(amounts, column_of(weights, c)))
@@ -64,13 +58,13 @@ fn amounts_of(shape: [F64], pattern: [List<F64>], peaks: [F64]) -> List<F64> {
 }
 
 // Returns the row's peak over each cell's level, or 0 for a cell that has no say in the pattern.
-fn weigh(row: [F64?], pattern: [F64], peak: F64, levels: Scatter) -> List<F64> {
+fn weigh(row: [F64?], pattern: [F64], peak: F64, noise: NoiseLevel) -> List<F64> {
   proved require pattern.size == row.size
   claim result.size == row.size
 
   List.filled_by(row.size, c => {
     reading = row[c] else return 0.0
-    level = max(levels.at(pattern[c].abs()), finest_level * peak)
+    level = max(noise.at(pattern[c]), finest_level * peak)
     if (reading - pattern[c]).abs() <= gross_sigmas * level { peak / level } else { 0.0 }
   })
 }

@@ -17,8 +17,8 @@ import ./gauge
 import ./grades { Report, have_columns }
 import ./hours
 import ./incidents { are_apart, is_fault, times_covered }
+import ./levels { NoiseLevel }
 import ./scaling { are_few, count_ordinary, count_outsized }
-import ./scatter { Scatter }
 import ./solver
 import ./stuck
 import ./trust { Standard, has_too_few, rises_under }
@@ -239,6 +239,7 @@ pub fn split(readings: [List<F64?>], noise: F64, options: Options = Options {}) 
 
   // The stuck rows' readings have no say in it.
   spec counted = without_stuck(readings, noise, options)
+  spec level = NoiseLevel { base: noise, share: options.noise_percent / 100.0 }
 
   // A few glitches can't raise it, however large they are.
   claim if succeeds and are_few(count_outsized(counted, noise), counted) {
@@ -262,10 +263,10 @@ pub fn split(readings: [List<F64?>], noise: F64, options: Options = Options {}) 
   // The pattern, the shared threshold and the shapes that mark a row all come from the solver's fit
   // of those readings. The rules in proved.stet compare two calls through it.
   claim if succeeds {
-    fit = solver.fit(counted, width(readings), noise, options.noise_percent / 100.0)
+    fit = solver.fit(counted, width(readings), level)
     identical(result.pattern, fit.pattern)
       and result.rank == fit.shapes.size
-      and identical(result.fault_threshold, options.fault_sigmas * fit.noise)
+      and identical(result.fault_threshold, options.fault_sigmas * fit.noise.base)
       and every r, row in readings {
         result.untrustworthy_rows.has(r)
           == (is_stuck(row, noise, options)
@@ -361,11 +362,9 @@ pub fn split(readings: [List<F64?>], noise: F64, options: Options = Options {}) 
 
   // Any other is marked exactly when its faults may be a common load, or it hides a shape.
   claim if succeeds {
-    share = options.noise_percent / 100.0
-    fit = solver.fit(counted, width(readings), noise, share)
+    fit = solver.fit(counted, width(readings), level)
     summary = grades.reports(counted, result.pattern, result.errors, result.untrustworthy_rows)
-    levels = Scatter { noise: fit.noise, share }
-    in_doubt = doubtful_columns(summary, result.pattern, fit.shapes, levels, width(readings))
+    in_doubt = doubtful_columns(summary, result.pattern, fit.shapes, fit.noise, width(readings))
     every c in 0..width(readings) {
       result.untrustworthy_columns.has(c)
         == (in_doubt[c] or is_too_sparse(readings, options, result, c))
@@ -374,16 +373,9 @@ pub fn split(readings: [List<F64?>], noise: F64, options: Options = Options {}) 
 
   // Those calls do return, which a proof that compares two splits has to know.
   claim if succeeds {
-    share = options.noise_percent / 100.0
-    fit = solver.fit(counted, width(readings), noise, share)
+    fit = solver.fit(counted, width(readings), level)
     summary = grades.reports(counted, result.pattern, result.errors, result.untrustworthy_rows)
-    doubtful_columns(
-      summary,
-      result.pattern,
-      fit.shapes,
-      Scatter { noise: fit.noise, share },
-      width(readings),
-    ) returns _
+    doubtful_columns(summary, result.pattern, fit.shapes, fit.noise, width(readings)) returns _
   }
 
   // So where a common load has been wiped in a trusted row, its columns are marked.
@@ -463,29 +455,23 @@ pub fn split(readings: [List<F64?>], noise: F64, options: Options = Options {}) 
   // This step keeps the proofs about the threshold quick.
   prove identical(heard[..], counted)
 
-  noise_share = options.noise_percent / 100.0
-  solver.Fit { pattern, shapes, noise: used_noise } = solver.fit(heard, columns, noise, noise_share)
+  stated = NoiseLevel { base: noise, share: options.noise_percent / 100.0 }
+  solver.Fit { pattern, shapes, noise: used } = solver.fit(heard, columns, stated)
   rank = shapes.size
   proof factors.no_shapes_make_zeros(pattern, shapes)
   threshold = Threshold {
-    shared: options.fault_sigmas * used_noise,
-    growth: options.fault_sigmas * noise_share,
+    shared: options.fault_sigmas * used.base,
+    growth: options.fault_sigmas * used.share,
   }
 
-  proof solver.tiny_noise_gives_tiny_threshold(used_noise, pattern, options.fault_sigmas)
+  proof solver.tiny_noise_gives_tiny_threshold(used.base, pattern, options.fault_sigmas)
   errors = cells.errors(readings, pattern, threshold)
   cleaned = cells.cleaned(readings, pattern, errors, options.floor)
   residual = cells.residual(readings, pattern, errors) else fail Problem.overflow
   standard = Standard { min_clean_percent: options.min_clean_percent, rank }
   untrustworthy_rows = trust.untrustworthy_rows(readings, errors, are_stuck, shapes, standard)
   reports = grades.reports(heard, pattern, errors, untrustworthy_rows)
-  are_in_doubt = doubtful_columns(
-    reports,
-    pattern,
-    shapes,
-    Scatter { noise: used_noise, share: noise_share },
-    columns,
-  )
+  are_in_doubt = doubtful_columns(reports, pattern, shapes, used, columns)
   Split {
     pattern,
     errors,
@@ -526,7 +512,7 @@ pub fn estimate_noise(readings: [List<F64?>]) -> NoiseEstimate fails Problem use
   if counted.size < least_rows { fail :too_few_rows }
 
   found = gauge.measure(counted, columns) else fail Problem.overflow
-  NoiseEstimate { noise: found.noise, noise_percent: 100.0 * found.share }
+  NoiseEstimate { noise: found.base, noise_percent: 100.0 * found.share }
 }
 
 // Tells for each column whether its faults may be a common load, or it hides a shape.
@@ -534,7 +520,7 @@ fn doubtful_columns(
   reports: [Report],
   pattern: [List<F64>],
   shapes: [List<F64>],
-  levels: Scatter,
+  noise: NoiseLevel,
   columns: Size,
 ) -> List<Bool> {
   proved require have_columns(reports, columns) and pattern.size == reports.size
@@ -547,7 +533,7 @@ fn doubtful_columns(
   }
 
   may_hold_loads = common.may_hold_loads(reports, columns)
-  hide_shapes = hours.hide_shapes(reports, pattern, shapes, levels, columns)
+  hide_shapes = hours.hide_shapes(reports, pattern, shapes, noise, columns)
   List.filled_by(columns, c => may_hold_loads[c] or hide_shapes[c])
 }
 

@@ -109,7 +109,7 @@ fn fit_from_band(
   proved require start.size == row.readings.size and have_size(shapes, start.size)
   claim result.size == start.size
 
-  narrowest = max(last_band * row.noise, finest_band)
+  narrowest = max(last_band * row.noise.base, finest_band)
   var fit = Fit.new(start, shapes.size), band = first_band
   for _ in 0..max_narrowings {
     if not (band > max(narrowest, last_band * row.least_noise(fit.pattern))) { break }
@@ -156,13 +156,13 @@ simd fn Fit.improve(edit self, row: Row, shapes: [List<F64>], least_band: F64, p
   claim @pattern.size == old @pattern.size and @shifts.size == old @shifts.size
 
   // A cell with this band gets the full weight, and a noisier one gets less.
-  band = max(least_band, last_band * row.noise_at(peak) / widest_spread)
+  band = max(least_band, last_band * row.noise.at(peak) / widest_spread)
   for j, reading in row.readings {
     gap = reading - @pattern[j]
-    root = if row.noise_share == 0.0 {
+    root = if row.noise.share == 0.0 {
       closeness(gap, band)
     } else {
-      own_band = max(least_band, last_band * row.noise_at(@pattern[j]))
+      own_band = max(least_band, last_band * row.noise.at(@pattern[j]))
       closeness(gap, own_band) * min(band / own_band, 1.0)
     }
 

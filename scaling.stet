@@ -5,6 +5,7 @@
 // nor which cells are wrong, and it keeps the arithmetic far from overflow in any units.
 
 import sorted
+import ./levels { NoiseLevel, gross_sigmas }
 import ./spikes { shared_spikes }
 import ./vectors
 
@@ -16,22 +17,13 @@ const least_noise = 1e-9
 // ordinary ones.
 pub const reach = 1e6
 
-// A gross error is more than this many noise levels from the pattern.
-pub const gross_sigmas = 5.0
-
 // A row's readings and their noise level, both divided by `scale`. A missing reading is NaN, which
-// lets the inner loops run on plain floats. A cell's level is `noise`, plus `noise_share` of the
-// pattern there, and that share is the same on any scale.
-pub data Row { readings: List<F64>, noise: F64, scale: F64, noise_share: F64 = 0.0 }
-
-// The noise level of a cell that has this load.
-pub inline fn Row.noise_at(self, load: F64) -> F64 {
-  if @noise_share == 0.0 { @noise } else { @noise + @noise_share * load.abs() }
-}
+// lets the inner loops run on plain floats.
+pub data Row { readings: List<F64>, noise: NoiseLevel, scale: F64 }
 
 // The lowest level that any of the row's cells has.
 pub fn Row.least_noise(self, pattern: [F64]) -> F64 {
-  if @noise_share == 0.0 { @noise } else { @noise_at(vectors.smallest_size(pattern)) }
+  if @noise.share == 0.0 { @noise.base } else { @noise.at(vectors.smallest_size(pattern)) }
 }
 
 pub fn Row.observed(self) -> Size { @readings.count(reading => not reading.is_nan()) }
@@ -49,7 +41,7 @@ pub fn Row.has_one_load(self) -> Bool {
 // The gap from a pattern of `load` that noise can't explain. The solver goes by this and not by the
 // caller's threshold, so that the pattern is the same whichever faults the caller wants to hear
 // about.
-pub inline fn Row.gross_gap(self, load: F64 = 0.0) -> F64 { gross_sigmas * @noise_at(load) }
+pub inline fn Row.gross_gap(self, load: F64 = 0.0) -> F64 { gross_sigmas * @noise.at(load) }
 
 pub fn Row.count_gross(self, pattern: [F64]) -> Size {
   proved require pattern.size == @readings.size
@@ -66,8 +58,7 @@ pub fn Row.count_gross(self, pattern: [F64]) -> Size {
 pub type Scaled {
   pub readonly rows: List<Row>,
   pub readonly columns: Size,
-  pub readonly noise: F64,
-  pub readonly noise_share: F64,
+  pub readonly noise: NoiseLevel,
 }
   claim have_width(@rows, @columns)
 
@@ -75,12 +66,8 @@ pub fn Scaled.only(self, chosen: [Int]) -> Scaled {
   proved require every i in chosen { 0 <= i < @rows.size }
   claim result.rows.size == chosen.size and result.columns == @columns
 
-  Scaled {
-    rows: List.filled_by(chosen.size, k => @rows[chosen[k]]),
-    columns: @columns,
-    noise: @noise,
-    noise_share: @noise_share,
-  }
+  rows = List.filled_by(chosen.size, k => @rows[chosen[k]])
+  Scaled { rows, columns: @columns, noise: @noise }
 }
 
 // Returns the same rows, with every reading missing in the chosen columns.
@@ -97,7 +84,7 @@ pub fn Scaled.without_columns(self, are_chosen: [Bool]) -> Scaled {
     }),
   })
 
-  Scaled { rows, columns: @columns, noise: @noise, noise_share: @noise_share }
+  Scaled { rows, columns: @columns, noise: @noise }
 }
 
 pub spec fn have_width(rows: [Row], columns: Int) -> Bool {
@@ -158,23 +145,17 @@ fn outsized_are_stuck(readings: [[F64?]], noise: F64) -> Bool {
   2 * outsized.count(size => size == usual) > outsized.size
 }
 
-pub fn scale_rows(
-  readings: [[F64?]],
-  columns: Size,
-  stated_noise: F64,
-  noise_share: F64,
-  typical: F64,
-) -> Scaled {
+pub fn scale_rows(readings: [[F64?]], columns: Size, stated: NoiseLevel, typical: F64) -> Scaled {
   proved require every row in readings { row.size == columns }
   claim result.rows.size == readings.size and every r, row in readings {
     if is_silent(row) { result.rows[r].observed() == 0 }
   }
 
-  noise = max(stated_noise, least_noise * typical)
+  noise = NoiseLevel { ..stated, base: max(stated.base, least_noise * typical) }
 
   // Small rows aren't enlarged, since they may be nothing but noise.
-  least_scale = max(max(typical, noise), F64.smallest_normal())
-  hidden = if noise_share == 0.0 {
+  least_scale = max(max(typical, noise.base), F64.smallest_normal())
+  hidden = if noise.share == 0.0 {
     List<F64?>.filled(columns, none)
   } else {
     shared_spikes(readings, columns)
@@ -186,10 +167,10 @@ pub fn scale_rows(
       if row[c] is some(reading) and hidden[c] != reading { reading / scale } else { F64.nan() }
     })
 
-    Row { readings: scaled, noise: noise / scale, scale, noise_share }
+    Row { readings: scaled, noise: noise.divided_by(scale), scale }
   })
 
-  Scaled { rows, columns, noise, noise_share }
+  Scaled { rows, columns, noise }
 }
 
 fn sizes(row: [F64?]) -> List<F64> { row.filter_map(cell => cell.map(reading => reading.abs())) }

@@ -1,12 +1,10 @@
 // Fits a noise level that grows with the load to the gaps between readings and their pattern.
 
 import sorted
+import ./levels { NoiseLevel }
 
 // The size of the pattern in a cell, and how far the reading is from it.
 pub data Sample { load: F64, gap: F64 }
-
-// A cell's noise level is `noise`, plus `share` of its load.
-pub data Scatter { noise: F64, share: F64 }
 
 // A gap of more than this many noise levels is left out as a glitch.
 const glitch_sigmas = 3.5
@@ -30,63 +28,45 @@ const negligible = 0.01
 const least_noise = 1e-9
 const least_share = 1e-12
 
-pub fn Scatter.at(self, load: F64) -> F64 { @noise + @share * load }
-
-// Whether the two levels are within `margin` of each other, as a share, at every sample's load.
-pub fn Scatter.is_near(self, other: Scatter, samples: [Sample], margin: F64) -> Bool {
-  samples.all(it => (@at(it.load) - other.at(it.load)).abs() <= margin * @at(it.load))
+// Whether `other` is within `margin` of `level`, as a share of it, at every sample's load.
+pub fn are_near(level: NoiseLevel, other: NoiseLevel, samples: [Sample], margin: F64) -> Bool {
+  samples.all(it => (level.at(it.load) - other.at(it.load)).abs() <= margin * level.at(it.load))
 }
 
 // Returns none if the gaps are so large that the level overflows.
-pub fn fit(samples: [Sample]) -> Scatter? {
+pub fn fit(samples: [Sample]) -> NoiseLevel? {
   claim if result is some(found) { found.is_in_range() }
 
   // Each part starts high enough to explain half of the gaps by itself. So the fit comes down from
   // above, and sheds the glitches on its way.
   shares = samples.filter_map(it => if it.load > 0.0 { it.gap / it.load } else { none })
-  var found = Scatter {
-    noise: median(samples.map(it => it.gap)) / median_size,
+  var found = NoiseLevel {
+    base: median(samples.map(it => it.gap)) / median_size,
     share: min(median(shares) / median_size, 1.0),
   }
 
   for _ in 0..max_steps {
-    if not found.improve(samples) { break }
+    if not improve(edit found, samples) { break }
   }
 
   loads = samples.filter_map(it => if it.load > 0.0 { it.load } else { none })
-  if found.noise < least_noise * median(loads) { found.noise = 0.0 }
+  if found.base < least_noise * median(loads) { found.base = 0.0 }
   if found.share < least_share { found.share = 0.0 }
   found.checked()
 }
 
-// Returns the level that's a share of the way to the other, or none if that overflows.
-pub fn Scatter.toward(self, other: Scatter, way: F64) -> Scatter? {
-  claim if result is some(found) { found.is_in_range() }
-
-  noise = @noise + way * (other.noise - @noise)
-  Scatter { noise, share: @share + way * (other.share - @share) }.checked()
-}
-
-fn Scatter.checked(self) -> Scatter? {
-  if @noise.is_finite() and @noise >= 0.0 and 0.0 <= @share <= 1.0 { self } else { none }
-}
-
-pub spec fn Scatter.is_in_range(self) -> Bool {
-  @noise.is_finite() and @noise >= 0.0 and 0.0 <= @share <= 1.0
-}
-
 // Takes one step of reweighted least squares, and returns whether the levels are still moving. It
 // solves for a factor on each part, so that no sum depends on the readings' units.
-fn Scatter.improve(edit self, samples: [Sample]) -> Bool {
+fn improve(edit found: NoiseLevel, samples: [Sample]) -> Bool {
   // In each sample, a and b are the two parts' shares of the level, and z is the level that the gap
   // suggests, over the present one. The factors make a and b add up to z as nearly as they can.
   var aa = 0.0, ab = 0.0, bb = 0.0, az = 0.0, bz = 0.0, most_a = 0.0, most_b = 0.0
   for sample in samples {
-    level = @at(sample.load)
+    level = found.at(sample.load)
     sigmas = sample.gap / level
     if not (sigmas <= glitch_sigmas and level.is_finite()) { continue }
 
-    (a, z) = (@noise / level, sigmas / mean_size)
+    (a, z) = (found.base / level, sigmas / mean_size)
     b = 1.0 - a
     (aa, ab, bb, az, bz) = (aa + a * a, ab + a * b, bb + b * b, az + a * z, bz + b * z)
     (most_a, most_b) = (max(most_a, a), max(most_b, b))
@@ -108,7 +88,7 @@ fn Scatter.improve(edit self, samples: [Sample]) -> Bool {
 
   for_a = if most_a < negligible { 0.0 } else { max(for_a, steepest_fall) }
   for_b = if most_b < negligible { 0.0 } else { max(for_b, steepest_fall) }
-  self = Scatter { noise: for_a * @noise, share: min(for_b * @share, 1.0) }
+  found = NoiseLevel { base: for_a * found.base, share: min(for_b * found.share, 1.0) }
   most_a * (for_a - 1.0).abs() + most_b * (for_b - 1.0).abs() > tolerance
 }
 

@@ -37,7 +37,7 @@ pub simd fn shrink_errors(
 
   var largest_change = 0.0
   for j in 0..pattern.size {
-    gain = 1.0 / (step + slack * row.noise_at(pattern[j]))
+    gain = 1.0 / (step + slack * row.noise.at(pattern[j]))
     gap = row.readings[j] - pattern[j]
     excess = 0.5 * gap * gain
     limit = if shrinking is :fading and excess.abs() > 1.0 { 1.0 / (excess * excess) } else { 1.0 }

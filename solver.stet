@@ -17,6 +17,7 @@
 
 import math
 import ./factors { Factors, are_zeros, is_made_of }
+import ./levels { NoiseLevel, gross_sigmas }
 import ./loads
 import ./refit { Effort, misfit, refit }
 import ./scaling { Row, Scaled, have_width, must_keep_noise }
@@ -52,9 +53,9 @@ const most_noise = 1e-8
 // Each attempt is a whole fit. If this many find no typical reading, the stated noise level stands.
 const max_attempts = 10
 
-// `noise` is the shared level that was used, which is the stated one unless the pattern's rounding
-// needs more.
-pub data Fit { pattern: List<List<F64>>, shapes: List<List<F64>>, noise: F64 }
+// `noise` is the level that was used, which is the stated one unless the pattern's rounding needs a
+// higher base.
+pub data Fit { pattern: List<List<F64>>, shapes: List<List<F64>>, noise: NoiseLevel }
 
 // `error_price` is the papers' lambda. `slack` is the gap, in noise levels, at which a cell begins
 // to have an error.
@@ -75,9 +76,8 @@ spec fn are_under(indexes: [Int], limit: Int) -> Bool {
   every i in indexes { 0 <= i < limit }
 }
 
-// A cell's noise level is `noise`, plus `noise_share` of the pattern's absolute value there.
-pub fn fit(readings: [[F64?]], columns: Size, noise: F64, noise_share: F64) -> Fit {
-  proved require noise >= 0.0 and every row in readings { row.size == columns }
+pub fn fit(readings: [[F64?]], columns: Size, stated: NoiseLevel) -> Fit {
+  proved require stated.base >= 0.0 and every row in readings { row.size == columns }
   claim result.pattern.size == readings.size and have_size(result.pattern, columns)
   claim is_made_of(result.pattern, result.shapes) and have_size(result.shapes, columns)
   claim result.shapes.is_empty() or result.shapes.size < readings.size
@@ -85,17 +85,17 @@ pub fn fit(readings: [[F64?]], columns: Size, noise: F64, noise_share: F64) -> F
     if scaling.is_silent(row) { are_zeros(result.pattern[r]) }
   }
 
-  claim result.noise >= noise
-  claim if must_keep_noise(readings, noise) { result.noise == noise }
-  claim result.noise == noise or is_tiny_beside(result.noise, result.pattern)
+  claim result.noise.base >= stated.base and identical(result.noise.share, stated.share)
+  claim if must_keep_noise(readings, stated.base) { result.noise.base == stated.base }
+  claim result.noise.base == stated.base or is_tiny_beside(result.noise.base, result.pattern)
 
   var ceiling = F64.infinity()
   for _ in 0..max_attempts {
-    typical = scaling.typical_size(readings, noise, ceiling)
-    found = fit_scaled(scaling.scale_rows(readings, columns, noise, noise_share, typical))
+    typical = scaling.typical_size(readings, stated.base, ceiling)
+    found = fit_scaled(scaling.scale_rows(readings, columns, stated, typical))
     peak = vectors.largest_cell(found.pattern)
-    proof peak_bounds_noise(found.pattern, peak, found.noise)
-    if found.noise == noise or found.noise <= most_noise * peak { return found }
+    proof peak_bounds_noise(found.pattern, peak, found.noise.base)
+    if found.noise.base == stated.base or found.noise.base <= most_noise * peak { return found }
 
     // Where most cells are zero, glitches can outnumber the other readings and pass for typical, as
     // they have here. So try again with the readings that are near the pattern's size, and those
@@ -103,7 +103,7 @@ pub fn fit(readings: [[F64?]], columns: Size, noise: F64, noise_share: F64) -> F
     ceiling = max(2.0 * peak, typical / scaling.reach)
   }
 
-  fit_scaled(scaling.scale_rows(readings, columns, noise, noise_share, typical: 0.0))
+  fit_scaled(scaling.scale_rows(readings, columns, stated, typical: 0.0))
 }
 
 fn fit_scaled(scaled: Scaled) -> Fit {
@@ -163,7 +163,7 @@ fn estimate_without_zeros(scaled: Scaled, sound_rows: [Row]) -> Estimate? {
   weights = weigh(rows, columns)
 
   // Exact rows get as much leeway as the noisiest, or a rough pattern would hide all their cells.
-  leeway = scaling.gross_sigmas * zeros.most_noise
+  leeway = gross_sigmas * zeros.most_noise
   kept = without_gross_errors(rows, pursue(rows, columns, weights, :soft).pattern, leeway)
   if zeros.count_errors(rows, kept, columns)
       > fewer_errors * zeros.count_errors(rows, sound_rows, columns) {
@@ -269,7 +269,7 @@ fn Estimate.clear_overflowing_guesses(edit self, scaled: Scaled) {
   claim @has_sides(scaled.rows.size, scaled.columns) and @shapes.size == old @shapes.size
 
   for i, row in scaled.rows {
-    if row.noise >= F64.epsilon() { continue }
+    if row.noise.base >= F64.epsilon() { continue }
     widest_gap = vectors.largest_size(row.readings) + vectors.largest_size(@pattern[i])
     if not (2.0 * widest_gap * row.scale).is_finite() { @pattern[i].fill(0.0) }
   }
@@ -312,7 +312,7 @@ fn without_gross_errors(rows: [Row], pattern: [List<F64>], least_gap: F64 = 0.0)
       if (reading - pattern[i][j]).abs() > limit { F64.nan() } else { reading }
     })
 
-    Row { readings, noise: rows[i].noise, scale: rows[i].scale, noise_share: rows[i].noise_share }
+    Row { readings, noise: rows[i].noise, scale: rows[i].scale }
   })
 }
 
@@ -382,7 +382,7 @@ fn Estimate.drop_spare_shapes(edit self, scaled: Scaled) {
 
   // Any shape takes up to this much off the misfit, just by fitting noise.
   sides = F64(scaled.rows.size).sqrt() + F64(scaled.columns).sqrt()
-  allowance = (noise_margin * sides / scaling.gross_sigmas).powi(2)
+  allowance = (noise_margin * sides / gross_sigmas).powi(2)
 
   for _ in 1..@shapes.size {
     witnesses = @witnesses(scaled.rows, without_gross_errors(scaled.rows, @pattern))
@@ -475,8 +475,7 @@ fn Panel.refit_column(
 
   readings = List.filled_by(@rows.size, w => @sizes[w] * scaled.rows[@rows[w]].readings[j])
   start = List.filled_by(@rows.size, w => @sizes[w] * pattern[@rows[w]][j])
-  noise = scaled.noise / @scale
-  cells = Row { readings, noise, scale: @scale, noise_share: scaled.noise_share }
+  cells = Row { readings, noise: scaled.noise.divided_by(@scale), scale: @scale }
   column = refit(cells, start, amounts, tallest, effort)
   for w, i in @rows { pattern[i][j] = column[w] / @sizes[w] }
   column

@@ -64,7 +64,7 @@ test "the pursuit settles where the plain version does" {
     readings[height - 1 - i][rng.below(width)] = F64.nan()
   }
 
-  rows = readings.map(row => Row { readings: row, noise, scale: 1.0 })
+  rows = readings.map(row => Row { readings: row, noise: NoiseLevel { base: noise }, scale: 1.0 })
   found = pursue(rows, width, weigh(rows, width), :soft)
 
   // The sides' square roots are 3 and 4.

@@ -5,6 +5,7 @@
 // reading leaves the zeros out, so most rows are smaller than it, and a few large ones decide all.
 
 import ./common { is_common }
+import ./levels { NoiseLevel }
 import ./scaling { Row, have_width }
 import ./spikes
 
@@ -140,12 +141,11 @@ pub fn enlarged(row: Row) -> Row {
   claim result.readings.size == row.readings.size
 
   loads = row.readings.filter(reading => reading.abs() > 0.0).map(reading => reading.abs())
-  size = max(scaling.usual_size(loads) else 1.0, row.noise / most_noise)
+  size = max(scaling.usual_size(loads) else 1.0, row.noise.base / most_noise)
   factor = max(min(1.0 / size, most_enlargement), 1.0)
   Row {
     readings: row.readings.map(reading => factor * reading),
-    noise: factor * row.noise,
+    noise: NoiseLevel { ..row.noise, base: factor * row.noise.base },
     scale: row.scale / factor,
-    noise_share: row.noise_share,
   }
 }
