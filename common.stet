@@ -5,24 +5,25 @@
 
 import ./grades { Grade, Report, count_faults, have_columns }
 
-pub const width = 4
+// A common load fills at least this many adjacent columns.
+pub const run_length = 4
 
 pub fn is_common(count: Int, meters: Size) -> Bool { count >= 8 and 5 * i128(count) >= meters }
 
 // Whether the four cells from `start` on are faults, but for one at most.
 pub fn has_run(grades: [Grade], start: Size) -> Bool {
-  proved require start + width <= grades.size
+  proved require start + run_length <= grades.size
   claim result == (faults_from(grades, start) >= 3)
 
-  count_faults(grades[start..start + width]) >= width - 1
+  count_faults(grades[start..start + run_length]) >= run_length - 1
 }
 
 // The same, where that one is no clean cell either.
 pub fn has_whole_run(grades: [Grade], start: Size) -> Bool {
-  proved require start + width <= grades.size
+  proved require start + run_length <= grades.size
   claim if faults_from(grades, start) == 4 { result }
 
-  has_run(grades, start) and not grades[start..start + width].has(:clean)
+  has_run(grades, start) and not grades[start..start + run_length].has(:clean)
 }
 
 // Tells for each column whether a trusted meter may have lost a common load there.
@@ -39,26 +40,29 @@ pub fn may_hold_loads(reports: [Report], columns: Size) -> List<Bool> {
   }
 
   // Idle meters don't make a load any rarer.
-  meters = reports.count(report => report.counts() and not report.is_idle)
+  meters = reports.count(report => report.is_working() and not report.is_idle)
   runs = List.filled_by(columns, start => {
-    start + width <= columns and is_common_run(reports, meters, start)
+    start + run_length <= columns and is_common_run(reports, meters, start)
   })
 
   List.filled_by(columns, c => {
-    runs[max(c + 1 - width, 0)..=c].has(true) or is_common_edge(reports, meters, c)
+    runs[max(c + 1 - run_length, 0)..=c].has(true) or is_common_edge(reports, meters, c)
   })
 }
 
-// Half of the runs that it takes have to be whole, and in meters that count. Otherwise a fault in
+// Half of the runs that it takes have to be whole, and in working meters. Otherwise a fault in
 // three columns would do, or a batch of broken meters.
 fn is_common_run(reports: [Report], meters: Size, start: Size) -> Bool {
-  proved require every report in reports { start + width <= report.grades.size }
+  proved require every report in reports { start + run_length <= report.grades.size }
   claim if meters <= reports.size and loses_a_load(reports, start) { result }
 
   proof runs_cover_faults(reports, start)
 
   is_common(reports.count(report => has_run(report.grades, start)), meters)
-    and is_common(2 * reports.count(it => it.counts() and has_whole_run(it.grades, start)), meters)
+    and is_common(
+      2 * reports.count(it => it.is_working() and has_whole_run(it.grades, start)),
+      meters,
+    )
     and reports.any(report => report.standing is :trusted and has_run(report.grades, start))
 }
 
@@ -67,9 +71,9 @@ fn is_common_run(reports: [Report], meters: Size, start: Size) -> Bool {
 fn is_common_edge(reports: [Report], meters: Size, column: Size) -> Bool {
   proved require every report in reports { column < report.grades.size }
 
-  edges = reports.count(report => report.counts() and report.grades[column] is :edge)
+  edges = reports.count(report => report.is_working() and report.grades[column] is :edge)
   is_common(4 * edges / 3, meters)
-    and is_common(reports.count(it => it.counts() and it.grades[column] is not :clean), meters)
+    and is_common(reports.count(it => it.is_working() and it.grades[column] is not :clean), meters)
     and reports.any(report => report.standing is :trusted and report.grades[column] is :edge)
 }
 
@@ -77,7 +81,8 @@ fn is_common_edge(reports: [Report], meters: Size, column: Size) -> Bool {
 // but for one cell, and one of those meters is trusted.
 pub spec fn loses_a_load(reports: [Report], start: Int) -> Bool {
   lost = reports.count(report => faults_from(report.grades, start) >= 3)
-  wholly_lost = reports.count(report => report.counts() and faults_from(report.grades, start) == 4)
+  wholly_lost =
+    reports.count(report => report.is_working() and faults_from(report.grades, start) == 4)
   lost >= 8
     and 5 * lost >= reports.size
     and wholly_lost >= lost - 1
@@ -98,12 +103,12 @@ spec fn fault_at(grades: [Grade], column: Int) -> Int {
 }
 
 proof fn runs_cover_faults(reports: [Report], start: Size) {
-  require every report in reports { start + width <= report.grades.size }
+  require every report in reports { start + run_length <= report.grades.size }
   decreases reports.size
   claim reports.count(report => faults_from(report.grades, start) >= 3)
     == reports.count(report => has_run(report.grades, start))
-  claim reports.count(report => report.counts() and faults_from(report.grades, start) == 4)
-    <= reports.count(it => it.counts() and has_whole_run(it.grades, start))
+  claim reports.count(report => report.is_working() and faults_from(report.grades, start) == 4)
+    <= reports.count(it => it.is_working() and has_whole_run(it.grades, start))
 
   if not reports.is_empty() { runs_cover_faults(reports[..reports.size - 1], start) }
 }

@@ -4,6 +4,7 @@
 // from the gaps between neighboring readings, which are usually too large, and then finds each in
 // turn until they agree. Coming down from above, noise never gets the chance to become a shape.
 
+import ./averages { median_size }
 import ./cells { has_shape_of }
 import ./levels { NoiseLevel }
 import ./leverage
@@ -37,7 +38,7 @@ pub fn measure(readings: [List<F64?>], columns: Size) -> NoiseLevel? {
   rows = readings.map(row => row[..])
   telling = telling_readings(readings)
   var level = try scatter.fit(telling.flat_map(row => gaps_from_neighbors(row)))
-  load = scatter.median(telling.flat_map(row => row.filter_map(cell => cell.map(it => it.abs()))))
+  load = median_size(telling.flat_map(row => row.filter_map(cell => cell.map(it => it.abs()))))
 
   // The last level at which a pattern was found, and whether a later one has lost it.
   var workable: NoiseLevel? = none, has_lost = false

@@ -8,13 +8,13 @@ const edge_reach = 3
 
 pub type Grade = clean | missing | faulty | edge
 
-// A marked row still counts if most of its cells are clean. Otherwise it's broken.
+// A marked meter is still working if most of its cells are clean. Otherwise it's broken.
 pub type Standing = trusted | marked | broken
 
 // An idle meter's clean readings are all 0, and it has too few faults for those to be a load.
 pub data Report { grades: List<Grade>, standing: Standing, is_idle: Bool }
 
-pub fn Report.counts(self) -> Bool { @standing is not :broken }
+pub fn Report.is_working(self) -> Bool { @standing is not :broken }
 
 pub spec fn have_columns(reports: [Report], columns: Int) -> Bool {
   every report in reports { report.grades.size == columns }

@@ -24,8 +24,10 @@ pub fn variance_left(readings: [List<F64?>], columns: Size, fit: Fit) -> List<Li
   peaks = fit.pattern.map(row => max(vectors.largest_size(row), F64.smallest_normal()))
   amounts = fit.shapes.map(shape => amounts_of(shape, fit.pattern, peaks))
   prove have_size(amounts, readings.size)
-  weights =
-    List.filled_by(readings.size, r => weigh(readings[r], fit.pattern[r], peaks[r], fit.noise))
+  weights = List.filled_by(
+    readings.size,
+    r => cell_weights(readings[r], fit.pattern[r], peaks[r], fit.noise),
+  )
 
   prove have_size(weights, columns)
   down = List.filled_by(columns, c => left_after(amounts, column_of(weights, c)))
@@ -58,7 +60,7 @@ fn amounts_of(shape: [F64], pattern: [List<F64>], peaks: [F64]) -> List<F64> {
 }
 
 // Returns the row's peak over each cell's level, or 0 for a cell that has no say in the pattern.
-fn weigh(row: [F64?], pattern: [F64], peak: F64, noise: NoiseLevel) -> List<F64> {
+fn cell_weights(row: [F64?], pattern: [F64], peak: F64, noise: NoiseLevel) -> List<F64> {
   proved require pattern.size == row.size
   claim result.size == row.size
 

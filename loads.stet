@@ -3,11 +3,11 @@
 // A short load is cheaper as errors unless a large share of the meters have it. What gives it away
 // is that those errors all have one shape, in different amounts.
 
-import ./common { has_run, has_whole_run, is_common, width }
+import ./averages { are_one_number, finite_median }
+import ./common { has_run, has_whole_run, is_common, run_length }
 import ./grades { Grade, count_faults, is_mostly_clean }
 import ./refit { misfit, refit }
-import ./scaling { Row, have_width }
-import ./spikes
+import ./scaling { Row, have_columns }
 import ./vectors { have_size }
 
 // Each try is a pass over the matrix, and each load slows the refit. Any that are left stay
@@ -22,13 +22,13 @@ const first_one_in = 4
 // A meter has a load if no more than this share of the load's cells stay errors, and if it takes
 // this much off the misfit for each of them.
 const most_errors = 0.25
-const least_gain = 0.25
+const least_gain_per_cell = 0.25
 
 // One of the rows, with its pattern so far and what that makes of its cells.
 type Meter { row: Row, pattern: List<F64>, grades: List<Grade> }
   claim @pattern.size == @row.readings.size and @grades.size == @pattern.size
 
-spec fn have_columns(meters: [Meter], columns: Int) -> Bool {
+spec fn have_patterns_of(meters: [Meter], columns: Int) -> Bool {
   every meter in meters { meter.pattern.size == columns }
 }
 
@@ -39,7 +39,7 @@ pub fn restore(
   pattern: [List<F64>],
   known_shapes: [List<F64>],
 ) -> (List<List<F64>>, List<List<F64>>)? {
-  proved require have_width(rows, columns) and have_size(known_shapes, columns)
+  proved require have_columns(rows, columns) and have_size(known_shapes, columns)
   proved require pattern.size == rows.size and have_size(pattern, columns)
   claim if result is some((fuller, more_shapes)) {
     fuller.size == rows.size and have_size(fuller, columns) and have_size(more_shapes, columns)
@@ -49,11 +49,11 @@ pub fn restore(
   fleet = meters.count(meter => meter.has_say())
 
   var shapes = copy known_shapes, tries = 0, found = 0
-  for end in width..=columns {
-    invariant meters.size == rows.size and have_columns(meters, columns)
+  for end in run_length..=columns {
+    invariant meters.size == rows.size and have_patterns_of(meters, columns)
     invariant have_size(shapes, columns)
 
-    start = end - width
+    start = end - run_length
     owners = likely_owners(meters, fleet, start) else continue
     if tries >= max_tries or found >= max_loads { break }
     tries += 1
@@ -85,7 +85,7 @@ pub fn restore(
 
 // Returns the meters that have lost the four columns from `start` on, if that may be a common load.
 fn likely_owners(meters: [Meter], fleet: Size, start: Size) -> List<Meter>? {
-  proved require every meter in meters { start + width <= meter.pattern.size }
+  proved require every meter in meters { start + run_length <= meter.pattern.size }
   claim if result is some(owners) {
     every owner in owners {
       any meter in meters { owner.pattern.size == meter.pattern.size }
@@ -107,9 +107,9 @@ fn add_if_common(
   start: Size,
   shapes: [List<F64>],
 ) -> Bool {
-  proved require have_columns(meters, load.size) and have_size(shapes, load.size)
-  proved require start + width <= load.size
-  claim have_columns(meters, load.size)
+  proved require have_patterns_of(meters, load.size) and have_size(shapes, load.size)
+  proved require start + run_length <= load.size
+  claim have_patterns_of(meters, load.size)
 
   loaded = meters.map(meter => meter.with_load(load))
   count = loaded.count(pattern => pattern is not none)
@@ -147,12 +147,13 @@ fn grade(row: Row, j: Size, expected: F64) -> Grade {
 // A broken or idle meter doesn't make a load any rarer.
 fn Meter.has_say(self) -> Bool {
   is_mostly_clean(@grades)
-    and (vectors.largest_size(@pattern) > @row.gross_gap() or count_faults(@grades) >= width - 1)
+    and (vectors.largest_size(@pattern) > @row.gross_gap()
+      or count_faults(@grades) >= run_length - 1)
 }
 
 fn Meter.has_close_faults(self) -> Bool {
-  for end in width..=@grades.size {
-    if count_faults(@grades[end - width..end]) >= 2 { return true }
+  for end in run_length..=@grades.size {
+    if count_faults(@grades[end - run_length..end]) >= 2 { return true }
   }
 
   false
@@ -160,12 +161,12 @@ fn Meter.has_close_faults(self) -> Bool {
 
 // Whether the meters repeat each other's number or their own, as in an outage. A load hardly does.
 fn are_broken(owners: [Meter], start: Size) -> Bool {
-  proved require every meter in owners { start + width <= meter.pattern.size }
+  proved require every meter in owners { start + run_length <= meter.pattern.size }
 
   if 2 * owners.count(meter => meter.is_frozen(start)) > owners.size { return true }
-  for j in start..start + width {
+  for j in start..start + run_length {
     readings = owners.map(meter => meter.row.readings[j] * meter.row.scale)
-    if not spikes.are_one_number(readings.filter(reading => not reading.is_nan())) { return false }
+    if not are_one_number(readings.filter(reading => not reading.is_nan())) { return false }
   }
 
   true
@@ -173,11 +174,11 @@ fn are_broken(owners: [Meter], start: Size) -> Bool {
 
 // Whether the four readings from `start` on are the very same, though the pattern moves.
 fn Meter.is_frozen(self, start: Size) -> Bool {
-  proved require start + width <= @pattern.size
+  proved require start + run_length <= @pattern.size
 
-  readings = @row.readings[start..start + width].filter(reading => not reading.is_nan())
+  readings = @row.readings[start..start + run_length].filter(reading => not reading.is_nan())
   readings.min() == readings.max()
-    and @pattern[start..start + width].any(
+    and @pattern[start..start + run_length].any(
       load => (load - @pattern[start]).abs() > @row.gross_gap()
     )
 }
@@ -185,15 +186,15 @@ fn Meter.is_frozen(self, start: Size) -> Bool {
 // Returns the usual shape of the owners' errors, which is 0 where most of them have none, or only
 // one has.
 fn shape_of(owners: [Meter], start: Size, columns: Size) -> List<F64> {
-  proved require start + width <= columns
+  proved require start + run_length <= columns
   proved require every meter in owners { meter.pattern.size == columns }
   claim result.size == columns
 
-  sizes = owners.map(meter => median(List.filled_by(width, k => meter.gap(start + k))))
+  sizes = owners.map(meter => finite_median(List.filled_by(run_length, k => meter.gap(start + k))))
   List.filled_by(columns, j => {
     faults = owners.count(meter => meter.grades[j] is :faulty)
     if faults < 2 or faults <= owners.count(meter => meter.grades[j] is :clean) { return 0.0 }
-    median(List.filled_by(owners.size, k => owners[k].gap(j) / sizes[k]))
+    finite_median(List.filled_by(owners.size, k => owners[k].gap(j) / sizes[k]))
   })
 }
 
@@ -211,7 +212,7 @@ fn Meter.with_load(self, load: [F64]) -> List<F64>? {
 
   hours = List.filled_by(load.size, j => j).filter(j => load[j] != 0.0)
   var pattern = copy @pattern
-  vectors.add_scaled(edit pattern, median(hours.map(j => @gap(j) / load[j])), load)
+  vectors.add_scaled(edit pattern, finite_median(hours.map(j => @gap(j) / load[j])), load)
   if not @is_improved_by(pattern, load) or vectors.largest_size(pattern) > scaling.reach {
     return none
   }
@@ -223,9 +224,9 @@ fn Meter.with_load(self, load: [F64]) -> List<F64>? {
 // Whether a refit finds the load. A glitch can throw off the quick guess at its amount, and a meter
 // may have been given a load that overlaps its own, which leaves errors on either side.
 fn Meter.search_finds(self, load: [F64], start: Size, shapes: [List<F64>], tallest: F64) -> Bool {
-  proved require start + width <= @pattern.size and have_size(shapes, @pattern.size)
+  proved require start + run_length <= @pattern.size and have_size(shapes, @pattern.size)
 
-  count_faults(@grades[max(start - width, 0)..min(start + 2 * width, @grades.size)]) >= 2
+  count_faults(@grades[max(start - run_length, 0)..min(start + 2 * run_length, @grades.size)]) >= 2
     and @is_improved_by(refit(@row, @pattern, shapes, tallest), load)
 }
 
@@ -233,11 +234,5 @@ fn Meter.is_improved_by(self, pattern: [F64], load: [F64]) -> Bool {
   proved require pattern.size == @pattern.size
 
   gain = misfit(@row, @pattern) - misfit(@row, pattern)
-  gain > least_gain * F64(load.count(height => height != 0.0))
-}
-
-// Returns 0 if none of the numbers is finite.
-fn median(numbers: [F64]) -> F64 {
-  finite = numbers.filter(number => number.is_finite()).sorted()
-  finite.get(finite.size / 2) else 0.0
+  gain > least_gain_per_cell * F64(load.count(height => height != 0.0))
 }

@@ -3,7 +3,8 @@
 import ./grades
 import ./incidents { times_covered }
 import ./pursuit {
-  Options, Split, counts, estimate_noise, is_stuck, is_too_sparse, split, width, without_stuck,
+  Options, Split, counts_for_estimate, estimate_noise, is_stuck, is_too_sparse, split, column_count,
+  without_stuck,
 }
 import ./scaling { is_silent }
 import ./trust
@@ -62,7 +63,7 @@ pub proof fn stuck_rows_leave_the_pattern(
   }
 
   // The solver is given the same matrix in both calls.
-  prove width(readings) == width(others)
+  prove column_count(readings) == column_count(others)
   prove identical(without_stuck(readings, noise, options), without_stuck(others, noise, options))
 }
 
@@ -93,7 +94,7 @@ pub proof fn stuck_rows_have_no_say(
   stuck_rows_leave_the_pattern(readings, others, noise, options)
 
   // The solver is given the same matrix, so it returns the same shapes too.
-  prove width(readings) == width(others)
+  prove column_count(readings) == column_count(others)
   prove identical(without_stuck(readings, noise, options), without_stuck(others, noise, options))
 
   // So every cell has the same threshold in both, and the same reading has the same error.
@@ -154,7 +155,7 @@ pub proof fn stuck_rows_mark_no_column(
     // The other reasons to mark a column go by the solver's fit and the reports, and a stuck row is
     // silent in both.
     heard = without_stuck(readings, noise, options)
-    prove width(readings) == width(others)
+    prove column_count(readings) == column_count(others)
     prove identical(heard, without_stuck(others, noise, options))
     prove identical(a.pattern, b.pattern) by {
       stuck_rows_leave_the_pattern(readings, others, noise, options)
@@ -164,11 +165,11 @@ pub proof fn stuck_rows_mark_no_column(
       heard, a.pattern, a.errors, a.untrustworthy_rows, b.errors, b.untrustworthy_rows,
     )
 
-    prove every c in 0..width(readings) {
+    prove every c in 0..column_count(readings) {
       is_too_sparse(readings, options, a, c) == is_too_sparse(others, options, b, c)
     }
 
-    prove every c in 0..width(readings) {
+    prove every c in 0..column_count(readings) {
       a.untrustworthy_columns.has(c) == b.untrustworthy_columns.has(c)
     }
   }
@@ -176,7 +177,10 @@ pub proof fn stuck_rows_mark_no_column(
 
 // The estimate depends on nothing but the rows that count, in their order.
 pub proof fn other_rows_leave_the_estimate(readings: [List<F64?>], others: [List<F64?>]) {
-  require identical(readings.filter(row => counts(row)), others.filter(row => counts(row)))
+  require identical(
+    readings.filter(row => counts_for_estimate(row)),
+    others.filter(row => counts_for_estimate(row)),
+  )
 
   claim if estimate_noise(readings) returns a and estimate_noise(others) returns b {
     identical(a, b)
@@ -185,7 +189,7 @@ pub proof fn other_rows_leave_the_estimate(readings: [List<F64?>], others: [List
 
 // So a stuck or silent meter never changes it, whatever the noise level that makes it stuck.
 pub proof fn stuck_and_silent_rows_never_count(row: [F64?], noise: F64, options: Options) {
-  claim if is_stuck(row, noise, options) or is_silent(row) { not counts(row) }
+  claim if is_stuck(row, noise, options) or is_silent(row) { not counts_for_estimate(row) }
 }
 
 // Whether `others` is the same matrix, with every cell missing in some or all of the stuck rows.

@@ -15,7 +15,7 @@ import ./common
 import ./factors { is_made_of }
 import ./gauge
 import ./grades { Report, have_columns }
-import ./hours
+import ./column_shapes
 import ./incidents { are_apart, is_fault, times_covered }
 import ./levels { NoiseLevel }
 import ./scaling { are_few, count_ordinary, count_outsized }
@@ -263,7 +263,7 @@ pub fn split(readings: [List<F64?>], noise: F64, options: Options = Options {}) 
   // The pattern, the shared threshold and the shapes that mark a row all come from the solver's fit
   // of those readings. The rules in proved.stet compare two calls through it.
   claim if succeeds {
-    fit = solver.fit(counted, width(readings), level)
+    fit = solver.fit(counted, column_count(readings), level)
     identical(result.pattern, fit.pattern)
       and result.rank == fit.shapes.size
       and identical(result.fault_threshold, options.fault_sigmas * fit.noise.base)
@@ -355,17 +355,18 @@ pub fn split(readings: [List<F64?>], noise: F64, options: Options = Options {}) 
 
   // A column with too few clean cells in the rows that aren't is always marked.
   claim if succeeds {
-    every c in 0..width(readings) {
+    every c in 0..column_count(readings) {
       if is_too_sparse(readings, options, result, c) { result.untrustworthy_columns.has(c) }
     }
   }
 
   // Any other is marked exactly when its faults may be a common load, or it hides a shape.
   claim if succeeds {
-    fit = solver.fit(counted, width(readings), level)
+    fit = solver.fit(counted, column_count(readings), level)
     summary = grades.reports(counted, result.pattern, result.errors, result.untrustworthy_rows)
-    in_doubt = doubtful_columns(summary, result.pattern, fit.shapes, fit.noise, width(readings))
-    every c in 0..width(readings) {
+    in_doubt =
+      doubtful_columns(summary, result.pattern, fit.shapes, fit.noise, column_count(readings))
+    every c in 0..column_count(readings) {
       result.untrustworthy_columns.has(c)
         == (in_doubt[c] or is_too_sparse(readings, options, result, c))
     }
@@ -373,15 +374,21 @@ pub fn split(readings: [List<F64?>], noise: F64, options: Options = Options {}) 
 
   // Those calls do return, which a proof that compares two splits has to know.
   claim if succeeds {
-    fit = solver.fit(counted, width(readings), level)
+    fit = solver.fit(counted, column_count(readings), level)
     summary = grades.reports(counted, result.pattern, result.errors, result.untrustworthy_rows)
-    doubtful_columns(summary, result.pattern, fit.shapes, fit.noise, width(readings)) returns _
+    doubtful_columns(
+      summary,
+      result.pattern,
+      fit.shapes,
+      fit.noise,
+      column_count(readings),
+    ) returns _
   }
 
   // So where a common load has been wiped in a trusted row, its columns are marked.
   claim if succeeds {
     summary = grades.reports(counted, result.pattern, result.errors, result.untrustworthy_rows)
-    every start in 0..=width(readings) - 4 {
+    every start in 0..=column_count(readings) - 4 {
       if common.loses_a_load(summary, start) {
         every c in start..start + 4 { result.untrustworthy_columns.has(c) }
       }
@@ -391,7 +398,7 @@ pub fn split(readings: [List<F64?>], noise: F64, options: Options = Options {}) 
   // Both lists are in order, without repeats and inside the matrix.
   claim if succeeds {
     rises_under(result.untrustworthy_rows, readings.size)
-      and rises_under(result.untrustworthy_columns, width(readings))
+      and rises_under(result.untrustworthy_columns, column_count(readings))
   }
 
   // Whatever the options, nobody is told to trust a row that's made up from end to end.
@@ -405,7 +412,7 @@ pub fn split(readings: [List<F64?>], noise: F64, options: Options = Options {}) 
 
   // Nor a column that's made up in every trusted row.
   claim if succeeds {
-    every c in 0..width(readings) {
+    every c in 0..column_count(readings) {
       result.untrustworthy_columns.has(c) or any r, row in readings {
         not result.untrustworthy_rows.has(r)
           and row[c] is some(reading)
@@ -502,7 +509,7 @@ pub fn estimate_noise(readings: [List<F64?>]) -> NoiseEstimate fails Problem use
 
   // Bad readings are refused first, in any row, and then too few rows. Anything else is an
   // overflow.
-  spec has_enough = readings.count(row => counts(row)) >= 10
+  spec has_enough = readings.count(row => counts_for_estimate(row)) >= 10
   claim is_sound_matrix(readings) == not (fails :uneven_row(_) or fails :not_finite(_))
   claim (is_sound_matrix(readings) and not has_enough) == fails :too_few_rows
   claim (is_sound_matrix(readings) and has_enough) == (succeeds or fails :overflow)
@@ -533,12 +540,12 @@ fn doubtful_columns(
   }
 
   may_hold_loads = common.may_hold_loads(reports, columns)
-  hide_shapes = hours.hide_shapes(reports, pattern, shapes, noise, columns)
+  hide_shapes = column_shapes.hide_shapes(reports, pattern, shapes, noise, columns)
   List.filled_by(columns, c => may_hold_loads[c] or hide_shapes[c])
 }
 
 fn shows_scatter(row: [F64?]) -> Bool {
-  claim result == counts(row)
+  claim result == counts_for_estimate(row)
 
   some(some(first)) = row.first_where(cell => cell is not none) else return false
   row.count(cell => cell is not none) >= least_readings
@@ -559,7 +566,7 @@ fn check_settings(noise: F64, options: Options) fails Problem {
 // whatever went wrong in the caller's arithmetic.
 fn check_readings(readings: [List<F64?>]) -> Size fails Problem {
   claim if succeeds {
-    result == width(readings) and every row in readings { row.size == result }
+    result == column_count(readings) and every row in readings { row.size == result }
   }
 
   claim succeeds == is_sound_matrix(readings)
@@ -581,7 +588,7 @@ internal spec fn is_stuck(row: [F64?], noise: F64, options: Options) -> Bool {
 }
 
 // Whether a row has at least 12 readings, and two that differ.
-internal spec fn counts(row: [F64?]) -> Bool {
+internal spec fn counts_for_estimate(row: [F64?]) -> Bool {
   row.count(cell => cell is not none) >= 12 and any a in row {
     any b in row { a is some(one) and b is some(other) and one != other }
   }
@@ -606,7 +613,7 @@ internal spec fn is_too_sparse(
   trust.column_has_too_few(readings, found.errors, found.untrustworthy_rows, column, standard)
 }
 
-internal spec fn width(readings: [List<F64?>]) -> Int {
+internal spec fn column_count(readings: [List<F64?>]) -> Int {
   if readings.is_empty() { 0 } else { readings[0].size }
 }
 

@@ -110,7 +110,7 @@ fn fit_from_band(
   claim result.size == start.size
 
   narrowest = max(last_band * row.noise.base, finest_band)
-  var fit = Fit.new(start, shapes.size), band = first_band
+  var fit = LeastSquares.new(start, shapes.size), band = first_band
   for _ in 0..max_narrowings {
     if not (band > max(narrowest, last_band * row.least_noise(fit.pattern))) { break }
     fit.improve(row, shapes, band, peak)
@@ -123,7 +123,7 @@ fn fit_from_band(
 
 // `shifts` is how much of each shape has been added to the pursuit's pattern. The other fields are
 // scratch space.
-type Fit {
+type LeastSquares {
   pattern: List<F64>,
   shifts: List<F64>,
   weights: List<F64>,
@@ -136,9 +136,9 @@ type Fit {
     and @equations.size == @shifts.size
     and have_size(@equations, @shifts.size)
 
-fn Fit.new(start: [F64], rank: Size) -> Fit {
+fn LeastSquares.new(start: [F64], rank: Size) -> LeastSquares {
   (per_cell, per_shape) = (List.filled(start.size, 0.0), List.filled(rank, 0.0))
-  Fit {
+  LeastSquares {
     pattern: start,
     shifts: per_shape,
     weights: per_cell,
@@ -150,7 +150,7 @@ fn Fit.new(start: [F64], rank: Size) -> Fit {
 
 // Takes one step of reweighted least squares, with Geman and McClure's weights. No cell's band is
 // narrower than its own noise calls for.
-simd fn Fit.improve(edit self, row: Row, shapes: [List<F64>], least_band: F64, peak: F64) {
+simd fn LeastSquares.improve(edit self, row: Row, shapes: [List<F64>], least_band: F64, peak: F64) {
   proved require row.readings.size == @pattern.size
   proved require shapes.size == @shifts.size and have_size(shapes, @pattern.size)
   claim @pattern.size == old @pattern.size and @shifts.size == old @shifts.size

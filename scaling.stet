@@ -4,14 +4,14 @@
 // among houses would be all faults. Dividing a row by its size changes neither the pattern's rank
 // nor which cells are wrong, and it keeps the arithmetic far from overflow in any units.
 
-import sorted
+import ./averages { usual_size }
 import ./levels { NoiseLevel, gross_sigmas }
 import ./spikes { shared_spikes }
 import ./vectors
 
 // The least noise that's assumed, as a share of the typical reading. Without it, the solver's own
 // rounding would be reported as faults.
-const least_noise = 1e-9
+const least_noise_share = 1e-9
 
 // The pattern doesn't reach for scaled readings beyond this. It would leave too few digits for the
 // ordinary ones.
@@ -60,7 +60,7 @@ pub type Scaled {
   pub readonly columns: Size,
   pub readonly noise: NoiseLevel,
 }
-  claim have_width(@rows, @columns)
+  claim have_columns(@rows, @columns)
 
 pub fn Scaled.only(self, chosen: [Int]) -> Scaled {
   proved require every i in chosen { 0 <= i < @rows.size }
@@ -87,7 +87,7 @@ pub fn Scaled.without_columns(self, are_chosen: [Bool]) -> Scaled {
   Scaled { rows, columns: @columns, noise: @noise }
 }
 
-pub spec fn have_width(rows: [Row], columns: Int) -> Bool {
+pub spec fn have_columns(rows: [Row], columns: Int) -> Bool {
   every row in rows { row.readings.size == columns }
 }
 
@@ -100,7 +100,7 @@ pub fn typical_size(readings: [[F64?]], stated_noise: F64, ceiling: F64) -> F64 
 
   may_raise = may_raise_noise(readings, stated_noise)
   candidates = readings.flat_map(row => sizes(row).filter(size => {
-    0.0 < size < ceiling and (may_raise or least_noise * size <= stated_noise)
+    0.0 < size < ceiling and (may_raise or least_noise_share * size <= stated_noise)
   }))
 
   usual_size(candidates) else 0.0
@@ -112,7 +112,7 @@ fn may_raise_noise(readings: [[F64?]], noise: F64) -> Bool {
 
   observed = readings.sum(row => i128(row.count(cell => cell is not none)))
   outsized = readings.sum(row => {
-    i128(row.count(cell => cell is some(reading) and least_noise * reading.abs() > noise))
+    i128(row.count(cell => cell is some(reading) and least_noise_share * reading.abs() > noise))
   })
 
   // Among zeros, even a single glitch would be typical. A pattern has to fill more cells than a
@@ -124,11 +124,11 @@ fn may_raise_noise(readings: [[F64?]], noise: F64) -> Bool {
     i128(row.count(cell => {
       cell is some(reading)
         and reading.abs() > gross_sigmas * noise
-        and least_noise * reading.abs() <= noise
+        and least_noise_share * reading.abs() <= noise
     }))
   })
 
-  not is_many(ordinary, observed) and (noise == 0.0 or not outsized_are_stuck(readings, noise))
+  not is_many(ordinary, observed) and (noise == 0.0 or not outsized_are_one_size(readings, noise))
 }
 
 fn is_many(count: i128, observed: i128) -> Bool {
@@ -139,8 +139,8 @@ fn is_many(count: i128, observed: i128) -> Bool {
 }
 
 // Whether most of the outsized readings are the very same size, as noisy readings never are.
-fn outsized_are_stuck(readings: [[F64?]], noise: F64) -> Bool {
-  outsized = readings.flat_map(row => sizes(row).filter(size => least_noise * size > noise))
+fn outsized_are_one_size(readings: [[F64?]], noise: F64) -> Bool {
+  outsized = readings.flat_map(row => sizes(row).filter(size => least_noise_share * size > noise))
   usual = usual_size(outsized) else return false
   2 * outsized.count(size => size == usual) > outsized.size
 }
@@ -151,7 +151,7 @@ pub fn scale_rows(readings: [[F64?]], columns: Size, stated: NoiseLevel, typical
     if is_silent(row) { result.rows[r].observed() == 0 }
   }
 
-  noise = NoiseLevel { ..stated, base: max(stated.base, least_noise * typical) }
+  noise = NoiseLevel { ..stated, base: max(stated.base, least_noise_share * typical) }
 
   // Small rows aren't enlarged, since they may be nothing but noise.
   least_scale = max(max(typical, noise.base), F64.smallest_normal())
@@ -174,22 +174,6 @@ pub fn scale_rows(readings: [[F64?]], columns: Size, stated: NoiseLevel, typical
 }
 
 fn sizes(row: [F64?]) -> List<F64> { row.filter_map(cell => cell.map(reading => reading.abs())) }
-
-// Returns the size that a third of the sizes exceed. Glitches don't move it, and unlike the median
-// it isn't zero for a meter that's idle half of the day.
-pub fn usual_size(candidates: [F64]) -> F64? {
-  claim if result is some(size) {
-    any candidate in candidates { identical(candidate, size) }
-  }
-
-  if candidates.is_empty() { return none }
-  at = (candidates.size - 1) * 2 / 3
-
-  // Sizes are in the same order as their bits, and the prover only follows a selection of integers.
-  var bits = candidates.map(size => size.bits())
-  sorted.select_nth(edit bits, at, (a, b) => a < b)
-  F64.from_bits(bits[at])
-}
 
 pub spec fn is_silent(row: [F64?]) -> Bool {
   every cell in row { cell is none }

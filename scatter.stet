@@ -1,6 +1,6 @@
 // Fits a noise level that grows with the load to the gaps between readings and their pattern.
 
-import sorted
+import ./averages { median_size }
 import ./levels { NoiseLevel }
 
 // The size of the pattern in a cell, and how far the reading is from it.
@@ -10,8 +10,8 @@ pub data Sample { load: F64, gap: F64 }
 const glitch_sigmas = 3.5
 
 // The median size of a normal number, and the mean size of those that aren't left out.
-const median_size = 0.6745
-const mean_size = 0.7965
+const normal_median = 0.6745
+const normal_mean = 0.7965
 
 // A step takes a part down to no less than this share of itself. If the share fell to 0 at once, a
 // few large meters' gaps would all be glitches from then on, and could never bring it back.
@@ -25,8 +25,8 @@ const max_steps = 40
 const negligible = 0.01
 
 // A part is only the solver's rounding if it's under this share of the median load, or of each.
-const least_noise = 1e-9
-const least_share = 1e-12
+const rounding_base = 1e-9
+const rounding_share = 1e-12
 
 // Whether `other` is within `margin` of `level`, as a share of it, at every sample's load.
 pub fn are_near(level: NoiseLevel, other: NoiseLevel, samples: [Sample], margin: F64) -> Bool {
@@ -41,8 +41,8 @@ pub fn fit(samples: [Sample]) -> NoiseLevel? {
   // above, and sheds the glitches on its way.
   shares = samples.filter_map(it => if it.load > 0.0 { it.gap / it.load } else { none })
   var found = NoiseLevel {
-    base: median(samples.map(it => it.gap)) / median_size,
-    share: min(median(shares) / median_size, 1.0),
+    base: median_size(samples.map(it => it.gap)) / normal_median,
+    share: min(median_size(shares) / normal_median, 1.0),
   }
 
   for _ in 0..max_steps {
@@ -50,8 +50,8 @@ pub fn fit(samples: [Sample]) -> NoiseLevel? {
   }
 
   loads = samples.filter_map(it => if it.load > 0.0 { it.load } else { none })
-  if found.base < least_noise * median(loads) { found.base = 0.0 }
-  if found.share < least_share { found.share = 0.0 }
+  if found.base < rounding_base * median_size(loads) { found.base = 0.0 }
+  if found.share < rounding_share { found.share = 0.0 }
   found.checked()
 }
 
@@ -66,7 +66,7 @@ fn improve(edit found: NoiseLevel, samples: [Sample]) -> Bool {
     sigmas = sample.gap / level
     if not (sigmas <= glitch_sigmas and level.is_finite()) { continue }
 
-    (a, z) = (found.base / level, sigmas / mean_size)
+    (a, z) = (found.base / level, sigmas / normal_mean)
     b = 1.0 - a
     (aa, ab, bb, az, bz) = (aa + a * a, ab + a * b, bb + b * b, az + a * z, bz + b * z)
     (most_a, most_b) = (max(most_a, a), max(most_b, b))
@@ -90,12 +90,4 @@ fn improve(edit found: NoiseLevel, samples: [Sample]) -> Bool {
   for_b = if most_b < negligible { 0.0 } else { max(for_b, steepest_fall) }
   found = NoiseLevel { base: for_a * found.base, share: min(for_b * found.share, 1.0) }
   most_a * (for_a - 1.0).abs() + most_b * (for_b - 1.0).abs() > tolerance
-}
-
-// Returns 0 if there are no sizes.
-pub fn median(sizes: [F64]) -> F64 {
-  if sizes.is_empty() { return 0.0 }
-  var bits = sizes.map(size => size.bits())
-  sorted.select_nth(edit bits, sizes.size / 2, (a, b) => a < b)
-  F64.from_bits(bits[sizes.size / 2])
 }

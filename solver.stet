@@ -20,7 +20,7 @@ import ./factors { Factors, are_zeros, is_made_of }
 import ./levels { NoiseLevel, gross_sigmas }
 import ./loads
 import ./refit { Effort, misfit, refit }
-import ./scaling { Row, Scaled, have_width, must_keep_noise }
+import ./scaling { Row, Scaled, have_columns, must_keep_noise }
 import ./settling { Pace, Shrinking }
 import ./svd
 import ./towers
@@ -48,7 +48,7 @@ const faint = 0.01
 const fewer_errors = 2.0 / 3.0
 
 // The noise level is never raised above this share of the pattern's peak.
-const most_noise = 1e-8
+const most_noise_per_peak = 1e-8
 
 // Each attempt is a whole fit. If this many find no typical reading, the stated noise level stands.
 const max_attempts = 10
@@ -95,7 +95,9 @@ pub fn fit(readings: [[F64?]], columns: Size, stated: NoiseLevel) -> Fit {
     found = fit_scaled(scaling.scale_rows(readings, columns, stated, typical))
     peak = vectors.largest_cell(found.pattern)
     proof peak_bounds_noise(found.pattern, peak, found.noise.base)
-    if found.noise.base == stated.base or found.noise.base <= most_noise * peak { return found }
+    if found.noise.base == stated.base or found.noise.base <= most_noise_per_peak * peak {
+      return found
+    }
 
     // Where most cells are zero, glitches can outnumber the other readings and pass for typical, as
     // they have here. So try again with the readings that are near the pattern's size, and those
@@ -152,7 +154,7 @@ fn find_estimate(scaled: Scaled) -> Estimate {
 
 // Returns none unless zeros are why `sound_rows` lacks so many readings.
 fn estimate_without_zeros(scaled: Scaled, sound_rows: [Row]) -> Estimate? {
-  proved require sound_rows.size == scaled.rows.size and have_width(sound_rows, scaled.columns)
+  proved require sound_rows.size == scaled.rows.size and have_columns(sound_rows, scaled.columns)
   claim if result is some(found) {
     found.has_sides(scaled.rows.size, scaled.columns) and found.shapes.size < scaled.rows.size
   }
@@ -163,7 +165,7 @@ fn estimate_without_zeros(scaled: Scaled, sound_rows: [Row]) -> Estimate? {
   weights = weigh(rows, columns)
 
   // Exact rows get as much leeway as the noisiest, or a rough pattern would hide all their cells.
-  leeway = gross_sigmas * zeros.most_noise
+  leeway = gross_sigmas * zeros.most_enlarged_noise
   kept = without_gross_errors(rows, pursue(rows, columns, weights, :soft).pattern, leeway)
   if zeros.count_errors(rows, kept, columns)
       > fewer_errors * zeros.count_errors(rows, sound_rows, columns) {
@@ -331,7 +333,7 @@ fn Estimate.witnesses(self, rows: [Row], sound_rows: [Row]) -> List<Int> {
 // A pattern can pass through as many cells as it has degrees of freedom, whatever they hold, and
 // through a few more by luck. Unless it explains clearly more, it has only memorized them.
 fn Estimate.is_borne_out(self, rows: [Row], columns: Size) -> Bool {
-  proved require have_width(rows, columns) and @has_sides(rows.size, columns)
+  proved require have_columns(rows, columns) and @has_sides(rows.size, columns)
   claim if result { @shapes.size < rows.size }
 
   sound_rows = without_gross_errors(rows, @pattern)
@@ -484,7 +486,7 @@ fn Panel.refit_column(
 // These are the usual weights, with the fullest row and column in place of the matrix's sides, so
 // that missing cells don't count.
 fn weigh(rows: [Row], columns: Size) -> Weights {
-  proved require have_width(rows, columns)
+  proved require have_columns(rows, columns)
 
   var fullest_row = 1, column_counts = List.filled(columns, 0)
   for row in rows {
@@ -499,7 +501,7 @@ fn weigh(rows: [Row], columns: Size) -> Weights {
 
 // Shrinks the errors and the singular values in turn, until both settle.
 fn pursue(rows: [Row], columns: Size, weights: Weights, shrinking: Shrinking) -> Estimate {
-  proved require have_width(rows, columns)
+  proved require have_columns(rows, columns)
   claim result.has_sides(rows.size, columns)
 
   var pattern = List.filled(rows.size, List.filled(columns, 0.0))

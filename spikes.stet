@@ -31,10 +31,3 @@ fn spike_at(row: [F64?], column: Size) -> F64? {
   beside = max((before else 0.0).abs(), (after else 0.0).abs())
   if reading.abs() > steepness * beside { reading } else { none }
 }
-
-// Whether most of the readings, and at least three, are one number but for the rounding of scaling.
-pub fn are_one_number(readings: [F64]) -> Bool {
-  middle = readings.sorted().get(readings.size / 2) else return false
-  same = readings.count(reading => reading == middle or (reading / middle - 1.0).abs() < 1e-14)
-  same >= 3 and 2 * same > readings.size
-}

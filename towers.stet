@@ -6,7 +6,7 @@
 
 import math
 import ./cholesky
-import ./scaling { Row, have_width }
+import ./scaling { Row, have_columns }
 import ./vectors { have_size }
 
 // A column towers if some blend of the shapes is this many times as long there as in all the
@@ -18,7 +18,7 @@ const damping = 1e-14
 
 // Tells for each column whether it towers, and rests on at most one reading more than the rank.
 pub fn find(rows: [Row], columns: Size, pattern: [List<F64>], shapes: [List<F64>]) -> List<Bool> {
-  proved require have_width(rows, columns) and have_size(shapes, columns)
+  proved require have_columns(rows, columns) and have_size(shapes, columns)
   proved require pattern.size == rows.size and have_size(pattern, columns)
   claim result.size == columns
 

@@ -4,10 +4,10 @@
 // hours make each shape seem rarer than it is, until it's cheaper as errors. And the typical
 // reading leaves the zeros out, so most rows are smaller than it, and a few large ones decide all.
 
+import ./averages { are_one_number, usual_size }
 import ./common { is_common }
 import ./levels { NoiseLevel }
-import ./scaling { Row, have_width }
-import ./spikes
+import ./scaling { Row, have_columns }
 
 // Zeros do no harm if they're no more than this share of the readings, and have done none if the
 // crowded errors are no more than this share of the loads.
@@ -28,14 +28,14 @@ const least_varied_rows = 8
 
 // A small row is enlarged to a size of 1, but by no more than this factor, nor past this noise.
 const most_enlargement = 1000.0
-pub const most_noise = 0.02
+pub const most_enlarged_noise = 0.02
 
 // Returns the rows with the idle ones and the idle columns missing, if zeros may be why the pursuit
 // found so many gross errors. Those are the readings that `sound_rows` lacks.
 pub fn without_idle(rows: [Row], sound_rows: [Row], columns: Size) -> List<Row>? {
-  proved require have_width(rows, columns) and have_width(sound_rows, columns)
+  proved require have_columns(rows, columns) and have_columns(sound_rows, columns)
   proved require sound_rows.size == rows.size
-  claim if result is some(busy) { busy.size == rows.size and have_width(busy, columns) }
+  claim if result is some(busy) { busy.size == rows.size and have_columns(busy, columns) }
 
   zeros = rows.sum(row => F64(row.readings.count(reading => reading == 0.0)))
   loads = rows.sum(row => F64(row.readings.count(reading => reading.abs() > 0.0)))
@@ -71,7 +71,7 @@ pub fn without_idle(rows: [Row], sound_rows: [Row], columns: Size) -> List<Row>?
 // crowds them, and scattered glitches don't. A short common load is left out too, since
 // the search for those wins it back for less than a second pursuit.
 pub fn count_errors(rows: [Row], sound_rows: [Row], columns: Size) -> F64 {
-  proved require have_width(rows, columns) and have_width(sound_rows, columns)
+  proved require have_columns(rows, columns) and have_columns(sound_rows, columns)
   proved require sound_rows.size == rows.size
 
   are_short = List.filled_by(rows.size, i => has_few_errors(rows[i], sound_rows[i]))
@@ -120,7 +120,7 @@ fn vote(readings: [F64], j: Size) -> F64 {
 
 // Tells for each column whether its gross errors are mostly the very same reading.
 fn shared_errors(rows: [Row], sound_rows: [Row], columns: Size) -> List<Bool> {
-  proved require have_width(rows, columns) and have_width(sound_rows, columns)
+  proved require have_columns(rows, columns) and have_columns(sound_rows, columns)
   proved require sound_rows.size == rows.size
   claim result.size == columns
 
@@ -133,7 +133,7 @@ fn shared_errors(rows: [Row], sound_rows: [Row], columns: Size) -> List<Bool> {
     }
   }
 
-  errors.map(readings => spikes.are_one_number(readings))
+  errors.map(readings => are_one_number(readings))
 }
 
 // Returns the row on a scale that suits its own loads, if they're small.
@@ -141,7 +141,7 @@ pub fn enlarged(row: Row) -> Row {
   claim result.readings.size == row.readings.size
 
   loads = row.readings.filter(reading => reading.abs() > 0.0).map(reading => reading.abs())
-  size = max(scaling.usual_size(loads) else 1.0, row.noise.base / most_noise)
+  size = max(usual_size(loads) else 1.0, row.noise.base / most_enlarged_noise)
   factor = max(min(1.0 / size, most_enlargement), 1.0)
   Row {
     readings: row.readings.map(reading => factor * reading),

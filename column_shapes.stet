@@ -54,12 +54,12 @@ pub fn hide_shapes(
   for k in 0..shapes.size { whole[k][k] = hidden_ratio }
   for row in amounts { add_square(edit whole, hidden_ratio, row) }
 
-  List.filled_by(columns, c => hides_a_shape(reports, c, amounts, whole))
+  List.filled_by(columns, c => column_hides_a_shape(reports, c, amounts, whole))
 }
 
 // `whole` is the balance of a column whose cells are all clean. A blend x is hidden from a column
 // if x * balance * x is under 0.
-fn hides_a_shape(
+fn column_hides_a_shape(
   reports: [Report],
   column: Size,
   amounts: [List<F64>],
