@@ -22,9 +22,9 @@ pub spec fn have_columns(reports: [Report], columns: Int) -> Bool {
 
 pub fn count_faults(grades: [Grade]) -> Size { grades.count(grade => grade is :faulty | :edge) }
 
-pub fn is_mostly_clean(grades: [Grade]) -> Bool {
-  2 * grades.count(grade => grade is :clean) > grades.size
-}
+pub fn count_clean(grades: [Grade]) -> Size { grades.count(grade => grade is :clean) }
+
+pub fn is_mostly_clean(grades: [Grade]) -> Bool { 2 * count_clean(grades) > grades.size }
 
 pub fn reports(
   readings: [[F64?]],

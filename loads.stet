@@ -6,6 +6,7 @@
 import ./averages { are_one_number, finite_median }
 import ./common { has_run, has_whole_run, is_common, run_length }
 import ./grades { Grade, count_faults, is_mostly_clean }
+import ./gross
 import ./refit { misfit, refit }
 import ./scaling { Row, have_columns }
 import ./vectors { have_size }
@@ -133,15 +134,8 @@ fn Meter.new(row: Row, take pattern: List<F64>) -> Meter {
   proved require pattern.size == row.readings.size
   claim result.pattern.size == row.readings.size
 
-  cells = List.filled_by(pattern.size, j => grade(row, j, pattern[j]))
+  cells = List.filled_by(pattern.size, j => gross.grade(row, j, pattern[j]))
   Meter { row, pattern, grades: cells }
-}
-
-fn grade(row: Row, j: Size, expected: F64) -> Grade {
-  proved require j < row.readings.size
-
-  gap = (row.readings[j] - expected).abs()
-  if gap.is_nan() { :missing } else if gap > row.gross_gap(expected) { :faulty } else { :clean }
 }
 
 // A broken or idle meter doesn't make a load any rarer.
@@ -217,7 +211,7 @@ fn Meter.with_load(self, load: [F64]) -> List<F64>? {
     return none
   }
 
-  errors = hours.count(j => grade(@row, j, pattern[j]) is :faulty)
+  errors = hours.count(j => gross.grade(@row, j, pattern[j]) is :faulty)
   if F64(errors) <= most_errors * F64(hours.size) { pattern } else { none }
 }
 

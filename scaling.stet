@@ -43,15 +43,31 @@ pub fn Row.has_one_load(self) -> Bool {
 // about.
 pub inline fn Row.gross_gap(self, load: F64 = 0.0) -> F64 { gross_sigmas * @noise.at(load) }
 
+// Whether a reading is a gross error, and more than `least_gap` from the pattern. A missing one
+// isn't.
+pub inline fn Row.is_gross(self, j: Size, expected: F64, least_gap: F64 = 0.0) -> Bool {
+  proved require j < @readings.size
+
+  gap = (@readings[j] - expected).abs()
+  gap > @gross_gap(expected) and gap > least_gap
+}
+
 pub fn Row.count_gross(self, pattern: [F64]) -> Size {
   proved require pattern.size == @readings.size
 
   var count: Size = 0
-  for j, reading in @readings {
-    if (reading - pattern[j]).abs() > @gross_gap(pattern[j]) { count += 1 }
+  for j, expected in pattern {
+    if @is_gross(j, expected) { count += 1 }
   }
 
   count
+}
+
+// Returns the row with its readings in the chosen columns, and the others missing.
+pub inline fn Row.keeping(self, is_chosen: fn(Size) -> Bool) -> Row {
+  readings =
+    List.filled_by(@readings.size, j => if is_chosen(j) { @readings[j] } else { F64.nan() })
+  Row { readings, noise: @noise, scale: @scale }
 }
 
 // `noise` is in the caller's units.
@@ -75,15 +91,7 @@ pub fn Scaled.without_columns(self, are_chosen: [Bool]) -> Scaled {
   proved require are_chosen.size == @columns
   claim result.rows.size == @rows.size and result.columns == @columns
 
-  rows = @rows.map(row => Row {
-    ..row,
-    readings: List.filled_by(@columns, j => if are_chosen[j] {
-      F64.nan()
-    } else {
-      row.readings[j]
-    }),
-  })
-
+  rows = @rows.map(row => row.keeping(j => not are_chosen[j]))
   Scaled { rows, columns: @columns, noise: @noise }
 }
 

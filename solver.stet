@@ -17,6 +17,8 @@
 
 import math
 import ./factors { Factors, are_zeros, is_made_of }
+import ./grades { Grade, count_clean, count_faults }
+import ./gross
 import ./levels { NoiseLevel, gross_sigmas }
 import ./loads
 import ./refit { Effort, misfit, refit }
@@ -144,40 +146,40 @@ fn find_estimate(scaled: Scaled) -> Estimate {
   (rows, columns) = (scaled.rows, scaled.columns)
   weights = weigh(rows, columns)
 
-  sound_rows = without_gross_errors(rows, pursue(rows, columns, weights, :soft).pattern)
-  if estimate_without_zeros(scaled, sound_rows) is some(found) { return found }
+  grades = gross.screen(rows, columns, pursue(rows, columns, weights, :soft).pattern)
+  if estimate_without_zeros(scaled, grades) is some(found) { return found }
 
-  var estimate = pursue(sound_rows, columns, weights, :fading)
-  estimate.refine(scaled, estimate.witnesses(rows, sound_rows))
+  var estimate = pursue(gross.clean_cells(rows, columns, grades), columns, weights, :fading)
+  estimate.refine(scaled, estimate.witnesses_by(grades))
   if estimate.is_borne_out(rows, columns) { estimate } else { Estimate.zero(rows.size, columns) }
 }
 
-// Returns none unless zeros are why `sound_rows` lacks so many readings.
-fn estimate_without_zeros(scaled: Scaled, sound_rows: [Row]) -> Estimate? {
-  proved require sound_rows.size == scaled.rows.size and have_columns(sound_rows, scaled.columns)
+// Returns none unless zeros are why so many cells are graded as faults.
+fn estimate_without_zeros(scaled: Scaled, grades: [List<Grade>]) -> Estimate? {
+  proved require gross.has_sides(grades, scaled.rows.size, scaled.columns)
   claim if result is some(found) {
     found.has_sides(scaled.rows.size, scaled.columns) and found.shapes.size < scaled.rows.size
   }
 
   columns = scaled.columns
-  busy = try zeros.without_idle(scaled.rows, sound_rows, columns)
+  rest = try zeros.without_idle(scaled.rows, columns, grades)
+  busy = gross.graded_cells(scaled.rows, columns, rest)
   rows = busy.map(row => zeros.enlarged(row))
   weights = weigh(rows, columns)
 
   // Exact rows get as much leeway as the noisiest, or a rough pattern would hide all their cells.
   leeway = gross_sigmas * zeros.most_enlarged_noise
-  kept = without_gross_errors(rows, pursue(rows, columns, weights, :soft).pattern, leeway)
-  if zeros.count_errors(rows, kept, columns)
-      > fewer_errors * zeros.count_errors(rows, sound_rows, columns) {
+  kept = gross.screen(rows, columns, pursue(rows, columns, weights, :soft).pattern, leeway)
+  if zeros.count_errors(kept, columns) > fewer_errors * zeros.count_errors(rest, columns) {
     return none
   }
 
-  var estimate = pursue(kept, columns, weights, :fading)
+  var estimate = pursue(gross.clean_cells(rows, columns, kept), columns, weights, :fading)
   for i, row in rows {
     vectors.scale(edit estimate.pattern[i], row.scale / busy[i].scale)
   }
 
-  estimate.refine(scaled, estimate.witnesses(rows, kept))
+  estimate.refine(scaled, estimate.witnesses_by(kept))
   if estimate.is_borne_out(busy, columns) { estimate } else { none }
 }
 
@@ -225,7 +227,7 @@ fn Estimate.with_common_loads(self, scaled: Scaled) -> Estimate? {
   (rows, columns) = (scaled.rows, scaled.columns)
   (pattern, shapes) = try loads.restore(rows, columns, @pattern, @shapes)
   var fuller = Estimate { pattern, shapes }
-  witnesses = fuller.witnesses(rows, without_gross_errors(rows, fuller.pattern))
+  witnesses = fuller.witnesses(scaled)
   fuller.refit_until_settled(scaled, witnesses, :polish)
   _ = fuller.drop_towers(scaled, witnesses)
   if fuller.is_borne_out(rows, columns) { fuller } else { none }
@@ -296,38 +298,22 @@ fn Estimate.into_factors(take self, scaled: Scaled) -> Factors {
   Factors { shapes: @shapes, amounts, scales: scaled.rows.map(row => row.scale) }
 }
 
-// Returns the rows with their gross errors made missing.
-fn without_gross_errors(rows: [Row], pattern: [List<F64>], least_gap: F64 = 0.0) -> List<Row> {
-  proved require pattern.size == rows.size
-    and every i, row in rows { pattern[i].size == row.readings.size }
-  claim result.size == rows.size
-    and every i, row in rows { result[i].readings.size == row.readings.size }
+// Returns the rows that kept more than half of their readings, and more than any shapes could fit.
+// The others' patterns are guesses.
+fn Estimate.witnesses_by(self, grades: [List<Grade>]) -> List<Int> {
+  claim result.size <= grades.size and are_under(result, grades.size)
 
-  // A large row misses a rough pattern by more than the noise all along, yet it has the most to say
-  // about the shapes. So an error has to be gross by the ordinary rows' scale.
-  gross_gap = max(vectors.largest_size(rows.map(row => row.gross_gap())), least_gap)
-
-  List.filled_by(rows.size, i => {
-    readings = List.filled_by(rows[i].readings.size, j => {
-      reading = rows[i].readings[j]
-      limit = max(gross_gap, rows[i].gross_gap(pattern[i][j]))
-      if (reading - pattern[i][j]).abs() > limit { F64.nan() } else { reading }
-    })
-
-    Row { readings, noise: rows[i].noise, scale: rows[i].scale }
+  List.filled_by(grades.size, i => i).filter(i => {
+    count_clean(grades[i]) > max(count_faults(grades[i]), @shapes.size)
   })
 }
 
-// Returns the rows that kept more than half of their readings, and more than any shapes could fit.
-// The others' patterns are guesses.
-fn Estimate.witnesses(self, rows: [Row], sound_rows: [Row]) -> List<Int> {
-  require sound_rows.size == rows.size
-  claim result.size <= rows.size and are_under(result, rows.size)
+// The same, going by this pattern's own gross errors.
+fn Estimate.witnesses(self, scaled: Scaled) -> List<Int> {
+  proved require @has_sides(scaled.rows.size, scaled.columns)
+  claim are_under(result, scaled.rows.size)
 
-  List.filled_by(rows.size, i => i).filter(i => {
-    kept = sound_rows[i].observed()
-    2 * kept > rows[i].observed() and kept > @shapes.size
-  })
+  @witnesses_by(gross.screen(scaled.rows, scaled.columns, @pattern))
 }
 
 // A pattern can pass through as many cells as it has degrees of freedom, whatever they hold, and
@@ -336,10 +322,9 @@ fn Estimate.is_borne_out(self, rows: [Row], columns: Size) -> Bool {
   proved require have_columns(rows, columns) and @has_sides(rows.size, columns)
   claim if result { @shapes.size < rows.size }
 
-  sound_rows = without_gross_errors(rows, @pattern)
-  witnesses = @witnesses(rows, sound_rows)
-  column_counts =
-    List.filled_by(columns, j => witnesses.count(i => not sound_rows[i].readings[j].is_nan()))
+  grades = gross.screen(rows, columns, @pattern)
+  witnesses = @witnesses_by(grades)
+  column_counts = List.filled_by(columns, j => witnesses.count(i => grades[i][j] is :clean))
 
   rank = @shapes.size
   freedom = i128(rank) * (witnesses.size + column_counts.count(count => count > 0) - rank)
@@ -372,7 +357,7 @@ fn Estimate.refit_until_settled(
     new_misfit = @total_misfit(scaled.rows)
     if not (new_misfit < (1.0 - least_gain) * last_misfit) { return }
     last_misfit = new_misfit
-    witnesses = @witnesses(scaled.rows, without_gross_errors(scaled.rows, @pattern))
+    witnesses = @witnesses(scaled)
   }
 }
 
@@ -387,7 +372,7 @@ fn Estimate.drop_spare_shapes(edit self, scaled: Scaled) {
   allowance = (noise_margin * sides / gross_sigmas).powi(2)
 
   for _ in 1..@shapes.size {
-    witnesses = @witnesses(scaled.rows, without_gross_errors(scaled.rows, @pattern))
+    witnesses = @witnesses(scaled)
     var simpler = @without_doubtful_shape(witnesses, scaled.columns) else return
     simpler.refit_until_settled(scaled, witnesses)
     if simpler.total_misfit(scaled.rows) > @total_misfit(scaled.rows) + allowance { return }

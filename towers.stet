@@ -6,6 +6,7 @@
 
 import math
 import ./cholesky
+import ./gross
 import ./scaling { Row, have_columns }
 import ./vectors { have_size }
 
@@ -28,7 +29,7 @@ pub fn find(rows: [Row], columns: Size, pattern: [List<F64>], shapes: [List<F64>
     if not (vectors.largest_size(pattern[i]) > row.gross_gap()) { continue }
     busy_rows += 1.0
     for j, expected in pattern[i] {
-      if (row.readings[j] - expected).abs() <= row.gross_gap(expected) { clean[j] += 1.0 }
+      if gross.grade(row, j, expected) is :clean { clean[j] += 1.0 }
     }
   }
 

@@ -6,6 +6,8 @@
 
 import ./averages { are_one_number, usual_size }
 import ./common { is_common }
+import ./grades { Grade, count_faults }
+import ./gross { has_sides }
 import ./levels { NoiseLevel }
 import ./scaling { Row, have_columns }
 
@@ -30,12 +32,11 @@ const least_varied_rows = 8
 const most_enlargement = 1000.0
 pub const most_enlarged_noise = 0.02
 
-// Returns the rows with the idle ones and the idle columns missing, if zeros may be why the pursuit
-// found so many gross errors. Those are the readings that `sound_rows` lacks.
-pub fn without_idle(rows: [Row], sound_rows: [Row], columns: Size) -> List<Row>? {
-  proved require have_columns(rows, columns) and have_columns(sound_rows, columns)
-  proved require sound_rows.size == rows.size
-  claim if result is some(busy) { busy.size == rows.size and have_columns(busy, columns) }
+// Returns the grades with the idle rows and columns missing, if zeros may be why the pursuit found
+// so many gross errors.
+pub fn without_idle(rows: [Row], columns: Size, grades: [List<Grade>]) -> List<List<Grade>>? {
+  proved require have_columns(rows, columns) and has_sides(grades, rows.size, columns)
+  claim if result is some(rest) { has_sides(rest, rows.size, columns) }
 
   zeros = rows.sum(row => F64(row.readings.count(reading => reading == 0.0)))
   loads = rows.sum(row => F64(row.readings.count(reading => reading.abs() > 0.0)))
@@ -53,35 +54,31 @@ pub fn without_idle(rows: [Row], sound_rows: [Row], columns: Size) -> List<Row>?
 
   // A fault that many meters share would seem more common too. So an error is left out if it
   // repeats the other meters' number, or the meter's own last reading.
-  are_shared = shared_errors(rows, sound_rows, columns)
-  busy = List.filled_by(rows.size, i => {
-    readings = List.filled_by(columns, j => {
-      if idle_rows[i] or votes[j] > 0.0 { return F64.nan() }
-      is_frozen = j > 0 and rows[i].readings[j] == rows[i].readings[j - 1]
-      if are_shared[j] or is_frozen { sound_rows[i].readings[j] } else { rows[i].readings[j] }
-    })
+  are_shared = shared_errors(rows, columns, grades)
+  rest = List.filled_by(rows.size, i => List.filled_by(columns, j => {
+    if idle_rows[i] or votes[j] > 0.0 { return Grade.missing }
+    is_frozen = j > 0 and rows[i].readings[j] == rows[i].readings[j - 1]
+    if grades[i][j] is :faulty and (are_shared[j] or is_frozen) { return Grade.missing }
+    grades[i][j]
+  }))
 
-    Row { ..rows[i], readings }
-  })
-
-  if count_errors(busy, sound_rows, columns) > few_errors * loads { busy } else { none }
+  if count_errors(rest, columns) > few_errors * loads { rest } else { none }
 }
 
-// Counts the readings that `sound_rows` lacks, in the columns where they're crowded. A lost shape
-// crowds them, and scattered glitches don't. A short common load is left out too, since
-// the search for those wins it back for less than a second pursuit.
-pub fn count_errors(rows: [Row], sound_rows: [Row], columns: Size) -> F64 {
-  proved require have_columns(rows, columns) and have_columns(sound_rows, columns)
-  proved require sound_rows.size == rows.size
+// Counts the gross errors in the columns where they're crowded. A lost shape crowds them, and
+// scattered glitches don't. A short common load is left out too, since the search for those wins it
+// back for less than a second pursuit.
+pub fn count_errors(grades: [List<Grade>], columns: Size) -> F64 {
+  proved require has_sides(grades, grades.size, columns)
 
-  are_short = List.filled_by(rows.size, i => has_few_errors(rows[i], sound_rows[i]))
+  are_short = grades.map(row => 3 * count_faults(row) <= columns)
   var total = 0.0
   for j in 0..columns {
     var observed: Size = 0, errors: Size = 0, in_short_runs: Size = 0
-    for i, row in rows {
-      if row.readings[j].is_nan() { continue }
+    for i, row in grades {
+      if row[j] is :missing { continue }
       observed += 1
-      if not sound_rows[i].readings[j].is_nan() { continue }
+      if row[j] is :clean { continue }
       errors += 1
       if are_short[i] { in_short_runs += 1 }
     }
@@ -92,18 +89,6 @@ pub fn count_errors(rows: [Row], sound_rows: [Row], columns: Size) -> F64 {
   }
 
   total
-}
-
-// Whether no more than a third of the row's cells are readings that `sound_row` lacks.
-fn has_few_errors(row: Row, sound_row: Row) -> Bool {
-  proved require sound_row.readings.size == row.readings.size
-
-  var errors: Size = 0
-  for j, reading in row.readings {
-    if not reading.is_nan() and sound_row.readings[j].is_nan() { errors += 1 }
-  }
-
-  3 * errors <= row.readings.size
 }
 
 // A row or a column is idle if its cells' votes add up to more than 0. A stray reading has zeros on
@@ -119,17 +104,14 @@ fn vote(readings: [F64], j: Size) -> F64 {
 }
 
 // Tells for each column whether its gross errors are mostly the very same reading.
-fn shared_errors(rows: [Row], sound_rows: [Row], columns: Size) -> List<Bool> {
-  proved require have_columns(rows, columns) and have_columns(sound_rows, columns)
-  proved require sound_rows.size == rows.size
+fn shared_errors(rows: [Row], columns: Size, grades: [List<Grade>]) -> List<Bool> {
+  proved require have_columns(rows, columns) and has_sides(grades, rows.size, columns)
   claim result.size == columns
 
   var errors = List.filled(columns, List<F64>())
   for i, row in rows {
     for j, reading in row.readings {
-      if not reading.is_nan() and sound_rows[i].readings[j].is_nan() {
-        errors[j].push(reading * row.scale)
-      }
+      if grades[i][j] is :faulty { errors[j].push(reading * row.scale) }
     }
   }
 
