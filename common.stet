@@ -8,7 +8,22 @@ import ./grades { Grade, Report, count_faults, have_columns }
 // A common load fills at least this many adjacent columns.
 pub const run_length = 4
 
-pub fn is_common(count: Int, meters: Size) -> Bool { count >= 8 and 5 * i128(count) >= meters }
+// How many meters a load needs, to be common in its fleet.
+pub data Quorum { meters: Size }
+
+// Some signs of a load only have to show in a part of its meters.
+pub table Part   | quarters: Int {
+  quarter        | 1
+  half           | 2
+  three_quarters | 3
+  whole          | 4
+}
+
+pub fn Quorum.of(fleet: Size) -> Quorum { Quorum { meters: max(fleet.ceil_div(5), 8) } }
+
+pub fn Quorum.is_met_by(self, count: Size, part: Part = :whole) -> Bool {
+  4 * count >= part.quarters * @meters
+}
 
 // Whether the four cells from `start` on are faults, but for one at most.
 pub fn has_run(grades: [Grade], start: Size) -> Bool {
@@ -40,40 +55,42 @@ pub fn may_hold_loads(reports: [Report], columns: Size) -> List<Bool> {
   }
 
   // Idle meters don't make a load any rarer.
-  meters = reports.count(report => report.is_working() and not report.is_idle)
+  quorum = Quorum.of(reports.count(report => report.is_working() and not report.is_idle))
   runs = List.filled_by(columns, start => {
-    start + run_length <= columns and is_common_run(reports, meters, start)
+    start + run_length <= columns and is_common_run(reports, quorum, start)
   })
 
   List.filled_by(columns, c => {
-    runs[max(c + 1 - run_length, 0)..=c].has(true) or is_common_edge(reports, meters, c)
+    runs[max(c + 1 - run_length, 0)..=c].has(true) or is_common_edge(reports, quorum, c)
   })
 }
 
 // Half of the runs that it takes have to be whole, and in working meters. Otherwise a fault in
 // three columns would do, or a batch of broken meters.
-fn is_common_run(reports: [Report], meters: Size, start: Size) -> Bool {
+fn is_common_run(reports: [Report], quorum: Quorum, start: Size) -> Bool {
   proved require every report in reports { start + run_length <= report.grades.size }
-  claim if meters <= reports.size and loses_a_load(reports, start) { result }
+  claim if quorum.meters <= max(reports.size.ceil_div(5), 8) and loses_a_load(reports, start) {
+    result
+  }
 
   proof runs_cover_faults(reports, start)
 
-  is_common(reports.count(report => has_run(report.grades, start)), meters)
-    and is_common(
-      2 * reports.count(it => it.is_working() and has_whole_run(it.grades, start)),
-      meters,
-    )
+  runs = reports.count(report => has_run(report.grades, start))
+  if not quorum.is_met_by(runs) { return false }
+
+  whole_runs = reports.count(it => it.is_working() and has_whole_run(it.grades, start))
+  quorum.is_met_by(whole_runs, :half)
     and reports.any(report => report.standing is :trusted and has_run(report.grades, start))
 }
 
 // Where loads overlap, the pattern can keep the hours that they share and leave the rest as faults,
 // which may be a single column. A quarter of its cells may be wrong or missing.
-fn is_common_edge(reports: [Report], meters: Size, column: Size) -> Bool {
+fn is_common_edge(reports: [Report], quorum: Quorum, column: Size) -> Bool {
   proved require every report in reports { column < report.grades.size }
 
   edges = reports.count(report => report.is_working() and report.grades[column] is :edge)
-  is_common(4 * edges / 3, meters)
-    and is_common(reports.count(it => it.is_working() and it.grades[column] is not :clean), meters)
+  quorum.is_met_by(edges, :three_quarters)
+    and quorum.is_met_by(reports.count(it => it.is_working() and it.grades[column] is not :clean))
     and reports.any(report => report.standing is :trusted and report.grades[column] is :edge)
 }
 

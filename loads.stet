@@ -4,7 +4,7 @@
 // is that those errors all have one shape, in different amounts.
 
 import ./averages { are_one_number, finite_median }
-import ./common { has_run, has_whole_run, is_common, run_length }
+import ./common { Quorum, has_run, has_whole_run, run_length }
 import ./grades { Grade, count_faults, is_mostly_clean }
 import ./gross
 import ./refit { misfit, refit }
@@ -15,10 +15,6 @@ import ./vectors { have_size }
 // faults, and get their columns marked.
 const max_tries = 16
 const max_loads = 8
-
-// A load is tried once one in this many of the meters that it needs have lost all of it. The others
-// may have a gap there, or a part of some load that overlaps it.
-const first_one_in = 4
 
 // A meter has a load if no more than this share of the load's cells stay errors, and if it takes
 // this much off the misfit for each of them.
@@ -47,7 +43,7 @@ pub fn restore(
   }
 
   var meters = List.filled_by(rows.size, i => Meter.new(rows[i], pattern[i]))
-  fleet = meters.count(meter => meter.has_say())
+  quorum = Quorum.of(meters.count(meter => meter.has_say()))
 
   var shapes = copy known_shapes, tries = 0, found = 0
   for end in run_length..=columns {
@@ -55,7 +51,7 @@ pub fn restore(
     invariant have_size(shapes, columns)
 
     start = end - run_length
-    owners = likely_owners(meters, fleet, start) else continue
+    owners = likely_owners(meters, quorum, start) else continue
     if tries >= max_tries or found >= max_loads { break }
     tries += 1
 
@@ -65,7 +61,7 @@ pub fn restore(
     var more_shapes = copy shapes
     more_shapes.push(load)
     more_shapes = vectors.orthonormalize(more_shapes)
-    if not add_if_common(edit meters, fleet, load, start, more_shapes) { continue }
+    if not add_if_common(edit meters, quorum, load, start, more_shapes) { continue }
     shapes = more_shapes
     found += 1
   }
@@ -85,7 +81,7 @@ pub fn restore(
 }
 
 // Returns the meters that have lost the four columns from `start` on, if that may be a common load.
-fn likely_owners(meters: [Meter], fleet: Size, start: Size) -> List<Meter>? {
+fn likely_owners(meters: [Meter], quorum: Quorum, start: Size) -> List<Meter>? {
   proved require every meter in meters { start + run_length <= meter.pattern.size }
   claim if result is some(owners) {
     every owner in owners {
@@ -94,7 +90,9 @@ fn likely_owners(meters: [Meter], fleet: Size, start: Size) -> List<Meter>? {
   }
 
   owners = meters.filter(meter => has_whole_run(meter.grades, start) and meter.has_say())
-  if not is_common(first_one_in * owners.size, fleet) or are_broken(owners, start) { return none }
+
+  // The load's other meters may have a gap there, or a part of some load that overlaps it.
+  if not quorum.is_met_by(owners.size, :quarter) or are_broken(owners, start) { return none }
 
   // One column short of a load, the few whole runs are those with a gap or a glitch beside it.
   if 3 * owners.size < meters.count(meter => has_run(meter.grades, start)) { none } else { owners }
@@ -103,7 +101,7 @@ fn likely_owners(meters: [Meter], fleet: Size, start: Size) -> List<Meter>? {
 // Gives the load to the meters that have it, if there are enough of them. `shapes` includes it.
 fn add_if_common(
   edit meters: [Meter],
-  fleet: Size,
+  quorum: Quorum,
   load: [F64],
   start: Size,
   shapes: [List<F64>],
@@ -114,13 +112,13 @@ fn add_if_common(
 
   loaded = meters.map(meter => meter.with_load(load))
   count = loaded.count(pattern => pattern is not none)
-  if not is_common(count, fleet) {
+  if not quorum.is_met_by(count) {
     tallest = vectors.largest_cell(loaded.filter_map(pattern => pattern))
     others = meters.count(meter => {
       meter.with_load(load) is none and meter.search_finds(load, start, shapes, tallest)
     })
 
-    if not is_common(count + others, fleet) { return false }
+    if not quorum.is_met_by(count + others) { return false }
   }
 
   for i in 0..meters.size {

@@ -5,7 +5,7 @@
 // reading leaves the zeros out, so most rows are smaller than it, and a few large ones decide all.
 
 import ./averages { are_one_number, usual_size }
-import ./common { is_common }
+import ./common { Quorum }
 import ./grades { Grade, count_faults }
 import ./gross { has_sides }
 import ./levels { NoiseLevel }
@@ -84,7 +84,7 @@ pub fn count_errors(grades: [List<Grade>], columns: Size) -> F64 {
     }
 
     share = F64(errors) / F64(observed)
-    is_short_load = share <= widespread and is_common(in_short_runs, observed)
+    is_short_load = share <= widespread and Quorum.of(observed).is_met_by(in_short_runs)
     if share > crowded and not is_short_load { total += F64(errors) }
   }
 
