@@ -25,6 +25,12 @@ pub fn Quorum.is_met_by(self, count: Size, part: Part = :whole) -> Bool {
   4 * count >= part.quarters * @meters
 }
 
+// Whether a working meter is one of the fleet that sets the quorum. An idle one doesn't make a load
+// any rarer, but one with enough faults may only seem idle because its load was wiped.
+pub fn is_in_fleet(grades: [Grade], has_load: Bool) -> Bool {
+  has_load or count_faults(grades) >= run_length - 1
+}
+
 // Whether the four cells from `start` on are faults, but for one at most.
 pub fn has_run(grades: [Grade], start: Size) -> Bool {
   proved require start + run_length <= grades.size
@@ -54,8 +60,8 @@ pub fn may_hold_loads(reports: [Report], columns: Size) -> List<Bool> {
     }
   }
 
-  // Idle meters don't make a load any rarer.
-  quorum = Quorum.of(reports.count(report => report.is_working() and not report.is_idle))
+  fleet = reports.count(it => it.is_working() and is_in_fleet(it.grades, not it.reads_only_zero))
+  quorum = Quorum.of(fleet)
   runs = List.filled_by(columns, start => {
     start + run_length <= columns and is_common_run(reports, quorum, start)
   })

@@ -11,8 +11,8 @@ pub type Grade = clean | missing | faulty | edge
 // A marked meter is still working if most of its cells are clean. Otherwise it's broken.
 pub type Standing = trusted | marked | broken
 
-// An idle meter's clean readings are all 0, and it has too few faults for those to be a load.
-pub data Report { grades: List<Grade>, standing: Standing, is_idle: Bool }
+// `reads_only_zero` goes by the clean readings.
+pub data Report { grades: List<Grade>, standing: Standing, reads_only_zero: Bool }
 
 pub fn Report.is_working(self) -> Bool { @standing is not :broken }
 
@@ -76,7 +76,7 @@ pub fn report(row: [F64?], pattern: [F64], errors: [F64], is_marked: Bool) -> Re
   }
 
   has_load = List.filled_by(row.size, c => grades[c] is :clean and row[c] != 0.0).has(true)
-  Report { grades, standing, is_idle: not has_load and count_faults(grades) < 3 }
+  Report { grades, standing, reads_only_zero: not has_load }
 }
 
 fn rise_near(pattern: [F64], column: Size) -> F64 {

@@ -7,6 +7,7 @@ import ./averages { are_one_number, finite_median }
 import ./common { Quorum, has_run, has_whole_run, run_length }
 import ./grades { Grade, count_faults, is_mostly_clean }
 import ./gross
+import ./idle
 import ./refit { misfit, refit }
 import ./scaling { Row, have_columns }
 import ./vectors { have_size }
@@ -43,7 +44,7 @@ pub fn restore(
   }
 
   var meters = List.filled_by(rows.size, i => Meter.new(rows[i], pattern[i]))
-  quorum = Quorum.of(meters.count(meter => meter.has_say()))
+  quorum = Quorum.of(meters.count(meter => meter.is_in_fleet()))
 
   var shapes = copy known_shapes, tries = 0, found = 0
   for end in run_length..=columns {
@@ -89,7 +90,7 @@ fn likely_owners(meters: [Meter], quorum: Quorum, start: Size) -> List<Meter>? {
     }
   }
 
-  owners = meters.filter(meter => has_whole_run(meter.grades, start) and meter.has_say())
+  owners = meters.filter(meter => has_whole_run(meter.grades, start) and meter.is_in_fleet())
 
   // The load's other meters may have a gap there, or a part of some load that overlaps it.
   if not quorum.is_met_by(owners.size, :quarter) or are_broken(owners, start) { return none }
@@ -136,11 +137,9 @@ fn Meter.new(row: Row, take pattern: List<F64>) -> Meter {
   Meter { row, pattern, grades: cells }
 }
 
-// A broken or idle meter doesn't make a load any rarer.
-fn Meter.has_say(self) -> Bool {
-  is_mostly_clean(@grades)
-    and (vectors.largest_size(@pattern) > @row.gross_gap()
-      or count_faults(@grades) >= run_length - 1)
+// No row has been marked yet, so a meter is taken to be working if it's mostly clean.
+fn Meter.is_in_fleet(self) -> Bool {
+  is_mostly_clean(@grades) and common.is_in_fleet(@grades, idle.shows_load(@row, @pattern))
 }
 
 fn Meter.has_close_faults(self) -> Bool {

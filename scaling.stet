@@ -32,12 +32,6 @@ pub fn Row.usual_size(self) -> F64? {
   usual_size(@readings.filter(reading => not reading.is_nan()).map(reading => reading.abs()))
 }
 
-// Whether the readings that are clear of the noise are all the very same.
-pub fn Row.has_one_load(self) -> Bool {
-  loads = @readings.filter(reading => reading.abs() > @gross_gap())
-  loads.all(load => load == loads[0])
-}
-
 // The gap from a pattern of `load` that noise can't explain. The solver goes by this and not by the
 // caller's threshold, so that the pattern is the same whichever faults the caller wants to hear
 // about.

@@ -19,6 +19,7 @@ import math
 import ./factors { Factors, are_zeros, is_made_of }
 import ./grades { Grade, count_clean, count_faults }
 import ./gross
+import ./idle
 import ./levels { NoiseLevel, gross_sigmas }
 import ./loads
 import ./refit { Effort, misfit, refit }
@@ -123,7 +124,7 @@ fn fit_scaled(scaled: Scaled) -> Fit {
 
   // Idle and nearly dead rows make each shape seem rarer, until it's cheaper as errors. So where
   // they're the majority and the others have errors, see whether those rows' shapes fit better.
-  busy = estimate.busy_rows(scaled)
+  busy = estimate.informative_rows(scaled)
   if 2 * busy.size < scaled.rows.size
       and busy.any(i => scaled.rows[i].count_gross(estimate.pattern[i]) > 0) {
     rival = estimate_from(busy, scaled)
@@ -162,7 +163,7 @@ fn estimate_without_zeros(scaled: Scaled, grades: [List<Grade>]) -> Estimate? {
   }
 
   columns = scaled.columns
-  rest = try zeros.without_idle(scaled.rows, columns, grades)
+  rest = try zeros.without_blanks(scaled.rows, columns, grades)
   busy = gross.graded_cells(scaled.rows, columns, rest)
   rows = busy.map(row => zeros.enlarged(row))
   weights = weigh(rows, columns)
@@ -254,16 +255,13 @@ fn Estimate.zero(rows: Size, columns: Size) -> Estimate {
   Estimate { pattern: List.filled(rows, List.filled(columns, 0.0)), shapes: [] }
 }
 
-// Returns the rows that have most of their readings, and a real load that's clear of the noise.
-fn Estimate.busy_rows(self, scaled: Scaled) -> List<Int> {
+fn Estimate.informative_rows(self, scaled: Scaled) -> List<Int> {
   proved require @pattern.size == scaled.rows.size
   claim are_under(result, scaled.rows.size)
 
-  List.filled_by(scaled.rows.size, i => i).filter(i => {
-    row = scaled.rows[i]
-    load = max(row.usual_size() else 0.0, vectors.largest_size(@pattern[i]))
-    2 * row.observed() > scaled.columns and load > row.gross_gap() and not row.has_one_load()
-  })
+  List
+    .filled_by(scaled.rows.size, i => i)
+    .filter(i => idle.is_informative(scaled.rows[i], @pattern[i]))
 }
 
 // Where a row's noise is lost in its rounding, its pattern is only a guess. One that could overflow

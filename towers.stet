@@ -7,6 +7,7 @@
 import math
 import ./cholesky
 import ./gross
+import ./idle
 import ./scaling { Row, have_columns }
 import ./vectors { have_size }
 
@@ -23,17 +24,17 @@ pub fn find(rows: [Row], columns: Size, pattern: [List<F64>], shapes: [List<F64>
   proved require pattern.size == rows.size and have_size(pattern, columns)
   claim result.size == columns
 
-  // An idle meter's readings say nothing about a shape's height.
-  var busy_rows = 0.0, clean = List.filled(columns, 0.0)
+  // The readings of a meter with no load say nothing about a shape's height.
+  var loaded_rows = 0.0, clean = List.filled(columns, 0.0)
   for i, row in rows {
-    if not (vectors.largest_size(pattern[i]) > row.gross_gap()) { continue }
-    busy_rows += 1.0
+    if not idle.shows_load(row, pattern[i]) { continue }
+    loaded_rows += 1.0
     for j, expected in pattern[i] {
       if gross.grade(row, j, expected) is :clean { clean[j] += 1.0 }
     }
   }
 
-  are_thin = clean.map(count => count <= F64(shapes.size + 1) and 2.0 * count < busy_rows)
+  are_thin = clean.map(count => count <= F64(shapes.size + 1) and 2.0 * count < loaded_rows)
   if 2 * are_thin.count(is_thin => is_thin) >= columns { return List.filled(columns, false) }
 
   products = products_of(shapes.map(shape => vectors.without(shape, are_thin)))

@@ -8,6 +8,7 @@ import ./averages { are_one_number, usual_size }
 import ./common { Quorum }
 import ./grades { Grade, count_faults }
 import ./gross { has_sides }
+import ./idle
 import ./levels { NoiseLevel }
 import ./scaling { Row, have_columns }
 
@@ -22,9 +23,6 @@ const crowded = 0.1
 // Past this share, they're too many to be a load that was lost just for being short.
 const widespread = 0.35
 
-// An idle row or column has more than this many zeros for each stray reading.
-const zeros_per_stray = 9.0
-
 // With fewer rows than this whose loads vary, the fleet may be idle but for runs of glitches.
 const least_varied_rows = 8
 
@@ -32,9 +30,9 @@ const least_varied_rows = 8
 const most_enlargement = 1000.0
 pub const most_enlarged_noise = 0.02
 
-// Returns the grades with the idle rows and columns missing, if zeros may be why the pursuit found
+// Returns the grades with the blank rows and columns missing, if zeros may be why the pursuit found
 // so many gross errors.
-pub fn without_idle(rows: [Row], columns: Size, grades: [List<Grade>]) -> List<List<Grade>>? {
+pub fn without_blanks(rows: [Row], columns: Size, grades: [List<Grade>]) -> List<List<Grade>>? {
   proved require have_columns(rows, columns) and has_sides(grades, rows.size, columns)
   claim if result is some(rest) { has_sides(rest, rows.size, columns) }
 
@@ -42,21 +40,18 @@ pub fn without_idle(rows: [Row], columns: Size, grades: [List<Grade>]) -> List<L
   loads = rows.sum(row => F64(row.readings.count(reading => reading.abs() > 0.0)))
   if zeros <= few_zeros * (zeros + loads) { return none }
 
-  idle_rows = rows.map(row => List.filled_by(columns, j => vote(row.readings, j)).sum() > 0.0)
-  varied = List.filled_by(rows.size, i => not idle_rows[i] and not rows[i].has_one_load())
-  if varied.count(is_varied => is_varied) < least_varied_rows { return none }
+  kinds = rows.map(row => idle.kinds_of(row.readings))
+  blank_rows = kinds.map(row => idle.is_blank(row))
+  others = List.filled_by(rows.size, i => i).filter(i => not blank_rows[i])
+  if others.count(i => idle.has_varied_loads(rows[i])) < least_varied_rows { return none }
 
-  var votes = List.filled(columns, 0.0)
-  for i, row in rows {
-    if idle_rows[i] { continue }
-    for j in 0..columns { votes[j] += vote(row.readings, j) }
-  }
+  blank_columns = List.filled_by(columns, j => idle.is_blank(others.map(i => kinds[i][j])))
 
   // A fault that many meters share would seem more common too. So an error is left out if it
   // repeats the other meters' number, or the meter's own last reading.
   are_shared = shared_errors(rows, columns, grades)
   rest = List.filled_by(rows.size, i => List.filled_by(columns, j => {
-    if idle_rows[i] or votes[j] > 0.0 { return Grade.missing }
+    if blank_rows[i] or blank_columns[j] { return Grade.missing }
     is_frozen = j > 0 and rows[i].readings[j] == rows[i].readings[j - 1]
     if grades[i][j] is :faulty and (are_shared[j] or is_frozen) { return Grade.missing }
     grades[i][j]
@@ -89,18 +84,6 @@ pub fn count_errors(grades: [List<Grade>], columns: Size) -> F64 {
   }
 
   total
-}
-
-// A row or a column is idle if its cells' votes add up to more than 0. A stray reading has zeros on
-// both sides, and any other may be part of a load.
-fn vote(readings: [F64], j: Size) -> F64 {
-  proved require j < readings.size
-
-  if readings[j].is_nan() { return 0.0 }
-  if readings[j] == 0.0 { return 1.0 }
-  is_stray =
-    (j == 0 or readings[j - 1] == 0.0) and (j + 1 == readings.size or readings[j + 1] == 0.0)
-  if is_stray { -zeros_per_stray } else { -F64.infinity() }
 }
 
 // Tells for each column whether its gross errors are mostly the very same reading.
