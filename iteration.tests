@@ -1,4 +1,5 @@
 import random
+import ./levels { NoiseLevel }
 
 // The plain version: the spec's two steps at fixed thresholds, with a full decomposition each time.
 // It shares no code with the solver.
