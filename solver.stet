@@ -11,35 +11,20 @@
 // 4. The weakest shape is dropped, for as long as the others fit as well without it.
 // 5. Errors of one shape that enough meters share are a load, and are put back in the pattern.
 
-import math
 import ./drafts { Draft, are_under }
 import ./factors { are_zeros, is_made_of }
 import ./grades { Grade }
 import ./gross
 import ./idle
-import ./iteration { noise_margin, pursue, weigh }
+import ./iteration { pursue, weigh }
 import ./levels { NoiseLevel, gross_sigmas }
 import ./loads
-import ./refit { Effort, misfit, refit }
-import ./scaling { Row, Scaled, have_columns, must_keep_noise }
-import ./svd
+import ./rounds { refit_rows, refit_until_settled }
+import ./scaling { Scaled, must_keep_noise }
+import ./spares { drop_spare_shapes }
 import ./towers
 import ./vectors { have_size }
 import ./zeros
-
-// In a column's refit, a row counts as at most this many times the size of an ordinary one. A row
-// that was 1e38 times the rest would otherwise round them all away.
-const heaviest_witness = 1000.0
-
-// The refit is repeated while a round takes this share off the misfit. Most matrices need two
-// rounds, and a small one can creep on for many.
-const least_gain = 0.005
-const max_rounds = 20
-
-// A shape may be spare if one row or column has this much of its unit vector, or if it's no more
-// than this share of the strongest. Finding out takes a refit, so the others aren't tried.
-const lopsided = 0.5
-const faint = 0.01
 
 // The zeros stay out of the pursuit if that leaves no more than this share of the gross errors.
 const fewer_errors = 2.0 / 3.0
@@ -53,9 +38,6 @@ const max_attempts = 10
 // `noise` is the level that was used, which is the stated one unless the pattern's rounding needs a
 // higher base.
 pub data Fit { pattern: List<List<F64>>, shapes: List<List<F64>>, noise: NoiseLevel }
-
-// The witness rows, and the size of each in units of `scale`.
-data Panel { rows: [Int], sizes: List<F64>, scale: F64 } where sizes.size == rows.size
 
 pub fn fit(readings: [[F64?]], columns: Size, stated: NoiseLevel) -> Fit {
   proved require stated.base >= 0.0 and every row in readings { row.size == columns }
@@ -234,139 +216,6 @@ fn informative_rows(draft: Draft, scaled: Scaled) -> List<Int> {
   List
     .filled_by(scaled.rows.size, i => i)
     .filter(i => idle.is_informative(scaled.rows[i], draft.pattern[i]))
-}
-
-fn refit_until_settled(
-  edit draft: Draft,
-  scaled: Scaled,
-  first_witnesses: [Int],
-  effort: Effort = :search,
-) {
-  proved require draft.has_sides(scaled.rows.size, scaled.columns)
-  proved require are_under(first_witnesses, scaled.rows.size)
-  claim draft.has_sides(scaled.rows.size, scaled.columns)
-
-  // The first round can make things worse on its way to better, so a second always follows.
-  var witnesses = copy first_witnesses, last_misfit = F64.infinity()
-  for _ in 0..max_rounds {
-    refit_columns(edit draft, scaled, witnesses, effort)
-    refit_rows(edit draft, scaled, effort)
-
-    new_misfit = draft.total_misfit(scaled.rows)
-    if not (new_misfit < (1.0 - least_gain) * last_misfit) { return }
-    last_misfit = new_misfit
-    witnesses = draft.witnesses(scaled)
-  }
-}
-
-// The pursuit can leave a hidden cell's wrong value behind as a shape. The refit then keeps it, as
-// it fits the other cells' noise.
-fn drop_spare_shapes(edit draft: Draft, scaled: Scaled) {
-  proved require draft.has_sides(scaled.rows.size, scaled.columns)
-  claim draft.has_sides(scaled.rows.size, scaled.columns)
-
-  // Any shape takes up to this much off the misfit, just by fitting noise.
-  sides = F64(scaled.rows.size).sqrt() + F64(scaled.columns).sqrt()
-  allowance = (noise_margin * sides / gross_sigmas).powi(2)
-
-  for _ in 1..draft.shapes.size {
-    witnesses = draft.witnesses(scaled)
-    var simpler = without_doubtful_shape(draft, witnesses, scaled.columns) else return
-    refit_until_settled(edit simpler, scaled, witnesses)
-    if simpler.total_misfit(scaled.rows) > draft.total_misfit(scaled.rows) + allowance { return }
-    draft = simpler
-  }
-}
-
-// Returns the draft without the witnesses' weakest shape, if that may be spare.
-fn without_doubtful_shape(draft: Draft, witnesses: [Int], columns: Size) -> Draft? {
-  proved require draft.has_sides(draft.pattern.size, columns)
-    and are_under(witnesses, draft.pattern.size)
-  claim if result is some(simpler) { simpler.has_sides(draft.pattern.size, columns) }
-
-  var parts = svd.decompose_along(witnesses.map(i => draft.pattern[i]), columns, draft.shapes)
-  weakest = try parts.pop()
-  strongest = try parts.first()
-  share = max(vectors.largest_size(weakest.left), vectors.largest_size(weakest.right))
-  if share < lopsided and weakest.value > faint * strongest.value { return none }
-
-  var pattern = copy draft.pattern
-  for edit row in pattern {
-    vectors.add_scaled(edit row, -math.dot(row, weakest.right), weakest.right)
-  }
-
-  Draft { pattern, shapes: parts.map(part => part.right) }
-}
-
-fn refit_rows(edit draft: Draft, scaled: Scaled, effort: Effort = :search) {
-  proved require draft.has_sides(scaled.rows.size, scaled.columns)
-  claim draft.has_sides(scaled.rows.size, scaled.columns)
-
-  tallest = vectors.largest_cell(draft.pattern)
-  for i, row in scaled.rows {
-    draft.pattern[i] = refit(row, draft.pattern[i], draft.shapes, tallest, effort)
-  }
-}
-
-// Refits each column to the witness rows' amounts of the shapes, which gives new shapes. The rows
-// go back to their true proportions for this, so that one rule gives every cell's noise.
-fn refit_columns(edit draft: Draft, scaled: Scaled, witnesses: [Int], effort: Effort) {
-  proved require draft.has_sides(scaled.rows.size, scaled.columns)
-  proved require are_under(witnesses, scaled.rows.size)
-  claim draft.has_sides(scaled.rows.size, scaled.columns)
-
-  scales = List.filled_by(witnesses.size, w => scaled.rows[witnesses[w]].scale)
-  scale = scales.min() else return
-  sizes = scales.map(own => min(own / scale, heaviest_witness))
-  panel = Panel { rows: witnesses, sizes, scale }
-  amounts =
-    vectors.orthonormalize(draft.shapes.map(shape => panel.amounts_of(shape, draft.pattern)))
-
-  peaks =
-    List.filled_by(sizes.size, w => sizes[w] * vectors.largest_size(draft.pattern[witnesses[w]]))
-  tallest = vectors.largest_size(peaks)
-
-  var shapes = List.filled(amounts.size, List.filled(scaled.columns, 0.0))
-  for j in 0..scaled.columns {
-    invariant shapes.size == amounts.size and have_size(shapes, scaled.columns)
-
-    column = panel.refit_column(j, scaled, amounts, tallest, effort, edit draft.pattern)
-    for k, amount in amounts { shapes[k][j] = math.dot(column, amount) }
-  }
-
-  draft.shapes = vectors.orthonormalize(shapes)
-}
-
-// Returns how much of a shape each row has, at its size.
-fn Panel.amounts_of(self, shape: [F64], pattern: [List<F64>]) -> List<F64> {
-  proved require are_under(@rows, pattern.size) and have_size(pattern, shape.size)
-  claim result.size == @rows.size
-
-  List.filled_by(@rows.size, w => @sizes[w] * math.dot(pattern[@rows[w]], shape))
-}
-
-// Refits these rows' cells in column j of the pattern, and returns them at the rows' sizes.
-fn Panel.refit_column(
-  self,
-  j: Size,
-  scaled: Scaled,
-  amounts: [List<F64>],
-  tallest: F64,
-  effort: Effort,
-  edit pattern: [List<F64>],
-) -> List<F64> {
-  proved require j < scaled.columns
-    and pattern.size == scaled.rows.size
-    and have_size(pattern, scaled.columns)
-  proved require are_under(@rows, pattern.size) and have_size(amounts, @rows.size)
-  claim result.size == @rows.size and have_size(pattern, scaled.columns)
-
-  readings = List.filled_by(@rows.size, w => @sizes[w] * scaled.rows[@rows[w]].readings[j])
-  start = List.filled_by(@rows.size, w => @sizes[w] * pattern[@rows[w]][j])
-  cells = Row { readings, noise: scaled.noise.divided_by(@scale), scale: @scale }
-  column = refit(cells, start, amounts, tallest, effort)
-  for w, i in @rows { pattern[i][j] = column[w] / @sizes[w] }
-  column
 }
 
 pub spec fn is_tiny_beside(noise: F64, pattern: [List<F64>]) -> Bool {
