@@ -39,7 +39,7 @@ pub fn Draft.witnesses(self, scaled: Scaled) -> List<Int> {
   proved require @has_sides(scaled.rows.size, scaled.columns)
   claim are_under(result, scaled.rows.size)
 
-  @witnesses_by(gross.screen(scaled.rows, scaled.columns, @pattern))
+  @witnesses_by(gross.grade_all(scaled.rows, scaled.columns, @pattern))
 }
 
 // A pattern can pass through as many cells as it has degrees of freedom, whatever they hold, and
@@ -48,7 +48,7 @@ pub fn Draft.is_borne_out(self, rows: [Row], columns: Size) -> Bool {
   proved require have_columns(rows, columns) and @has_sides(rows.size, columns)
   claim if result { @shapes.size < rows.size }
 
-  grades = gross.screen(rows, columns, @pattern)
+  grades = gross.grade_all(rows, columns, @pattern)
   witnesses = @witnesses_by(grades)
   column_counts = List.filled_by(columns, j => witnesses.count(i => grades[i][j] is :clean))
 

@@ -18,7 +18,7 @@ pub inline fn grade(row: Row, j: Size, expected: F64, least_gap: F64 = 0.0) -> G
 // Grades every cell, leniently. A large row misses a rough pattern by more than the noise all
 // along, yet it has the most to say about the shapes. So an error has to be gross by the ordinary
 // rows' scale, and over `least_gap`.
-pub fn screen(
+pub fn grade_all(
   rows: [Row],
   columns: Size,
   pattern: [List<F64>],

@@ -5,7 +5,9 @@
 // principal component analysis?", and Zhou and others, "Stable principal component pursuit".
 
 import ./drafts { Draft }
-import ./scaling { Row, have_columns }
+import ./grades { Grade }
+import ./gross
+import ./scaling { Row, Scaled, have_columns }
 import ./settling { Pace, Shrinking }
 import ./svd
 import ./vectors { have_size }
@@ -15,11 +17,48 @@ pub const noise_margin = 1.25
 
 // `error_price` is the papers' lambda. `slack` is the gap, in noise levels, at which a cell begins
 // to have an error.
-pub data Weights { error_price: F64, slack: F64 }
+data Weights { error_price: F64, slack: F64 }
+
+// What a first pursuit made of each cell, and the rows with only the cells that it found clean.
+pub type Screening {
+  pub readonly grades: List<List<Grade>>,
+  sound_rows: List<Row>,
+  weights: Weights,
+}
+
+pub spec fn Screening.has_sides(self, rows: Int, columns: Int) -> Bool {
+  gross.has_sides(@grades, rows, columns)
+    and @sound_rows.size == rows
+    and have_columns(@sound_rows, columns)
+}
+
+// Runs the pursuit to find the gross errors. A gap of up to `least_gap` is never one.
+pub fn screen(rows: [Row], columns: Size, least_gap: F64 = 0.0) -> Screening {
+  proved require have_columns(rows, columns)
+  claim result.has_sides(rows.size, columns)
+
+  weights = weigh(rows, columns)
+  grades = gross.grade_all(rows, columns, pursue(rows, columns, weights, :soft).pattern, least_gap)
+  Screening { grades, sound_rows: gross.clean_cells(rows, columns, grades), weights }
+}
+
+// Runs the pursuit on the clean cells alone. The rows may have been screened on other scales than
+// those in `scaled`, which are the draft's.
+pub fn Screening.pursue_sound_cells(self, scaled: Scaled) -> Draft {
+  proved require @has_sides(scaled.rows.size, scaled.columns)
+  claim result.has_sides(scaled.rows.size, scaled.columns)
+
+  var draft = pursue(@sound_rows, scaled.columns, @weights, :fading)
+  for i, row in @sound_rows {
+    vectors.scale(edit draft.pattern[i], row.scale / scaled.rows[i].scale)
+  }
+
+  draft
+}
 
 // These are the usual weights, with the fullest row and column in place of the matrix's sides, so
 // that missing cells don't count.
-pub fn weigh(rows: [Row], columns: Size) -> Weights {
+fn weigh(rows: [Row], columns: Size) -> Weights {
   proved require have_columns(rows, columns)
 
   var fullest_row = 1, column_counts = List.filled(columns, 0)
@@ -34,7 +73,7 @@ pub fn weigh(rows: [Row], columns: Size) -> Weights {
 }
 
 // Shrinks the errors and the singular values in turn, until both settle.
-pub fn pursue(rows: [Row], columns: Size, weights: Weights, shrinking: Shrinking) -> Draft {
+fn pursue(rows: [Row], columns: Size, weights: Weights, shrinking: Shrinking) -> Draft {
   proved require have_columns(rows, columns)
   claim result.has_sides(rows.size, columns)
 

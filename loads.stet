@@ -5,11 +5,12 @@
 
 import ./averages { are_one_number, finite_median }
 import ./common { Quorum, has_run, has_whole_run, run_length }
+import ./drafts { Draft }
 import ./grades { Grade, count_faults, is_mostly_clean }
 import ./gross
 import ./idle
 import ./refit { misfit, refit }
-import ./scaling { Row, have_columns }
+import ./scaling { Row, Scaled }
 import ./vectors { have_size }
 
 // Each try is a pass over the matrix, and each load slows the refit. Any that are left stay
@@ -30,23 +31,16 @@ spec fn have_patterns_of(meters: [Meter], columns: Int) -> Bool {
   every meter in meters { meter.pattern.size == columns }
 }
 
-// Returns the pattern and its shapes with the common loads added, or none if there are none.
-pub fn restore(
-  rows: [Row],
-  columns: Size,
-  pattern: [List<F64>],
-  known_shapes: [List<F64>],
-) -> (List<List<F64>>, List<List<F64>>)? {
-  proved require have_columns(rows, columns) and have_size(known_shapes, columns)
-  proved require pattern.size == rows.size and have_size(pattern, columns)
-  claim if result is some((fuller, more_shapes)) {
-    fuller.size == rows.size and have_size(fuller, columns) and have_size(more_shapes, columns)
-  }
+// Returns the draft with the common loads added, or none if it has lost none.
+pub fn restore(draft: Draft, scaled: Scaled) -> Draft? {
+  proved require draft.has_sides(scaled.rows.size, scaled.columns)
+  claim if result is some(fuller) { fuller.has_sides(scaled.rows.size, scaled.columns) }
 
-  var meters = List.filled_by(rows.size, i => Meter.new(rows[i], pattern[i]))
+  (rows, columns) = (scaled.rows, scaled.columns)
+  var meters = List.filled_by(rows.size, i => Meter.new(rows[i], draft.pattern[i]))
   quorum = Quorum.of(meters.count(meter => meter.is_in_fleet()))
 
-  var shapes = copy known_shapes, tries = 0, found = 0
+  var shapes = copy draft.shapes, tries = 0, found = 0
   for end in run_length..=columns {
     invariant meters.size == rows.size and have_patterns_of(meters, columns)
     invariant have_size(shapes, columns)
@@ -70,7 +64,7 @@ pub fn restore(
   if found == 0 { return none }
 
   tallest = vectors.largest_size(meters.map(meter => vectors.largest_size(meter.pattern)))
-  fuller = meters.map(meter => {
+  pattern = meters.map(meter => {
     if meter.has_close_faults() {
       refit(meter.row, meter.pattern, shapes, tallest)
     } else {
@@ -78,7 +72,7 @@ pub fn restore(
     }
   })
 
-  (fuller, shapes)
+  Draft { pattern, shapes }
 }
 
 // Returns the meters that have lost the four columns from `start` on, if that may be a common load.

@@ -6,9 +6,11 @@
 
 import math
 import ./cholesky
+import ./drafts { Draft, are_under }
 import ./gross
 import ./idle
-import ./scaling { Row, have_columns }
+import ./rounds
+import ./scaling { Row, Scaled, have_columns }
 import ./vectors { have_size }
 
 // A column towers if some blend of the shapes is this many times as long there as in all the
@@ -18,8 +20,40 @@ const steepness = 3.0
 // Keeps the equations solvable if a shape has nothing in those columns.
 const damping = 1e-14
 
+// Which columns tower, and the rows as they'd be if no meter had reported those.
+pub type Towers { are_towers: List<Bool>, pub readonly rest: Scaled }
+  claim @are_towers.size == @rest.columns
+
+// Returns none if no column towers.
+pub fn find(draft: Draft, scaled: Scaled) -> Towers? {
+  proved require draft.has_sides(scaled.rows.size, scaled.columns)
+  claim if result is some(found) {
+    found.rest.rows.size == scaled.rows.size and found.rest.columns == scaled.columns
+  }
+
+  are_towers = towering_columns(scaled.rows, scaled.columns, draft.pattern, draft.shapes)
+  if not are_towers.has(true) { return none }
+  Towers { rest: scaled.without_columns(are_towers), are_towers }
+}
+
+// Takes these columns out of the draft, and refits it to the rest.
+pub fn Towers.leave_out(self, edit draft: Draft, witnesses: [Int]) {
+  proved require draft.has_sides(@rest.rows.size, @rest.columns)
+  proved require are_under(witnesses, @rest.rows.size)
+  claim draft.has_sides(@rest.rows.size, @rest.columns)
+
+  draft.pattern = draft.pattern.map(row => vectors.without(row, @are_towers))
+  draft.shapes = vectors.orthonormalize(draft.shapes.map(it => vectors.without(it, @are_towers)))
+  rounds.refit_until_settled(edit draft, @rest, witnesses)
+}
+
 // Tells for each column whether it towers, and rests on at most one reading more than the rank.
-pub fn find(rows: [Row], columns: Size, pattern: [List<F64>], shapes: [List<F64>]) -> List<Bool> {
+fn towering_columns(
+  rows: [Row],
+  columns: Size,
+  pattern: [List<F64>],
+  shapes: [List<F64>],
+) -> List<Bool> {
   proved require have_columns(rows, columns) and have_size(shapes, columns)
   proved require pattern.size == rows.size and have_size(pattern, columns)
   claim result.size == columns

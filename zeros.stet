@@ -9,7 +9,8 @@ import ./common { Quorum }
 import ./grades { Grade, count_faults }
 import ./gross { has_sides }
 import ./idle
-import ./levels { NoiseLevel }
+import ./iteration { Screening }
+import ./levels { NoiseLevel, gross_sigmas }
 import ./scaling { Row, have_columns }
 
 // Zeros do no harm if they're no more than this share of the readings, and have done none if the
@@ -28,17 +29,39 @@ const least_varied_rows = 8
 
 // A small row is enlarged to a size of 1, but by no more than this factor, nor past this noise.
 const most_enlargement = 1000.0
-pub const most_enlarged_noise = 0.02
+const most_enlarged_noise = 0.02
 
-// Returns the grades with the blank rows and columns missing, if zeros may be why the pursuit found
-// so many gross errors.
-pub fn without_blanks(rows: [Row], columns: Size, grades: [List<Grade>]) -> List<List<Grade>>? {
+// The zeros stay out of the pursuit if that leaves no more than this share of the gross errors.
+const fewer_errors = 2.0 / 3.0
+
+// Screens the rows without their zeros. Returns none unless those are why so many cells were graded
+// as faults.
+pub fn screen_again(rows: [Row], columns: Size, grades: [List<Grade>]) -> Screening? {
+  proved require have_columns(rows, columns) and has_sides(grades, rows.size, columns)
+  claim if result is some(screening) { screening.has_sides(rows.size, columns) }
+
+  rest = try without_blanks(rows, columns, grades)
+  errors = count_errors(rest, columns)
+  if errors <= few_errors * count_loads(rows) { return none }
+
+  // Exact rows get as much leeway as the noisiest, or a rough pattern would hide all their cells.
+  larger = gross.graded_cells(rows, columns, rest).map(row => enlarged(row))
+  screening = iteration.screen(larger, columns, least_gap: gross_sigmas * most_enlarged_noise)
+  if count_errors(screening.grades, columns) > fewer_errors * errors { none } else { screening }
+}
+
+fn count_loads(rows: [Row]) -> F64 {
+  rows.sum(row => F64(row.readings.count(reading => reading.abs() > 0.0)))
+}
+
+// Returns the grades with the blank rows and columns missing, or none if there are too few zeros to
+// matter, or too few other rows to go by.
+fn without_blanks(rows: [Row], columns: Size, grades: [List<Grade>]) -> List<List<Grade>>? {
   proved require have_columns(rows, columns) and has_sides(grades, rows.size, columns)
   claim if result is some(rest) { has_sides(rest, rows.size, columns) }
 
   zeros = rows.sum(row => F64(row.readings.count(reading => reading == 0.0)))
-  loads = rows.sum(row => F64(row.readings.count(reading => reading.abs() > 0.0)))
-  if zeros <= few_zeros * (zeros + loads) { return none }
+  if zeros <= few_zeros * (zeros + count_loads(rows)) { return none }
 
   kinds = rows.map(row => idle.kinds_of(row.readings))
   blank_rows = kinds.map(row => idle.is_blank(row))
@@ -50,20 +73,18 @@ pub fn without_blanks(rows: [Row], columns: Size, grades: [List<Grade>]) -> List
   // A fault that many meters share would seem more common too. So an error is left out if it
   // repeats the other meters' number, or the meter's own last reading.
   are_shared = shared_errors(rows, columns, grades)
-  rest = List.filled_by(rows.size, i => List.filled_by(columns, j => {
+  List.filled_by(rows.size, i => List.filled_by(columns, j => {
     if blank_rows[i] or blank_columns[j] { return Grade.missing }
     is_frozen = j > 0 and rows[i].readings[j] == rows[i].readings[j - 1]
     if grades[i][j] is :faulty and (are_shared[j] or is_frozen) { return Grade.missing }
     grades[i][j]
   }))
-
-  if count_errors(rest, columns) > few_errors * loads { rest } else { none }
 }
 
 // Counts the gross errors in the columns where they're crowded. A lost shape crowds them, and
 // scattered glitches don't. A short common load is left out too, since the search for those wins it
 // back for less than a second pursuit.
-pub fn count_errors(grades: [List<Grade>], columns: Size) -> F64 {
+fn count_errors(grades: [List<Grade>], columns: Size) -> F64 {
   proved require has_sides(grades, grades.size, columns)
 
   are_short = grades.map(row => 3 * count_faults(row) <= columns)
@@ -102,7 +123,7 @@ fn shared_errors(rows: [Row], columns: Size, grades: [List<Grade>]) -> List<Bool
 }
 
 // Returns the row on a scale that suits its own loads, if they're small.
-pub fn enlarged(row: Row) -> Row {
+fn enlarged(row: Row) -> Row {
   claim result.readings.size == row.readings.size
 
   loads = row.readings.filter(reading => reading.abs() > 0.0).map(reading => reading.abs())
