@@ -42,14 +42,23 @@ pub fn reports(
     identical(result[r], report(row, pattern[r], errors[r], marked_rows.has(r)))
   }
 
-  var is_marked = List.filled(readings.size, false)
+  is_marked = mark_each(readings.size, marked_rows)
+  List.filled_by(readings.size, r => report(readings[r], pattern[r], errors[r], is_marked[r]))
+}
+
+// Tells for each row whether it's one of the marked ones.
+pub fn mark_each(rows: Size, marked_rows: [Size]) -> List<Bool> {
+  proved require every r in marked_rows { r < rows }
+  claim result.size == rows and every r in 0..rows { result[r] == marked_rows.has(r) }
+
+  var is_marked = List.filled(rows, false)
   for i, marked in marked_rows {
-    invariant every r in 0..readings.size { is_marked[r] == marked_rows[..i].has(r) }
+    invariant every r in 0..rows { is_marked[r] == marked_rows[..i].has(r) }
 
     is_marked[marked] = true
   }
 
-  List.filled_by(readings.size, r => report(readings[r], pattern[r], errors[r], is_marked[r]))
+  is_marked
 }
 
 pub fn report(row: [F64?], pattern: [F64], errors: [F64], is_marked: Bool) -> Report {

@@ -14,8 +14,7 @@ import ./cells { Threshold, has_shape_of }
 import ./common
 import ./factors { is_made_of }
 import ./gauge
-import ./grades { Report, have_columns }
-import ./column_shapes
+import ./grades
 import ./incidents { are_apart, is_fault, times_covered }
 import ./levels { NoiseLevel }
 import ./scaling { are_few, count_ordinary, count_outsized }
@@ -365,7 +364,7 @@ pub fn split(readings: [List<F64?>], noise: F64, options: Options = Options {}) 
     fit = solver.fit(counted, column_count(readings), level)
     summary = grades.reports(counted, result.pattern, result.errors, result.untrustworthy_rows)
     in_doubt =
-      doubtful_columns(summary, result.pattern, fit.shapes, fit.noise, column_count(readings))
+      trust.doubtful_columns(summary, result.pattern, fit.shapes, fit.noise, column_count(readings))
     every c in 0..column_count(readings) {
       result.untrustworthy_columns.has(c)
         == (in_doubt[c] or is_too_sparse(readings, options, result, c))
@@ -376,7 +375,7 @@ pub fn split(readings: [List<F64?>], noise: F64, options: Options = Options {}) 
   claim if succeeds {
     fit = solver.fit(counted, column_count(readings), level)
     summary = grades.reports(counted, result.pattern, result.errors, result.untrustworthy_rows)
-    doubtful_columns(
+    trust.doubtful_columns(
       summary,
       result.pattern,
       fit.shapes,
@@ -478,7 +477,7 @@ pub fn split(readings: [List<F64?>], noise: F64, options: Options = Options {}) 
   standard = Standard { min_clean_percent: options.min_clean_percent, rank }
   untrustworthy_rows = trust.untrustworthy_rows(readings, errors, are_stuck, shapes, standard)
   reports = grades.reports(heard, pattern, errors, untrustworthy_rows)
-  are_in_doubt = doubtful_columns(reports, pattern, shapes, used, columns)
+  are_in_doubt = trust.doubtful_columns(reports, pattern, shapes, used, columns)
   Split {
     pattern,
     errors,
@@ -520,28 +519,6 @@ pub fn estimate_noise(readings: [List<F64?>]) -> NoiseEstimate fails Problem use
 
   found = gauge.measure(counted, columns) else fail Problem.overflow
   NoiseEstimate { noise: found.base, noise_percent: 100.0 * found.share }
-}
-
-// Tells for each column whether its faults may be a common load, or it hides a shape.
-fn doubtful_columns(
-  reports: [Report],
-  pattern: [List<F64>],
-  shapes: [List<F64>],
-  noise: NoiseLevel,
-  columns: Size,
-) -> List<Bool> {
-  proved require have_columns(reports, columns) and pattern.size == reports.size
-  proved require have_size(pattern, columns) and have_size(shapes, columns)
-  claim result.size == columns
-  claim every start in 0..=columns - 4 {
-    if common.loses_a_load(reports, start) {
-      every c in start..start + 4 { result[c] }
-    }
-  }
-
-  may_hold_loads = common.may_hold_loads(reports, columns)
-  hide_shapes = column_shapes.hide_shapes(reports, pattern, shapes, noise, columns)
-  List.filled_by(columns, c => may_hold_loads[c] or hide_shapes[c])
 }
 
 fn shows_scatter(row: [F64?]) -> Bool {

@@ -1,8 +1,16 @@
 // Decides which rows and columns can't be trusted.
+//
+// The rows come first, and each is judged by its own cells. The columns are then judged by the
+// rows' reports, for three reasons: too few clean cells, a hidden shape (column_shapes.stet) and a
+// common load (common.stet).
 
 import math
 import ./cells { has_shape_of }
 import ./cholesky
+import ./column_shapes
+import ./common
+import ./grades { Report, have_columns }
+import ./levels { NoiseLevel }
 import ./vectors { have_size }
 
 // A blend of the shapes is hidden from a row if more than this share of its sum of squares is in
@@ -95,6 +103,28 @@ fn count_clean(row: [F64?], errors: [F64]) -> Size {
   count
 }
 
+// Tells for each column whether its faults may be a common load, or it hides a shape.
+pub fn doubtful_columns(
+  reports: [Report],
+  pattern: [List<F64>],
+  shapes: [List<F64>],
+  noise: NoiseLevel,
+  columns: Size,
+) -> List<Bool> {
+  proved require have_columns(reports, columns) and pattern.size == reports.size
+  proved require have_size(pattern, columns) and have_size(shapes, columns)
+  claim result.size == columns
+  claim every start in 0..=columns - 4 {
+    if common.loses_a_load(reports, start) {
+      every c in start..start + 4 { result[c] }
+    }
+  }
+
+  may_hold_loads = common.may_hold_loads(reports, columns)
+  hide_shapes = column_shapes.hide_shapes(reports, pattern, shapes, noise, columns)
+  List.filled_by(columns, c => may_hold_loads[c] or hide_shapes[c])
+}
+
 // Returns the columns that are in doubt, or have too few clean cells. For that only the trusted
 // rows are counted, so that a batch of dead meters doesn't condemn every column.
 pub fn untrustworthy_columns(
@@ -121,13 +151,7 @@ pub fn untrustworthy_columns(
 
   claim rises_under(result, columns)
 
-  var is_marked = List.filled(readings.size, false)
-  for i, marked in marked_rows {
-    invariant every r in 0..readings.size { is_marked[r] == not is_trusted(marked_rows[..i], r) }
-
-    is_marked[marked] = true
-  }
-
+  is_marked = grades.mark_each(readings.size, marked_rows)
   var trusted_rows: Size = 0, clean_counts = List<Size>.filled(are_in_doubt.size, 0)
   for r, row in readings {
     invariant trusted_rows == count_trusted(marked_rows, r)
