@@ -2,10 +2,8 @@
 
 import ./grades
 import ./incidents { times_covered }
-import ./pursuit {
-  Options, Split, counts_for_estimate, estimate_noise, is_stuck, is_too_sparse, split, column_count,
-  without_stuck,
-}
+import ./promises { column_count, counts_for_estimate, is_stuck, is_too_sparse, without_stuck }
+import ./pursuit { Options, Split, estimate_noise, split }
 import ./scaling { is_silent }
 import ./trust
 

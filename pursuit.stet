@@ -10,18 +10,18 @@ pub module
 
 must not panic
 
-import ./cells { Threshold, has_shape_of }
-import ./common
-import ./factors { is_made_of }
+import ./cells { Threshold }
+import ./factors
 import ./gauge
 import ./grades
 import ./incidents { are_apart, is_fault, times_covered }
 import ./levels { NoiseLevel }
-import ./scaling { are_few, count_ordinary, count_outsized }
+import ./promises {
+  column_count, counts_for_estimate, is_sound_input, is_sound_matrix, without_stuck,
+}
 import ./solver
 import ./stuck
 import ./trust { Standard, has_too_few, rises_under }
-import ./vectors { have_size }
 
 // The noise estimate needs this many rows that each have this many readings.
 const least_rows = 10
@@ -121,19 +121,21 @@ Problem is Shown {
 // part that they all share, and `options.noise_percent` is the rest.
 pub fn split(readings: [List<F64?>], noise: F64, options: Options = Options {}) -> Split
     fails Problem uses nothing {
+  // SPEC.md's rules are stated here. The other claims are grouped by subject, and promises.stet
+  // spells them out under the same headings.
+
+  // The solver's fit of the readings, in which the stuck rows have no say.
+  spec counted = without_stuck(readings, noise, options)
+  spec level = NoiseLevel { base: noise, share: options.noise_percent / 100.0 }
+  spec fit = solver.fit(counted, column_count(readings), level)
+
+  // There's always an answer for sound input, unless it doesn't fit in floats.
   claim never panics
   claim terminates
-
-  // Sound input is refused only if the answer doesn't fit in floats.
   claim is_sound_input(readings, noise, options) == (succeeds or fails :overflow)
+  claim if succeeds { promises.has_a_value_for_each_cell(result, readings) }
 
-  claim if succeeds {
-    has_shape_of(result.pattern, readings)
-      and has_shape_of(result.errors, readings)
-      and has_shape_of(result.cleaned, readings)
-  }
-
-  // The two parts add back to every observed cell.
+  // SPEC.md: the pattern and the errors add back to every observed cell, within the residual.
   claim if succeeds {
     every r, row in readings {
       every c, cell in row {
@@ -144,144 +146,7 @@ pub fn split(readings: [List<F64?>], noise: F64, options: Options = Options {}) 
     }
   }
 
-  // The residual is no larger than it has to be.
-  claim if succeeds {
-    result.residual == 0.0
-      or cells.is_a_miss(result.residual, readings, result.pattern, result.errors)
-  }
-
-  // The faults are just the readings that are too far from the pattern, so none is a missing cell.
-  claim if succeeds {
-    every r, row in readings {
-      every c, cell in row {
-        (result.errors[r][c] != 0.0)
-          == (cell is some(reading)
-            and (reading - result.pattern[r][c]).abs() > result.threshold_at(r, c))
-      }
-    }
-  }
-
-  // An error is the reading's whole gap from the pattern.
-  claim if succeeds {
-    every r, row in readings {
-      every c, cell in row {
-        result.errors[r][c] == 0.0
-          or (cell is some(reading) and result.errors[r][c] == reading - result.pattern[r][c])
-      }
-    }
-  }
-
-  // Nothing but a cell's own reading, pattern and threshold decides its error, down to the last
-  // bit.
-  claim if succeeds {
-    every r, row in readings {
-      every c, cell in row {
-        identical(
-          result.errors[r][c],
-          cells.error_of(cell, result.pattern[r][c], result.threshold_at(r, c)),
-        )
-      }
-    }
-  }
-
-  // So the residual can't cover up a wrong part. A reading is missed by no more than its threshold,
-  // or by a fault's rounding. The prover only follows rounding in numbers of up to about 1e60.
-  claim if succeeds {
-    every r, row in readings {
-      every c, cell in row {
-        if cell is some(reading) {
-          cells.is_close(
-            reading,
-            result.pattern[r][c],
-            result.errors[r][c],
-            result.threshold_at(r, c),
-          )
-        }
-      }
-    }
-  }
-
-  // No NaN or infinity gets out in a matrix.
-  claim if succeeds {
-    every r, row in readings {
-      every c in 0..row.size {
-        result.pattern[r][c].is_finite()
-          and result.errors[r][c].is_finite()
-          and result.cleaned[r][c].is_finite()
-      }
-    }
-  }
-
-  // A cell's threshold goes by the pattern there, and not by the reading.
-  claim if succeeds {
-    every r, row in result.pattern {
-      every c, expected in row {
-        result.threshold_at(r, c)
-          == result.fault_threshold
-            + options.fault_sigmas * (options.noise_percent / 100.0) * expected.abs()
-      }
-    }
-  }
-
-  // No cell's is under the part that they all share, and with no percent that's all there is.
-  claim if succeeds {
-    every r, row in result.pattern {
-      every c in 0..row.size {
-        result.threshold_at(r, c) >= result.fault_threshold
-          and (options.noise_percent > 0.0 or result.threshold_at(r, c) == result.fault_threshold)
-      }
-    }
-  }
-
-  // The shared part is never under what the caller asked for.
-  claim if succeeds { result.fault_threshold >= options.fault_sigmas * noise }
-
-  // The stuck rows' readings have no say in it.
-  spec counted = without_stuck(readings, noise, options)
-  spec level = NoiseLevel { base: noise, share: options.noise_percent / 100.0 }
-
-  // A few glitches can't raise it, however large they are.
-  claim if succeeds and are_few(count_outsized(counted, noise), counted) {
-    result.fault_threshold == options.fault_sigmas * noise
-  }
-
-  // Nor can any number, if there are ordinary readings whose faults that would hide.
-  claim if succeeds and not are_few(count_ordinary(counted, noise), counted) {
-    result.fault_threshold == options.fault_sigmas * noise
-  }
-
-  // Otherwise it's only raised if the pattern is so large that its rounding has to be allowed for.
-  claim if succeeds {
-    result.fault_threshold == options.fault_sigmas * noise or any row in result.pattern {
-      any cell in row {
-        result.fault_threshold <= options.fault_sigmas * (1e-8 * cell.abs())
-      }
-    }
-  }
-
-  // The pattern, the shared threshold and the shapes that mark a row all come from the solver's fit
-  // of those readings. The rules in proved.stet compare two calls through it.
-  claim if succeeds {
-    fit = solver.fit(counted, column_count(readings), level)
-    identical(result.pattern, fit.pattern)
-      and result.rank == fit.shapes.size
-      and identical(result.fault_threshold, options.fault_sigmas * fit.noise.base)
-      and every r, row in readings {
-        result.untrustworthy_rows.has(r)
-          == (is_stuck(row, noise, options)
-            or has_too_few(row, result.errors[r], standard_for(options, result.rank))
-            or trust.hides_a_shape(row, result.errors[r], fit.shapes))
-      }
-  }
-
-  // Each fault is in exactly one incident, no other cell is in any, and each is a whole run.
-  claim if succeeds {
-    are_apart(result.incidents) and every r: Size, c: Size {
-      times_covered(result.incidents, r, c) == Int(is_fault(result.errors, r, c))
-    }
-  }
-
-  // No incident lists a missing cell.
+  // SPEC.md: a missing cell is never listed as a fault.
   claim if succeeds {
     every r, row in readings {
       every c, cell in row {
@@ -290,163 +155,85 @@ pub fn split(readings: [List<F64?>], noise: F64, options: Options = Options {}) 
     }
   }
 
-  // The rank that decides which rows are trusted is the pattern's: it has no more shapes than that.
+  // SPEC.md: each fault is in exactly one incident. No other cell is in any, and each is a whole
+  // run.
   claim if succeeds {
-    any shapes: List<List<F64>> {
-      shapes.size == result.rank and is_made_of(result.pattern, shapes)
+    are_apart(result.incidents) and every r: Size, c: Size {
+      times_covered(result.incidents, r, c) == Int(is_fault(result.errors, r, c))
     }
   }
 
-  // Nor can the rank be so high that each row has a shape of its own.
-  claim if succeeds { result.rank == 0 or result.rank < readings.size }
-
-  // With no shapes, there is no pattern.
-  claim if succeeds and result.rank == 0 {
-    every row in result.pattern {
-      every cell in row { cell == 0.0 }
-    }
-  }
-
-  // A stuck meter is never trusted, and its pattern is 0.
+  // SPEC.md: a row with too few clean cells is always marked.
   claim if succeeds {
     every r, row in readings {
-      if is_stuck(row, noise, options) {
-        result.untrustworthy_rows.has(r) and every cell in result.pattern[r] { cell == 0.0 }
-      }
-    }
-  }
-
-  // A row with too few clean cells is always marked.
-  claim if succeeds {
-    every r, row in readings {
-      if has_too_few(row, result.errors[r], standard_for(options, result.rank)) {
+      if has_too_few(row, result.errors[r], promises.standard_for(options, result.rank)) {
         result.untrustworthy_rows.has(r)
       }
     }
   }
 
-  // A row is marked exactly when it's stuck, has too few clean cells, or hides a blend of the
-  // shapes that the pattern is made of. The arithmetic of `hides_a_shape` is only tested.
+  // The parts.
+  claim if succeeds { promises.is_finite(result, readings) }
+  claim if succeeds { promises.has_least_residual(result, readings) }
+  claim if succeeds { promises.misses_no_reading_by_much(result, readings) }
+
+  // The pattern.
+  claim if succeeds { promises.comes_from(result, fit, options) }
+  claim if succeeds { promises.is_mixed_from(result, fit.shapes) }
+  claim if succeeds { promises.has_low_rank(result, readings) }
+
+  // The faults.
+  claim if succeeds { promises.faults_are_the_far_readings(result, readings) }
+  claim if succeeds { promises.errors_are_whole_gaps(result, readings) }
+  claim if succeeds { promises.errors_go_cell_by_cell(result, readings) }
+
+  // The thresholds. The shared part is what the caller asked for, unless rounding needs more.
+  spec asked = options.fault_sigmas * noise
+  claim if succeeds { promises.thresholds_follow_the_pattern(result, options) }
+  claim if succeeds { promises.thresholds_start_at_the_shared_one(result, options) }
+  claim if succeeds { result.fault_threshold >= asked }
   claim if succeeds {
-    any shapes: List<List<F64>> {
-      shapes.size == result.rank
-        and is_made_of(result.pattern, shapes)
-        and every r, row in readings {
-          have_size(shapes, row.size)
-            and result.untrustworthy_rows.has(r)
-              == (is_stuck(row, noise, options)
-                or has_too_few(row, result.errors[r], standard_for(options, result.rank))
-                or trust.hides_a_shape(row, result.errors[r], shapes))
-        }
-    }
+    result.fault_threshold == asked or promises.only_covers_rounding(result, options)
   }
 
-  // Whatever that arithmetic says, it marks nothing at rank 0, nor a row whose cells are all clean.
-  claim if succeeds {
-    every r, row in readings {
-      if result.rank == 0 or trust.clean_cells(row, result.errors[r]) == row.size {
-        result.untrustworthy_rows.has(r)
-          == (is_stuck(row, noise, options)
-            or has_too_few(row, result.errors[r], standard_for(options, result.rank)))
-      }
-    }
+  claim if succeeds and promises.must_keep_the_threshold(counted, noise) {
+    result.fault_threshold == asked
   }
 
-  // A column with too few clean cells in the rows that aren't is always marked.
+  // Cleaning.
   claim if succeeds {
-    every c in 0..column_count(readings) {
-      if is_too_sparse(readings, options, result, c) { result.untrustworthy_columns.has(c) }
-    }
+    promises.cleans_just_the_bad_cells(result, readings, options)
   }
 
-  // Any other is marked exactly when its faults may be a common load, or it hides a shape.
-  claim if succeeds {
-    fit = solver.fit(counted, column_count(readings), level)
-    summary = grades.reports(counted, result.pattern, result.errors, result.untrustworthy_rows)
-    in_doubt =
-      trust.doubtful_columns(summary, result.pattern, fit.shapes, fit.noise, column_count(readings))
-    every c in 0..column_count(readings) {
-      result.untrustworthy_columns.has(c)
-        == (in_doubt[c] or is_too_sparse(readings, options, result, c))
-    }
-  }
-
-  // Those calls do return, which a proof that compares two splits has to know.
-  claim if succeeds {
-    fit = solver.fit(counted, column_count(readings), level)
-    summary = grades.reports(counted, result.pattern, result.errors, result.untrustworthy_rows)
-    trust.doubtful_columns(
-      summary,
-      result.pattern,
-      fit.shapes,
-      fit.noise,
-      column_count(readings),
-    ) returns _
-  }
-
-  // So where a common load has been wiped in a trusted row, its columns are marked.
-  claim if succeeds {
-    summary = grades.reports(counted, result.pattern, result.errors, result.untrustworthy_rows)
-    every start in 0..=column_count(readings) - 4 {
-      if common.loses_a_load(summary, start) {
-        every c in start..start + 4 { result.untrustworthy_columns.has(c) }
-      }
-    }
-  }
-
-  // Both lists are in order, without repeats and inside the matrix.
-  claim if succeeds {
-    rises_under(result.untrustworthy_rows, readings.size)
-      and rises_under(result.untrustworthy_columns, column_count(readings))
-  }
-
-  // Whatever the options, nobody is told to trust a row that's made up from end to end.
-  claim if succeeds {
-    every r, row in readings {
-      result.untrustworthy_rows.has(r) or any c, cell in row {
-        cell is some(reading) and identical(result.cleaned[r][c], reading)
-      }
-    }
-  }
-
-  // Nor a column that's made up in every trusted row.
-  claim if succeeds {
-    every c in 0..column_count(readings) {
-      result.untrustworthy_columns.has(c) or any r, row in readings {
-        not result.untrustworthy_rows.has(r)
-          and row[c] is some(reading)
-          and identical(result.cleaned[r][c], reading)
-      }
-    }
-  }
-
-  // Cleaning replaces the faulty and the missing cells, and never changes another. They get the
-  // pattern, or exactly the floor if the pattern is under it.
-  claim if succeeds {
-    every r, row in readings {
-      every c, cell in row {
-        if cell is some(reading) and result.errors[r][c] == 0.0 {
-          identical(result.cleaned[r][c], reading)
-        } else if options.floor is some(floor) and result.pattern[r][c] < floor {
-          identical(result.cleaned[r][c], floor)
-        } else {
-          identical(result.cleaned[r][c], result.pattern[r][c])
-        }
-      }
-    }
-  }
-
-  // Whatever the marks, a load under the floor is never made up. The meter sent that very number,
-  // and it's in no incident.
   claim if succeeds and options.floor is some(floor) {
-    every r, row in readings {
-      every c, cell in row {
-        result.cleaned[r][c] >= floor
-          or (cell is some(reading)
-            and identical(result.cleaned[r][c], reading)
-            and times_covered(result.incidents, r, c) == 0)
-      }
-    }
+    promises.makes_up_nothing_under(result, readings, floor)
+  }
+
+  // The rows' marks.
+  claim if succeeds {
+    promises.marks_rows_by(result, readings, noise, options, fit.shapes)
+  }
+
+  claim if succeeds {
+    promises.sets_stuck_rows_aside(result, readings, noise, options)
+  }
+
+  claim if succeeds { promises.trusts_no_made_up_row(result, readings) }
+  claim if succeeds { rises_under(result.untrustworthy_rows, readings.size) }
+
+  // The columns' marks. A proof that compares two splits has to know that the check returns.
+  claim if succeeds {
+    size = column_count(readings)
+    summary = grades.reports(counted, result.pattern, result.errors, result.untrustworthy_rows)
+    in_doubt = trust.doubtful_columns(summary, result.pattern, fit.shapes, fit.noise, size)
+    promises.marks_columns_by(result, readings, options, in_doubt)
+      and promises.marks_wiped_loads(result, summary, size)
+      and trust.doubtful_columns(summary, result.pattern, fit.shapes, fit.noise, size) returns _
+  }
+
+  claim if succeeds { promises.trusts_no_made_up_column(result, readings) }
+  claim if succeeds {
+    rises_under(result.untrustworthy_columns, column_count(readings))
   }
 
   check_settings(noise, options)
@@ -469,6 +256,11 @@ pub fn split(readings: [List<F64?>], noise: F64, options: Options = Options {}) 
     shared: options.fault_sigmas * used.base,
     growth: options.fault_sigmas * used.share,
   }
+
+  // This step keeps the proofs about each cell's threshold quick.
+  prove threshold.shared >= 0.0
+    and threshold.growth >= 0.0
+    and (options.noise_percent > 0.0 or threshold.growth == 0.0)
 
   proof solver.tiny_noise_gives_tiny_threshold(used.base, pattern, options.fault_sigmas)
   errors = cells.errors(readings, pattern, threshold)
@@ -558,54 +350,4 @@ fn check_readings(readings: [List<F64?>]) -> Size fails Problem {
   }
 
   columns
-}
-
-internal spec fn is_stuck(row: [F64?], noise: F64, options: Options) -> Bool {
-  not options.trust_steady_rows and stuck.is_stuck(row, noise)
-}
-
-// Whether a row has at least 12 readings, and two that differ.
-internal spec fn counts_for_estimate(row: [F64?]) -> Bool {
-  row.count(cell => cell is not none) >= 12 and any a in row {
-    any b in row { a is some(one) and b is some(other) and one != other }
-  }
-}
-
-// The readings, with every cell of a stuck row missing.
-internal spec fn without_stuck(readings: [List<F64?>], noise: F64, options: Options) -> [[F64?]] {
-  readings.map(row => if is_stuck(row, noise, options) { row.map(_ => none) } else { row })
-}
-
-spec fn standard_for(options: Options, rank: Size) -> Standard {
-  Standard { min_clean_percent: options.min_clean_percent, rank }
-}
-
-internal spec fn is_too_sparse(
-  readings: [List<F64?>],
-  options: Options,
-  found: Split,
-  column: Int,
-) -> Bool {
-  standard = standard_for(options, found.rank)
-  trust.column_has_too_few(readings, found.errors, found.untrustworthy_rows, column, standard)
-}
-
-internal spec fn column_count(readings: [List<F64?>]) -> Int {
-  if readings.is_empty() { 0 } else { readings[0].size }
-}
-
-spec fn is_sound_input(readings: [List<F64?>], noise: F64, options: Options) -> Bool {
-  (noise.is_finite() and noise >= 0.0)
-    and (options.fault_sigmas.is_finite() and options.fault_sigmas > 0.0)
-    and 0.0 <= options.noise_percent <= 100.0
-    and (if options.floor is some(floor) { floor.is_finite() })
-    and is_sound_matrix(readings)
-}
-
-spec fn is_sound_matrix(readings: [List<F64?>]) -> Bool {
-  every row in readings {
-    row.size == readings[0].size and every cell in row {
-      if cell is some(reading) { reading.is_finite() }
-    }
-  }
 }
