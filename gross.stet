@@ -40,7 +40,7 @@ pub fn clean_cells(rows: [Row], columns: Size, grades: [List<Grade>]) -> List<Ro
   proved require have_columns(rows, columns) and has_sides(grades, rows.size, columns)
   claim result.size == rows.size and have_columns(result, columns)
 
-  List.filled_by(rows.size, i => rows[i].keeping(j => grades[i][j] is :clean))
+  List.filled_by(rows.size, i => rows[i].without(grades[i].map(it => it is not :clean)))
 }
 
 // Returns the rows without the cells that are graded as missing.
@@ -48,5 +48,5 @@ pub fn graded_cells(rows: [Row], columns: Size, grades: [List<Grade>]) -> List<R
   proved require have_columns(rows, columns) and has_sides(grades, rows.size, columns)
   claim result.size == rows.size and have_columns(result, columns)
 
-  List.filled_by(rows.size, i => rows[i].keeping(j => grades[i][j] is not :missing))
+  List.filled_by(rows.size, i => rows[i].without(grades[i].map(it => it is :missing)))
 }

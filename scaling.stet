@@ -57,10 +57,13 @@ pub fn Row.count_gross(self, pattern: [F64]) -> Size {
   count
 }
 
-// Returns the row with its readings in the chosen columns, and the others missing.
-pub inline fn Row.keeping(self, is_chosen: fn(Size) -> Bool) -> Row {
+// Returns the row with its readings missing in the chosen columns.
+pub fn Row.without(self, are_chosen: [Bool]) -> Row {
+  proved require are_chosen.size == @readings.size
+  claim result.readings.size == @readings.size
+
   readings =
-    List.filled_by(@readings.size, j => if is_chosen(j) { @readings[j] } else { F64.nan() })
+    List.filled_by(@readings.size, j => if are_chosen[j] { F64.nan() } else { @readings[j] })
   Row { readings, noise: @noise, scale: @scale }
 }
 
@@ -85,7 +88,7 @@ pub fn Scaled.without_columns(self, are_chosen: [Bool]) -> Scaled {
   proved require are_chosen.size == @columns
   claim result.rows.size == @rows.size and result.columns == @columns
 
-  rows = @rows.map(row => row.keeping(j => not are_chosen[j]))
+  rows = @rows.map(row => row.without(are_chosen))
   Scaled { rows, columns: @columns, noise: @noise }
 }
 
