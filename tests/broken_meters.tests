@@ -2,7 +2,7 @@
 
 import pursuit { Incident, Options }
 import random
-import ./curves { household_shapes, measure, mix, noise }
+import ./curves { household_shapes, mix, noise, with_noise }
 
 type SoundMeters = Int where 30 <= it <= 99
 type Exponent = Int where 4 <= it <= 300
@@ -11,7 +11,7 @@ type Exponent = Int where 4 <= it <= 300
 fn expect_sound_meters_cleaned(sound: Size, stuck_at: F64, seed: u32) {
   var rng = random.new(seed)
   truth = mix(household_shapes(24), meters: sound, spread: 4.0, edit rng)
-  var readings = measure(truth, edit rng)
+  var readings = with_noise(truth, edit rng)
   readings[3][11] = truth[3][11] + 5.0
   readings[5][18] = none
   readings.grow_to(100, List.filled(24, some(stuck_at)))
@@ -69,7 +69,7 @@ test "one meter that's stuck at the largest F64 doesn't get the whole fleet refu
 
 test "nor does a row with any amount of such numbers in it" (seed: u32) {
   var rng = random.new(seed)
-  var readings = measure(mix(household_shapes(24), meters: 40, spread: 4.0, edit rng), edit rng)
+  var readings = with_noise(mix(household_shapes(24), meters: 40, spread: 4.0, edit rng), edit rng)
   extremes = rng.sample([1.0, -1.0, 0.7, -0.7, 0.01], 1 + rng.below(3))
   broken_rows = 1 + rng.below(3)
   for edit row in readings[..broken_rows] {
@@ -88,7 +88,7 @@ test "nor does a row with any amount of such numbers in it" (seed: u32) {
 
 test "nor does a meter whose only reading is such a number" {
   var rng = random.new(1)
-  var readings = measure(mix(household_shapes(24), meters: 40, spread: 4.0, edit rng), edit rng)
+  var readings = with_noise(mix(household_shapes(24), meters: 40, spread: 4.0, edit rng), edit rng)
   readings[0].fill(none)
   readings[0][each(0..24)] = F64.max_value()
   expect pursuit.split(readings, noise).untrustworthy_rows == [0]

@@ -4,8 +4,8 @@
 import pursuit { Incident, Options, Percent }
 import random { Rng }
 import ./curves {
-  fleet, house_load, household_shapes, houses, is_spotless, measure, mix, noise, quarter,
-  short_peak, wobbled,
+  add_chargers, exactly, fleet, house_load, household_shapes, houses, is_spotless, mix, noise,
+  quarter, short_peak, with_noise, wobbled,
 }
 import ./plain_trust { expect_marks_right }
 
@@ -138,15 +138,6 @@ fn base_loads(meters: Size, households: Households, edit rng: Rng) -> List<List<
   mix(household_shapes(24)[..households], meters, spread: 4.0, edit rng)
 }
 
-// Adds the peak to just enough of the meters, from the `group`th fifth of them.
-fn add_common_load(edit truth: [List<F64>], group: Size, peak: [F64], edit rng: Rng) {
-  owners = truth.size.ceil_div(5)
-  for edit row in truth[group * owners..][..owners] {
-    amount = 3.0 + 6.0 * rng.float()
-    for c, height in peak { row[c] += amount * height }
-  }
-}
-
 fn expect_trusted_loads_right(truth: [List<F64>], found: pursuit.Split) {
   for r, row in truth {
     for c, load in row {
@@ -216,16 +207,15 @@ fn check_loads(
   var rng = random.new(seed)
   var truth = base_loads(meters, households, edit rng)
   first = rng.below(24 - groups * width + 1)
+
+  // Each load has just enough of the meters.
+  owners = meters.ceil_div(5)
   for group in 0..groups {
-    add_common_load(
-      edit truth,
-      group,
-      short_peak(24, first + group * width, width, is_flat),
-      edit rng,
-    )
+    peak = short_peak(24, first + group * width, width, is_flat)
+    add_chargers(edit truth[group * owners..][..owners], peak, edit rng)
   }
 
-  var readings = measure(truth, edit rng)
+  var readings = with_noise(truth, edit rng)
   (row, column) = (rng.below(8), first + rng.below(width))
   match damage {
     :nothing => {}
@@ -255,7 +245,7 @@ test "where one load outlasts another, the hours that are left over are marked" 
     house_load(r, c) + if r % 4 < 2 and 8 <= c < 13 + r % 4 { 7.0 } else { 0.0 }
   }))
 
-  var readings = fleet(40, 24, (r, c) => truth[r][c])
+  var readings = exactly(truth)
   for k in 0..each(0, 4) { readings[1 + 4 * k][13] = none }
   expect_trusted_loads_right(truth, pursuit.split(readings, noise))
 }
@@ -296,7 +286,7 @@ test "whatever the solver makes of shared runs, their columns are marked just wh
   seed: u32,
 ) {
   var rng = random.new(seed)
-  var readings = measure(base_loads(meters, households: 1, edit rng), edit rng)
+  var readings = with_noise(base_loads(meters, households: 1, edit rng), edit rng)
   for _ in 0..2 {
     (start, width, size) = (rng.below(18), 1 + rng.below(7), (10.0).powi(rng.below(4)))
     for edit row in readings[rng.below(20)..][..meters / 5 - 1 + rng.below(4)] {

@@ -6,11 +6,18 @@ import random { Rng }
 
 pub const noise = 0.02
 
-// Three peaks through the day, each above a base load.
+// A morning, a midday and an evening peak, each above a base load.
 pub fn household_shapes(columns: Size) -> List<List<F64>> {
-  List.filled_by(3, k => List.filled_by(columns, c => {
-    0.2 + (-(9.6 * (F64(c) / F64(columns) - F64(k + 1) / 4.0)).powi(2)).exp()
-  }))
+  three_peaks(columns, (k, c) => 9.6 * (F64(c) / F64(columns) - F64(k + 1) / 4.0))
+}
+
+// These differ from `household_shapes(48)` only in rounding, but seeds are pinned to each.
+pub fn half_hourly_shapes() -> List<List<F64>> {
+  three_peaks(48, (k, c) => F64(c - 12 * (k + 1)) / 5.0)
+}
+
+fn three_peaks(columns: Size, distance: fn(Int, Int) -> F64) -> List<List<F64>> {
+  List.filled_by(3, k => List.filled_by(columns, c => 0.2 + (-distance(k, c).powi(2)).exp()))
 }
 
 // A load that's off for most of the day. It's flat like a charger's, or round like a solar panel's.
@@ -35,15 +42,38 @@ pub fn mix(shapes: [List<F64>], meters: Size, spread: F64, edit rng: Rng) -> Lis
   })
 }
 
-// The noise is uniform, so that no reading is a fault by chance.
-pub fn measure(truth: [List<F64>], edit rng: Rng) -> List<List<F64?>> {
-  truth.map(row => row.map(load => some(load + noise * (12.0).sqrt() * (rng.float() - 0.5))))
+// Gives each of the meters its own amount of the peak.
+pub fn add_chargers(edit meters: [List<F64>], peak: [F64], edit rng: Rng) {
+  for edit row in meters {
+    amount = 3.0 + 6.0 * rng.float()
+    for c, height in peak { row[c] += amount * height }
+  }
+}
+
+// Adds noise whose level is `level`, plus a percent of the load. It's uniform, so that no reading
+// is a fault by chance.
+pub fn with_noise(
+  truth: [List<F64>],
+  edit rng: Rng,
+  level: F64 = noise,
+  percent: F64 = 0.0,
+) -> List<List<F64?>> {
+  truth.map(row => row.map(load => {
+    some(load + (level + percent / 100.0 * load.abs()) * (12.0).sqrt() * (rng.float() - 0.5))
+  }))
+}
+
+pub fn exactly(truth: [List<F64>]) -> List<List<F64?>> {
+  truth.map(row => row.map(load => some(load)))
+}
+
+// Exact readings of the load in each row and column.
+pub fn fleet(rows: Size, columns: Size, load: fn(Int, Int) -> F64) -> List<List<F64?>> {
+  List.filled_by(rows, r => List.filled_by(columns, c => some(load(r, c))))
 }
 
 // Forty meters that follow one rising shape exactly, for 24 hours.
-pub fn houses() -> List<List<F64?>> {
-  List.filled_by(40, r => List.filled_by(24, c => some(house_load(r, c))))
-}
+pub fn houses() -> List<List<F64?>> { fleet(40, 24, house_load) }
 
 pub fn house_load(row: Int, column: Int) -> F64 {
   (1.0 + F64(row) / 10.0) * (1.0 + F64(column) / 8.0)
@@ -51,16 +81,7 @@ pub fn house_load(row: Int, column: Int) -> F64 {
 
 // The same houses, each of which charges a car in columns 1 to 5.
 pub fn chargers() -> List<List<F64?>> {
-  List.filled_by(40, r => List.filled_by(24, c => {
-    some(house_load(r, c) + if 1 <= c <= 5 { F64(3 + 2 * (r % 4)) } else { 0.0 })
-  }))
-}
-
-// Adds uniform noise whose level is `level`, plus a percent of the load.
-pub fn scatter(truth: [List<F64>], level: F64, percent: F64, edit rng: Rng) -> List<List<F64?>> {
-  truth.map(row => row.map(load => {
-    some(load + (level + percent / 100.0 * load.abs()) * (12.0).sqrt() * (rng.float() - 0.5))
-  }))
+  fleet(40, 24, (r, c) => house_load(r, c) + if 1 <= c <= 5 { F64(3 + 2 * (r % 4)) } else { 0.0 })
 }
 
 // Two hundred meters from flats to factories, with normal noise of 0.01 plus a percent of the load.
@@ -82,11 +103,6 @@ pub fn mixed_load(row: Int, column: Int) -> F64 {
 }
 
 pub fn mixed_faults() -> List<(Size, Size)> { List.filled_by(40, k => (5 * k, 5 * k % 48)) }
-
-// Exact readings of the load in each row and column.
-pub fn fleet(rows: Size, columns: Size, load: fn(Int, Int) -> F64) -> List<List<F64?>> {
-  List.filled_by(rows, r => List.filled_by(columns, c => some(load(r, c))))
-}
 
 // Whether there's no incident, no marked row and no marked column.
 pub fn is_spotless(found: Split) -> Bool {

@@ -2,7 +2,9 @@
 
 import pursuit { Incident, Options }
 import random
-import ./curves { bumps, fleet, household_shapes, is_spotless, measure, mix, noise, short_peak }
+import ./curves {
+  bumps, exactly, fleet, household_shapes, is_spotless, mix, noise, short_peak, with_noise,
+}
 
 type Hours = Int where 0 <= it <= 40
 type IdleMeters = Int where 0 <= it <= 90
@@ -76,7 +78,7 @@ test "any night and any idle crowd leave a sound fleet spotless" (
   ]
 
   truth = mix(shapes, meters: 40, spread: (10.0).powi(exponent), edit rng)
-  days = if is_exact { fleet(40, 10, (r, c) => truth[r][c]) } else { measure(truth, edit rng) }
+  days = if is_exact { exactly(truth) } else { with_noise(truth, edit rng) }
   var readings = days.map(day => zeros(1 + morning) + day + zeros(1 + evening))
   readings.grow_by(idle, zeros(readings[0].size))
   rng.shuffle(edit readings)
@@ -90,7 +92,7 @@ fn zeros(count: Size) -> List<F64?> { List.filled(count, some(0.0)) }
 // Leaving the zeros out makes any shape seem more common, and so it would a shared fault.
 test "a number that a quarter of the meters send for hours is still a fault, whatever the night" {
   var rng = random.new(each(1..=4))
-  days = measure(mix(household_shapes(24)[..1], meters: 24, spread: 4.0, edit rng), edit rng)
+  days = with_noise(mix(household_shapes(24)[..1], meters: 24, spread: 4.0, edit rng), edit rng)
   var readings = days.map(day => day + zeros(72))
   for edit row in readings[..6] { row[10..15].fill(65535.0) }
 
@@ -112,7 +114,7 @@ test "flat runs of glitches in an idle fleet are still faults" {
 test "so are the hours of daylight in which a fifth of the meters freeze" {
   var rng = random.new(1)
   truth = mix([short_peak(24, start: 7, width: 11, is_flat: false)], 100, spread: 4.0, edit rng)
-  var readings = fleet(100, 24, (r, c) => truth[r][c])
+  var readings = exactly(truth)
   for edit row in readings[..20] { row[8..12].fill(row[7]) }
 
   expect pursuit.split(readings, noise: 0.0).incidents

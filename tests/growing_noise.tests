@@ -3,7 +3,7 @@
 import pursuit { Incident, Options }
 import random
 import ./curves {
-  household_shapes, houses, mix, mixed, mixed_faults, mixed_load, scatter, short_peak,
+  exactly, household_shapes, houses, mix, mixed, mixed_faults, mixed_load, short_peak, with_noise,
 }
 
 type Percent = Int where 1 <= it <= 10
@@ -29,7 +29,7 @@ test "a few factories' scatter doesn't become a shape, or bend the flats' patter
   for edit row in truth[..5] { row = row.map(load => load * (10.0).powi(exponent)) }
 
   noise_percent = F64(percent)
-  readings = scatter(truth, 0.01, noise_percent, edit rng)
+  readings = with_noise(truth, edit rng, level: 0.01, percent: noise_percent)
   found = pursuit.split(readings, 0.01, Options { noise_percent })
   expect found.rank == 3 and found.incidents == []
 
@@ -51,7 +51,7 @@ test "a few glitches of any sizes don't bend the pattern at any percent" (
 ) {
   var rng = random.new(seed)
   truth = mix(household_shapes(24)[..1], meters: 30, spread: 100.0, edit rng)
-  var readings = truth.map(row => row.map(load => some(load)))
+  var readings = exactly(truth)
   for k, glitch in glitches {
     readings[k][4 * k + rng.below(4)] = if glitch.is_finite() { some(glitch) } else { none }
   }
@@ -73,7 +73,7 @@ test "with a percent alone, loads that are off for hours are fitted, and a stray
 ) {
   var rng = random.new(seed)
   truth = mix([short_peak(24, start: 8, width: 10, is_flat)], meters: 30, spread: 100.0, edit rng)
-  var readings = scatter(truth, 0.0, F64(percent), edit rng)
+  var readings = with_noise(truth, edit rng, level: 0.0, percent: F64(percent))
   readings[7][2] = 0.001
 
   found = pursuit.split(readings, 0.0, Options { noise_percent: F64(percent) })
@@ -95,6 +95,7 @@ test "a wild value that every meter reports in one column isn't excused as a tal
 test "a real peak in one column scatters, and is still fitted" {
   var rng = random.new(1)
   shape = List.filled_by(24, c => if c == 7 { 12.0 } else { 1.0 })
-  readings = scatter(mix([shape], meters: 40, spread: 4.0, edit rng), 0.01, 2.0, edit rng)
+  readings =
+    with_noise(mix([shape], meters: 40, spread: 4.0, edit rng), edit rng, level: 0.01, percent: 2.0)
   expect pursuit.split(readings, 0.01, Options { noise_percent: 2.0 }).incidents == []
 }

@@ -3,8 +3,8 @@
 import pursuit { Options }
 import random
 import ./curves {
-  fleet, house_load, household_shapes, is_spotless, mix, noise, quarter, scatter, short_peak,
-  wobbled,
+  add_chargers, fleet, house_load, household_shapes, is_spotless, mix, noise, quarter, short_peak,
+  with_noise, wobbled,
 }
 import ./plain_trust { expect_marks_right }
 
@@ -102,16 +102,12 @@ fn expect_hour_marked(
   var rng = random.new(seed)
   var truth = mix(household_shapes(24)[..households], meters: 40, spread: 4.0, edit rng)
   start = rng.below(17)
-  for edit row in truth[..chargers] {
-    amount = 3.0 + 6.0 * rng.float()
-    for c, height in short_peak(24, start, 8, is_flat: true) { row[c] += amount * height }
-  }
-
+  add_chargers(edit truth[..chargers], short_peak(24, start, 8, is_flat: true), edit rng)
   truth[20] = truth[20].map(load => load * (10.0).powi(exponent))
   for edit row in truth[30..] { row.fill(0.0) }
 
   options = Options { noise_percent: if has_percent { 1.0 } else { 0.0 } }
-  var readings = scatter(truth, noise, options.noise_percent, edit rng)
+  var readings = with_noise(truth, edit rng, percent: options.noise_percent)
   hour = start + rng.below(8)
   for edit row in readings[reporters..chargers] { row[hour] = none }
   readings[20][(hour + 12) % 24] = none

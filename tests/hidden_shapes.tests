@@ -2,7 +2,7 @@
 
 import pursuit { Incident, Options, Percent }
 import random
-import ./curves { chargers, household_shapes, measure, mix, noise, short_peak }
+import ./curves { chargers, household_shapes, mix, noise, short_peak, with_noise }
 import ./plain_trust { expect_marks_right }
 
 type Households = Int where 0 <= it <= 3
@@ -38,7 +38,7 @@ test "a sound peak that's so tall that it's wiped as a fault leaves its row mark
   var truth = mix([peak], meters: 80, spread: 1.0, edit rng)
   truth[7] = peak.map(height => 220.0 * height)
 
-  found = pursuit.split(measure(truth, edit rng), noise)
+  found = pursuit.split(with_noise(truth, edit rng), noise)
   expect found.incidents == [Incident { row: 7, start: 30, end: 34 }]
   expect found.untrustworthy_rows == [7]
 }
@@ -68,7 +68,7 @@ test "a row is marked just when some blend of the shapes is hidden, or too few c
     shapes.push(short_peak(24, start, width, is_flat: rng.chance(0.5)).map(it => 4.0 * (it + tail)))
   }
 
-  var readings = measure(mix(shapes, meters: 36, spread: 4.0, edit rng), edit rng)
+  var readings = with_noise(mix(shapes, meters: 36, spread: 4.0, edit rng), edit rng)
   for edit row in readings[..12] {
     (start, width) = peaks[rng.below(peaks.size)]
     for edit cell in row[start - 1 + rng.below(3)..start + width + rng.below(2)] {

@@ -2,7 +2,7 @@
 
 import pursuit { Incident }
 import random
-import ./curves { household_shapes, measure, mix }
+import ./curves { household_shapes, mix, with_noise }
 
 type Exponent = Int where 1 <= it <= 40
 type Exponents = List<Exponent> where it.size <= 10
@@ -97,7 +97,7 @@ test "glitches of more sizes than there are attempts don't hide the smallest" {
 fn bystander_readings(kind: Bystander, edit rng: random.Rng) -> List<F64?> {
   match kind {
     :idle => List.filled(24, some(0.0))
-    :noisy => measure([List.filled(24, 0.0)], edit rng)[0]
+    :noisy => with_noise([List.filled(24, 0.0)], edit rng)[0]
     :glitchy => List.filled_by(24, _ => some(if rng.chance(0.02) { 65535.0 } else { 0.0 }))
     :nearly_dead => List.filled_by(24, c => if c == 0 { some(1.0) } else { none })
   }
@@ -105,7 +105,7 @@ fn bystander_readings(kind: Bystander, edit rng: random.Rng) -> List<F64?> {
 
 fn expect_busy_meters_left_alone(kind: Bystander, count: Size, seed: u32) {
   var rng = random.new(seed)
-  busy = measure(mix(household_shapes(24), meters: 30, spread: 4.0, edit rng), edit rng)
+  busy = with_noise(mix(household_shapes(24), meters: 30, spread: 4.0, edit rng), edit rng)
   readings = busy + List.filled_by(count, _ => bystander_readings(kind, edit rng))
   found = pursuit.split(readings, curves.noise)
   expect found.incidents.filter(incident => incident.row < 30) == []

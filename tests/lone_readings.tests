@@ -3,7 +3,7 @@
 
 import pursuit { Split }
 import random
-import ./curves { house_load, household_shapes, houses, measure, mix, noise, quarter }
+import ./curves { house_load, household_shapes, houses, mix, noise, quarter, with_noise }
 
 type Shapes = Int where 1 <= it <= 3
 type Reporters = Int where 1 <= it <= 3
@@ -53,7 +53,7 @@ test "whatever the few meters that report an hour send, the rest of the answer i
 ) {
   var rng = random.new(seed)
   truth = mix(household_shapes(24)[..shapes], meters: 40, spread: 4.0, edit rng)
-  var readings = measure(truth, edit rng)
+  var readings = with_noise(truth, edit rng)
   (column, rows) = (rng.below(24), List.filled_by(reporters, row => row))
   keep_only(edit readings, column, rows)
   for edit row in readings[..1 + rng.below(reporters)] {

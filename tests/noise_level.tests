@@ -3,14 +3,14 @@
 
 import pursuit
 import random
-import ./curves { household_shapes, measure, mix, noise }
+import ./curves { household_shapes, mix, noise, with_noise }
 
 type Side = Int where 50 <= it <= 80
 type Percent = Int where 0 <= it <= 100
 
 fn expect_few_shapes(meters: Size, columns: Size, stated_noise: F64, seed: u32) {
   var rng = random.new(seed)
-  readings = measure(mix(household_shapes(columns), meters, spread: 4.0, edit rng), edit rng)
+  readings = with_noise(mix(household_shapes(columns), meters, spread: 4.0, edit rng), edit rng)
 
   // Eight shapes go unquestioned, and now and then noise gets another past the edge.
   expect pursuit.split(readings, stated_noise).rank <= 10
@@ -36,6 +36,6 @@ test "many shapes are still found if they're real, even if none is stronger than
     List.filled_by(80, c => List.filled_by(16, k => amounts[k] * shapes[k][c]).sum())
   })
 
-  found = pursuit.split(measure(truth, edit rng), noise)
+  found = pursuit.split(with_noise(truth, edit rng), noise)
   expect found.rank == 16 and found.incidents == []
 }

@@ -2,14 +2,19 @@
 
 import pursuit { NoiseEstimate, Options }
 import random { Rng }
-import ./curves { bumps, household_shapes, is_spotless, mix, scatter, short_peak }
+import ./curves { bumps, household_shapes, is_spotless, mix, short_peak, with_noise }
 
 type Exponent = Int where 0 <= it <= 308
 
 const no_noise = NoiseEstimate { noise: 0.0, noise_percent: 0.0 }
 
 fn households(edit rng: Rng) -> List<List<F64?>> {
-  scatter(mix(household_shapes(24), meters: 40, spread: 10.0, edit rng), 0.05, 2.0, edit rng)
+  with_noise(
+    mix(household_shapes(24), meters: 40, spread: 10.0, edit rng),
+    edit rng,
+    level: 0.05,
+    percent: 2.0,
+  )
 }
 
 // Whether the two give about the same level to a small load and to a large one.
@@ -64,7 +69,7 @@ test "an idle or steady fleet with glitches has no noise, even if some come in r
 test "exact zeros at night don't hide the noise of the day" {
   var rng = random.new(4)
   truth = mix([short_peak(24, start: 8, width: 8, each(false, true))], 60, spread: 30.0, edit rng)
-  var readings = scatter(truth, 0.05, 2.0, edit rng)
+  var readings = with_noise(truth, edit rng, level: 0.05, percent: 2.0)
   for edit row in readings {
     row[..8].fill(0.0)
     row[16..].fill(0.0)
@@ -94,7 +99,9 @@ test "two factories among flats keep their percent, though the pattern could fit
     row = row.map(load => load * if r < 2 { 1000.0 } else { 0.1 })
   }
 
-  expect 1.5 < pursuit.estimate_noise(scatter(truth, 0.01, 2.0, edit rng)).noise_percent < 2.6
+  expect 1.5
+    < pursuit.estimate_noise(with_noise(truth, edit rng, level: 0.01, percent: 2.0)).noise_percent
+    < 2.6
 }
 
 test "readings with no pattern scatter about 0" {

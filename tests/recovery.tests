@@ -2,13 +2,9 @@
 
 import pursuit { Incident, Split }
 import random
+import ./curves { exactly, half_hourly_shapes }
 
 const columns = 48
-
-// A morning, a midday and an evening peak, each above a base load.
-fn shape(number: Int, column: Int) -> F64 {
-  0.2 + (-(F64(column - 12 * (number + 1)) / 5.0).powi(2)).exp()
-}
 
 data Fleet {
   truth: List<List<F64>>,
@@ -21,10 +17,11 @@ data Fleet {
 // `spread` is the standard deviation of the logarithm of a meter's size. One cell in 20 is missing.
 fn Fleet.new(meters: Size, noise: F64, seed: Int, spread: F64 = 0.4) -> Fleet {
   var rng = random.new(seed), truth = List<List<F64>>(), readings = List<List<F64?>>()
+  shapes = half_hourly_shapes()
   for _ in 0..meters {
     size = 2.0 * (spread * rng.normal()).exp()
     amounts = List.filled_by(3, _ => size * rng.float())
-    loads = List.filled_by(columns, c => [0, 1, 2].sum(k => amounts[k] * shape(k, c)))
+    loads = List.filled_by(columns, c => [0, 1, 2].sum(k => amounts[k] * shapes[k][c]))
     readings.push(loads.map(load => if rng.chance(0.05) {
       none
     } else {
@@ -83,7 +80,7 @@ fn expect_unbent(glitches: [F64], seed: u32) {
     if c < 12 { 0.0 } else { F64(r % 3) * F64(4 + c % 5) }
   }))
 
-  var readings = truth.map(row => row.map(load => some(load))), rng = random.new(seed)
+  var readings = exactly(truth), rng = random.new(seed)
   for glitch in glitches {
     readings[rng.below(24)][rng.below(24)] = if glitch.is_finite() { some(glitch) } else { none }
   }

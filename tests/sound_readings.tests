@@ -2,7 +2,7 @@
 
 import pursuit { Incident }
 import random
-import ./curves { household_shapes, measure, mix, noise, short_peak }
+import ./curves { exactly, household_shapes, mix, noise, short_peak, with_noise }
 
 type FewMeters = Int where 18 <= it <= 24
 type ManyMeters = Int where 40 <= it <= 60
@@ -12,7 +12,7 @@ type Columns = Int where 24 <= it <= 96
 
 fn expect_households_left_alone(meters: Size, columns: Size, spread: F64, seed: u32) {
   var rng = random.new(seed)
-  readings = measure(mix(household_shapes(columns), meters, spread, edit rng), edit rng)
+  readings = with_noise(mix(household_shapes(columns), meters, spread, edit rng), edit rng)
   found = pursuit.split(readings, noise)
   expect found.rank == 3
   expect found.incidents == [] and found.untrustworthy_rows == []
@@ -43,7 +43,7 @@ fn expect_peaks_left_alone(width: Size, is_flat: Bool, standby: F64, seed: u32) 
   var rng = random.new(seed)
   peak = short_peak(48, start: rng.below(48 - width), width, is_flat)
   peaks = mix([peak], meters: 80, spread: 30.0, edit rng)
-  readings = measure(peaks.map(row => row.map(load => load + standby)), edit rng)
+  readings = with_noise(peaks.map(row => row.map(load => load + standby)), edit rng)
   expect pursuit.split(readings, noise).incidents == []
 }
 
@@ -63,7 +63,7 @@ test "no peak that the whole fleet shares is a fault" (
 test "a wild run isn't taken for a flat peak, even if it covers just that" {
   var rng = random.new(1)
   truth = mix([short_peak(48, start: 30, width: 4, is_flat: true)], 80, spread: 4.0, edit rng)
-  var readings = truth.map(row => row.map(load => some(load)))
+  var readings = exactly(truth)
   readings[7][30..34].fill(each(999.0, 65535.0))
   expect pursuit.split(readings, each(0.0, noise)).incidents
     == [Incident { row: 7, start: 30, end: 34 }]

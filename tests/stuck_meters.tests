@@ -2,7 +2,7 @@
 
 import pursuit { Incident, Options }
 import random
-import ./curves { house_load, household_shapes, houses, measure, mix, noise }
+import ./curves { exactly, house_load, household_shapes, houses, mix, noise, with_noise }
 
 type Meters = Int where 1 <= it <= 30
 type Columns = Int where 12 <= it <= 30
@@ -89,11 +89,7 @@ test "every other answer is exactly what it would be if the stuck meters had sen
 ) {
   var rng = random.new(seed)
   truth = mix(household_shapes(columns), meters, spread: 4.0, edit rng)
-  var readings = if is_exact {
-    truth.map(row => row.map(load => some(load)))
-  } else {
-    measure(truth, edit rng)
-  }
+  var readings = if is_exact { exactly(truth) } else { with_noise(truth, edit rng) }
 
   for edit row in readings {
     row[rng.below(columns)] = if rng.chance(0.5) { none } else { some(99.0) }
