@@ -5,7 +5,7 @@ import pursuit { Incident, Options, Percent }
 import random { Rng }
 import ./curves {
   add_chargers, exactly, fleet, house_load, household_shapes, houses, is_spotless, mix, noise,
-  quarter, short_peak, with_noise, wobbled,
+  quarter, shifts, short_peak, with_noise, wobbled,
 }
 import ./plain_trust { expect_marks_right }
 
@@ -14,11 +14,6 @@ type Households = Int where 0 <= it <= 2
 type Groups = Int where 1 <= it <= 3
 type Width = Int where 4 <= it <= 7
 type Damage = nothing | gap | dropout | wild
-
-// Each of the houses charges a car in one of four shifts.
-fn shifts(rows: Size = 40) -> List<List<F64?>> {
-  fleet(rows, 24, (r, c) => house_load(r % 40, c) + if c / 4 == r % 4 { 7.0 } else { 0.0 })
-}
 
 test "a fleet that charges in four shifts keeps all its charging" {
   found = pursuit.split(shifts(), noise)
@@ -45,14 +40,6 @@ test "four shifts are kept if every reading is negative, or if a shift ends the 
   negated = shifts().map(row => row.map(cell => cell.map(load => -load)))
   found = pursuit.split(each(negated, shifts().map(row => row.reversed())), noise)
   expect is_spotless(found) and found.rank == 5
-}
-
-test "stuck meters don't make four shifts too rare to keep" {
-  found = pursuit.split(shifts() + fleet(20, 24, (_, _) => 65535.0), noise)
-  stuck = List.filled_by(20, k => 40 + k)
-  expect found.untrustworthy_rows == stuck and found.untrustworthy_columns == []
-  expect found.incidents == stuck.map(row => Incident { row, start: 0, end: 24 })
-  expect found.rank == 5 and (found.cleaned.sum(row => row.sum()) - 8023.0).abs() < 1e-6
 }
 
 test "an hour's peak in five-minute readings is kept, even in a small fleet" {

@@ -130,3 +130,10 @@ pub fn bumps(busy: Size, idle: Size = 0) -> List<List<F64?>> {
 }
 
 fn bump(distance: Int) -> F64 { (-F64(distance).powi(2) / 4.0).exp() }
+
+// Each of the houses charges a car in one of four shifts.
+pub fn shifts(rows: Size = 40) -> List<List<F64?>> {
+  fleet(rows, 24, (r, c) => house_load(r % 40, c) + if c / 4 == r % 4 { 7.0 } else { 0.0 })
+}
+
+pub fn zeros(count: Size) -> List<F64?> { List.filled(count, some(0.0)) }

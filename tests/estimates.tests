@@ -42,18 +42,6 @@ test "exact readings have no noise, and a split with that finds just the glitch"
   expect split_with(readings, estimate).incidents == [Incident { row: 39, start: 10, end: 11 }]
 }
 
-test "stuck, idle and nearly silent meters don't change the estimate" {
-  readings = mixed(percent: 2.0, seed: 1)
-  sparse = List.filled_by(48, c => if c < 11 { some(F64(c * c)) } else { none })
-  crowd = [List.filled(48, some(65535.0)), List.filled(48, some(0.0)), sparse]
-  others = List.filled_by(300, k => crowd[k % 3])
-
-  estimate = pursuit.estimate_noise(readings)
-  expect pursuit.estimate_noise(readings + others) == estimate
-  expect pursuit.estimate_noise(others[..150] + readings[..99] + others[150..] + readings[99..])
-    == estimate
-}
-
 test "it takes ten rows that count" {
   expect pursuit.estimate_noise([]) fails :too_few_rows
   expect pursuit.estimate_noise(houses()[..9]) fails :too_few_rows

@@ -2,7 +2,7 @@
 
 import pursuit { NoiseEstimate, Options }
 import random { Rng }
-import ./curves { bumps, household_shapes, is_spotless, mix, short_peak, with_noise }
+import ./curves { bumps, household_shapes, is_spotless, mix, mixed, short_peak, with_noise }
 
 type Exponent = Int where 0 <= it <= 308
 
@@ -42,6 +42,18 @@ test "nor do rows of garbage" {
   size = each(10.0, 1e12, F64.max_value())
   garbage = List.filled_by(3, _ => List.filled_by(24, _ => some(size * rng.float())))
   expect are_near(pursuit.estimate_noise(sound + garbage), pursuit.estimate_noise(sound), 0.15)
+}
+
+test "stuck, idle and nearly silent meters don't change the estimate" {
+  readings = mixed(percent: 2.0, seed: 1)
+  sparse = List.filled_by(48, c => if c < 11 { some(F64(c * c)) } else { none })
+  crowd = [List.filled(48, some(65535.0)), List.filled(48, some(0.0)), sparse]
+  others = List.filled_by(300, k => crowd[k % 3])
+
+  estimate = pursuit.estimate_noise(readings)
+  expect pursuit.estimate_noise(readings + others) == estimate
+  expect pursuit.estimate_noise(others[..150] + readings[..99] + others[150..] + readings[99..])
+    == estimate
 }
 
 test "meters that are idle or stuck but for one reading count, and don't move it far" {

@@ -3,6 +3,7 @@
 
 import pursuit { Options, Split }
 import random
+import ./curves { household_shapes, mix, with_noise }
 import ./plain_trust { expect_marks_right }
 
 type Side = Int where 1 <= it <= 7
@@ -211,4 +212,31 @@ test "garbage of every size leaves the threshold where the caller put it" {
   found = pursuit.split(readings, noise)
   expect found.rank == 0 and found.fault_threshold == 5.0 * noise
   expect_rules_kept(readings, noise, found)
+}
+
+test "nor does a row with any amount of such numbers in it" (seed: u32) {
+  var rng = random.new(seed)
+  var readings = with_noise(mix(household_shapes(24), meters: 40, spread: 4.0, edit rng), edit rng)
+  extremes = rng.sample([1.0, -1.0, 0.7, -0.7, 0.01], 1 + rng.below(3))
+  broken_rows = 1 + rng.below(3)
+  for edit row in readings[..broken_rows] {
+    share = rng.float()
+    for edit cell in row {
+      if rng.chance(share) { cell = extremes[rng.below(extremes.size)] * F64.max_value() }
+    }
+  }
+
+  found = pursuit.split(readings, curves.noise)
+  expect found.incidents.all(incident => incident.row < broken_rows)
+  for r, row in found.cleaned {
+    expect found.untrustworthy_rows.has(r) or row.all(load => load.abs() < 100.0)
+  }
+}
+
+test "nor does a meter whose only reading is such a number" {
+  var rng = random.new(1)
+  var readings = with_noise(mix(household_shapes(24), meters: 40, spread: 4.0, edit rng), edit rng)
+  readings[0].fill(none)
+  readings[0][each(0..24)] = F64.max_value()
+  expect pursuit.split(readings, curves.noise).untrustworthy_rows == [0]
 }

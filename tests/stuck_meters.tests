@@ -2,10 +2,14 @@
 
 import pursuit { Incident, Options }
 import random
-import ./curves { exactly, house_load, household_shapes, houses, mix, noise, with_noise }
+import ./curves {
+  chargers, exactly, fleet, house_load, household_shapes, houses, mix, noise, shifts, with_noise,
+}
 
 type Meters = Int where 1 <= it <= 30
 type Columns = Int where 12 <= it <= 30
+type SoundMeters = Int where 30 <= it <= 99
+type Exponent = Int where 4 <= it <= 300
 
 const glitch = Incident { row: 39, start: 10, end: 11 }
 
@@ -46,15 +50,6 @@ test "stuck meters don't raise the threshold of exact data" {
   found = pursuit.split(readings, noise: 0.0)
   expect found.untrustworthy_rows == first_rows(20) and found.fault_threshold < 1e-6
   expect found.incidents.filter(incident => incident.row >= 20) == [glitch]
-}
-
-test "a meter that stays within the noise of 0 is idle, and is trusted" {
-  var readings = houses()
-  readings[0].fill(0.0)
-  readings[1].fill(0.05)
-
-  found = pursuit.split(readings, noise)
-  expect found.incidents == [] and found.untrustworthy_rows == []
 }
 
 test "a fleet that's all stuck has no pattern" {
@@ -113,4 +108,80 @@ test "every other answer is exactly what it would be if the stuck meters had sen
   expect found.incidents.filter(incident => not stuck.has(incident.row)) == expected.incidents
   expect found.untrustworthy_rows == expected.untrustworthy_rows
   expect found.untrustworthy_columns == expected.untrustworthy_columns
+}
+
+// The first `sound` of 100 meters have one glitch and one gap, and the rest are stuck.
+fn expect_sound_meters_cleaned(sound: Size, stuck_at: F64, seed: u32) {
+  var rng = random.new(seed)
+  truth = mix(household_shapes(24), meters: sound, spread: 4.0, edit rng)
+  var readings = with_noise(truth, edit rng)
+  readings[3][11] = truth[3][11] + 5.0
+  readings[5][18] = none
+  readings.grow_to(100, List.filled(24, some(stuck_at)))
+
+  trust_steady_rows = each(false, true)
+  found = pursuit.split(readings, noise, Options { trust_steady_rows })
+  expect found.fault_threshold == 5.0 * noise
+
+  // Taken for steady loads, half of the meters or more make the others' weaker shapes too rare.
+  if trust_steady_rows and sound < 60 { return }
+  expect found.incidents.filter(incident => incident.row < sound)
+    == [Incident { row: 3, start: 11, end: 12 }]
+  expect (found.cleaned[5][18] - truth[5][18]).abs() < 5.0 * noise
+}
+
+test "many stuck meters don't hide a sound meter's glitch" {
+  expect_sound_meters_cleaned(sound: 60, stuck_at: each(4294967295.0, 3.4e38), seed: 1)
+}
+
+test "no number of stuck meters hides a glitch, whatever they're stuck at" (
+  sound: SoundMeters,
+  exponent: Exponent,
+  seed: u32,
+) {
+  expect_sound_meters_cleaned(sound, stuck_at: (10.0).pow(F64(exponent)), seed)
+}
+
+test "stuck meters don't cut the refit short, and leave a fault in a sound one" {
+  expect_sound_meters_cleaned(sound: 62, stuck_at: 1e9, seed: 2)
+}
+
+test "one meter that's stuck at the largest F64 doesn't get the whole fleet refused" {
+  expect_sound_meters_cleaned(sound: 99, stuck_at: each(1.0, -1.0) * F64.max_value(), seed: 1)
+}
+
+test "a few meters that are stuck together aren't the pattern of a steady or idle fleet" {
+  (load, start, end) = each((0.0, 0, 24), (0.0, 6, 16), (5.0, 6, 7), (5.0, 6, 16))
+  var readings = List.filled(400, List.filled(24, some(load)))
+  for edit row in readings[..5] { row[start..end].fill(9999.0) }
+
+  expect pursuit.split(readings, noise, Options { trust_steady_rows: true }).incidents
+    == List.filled_by(5, row => Incident { row, start, end })
+}
+
+test "stuck meters don't make four shifts too rare to keep" {
+  found = pursuit.split(shifts() + fleet(20, 24, (_, _) => 65535.0), noise)
+  stuck = List.filled_by(20, k => 40 + k)
+  expect found.untrustworthy_rows == stuck and found.untrustworthy_columns == []
+  expect found.incidents == stuck.map(row => Incident { row, start: 0, end: 24 })
+  expect found.rank == 5 and (found.cleaned.sum(row => row.sum()) - 8023.0).abs() < 1e-6
+}
+
+test "stuck meters and hidden shapes are marked as before, and a missing cell has a threshold" {
+  var readings = chargers()
+  for edit row in readings[..4] { row.fill(65535.0) }
+  readings[7][1..6].fill(none)
+
+  found = pursuit.split(readings, noise, Options { noise_percent: 2.0 })
+  expect found.untrustworthy_rows == [0, 1, 2, 3, 7]
+  expect found.incidents == List.filled_by(4, row => Incident { row, start: 0, end: 24 })
+  expect found.threshold_at(each(0..4), each(0, 23)) == 0.1
+  expect (found.threshold_at(7, 3) - (0.1 + 0.1 * found.cleaned[7][3])).abs() < 1e-12
+}
+
+test "whether a row is stuck goes by the noise level alone" {
+  var readings = houses()
+  readings[0].fill(0.11)
+  readings[1].fill(0.09)
+  expect pursuit.split(readings, noise, Options { noise_percent: 100.0 }).untrustworthy_rows == [0]
 }

@@ -1,7 +1,7 @@
 // With a `noise_percent`, each cell has a threshold of its own, which follows the pattern.
 
 import pursuit { Incident, Options }
-import ./curves { chargers, house_load, houses, noise }
+import ./curves { house_load, houses, noise }
 
 const first_cell = Incident { row: 0, start: 0, end: 1 }
 
@@ -57,25 +57,6 @@ test "a reading that's just as far from the pattern as its threshold isn't a fau
   found = pursuit.split(readings, 1e-19, Options { fault_sigmas: 4.0, noise_percent: 25.0 })
   expect found.pattern[39][10] > 10.0 and found.threshold_at(39, 10) == found.pattern[39][10]
   expect found.errors[39][10] == 0.0
-}
-
-test "stuck meters and hidden shapes are marked as before, and a missing cell has a threshold" {
-  var readings = chargers()
-  for edit row in readings[..4] { row.fill(65535.0) }
-  readings[7][1..6].fill(none)
-
-  found = pursuit.split(readings, noise, Options { noise_percent: 2.0 })
-  expect found.untrustworthy_rows == [0, 1, 2, 3, 7]
-  expect found.incidents == List.filled_by(4, row => Incident { row, start: 0, end: 24 })
-  expect found.threshold_at(each(0..4), each(0, 23)) == 0.1
-  expect (found.threshold_at(7, 3) - (0.1 + 0.1 * found.cleaned[7][3])).abs() < 1e-12
-}
-
-test "whether a row is stuck goes by the noise level alone" {
-  var readings = houses()
-  readings[0].fill(0.11)
-  readings[1].fill(0.09)
-  expect pursuit.split(readings, noise, Options { noise_percent: 100.0 }).untrustworthy_rows == [0]
 }
 
 test "a percent has to be from 0 to 100" {

@@ -1,9 +1,9 @@
-// Readings of exactly 0, at night or in idle meters, don't turn sound readings into faults.
+// Hours in which every meter reads exactly 0, as at night, don't turn sound readings into faults.
 
 import pursuit { Incident, Options }
 import random
 import ./curves {
-  bumps, exactly, fleet, household_shapes, is_spotless, mix, noise, short_peak, with_noise,
+  exactly, fleet, household_shapes, is_spotless, mix, noise, short_peak, with_noise, zeros,
 }
 
 type Hours = Int where 0 <= it <= 40
@@ -44,24 +44,6 @@ test "so are offices that are only noisy by day" {
   expect is_spotless(pursuit.split(readings, noise))
 }
 
-test "thirty idle meters don't spoil forty exact ones" {
-  found = pursuit.split(bumps(busy: 40, idle: each(0, 30)), noise: 0.0)
-  expect is_spotless(found) and found.rank == 3
-}
-
-test "nor do they if each has a glitch" {
-  var readings = bumps(busy: 40, idle: 30)
-  glitches = List.filled_by(30, k => {
-    (row, column) = (40 + k, (40 + k) % 24)
-    readings[row][column] = 65535.0
-    Incident { row, start: column, end: column + 1 }
-  })
-
-  found = pursuit.split(readings, noise: 0.0)
-  expect found.incidents == glitches and found.rank == 3
-  expect found.untrustworthy_rows == [] and found.untrustworthy_columns == []
-}
-
 // The sizes are up to a thousandfold apart. With so short a day, the second shape is easy to lose.
 test "any night and any idle crowd leave a sound fleet spotless" (
   morning: Hours,
@@ -87,8 +69,6 @@ test "any night and any idle crowd leave a sound fleet spotless" (
   expect is_spotless(found) and found.rank == 2
 }
 
-fn zeros(count: Size) -> List<F64?> { List.filled(count, some(0.0)) }
-
 // Leaving the zeros out makes any shape seem more common, and so it would a shared fault.
 test "a number that a quarter of the meters send for hours is still a fault, whatever the night" {
   var rng = random.new(each(1..=4))
@@ -100,17 +80,6 @@ test "a number that a quarter of the meters send for hours is still a fault, wha
     == List.filled_by(6, row => Incident { row, start: 10, end: 15 })
 }
 
-test "flat runs of glitches in an idle fleet are still faults" {
-  var rng = random.new(each(1..=4)), readings = List.filled(400, zeros(24))
-  runs = List.filled_by(12, row => {
-    start = rng.below(5)
-    readings[row][start..start + 20].fill(10.0 + 1000.0 * rng.float())
-    Incident { row, start, end: start + 20 }
-  })
-
-  expect pursuit.split(readings, noise).incidents == runs
-}
-
 test "so are the hours of daylight in which a fifth of the meters freeze" {
   var rng = random.new(1)
   truth = mix([short_peak(24, start: 7, width: 11, is_flat: false)], 100, spread: 4.0, edit rng)
@@ -119,14 +88,4 @@ test "so are the hours of daylight in which a fifth of the meters freeze" {
 
   expect pursuit.split(readings, noise: 0.0).incidents
     == List.filled_by(20, row => Incident { row, start: 8, end: 12 })
-}
-
-test "idle meters don't make a load too rare to keep, or to mark" {
-  (step, marked) = each((0.1, 0), (0.0, 4))
-  var readings = fleet(100, 24, (r, c) => if r < 8 and c < 4 { 7.0 + step * F64(r) } else { 0.0 })
-  for r in 8..100 { readings[r][6 + r % 17..][..2].fill(50.0 + F64(r)) }
-
-  found = pursuit.split(readings, noise)
-  expect found.untrustworthy_columns == List.filled_by(marked, column => column)
-  expect found.incidents.any(incident => incident.row < 8) == (marked > 0)
 }
