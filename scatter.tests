@@ -7,7 +7,7 @@ fn samples_of(loads: [F64], truth: NoiseLevel, seed: Int) -> List<Sample> {
 
 fn spread_loads() -> List<F64> { List.filled_by(4000, i => 0.01 * (1.003).powi(i)) }
 
-test "either part is found, or both, in any units" {
+test "a level's base or share is found, or both, in any units" {
   (noise, share) = each((0.01, 0.02), (0.01, 0.0), (0.0, 0.02), (0.5, 0.9))
   unit = each(1.0, 1e-200, 1e200)
   truth = NoiseLevel { base: noise * unit, share }

@@ -21,11 +21,11 @@ test "a fleet that charges in four shifts keeps all its charging" {
   expect (found.cleaned.sum(row => row.sum()) - 8023.0).abs() < 1e-6
 }
 
-test "so does a noisy one, and a large one" {
+test "four shifts are kept in a noisy fleet, and in a large one" {
   expect is_spotless(pursuit.split(each(wobbled(shifts()), shifts(rows: 4000)), noise))
 }
 
-test "so do chargers that have no other load" {
+test "four shifts are kept in chargers that have no other load" {
   readings = fleet(40, 24, (r, c) => if c / 4 == r % 4 { 1.0 + F64(r) / 10.0 } else { 0.0 })
   found = pursuit.split(readings, noise)
   expect is_spotless(found) and found.rank == 4
@@ -147,7 +147,7 @@ test "common loads in their own hours are kept or marked, even if one cell is wr
   _ = check_loads(meters, households, groups, width, is_flat, damage, seed)
 }
 
-test "they're kept, and not just marked, in fleets of every kind" {
+test "common loads are kept, and not just marked, in fleets of every kind" {
   (households, groups, width) = (each(0..=2), each(1..=3), each(4..=7))
   (is_flat, damage) = (each(false, true), each(Damage.all))
   expect check_loads(40 + 3 * width - groups, households, groups, width, is_flat, damage, seed: 1)
@@ -246,7 +246,7 @@ test "a wild run that's common is still a fault in each meter, and marks its hou
   expect found.untrustworthy_rows == [] and found.untrustworthy_columns == [1, 2, 3, 4]
 }
 
-test "one that's rarer or shorter marks nothing" {
+test "a wild run that's too rare or too short to be common marks nothing" {
   (rows, meters, end) = each((40, 7, 5), (30, 7, 5), (41, 8, 5), (40, 10, 4))
   var readings = fleet(rows, 24, house_load)
   for edit row in readings[..meters] { row[1..end].fill(65535.0) }

@@ -42,7 +42,7 @@ test "exact readings have no noise, and a split with that finds just the glitch"
   expect split_with(readings, estimate).incidents == [Incident { row: 39, start: 10, end: 11 }]
 }
 
-test "it takes ten rows that count" {
+test "an estimate takes ten rows that count" {
   expect pursuit.estimate_noise([]) fails :too_few_rows
   expect pursuit.estimate_noise(houses()[..9]) fails :too_few_rows
   expect pursuit.estimate_noise(houses()[..9] + [List.filled(24, some(0.0))]) fails :too_few_rows

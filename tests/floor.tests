@@ -127,7 +127,7 @@ test "a floor has to be finite" {
   expect pursuit.split(houses(), noise, Options { floor }) fails :bad_floor
 }
 
-test "it's checked after the other options, and before the readings" {
+test "a floor is checked after the other options, and before the readings" {
   bad = Options { floor: F64.nan() }
   expect pursuit.split(houses(), -1.0, bad) fails :bad_noise
   expect pursuit.split(houses(), noise, Options {

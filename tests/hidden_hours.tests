@@ -26,7 +26,7 @@ test "an hour that all the chargers missed is marked" {
   expect found.untrustworthy_rows == [] and found.incidents == []
 }
 
-test "so is one that a single charger reported, whatever it sent" {
+test "an hour that a single charger reported is marked, whatever it sent" {
   var readings = long(missed: 10)
   readings[20][3] = each(0.0, 11.125, 30.0, 65535.0)
 
@@ -52,7 +52,7 @@ test "an hour that two chargers missed is filled with their load" {
   expect is_spotless(found) and (found.cleaned[0][3] - 8.375).abs() < 0.05
 }
 
-test "two chargers' readings are enough" {
+test "two chargers' readings are enough to fill in an hour that the others missed" {
   found = pursuit.split(long(missed: 8), noise)
   expect is_spotless(found) and (found.cleaned[0][3] - 8.375).abs() < 0.05
 }
@@ -87,7 +87,7 @@ test "a factory that's fitted wrongly gets no other hour marked" {
   )
 }
 
-test "if such a factory costs the chargers some hours, only those are marked too" {
+test "if a wrongly fitted factory costs the chargers some hours, only those are marked too" {
   expect_hour_marked(2, chargers: 8, reporters: 2, exponent: 2, has_percent: false, seed: 17)
 }
 

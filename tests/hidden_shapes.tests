@@ -15,7 +15,7 @@ test "a meter that missed just the charging hours isn't trusted" {
   expect found.untrustworthy_rows == [7] and found.incidents == []
 }
 
-test "nor is one whose charging hours are all faults" {
+test "a meter whose charging hours are all faults isn't trusted" {
   var readings = chargers()
   readings[7][1..6].fill(65535.0)
 

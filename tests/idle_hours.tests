@@ -30,12 +30,12 @@ test "offices with rounded readings are spotless, at their true level or at thei
   expect is_spotless(found) and found.rank == 2
 }
 
-test "so are offices with exact readings" {
+test "offices with exact readings are spotless" {
   found = pursuit.split(offices(1.03), noise: 0.0)
   expect is_spotless(found) and found.rank == 2
 }
 
-test "so are offices that are only noisy by day" {
+test "offices that are only noisy by day are spotless" {
   var rng = random.new(each(1..=10)), readings = offices(1.035)
   for edit row in readings {
     for edit cell in row[8..18] { cell = cell.map(load => load + noise * rng.normal()) }
@@ -80,7 +80,7 @@ test "a number that a quarter of the meters send for hours is still a fault, wha
     == List.filled_by(6, row => Incident { row, start: 10, end: 15 })
 }
 
-test "so are the hours of daylight in which a fifth of the meters freeze" {
+test "the hours of daylight in which a fifth of the meters freeze are still faults" {
   var rng = random.new(1)
   truth = mix([short_peak(24, start: 7, width: 11, is_flat: false)], 100, spread: 4.0, edit rng)
   var readings = exactly(truth)

@@ -132,7 +132,11 @@ test "a crowd of idle or nearly dead meters doesn't make faults in the busy ones
   expect_busy_meters_left_alone(kind, count, seed: 1)
 }
 
-test "nor does any number of them" (kind: Bystander, count: Bystanders, seed: u32) {
+test "no number of idle or nearly dead meters makes faults in the busy ones" (
+  kind: Bystander,
+  count: Bystanders,
+  seed: u32,
+) {
   expect_busy_meters_left_alone(kind, count, seed)
 }
 
@@ -174,7 +178,7 @@ test "thirty idle meters don't spoil forty exact ones" {
   expect is_spotless(found) and found.rank == 3
 }
 
-test "nor do they if each has a glitch" {
+test "thirty idle meters that each have a glitch don't spoil forty exact ones" {
   var readings = bumps(busy: 40, idle: 30)
   glitches = List.filled_by(30, k => {
     (row, column) = (40 + k, (40 + k) % 24)

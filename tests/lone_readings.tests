@@ -29,7 +29,7 @@ test "a glitch that's alone in its column condemns no other meter or hour" {
   expect_harm_kept_to([20], [10], pursuit.split(readings, noise))
 }
 
-test "nor does a run of them" {
+test "a run of glitches that are alone in their columns condemns no other meter or hour" {
   var readings = houses()
   for column in 10..13 { keep_only(edit readings, column, [20]) }
   readings[20][10..13].fill(65535.0)

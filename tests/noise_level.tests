@@ -20,11 +20,16 @@ test "a quarter of the true noise level doesn't give dozens of shapes" {
   expect_few_shapes(meters: 100, columns: 100, stated_noise: noise / 4.0, seed: 1)
 }
 
-test "nor does a level at which one more gets past the edge" {
+test "a level at which noise gets one more shape past the edge doesn't give dozens" {
   expect_few_shapes(meters: 50, columns: 75, stated_noise: noise * 0.12, seed: 0)
 }
 
-test "nor does any other level" (meters: Side, columns: Side, percent: Percent, seed: u32) {
+test "no level up to the true one gives dozens of shapes" (
+  meters: Side,
+  columns: Side,
+  percent: Percent,
+  seed: u32,
+) {
   expect_few_shapes(meters, columns, stated_noise: noise * F64(percent) / 100.0, seed)
 }
 

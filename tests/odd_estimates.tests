@@ -25,7 +25,7 @@ fn are_near(a: NoiseEstimate, b: NoiseEstimate, margin: F64) -> Bool {
   })
 }
 
-test "a few glitches of any size don't inflate it" (exponent: Exponent, seed: u32) {
+test "a few glitches of any size don't inflate the estimate" (exponent: Exponent, seed: u32) {
   var rng = random.new(seed)
   sound = households(edit rng)
   var readings = copy sound
@@ -36,7 +36,7 @@ test "a few glitches of any size don't inflate it" (exponent: Exponent, seed: u3
   expect are_near(pursuit.estimate_noise(readings), pursuit.estimate_noise(sound), 0.15)
 }
 
-test "nor do rows of garbage" {
+test "rows of garbage don't inflate the estimate" {
   var rng = random.new(1)
   sound = households(edit rng)
   size = each(10.0, 1e12, F64.max_value())
@@ -56,7 +56,7 @@ test "stuck, idle and nearly silent meters don't change the estimate" {
     == estimate
 }
 
-test "meters that are idle or stuck but for one reading count, and don't move it far" {
+test "meters that are idle or stuck but for one reading count, and don't move the estimate far" {
   var rng = random.new(2)
   sound = households(edit rng)
   (usual, other) = each((0.0, 65535.0), (65535.0, 1.0))

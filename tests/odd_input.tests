@@ -57,11 +57,15 @@ test "any mix of extreme numbers and gaps is split" (rows: Side, columns: Side, 
   expect_mix_split(rows, columns, seed)
 }
 
-test "so is a larger mix" (rows: LongSide, columns: LongSide, seed: u32) {
+test "a larger mix of extreme numbers and gaps is split" (
+  rows: LongSide,
+  columns: LongSide,
+  seed: u32,
+) {
   expect_mix_split(rows, columns, seed)
 }
 
-test "so is one whose pattern has subnormal rows" {
+test "a mix of extreme numbers whose pattern has subnormal rows is split" {
   expect_mix_split(rows: 31, columns: 32, seed: 1780)
 }
 
@@ -140,7 +144,7 @@ test "a row or column with no readings is filled with 0, and marked" (
   expect_empty_lines_marked(rows, columns, seed)
 }
 
-test "even if the only trusted rows are subnormal" {
+test "an empty row or column is filled and marked, even if the only trusted rows are subnormal" {
   expect_empty_lines_marked(rows: 10, columns: 12, seed: 5)
 }
 
@@ -169,7 +173,7 @@ test "rows of wildly different sizes are split" (rows: Side, columns: Side, seed
   expect_sizes_split(rows, columns, seed)
 }
 
-test "even if a row's noise level is too small for an F64" {
+test "rows of wildly different sizes are split, even if one's noise level is too small for an F64" {
   expect_sizes_split(rows: 7, columns: 3, seed: 134508164)
 }
 
@@ -214,7 +218,9 @@ test "garbage of every size leaves the threshold where the caller put it" {
   expect_rules_kept(readings, noise, found)
 }
 
-test "nor does a row with any amount of such numbers in it" (seed: u32) {
+test "a row with any amount of numbers near the largest F64 doesn't get the fleet refused" (
+  seed: u32,
+) {
   var rng = random.new(seed)
   var readings = with_noise(mix(household_shapes(24), meters: 40, spread: 4.0, edit rng), edit rng)
   extremes = rng.sample([1.0, -1.0, 0.7, -0.7, 0.01], 1 + rng.below(3))
@@ -233,7 +239,7 @@ test "nor does a row with any amount of such numbers in it" (seed: u32) {
   }
 }
 
-test "nor does a meter whose only reading is such a number" {
+test "a meter whose only reading is the largest F64 doesn't get the fleet refused" {
   var rng = random.new(1)
   var readings = with_noise(mix(household_shapes(24), meters: 40, spread: 4.0, edit rng), edit rng)
   readings[0].fill(none)

@@ -31,7 +31,7 @@ test "a meter doesn't get a shape of its own, with its true peak as a fault" {
   expect_households_left_alone(meters, columns, spread, u32(seed))
 }
 
-test "nor does a fleet of very different sizes have a fault, or a spare shape" (
+test "no sound fleet of very different sizes has a fault, or a spare shape" (
   meters: ManyMeters,
   columns: Columns,
   seed: u32,

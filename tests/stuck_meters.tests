@@ -167,7 +167,7 @@ test "stuck meters don't make four shifts too rare to keep" {
   expect found.rank == 5 and (found.cleaned.sum(row => row.sum()) - 8023.0).abs() < 1e-6
 }
 
-test "stuck meters and hidden shapes are marked as before, and a missing cell has a threshold" {
+test "with a percent, stuck meters and hidden shapes are marked, and a missing cell has a threshold" {
   var readings = chargers()
   for edit row in readings[..4] { row.fill(65535.0) }
   readings[7][1..6].fill(none)

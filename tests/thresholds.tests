@@ -24,7 +24,7 @@ test "the same error is a fault in a small load, and scatter in a large one" {
   expect found.cleaned[39][23] == readings[39][23]
 }
 
-test "with no percent, both are faults, and every cell has the same threshold" {
+test "with no percent, the same error is a fault in any load, and every cell has the same threshold" {
   found = pursuit.split(houses_with_corners_raised(), noise)
   expect found.incidents == [first_cell, Incident { row: 39, start: 23, end: 24 }]
   expect found.threshold_at(0, 0) == 0.1 and found.threshold_at(39, 23) == 0.1
@@ -64,7 +64,7 @@ test "a percent has to be from 0 to 100" {
   expect pursuit.split(houses(), noise, Options { noise_percent }) fails :bad_noise_percent
 }
 
-test "it may be a fraction, or either end" {
+test "a percent may be a fraction, or 0, or 100" {
   options = Options { noise_percent: each(0.0, -0.0, 5e-324, 0.5, 100.0) }
   expect pursuit.split(houses(), noise, options).incidents == []
 }
