@@ -48,6 +48,6 @@ pub fn has_varied_loads(row: Row) -> Bool {
 // load, so the readings can show it instead.
 pub fn is_informative(row: Row, pattern: [F64]) -> Bool {
   2 * row.observed() > row.readings.size
-    and (shows_load(row, pattern) or (row.usual_size() else 0.0) > row.gross_gap())
     and has_varied_loads(row)
+    and (shows_load(row, pattern) or (row.usual_size() else 0.0) > row.gross_gap())
 }

@@ -29,7 +29,7 @@ pub fn Row.least_noise(self, pattern: [F64]) -> F64 {
 pub fn Row.observed(self) -> Size { @readings.count(reading => not reading.is_nan()) }
 
 pub fn Row.usual_size(self) -> F64? {
-  usual_size(@readings.filter(reading => not reading.is_nan()).map(reading => reading.abs()))
+  usual_size(@readings.filter_map(reading => if reading.is_nan() { none } else { reading.abs() }))
 }
 
 // The gap from a pattern of `load` that noise can't explain. The solver goes by this and not by the

@@ -40,9 +40,13 @@ pub fn screen_again(rows: [Row], columns: Size, grades: [List<Grade>]) -> Screen
   proved require have_columns(rows, columns) and has_sides(grades, rows.size, columns)
   claim if result is some(screening) { screening.has_sides(rows.size, columns) }
 
+  zeros = rows.sum(row => F64(row.readings.count(reading => reading == 0.0)))
+  loads = rows.sum(row => F64(row.readings.count(reading => reading.abs() > 0.0)))
+  if zeros <= few_zeros * (zeros + loads) { return none }
+
   rest = try without_blanks(rows, columns, grades)
   errors = count_errors(rest, columns)
-  if errors <= few_errors * count_loads(rows) { return none }
+  if errors <= few_errors * loads { return none }
 
   // Exact rows get as much leeway as the noisiest, or a rough pattern would hide all their cells.
   larger = gross.graded_cells(rows, columns, rest).map(row => enlarged(row))
@@ -50,18 +54,11 @@ pub fn screen_again(rows: [Row], columns: Size, grades: [List<Grade>]) -> Screen
   if count_errors(screening.grades, columns) > fewer_errors * errors { none } else { screening }
 }
 
-fn count_loads(rows: [Row]) -> F64 {
-  rows.sum(row => F64(row.readings.count(reading => reading.abs() > 0.0)))
-}
-
-// Returns the grades with the blank rows and columns missing, or none if there are too few zeros to
-// matter, or too few other rows to go by.
+// Returns the grades with the blank rows and columns missing, or none if too few other rows are
+// left to go by.
 fn without_blanks(rows: [Row], columns: Size, grades: [List<Grade>]) -> List<List<Grade>>? {
   proved require have_columns(rows, columns) and has_sides(grades, rows.size, columns)
   claim if result is some(rest) { has_sides(rest, rows.size, columns) }
-
-  zeros = rows.sum(row => F64(row.readings.count(reading => reading == 0.0)))
-  if zeros <= few_zeros * (zeros + count_loads(rows)) { return none }
 
   kinds = rows.map(row => idle.kinds_of(row.readings))
   blank_rows = kinds.map(row => idle.is_blank(row))
