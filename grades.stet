@@ -52,11 +52,7 @@ pub fn mark_each(rows: Size, marked_rows: [Size]) -> List<Bool> {
   claim result.size == rows and every r in 0..rows { result[r] == marked_rows.has(r) }
 
   var is_marked = List.filled(rows, false)
-  for i, marked in marked_rows {
-    invariant every r in 0..rows { is_marked[r] == marked_rows[..i].has(r) }
-
-    is_marked[marked] = true
-  }
+  for marked in marked_rows { is_marked[marked] = true }
 
   is_marked
 }

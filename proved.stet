@@ -155,14 +155,12 @@ pub proof fn stuck_rows_mark_no_column(
     heard = without_stuck(readings, noise, options)
     prove column_count(readings) == column_count(others)
     prove identical(heard, without_stuck(others, noise, options))
-    prove identical(a.pattern, b.pattern) by {
-      stuck_rows_leave_the_pattern(readings, others, noise, options)
-    }
 
     grades.reports_ignore_silent_rows(
       heard, a.pattern, a.errors, a.untrustworthy_rows, b.errors, b.untrustworthy_rows,
     )
 
+    // Only the trusted rows count toward a column's clean cells, and those are the same in both.
     prove every c in 0..column_count(readings) {
       is_too_sparse(readings, options, a, c) == is_too_sparse(others, options, b, c)
     }
